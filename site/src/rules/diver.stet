@@ -1,0 +1,163 @@
+// One bird's breath. The bird may wish to swim anywhere, and these rules decide what it does.
+import ./ice { Across, Ice, draft }
+
+pub const deepest = 9000
+pub const full_lungs = 24_000
+
+// The air that a bird gets back for each tick that it rests.
+pub const breath = 30
+
+// The farthest that a bird can swim in one tick.
+pub const longest_stroke = 40
+const homeward_stroke = 18
+
+pub type Depth = Int where 0 <= it <= deepest
+pub type Air = Int where 0 <= it <= full_lungs
+
+pub data Spot { x: Across, depth: Depth }
+
+// `price` is the air that a centimeter costs. A bird has to fight its own buoyancy on the way down,
+// and is carried by it on the way back.
+pub table Effort | price: Int {
+  descending     | 2
+  chasing        | 3
+  returning      | 1
+}
+
+// What a bird would like to do with one tick.
+pub type Wish = rest(at: Across) | swim(to: Spot, effort: Effort)
+
+// Where the air has gone since the start of the latest dive.
+pub data Spending { descending: Air = 0, chasing: Air = 0, returning: Air = 0 }
+
+pub fn Spending.total(self) -> Int { @descending + @chasing + @returning }
+
+// Distance across and distance down are added, so that every route that makes no detour has the
+// same price, however it curves.
+pub fn distance(from: Spot, to: Spot) -> Int {
+  (to.x - from.x).abs() + (to.depth - from.depth).abs()
+}
+
+// The air that it takes to come up from this spot, by way of the nearest open water.
+pub fn air_to_return(from: Spot, ice: Ice) -> Int {
+  claim every x: Across {
+    if ice.is_open(x) { result <= distance(from, Spot { x, depth: 0 }) }
+  }
+
+  distance(from, Spot { x: ice.nearest_opening(from.x), depth: 0 }) * Effort.returning.price
+}
+
+// Whether there is water at this spot, and not ice.
+pub fn is_water(spot: Spot, ice: Ice) -> Bool { spot.depth >= draft or ice.is_open(spot.x) }
+
+// A bird whose depth is 0 is breathing, either afloat or standing on a floe. `effort` and
+// `spending` describe its latest dive.
+pub type Diver {
+  pub readonly spot: Spot,
+  pub readonly air: Air,
+  pub readonly effort: Effort = :returning,
+  pub readonly spending: Spending = Spending {},
+}
+  // Under water, every unit of air is either still in the lungs or has been paid for a stroke.
+  claim if @spot.depth > 0 { @air + @spending.total() == full_lungs }
+
+pub fn Diver.afloat(x: Across, air: Air) -> Diver { Diver { spot: Spot { x, depth: 0 }, air } }
+
+pub fn Diver.is_under(self) -> Bool { @spot.depth > 0 }
+
+// Whether the bird is breathing, or else is clear of the ice and can afford the way back.
+pub fn Diver.is_safe(self, ice: Ice) -> Bool {
+  not @is_under() or (is_water(@spot, ice) and air_to_return(@spot, ice) <= @air)
+}
+
+pub fn Diver.can_dive(self, ice: Ice) -> Bool {
+  not @is_under() and @air == full_lungs and ice.is_open(@spot.x)
+}
+
+// Whether the bird could make this stroke, and still be safe at the end of it.
+fn Diver.can_afford(self, to: Spot, effort: Effort, ice: Ice) -> Bool {
+  length = distance(@spot, to)
+  1 <= length <= longest_stroke
+    and is_water(to, ice)
+    and length * effort.price + air_to_return(to, ice) <= @air
+}
+
+// Spends one tick. A wish that the bird can't afford turns it back, for the rest of the dive.
+pub fn Diver.act(edit self, wish: Wish, ice: Ice) {
+  proved require @is_safe(ice)
+  claim @is_safe(ice)
+  claim follows(old self, self, ice)
+
+  // A bird isn't turned back while it can afford to go on.
+  claim if wish is :swim(to, effort) and (old self).is_under() and old @effort != :returning {
+    if (old self).can_afford(to, effort, ice) { @spot == to and @effort == effort }
+  }
+
+  if @is_under() { @act_below(wish, ice) } else { @act_above(wish, ice) }
+}
+
+// What one tick may do to a bird, whatever it wished for.
+pub spec fn follows(before: Diver, after: Diver, ice: Ice) -> Bool {
+  length = distance(before.spot, after.spot)
+  is_paid_for =
+    1 <= length <= longest_stroke and after.air == before.air - length * after.effort.price
+  if before.is_under() {
+    is_paid_for and (before.effort != :returning or after.effort == :returning)
+  } else if after.is_under() {
+    is_paid_for and before.air == full_lungs and ice.is_open(before.spot.x)
+  } else {
+    after.air == min(before.air + breath, full_lungs)
+  }
+}
+
+fn Diver.act_above(edit self, wish: Wish, ice: Ice) {
+  proved require not @is_under()
+
+  if wish is :swim(to, effort)
+      and to.depth > 0
+      and @can_dive(ice)
+      and @can_afford(to, effort, ice) {
+    @spending = Spending {}
+    @stroke(to, effort)
+    return
+  }
+
+  if wish is :rest(x) { @spot.x = x }
+  @air = min(@air + breath, full_lungs)
+}
+
+fn Diver.act_below(edit self, wish: Wish, ice: Ice) {
+  proved require @is_under() and @is_safe(ice)
+
+  if wish is :swim(to, wanted) {
+    effort = if @effort == :returning { Effort.returning } else { wanted }
+    if @can_afford(to, effort, ice) {
+      @stroke(to, effort)
+      return
+    }
+  }
+
+  @stroke(homeward(@spot, ice), :returning)
+}
+
+// The next spot on the plainest way back, which is out from under the ice and then straight up.
+fn homeward(from: Spot, ice: Ice) -> Spot {
+  across = (ice.nearest_opening(from.x) - from.x).clamp(-homeward_stroke, homeward_stroke)
+  rise = if across == 0 { min(from.depth, homeward_stroke) } else { 0 }
+  Spot { x: from.x + across, depth: from.depth - rise }
+}
+
+fn Diver.stroke(edit self, to: Spot, effort: Effort) {
+  proved require distance(@spot, to) * effort.price <= @air
+  proved require @air + @spending.total() == full_lungs
+
+  cost = distance(@spot, to) * effort.price
+  @air -= cost
+  match effort {
+    :descending => @spending.descending += cost
+    :chasing => @spending.chasing += cost
+    :returning => @spending.returning += cost
+  }
+
+  (@spot, @effort) = (to, effort)
+}

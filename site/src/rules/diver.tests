@@ -1,0 +1,70 @@
+import ./ice { Floe }
+
+fn Diver.push(edit self, across: Int, down: Int, effort: Effort, ice: Ice) {
+  to = Spot { x: @spot.x + across, depth: @spot.depth + down }
+  @act(:swim(to, effort), ice)
+}
+
+fn one_floe() -> Ice {
+  Ice.from_floes([Floe { left: 5000, right: 23_000 }]) else panic("one floe is never crowded")
+}
+
+fn ticks_of_rest(take diver: Diver) -> Int {
+  var ticks = 0
+  while not diver.can_dive(Ice()) {
+    diver.act(:rest(diver.spot.x), Ice())
+    ticks += 1
+  }
+
+  ticks
+}
+
+fn after_diving_to(depth: Depth) -> Diver {
+  var diver = Diver.afloat(1000, full_lungs)
+  while diver.spot.depth < depth { diver.push(0, 10, :descending, Ice()) }
+  while diver.is_under() { diver.push(0, -10, :returning, Ice()) }
+  diver
+}
+
+test "each kind of swimming has its own price" {
+  var diver = Diver.afloat(1000, full_lungs)
+  diver.push(5, 20, :descending, Ice())
+  diver.push(-10, 1, :chasing, Ice())
+  diver.push(3, -4, :returning, Ice())
+  expect diver.spending == Spending { descending: 50, chasing: 33, returning: 7 }
+  expect diver.air == 24_000 - 90
+}
+
+test "a bird that only wants to go down is turned back at 80 meters, and surfaces empty" {
+  var diver = Diver.afloat(1000, full_lungs), lowest = 0
+  diver.push(0, 20, :descending, Ice())
+  while diver.is_under() {
+    lowest = max(lowest, diver.spot.depth)
+    diver.act(:swim(Spot { x: 1000, depth: lowest + 20 }, :descending), Ice())
+  }
+
+  expect lowest == 8000 and diver.air == 0
+}
+
+test "a bird that swims on under a floe comes back to its edge" {
+  ice = one_floe()
+  var diver = Diver.afloat(5000, full_lungs)
+  for _ in 0..30 { diver.push(0, 20, :descending, ice) }
+  while diver.effort != :returning { diver.push(20, 0, :chasing, ice) }
+  expect diver.spot.x > 10_000
+
+  while diver.is_under() { diver.act(:rest(0), ice) }
+  expect diver.spot.x == 5000
+}
+
+test "a bird can't dive short of breath, or through a floe" {
+  var tired = Diver.afloat(1000, full_lungs - 1), standing = Diver.afloat(5001, full_lungs)
+  tired.push(0, 20, :descending, one_floe())
+  standing.push(-1, 20, :descending, one_floe())
+  expect not tired.is_under() and not standing.is_under()
+}
+
+test "a dive three times as long takes three times the rest" {
+  expect ticks_of_rest(after_diving_to(2000)) == 200
+  expect ticks_of_rest(after_diving_to(6000)) == 600
+}
