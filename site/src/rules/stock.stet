@@ -1,0 +1,63 @@
+// Who has which fish. Birds and fish are known here only by their numbers. Once a fish has been
+// eaten, its number can be given to a newly hatched one.
+
+pub const full_beak = 3
+
+pub type Fate = swimming | held(by: Int) | eaten
+pub type Beakful = Int where 0 <= it <= full_beak
+
+pub type Stock {
+  pub readonly fates: List<Fate>,
+  pub readonly beaks: List<Beakful>,
+  pub readonly hatched: Int,
+  pub readonly eaten: Int = 0,
+}
+  // A beak has just the fish that name that bird as their holder, so no fish is in two beaks.
+  claim every bird in 0..@beaks.size { @beaks[bird] == @fates.count(fate => fate == :held(bird)) }
+  // Every fish that ever hatched is counted exactly once.
+  claim @hatched == @fates.count(fate => fate == :swimming) + @beaks.sum() + @eaten
+  claim every method { none_changes_hands(old @fates, @fates) }
+
+// A fish that has been caught is never let go or taken by another bird.
+spec fn none_changes_hands(before: [Fate], after: [Fate]) -> Bool {
+  before.size == after.size and every fish in 0..before.size {
+    before[fish] is not :held(_) or after[fish] == before[fish] or after[fish] == :eaten
+  }
+}
+
+pub fn Stock.new(fish: Size, birds: Size) -> Stock {
+  Stock { fates: List.filled(fish, Fate.swimming), beaks: List.filled(birds, 0), hatched: fish }
+}
+
+pub fn Stock.is_swimming(self, fish: Int) -> Bool { @fates[fish] == :swimming }
+
+// Returns false if the fish has already been taken, or the bird's beak is full.
+pub fn Stock.seize(edit self, fish: Int, bird: Int) -> Bool {
+  claim result == (old @fates[fish] == :swimming and old @beaks[bird] < full_beak)
+  claim if result { @fates[fish] == :held(bird) } else { identical(self, old self) }
+  claim every other in 0..@fates.size { other == fish or @fates[other] == (old @fates)[other] }
+
+  if not @is_swimming(fish) or @beaks[bird] == full_beak { return false }
+  @fates[fish] = :held(bird)
+  @beaks[bird] += 1
+  true
+}
+
+// The bird eats all that it holds.
+pub fn Stock.swallow(edit self, bird: Int) {
+  claim @eaten == old @eaten + old @beaks[bird]
+  claim @fates == (old @fates).map(fate => if fate == :held(bird) { Fate.eaten } else { fate })
+
+  @fates = @fates.map(fate => if fate == :held(bird) { Fate.eaten } else { fate })
+  @eaten += @beaks[bird]
+  @beaks[bird] = 0
+}
+
+// Gives the number of a fish that has been eaten to a new one.
+pub fn Stock.hatch(edit self, fish: Int) {
+  require @fates[fish] == :eaten
+  claim @is_swimming(fish) and @hatched == old @hatched + 1
+
+  @fates[fish] = :swimming
+  @hatched += 1
+}
