@@ -1,0 +1,27 @@
+import test_tabs { BrowserTab, TestColor, css, open_blank_tab, open_tab, wait }
+
+with test_tabs
+
+fn open_sea() -> BrowserTab {
+  tab = open_blank_tab()
+  tab.add_gpu()
+  tab.resize(640, 400)
+  tab.visit("/")
+  wait(50ms)
+  tab
+}
+
+fn brightness(color: TestColor) -> Int { color.r + color.g + color.b }
+
+test "the sea falls away into darkness under a bright sky" {
+  tab = open_sea()
+  levels = [60.0, 100.0, 200.0, 395.0].map(y => brightness(tab.color_at(css("canvas"), 5.0, y)))
+  expect levels[0] > levels[1] > levels[2] > levels[3]
+  expect levels[0] > 300 and levels[3] < 50
+}
+
+test "a browser without WebGPU is told so" {
+  tab = open_tab("/")
+  wait(50ms)
+  expect tab.is_visible("This page needs WebGPU.")
+}

@@ -1,0 +1,22 @@
+// Draws the world, from back to front.
+import browser
+import graphics as g
+import shading { Camera2d, Rgb, black, sqrt, vec2 }
+import ../world { World }
+import ./scene { Scene, cell_random }
+import ./water
+
+pub fn draw(canvas: HTMLCanvasElement, world: World, view: Camera2d) {
+  frame = g.Frame.new(canvas)
+  scene = Scene(world.time(), view, view.size.y / F32(frame.height), world.width)
+  frame.render_to_screen(black, (edit pass) => {
+    pass.camera = view
+    pass.fill(pixel => dithered(water.backdrop(pixel.position_2d(), scene), pixel))
+  })
+}
+
+// A little grain hides the bands that a screen would show in so dark a gradient.
+fn dithered(color: Rgb, pixel: g.Fragment) -> Rgb {
+  grain = cell_random(vec2(pixel.x, pixel.y) * 0.137) - 0.5
+  color.map(level => level + sqrt(max(level, 0)) * grain * 0.008)
+}
