@@ -25,3 +25,16 @@ test "a browser without WebGPU is told so" {
   wait(50ms)
   expect tab.is_visible("This page needs WebGPU.")
 }
+
+// Whether any of a row of pixels, which runs to the right from this one, has a color that's wanted.
+fn row_has(tab: BrowserTab, x: F64, y: F64, is_wanted: fn(TestColor) -> Bool) -> Bool {
+  any step in 0..24 { is_wanted(tab.color_at(css("canvas"), x + F64(step), y)) }
+}
+
+fn is_golden(color: TestColor) -> Bool { color.r > 80 and color.r > color.b }
+
+test "a school of golden fish hangs at its depth" {
+  tab = open_sea()
+  expect row_has(tab, 308.0, 280.0, is_golden)
+  expect not row_has(tab, 308.0, 200.0, is_golden)
+}

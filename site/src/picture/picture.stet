@@ -3,6 +3,7 @@ import browser
 import graphics as g
 import shading { Camera2d, Rgb, black, sqrt, vec2 }
 import ../world { World }
+import ./fish
 import ./scene { Scene, cell_random }
 import ./water
 
@@ -12,6 +13,7 @@ pub fn draw(canvas: HTMLCanvasElement, world: World, view: Camera2d) {
   frame.render_to_screen(black, (edit pass) => {
     pass.camera = view
     pass.fill(pixel => dithered(water.backdrop(pixel.position_2d(), scene), pixel))
+    fish.draw(edit pass, world.schools.flat_map(school => school.fish), scene)
   })
 }
 

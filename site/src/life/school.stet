@@ -1,0 +1,91 @@
+// A school of fish, which mills around a wandering center and parts for a hunting bird.
+import math { tau }
+import shading { Vec2, clamp, cos, mix, modulo, saturate, sin, smoothstep, sqrt, vec2 }
+import ./day
+import ./dice { Dice }
+import ./units { tick_seconds }
+
+pub const fish_per_school = 190
+
+// A school can go a little deeper than any bird can chase it.
+const shallowest = 8
+const deepest = 75
+
+// Schools climb this far at night, as the plankton that they eat does.
+const nightly_climb = 11
+
+// `lap` is the angle that a fish has reached on its way around the school, and `radius` and `level`
+// say which ring it swims in. `fright` and `growth` run from 0 to 1.
+pub data Fish {
+  at: Vec2,
+  velocity: Vec2 = Vec2.zero(),
+  lap: F32,
+  radius: F32,
+  level: F32,
+  fright: F32 = 0,
+  growth: F32 = 1,
+}
+
+// `drift` is the direction in which the school is wandering, in radians.
+pub type School { pub readonly center: Vec2, pub readonly fish: List<Fish>, drift: F32, sway: F32 }
+
+pub fn School.new(center: Vec2, edit dice: Dice) -> School {
+  var school = School { center, fish: [], drift: dice.between(0, tau), sway: dice.between(0, tau) }
+  for _ in 0..fish_per_school {
+    level = dice.between(-1, 1)
+    radius = sqrt(dice.between(0.08, 1) * (1.1 - level * level))
+    var fish = Fish { at: center, lap: dice.between(0, tau), radius, level }
+    fish.at += fish.place_in_school(school.sway)
+    school.fish.push(fish)
+  }
+
+  school
+}
+
+// The school is a flattened whirl, seen from the side, which slowly tilts and stretches.
+fn Fish.place_in_school(self, sway: F32) -> Vec2 {
+  x = cos(@lap) * @radius * (8 + sin(sway * 2) * 1.5) + @level * sin(sway * 3) * 2.5
+  y = @level * (3.4 - sin(sway * 2) * 0.7) + sin(@lap) * @radius * 0.9
+  vec2(x, y + x * sin(sway) * 0.22 + sin(x * 0.3 + sway * 5) * 0.7)
+}
+
+pub fn School.move_to(edit self, place: Vec2, sea_width: F32) {
+  @center = vec2(clamp(place.x, 8, sea_width - 8), clamp(place.y, shallowest, deepest))
+}
+
+pub fn School.wander(edit self, time: F32, sea_width: F32, edit dice: Dice) {
+  @drift = modulo(@drift + dice.between(-2, 2) * tick_seconds, tau)
+  var velocity = vec2(cos(@drift) * 0.34, sin(@drift) * 0.12)
+
+  // It turns away from the sides of the sea, and over some minutes returns from the extremes of
+  // depth.
+  velocity.x += smoothstep(24, 8, @center.x) * 0.4 - smoothstep(24, 8, sea_width - @center.x) * 0.4
+  velocity.y += smoothstep(18, 6, @center.y) * 0.15 - smoothstep(48, 70, @center.y) * 0.15
+  climb = (day.daylight(time) - day.daylight(time + 1)) * nightly_climb
+  @move_to(@center + (velocity - vec2(0, climb)) * tick_seconds, sea_width)
+}
+
+// `birds` has the places of the birds that are under water.
+pub fn School.swim(edit self, birds: [Vec2]) {
+  @sway = modulo(@sway + tick_seconds * 0.09, tau)
+  threats = birds.filter(bird => (bird - @center).length() < 16)
+  for edit fish in @fish { fish.swim(@center + fish.place_in_school(@sway), threats) }
+}
+
+fn Fish.swim(edit self, goal: Vec2, threats: [Vec2]) {
+  var escape = Vec2.zero()
+  for threat in threats {
+    away = @at - threat
+    if away.length_squared() < 16 { escape += away.normalize_or_zero() * (1 - away.length() / 4) }
+  }
+
+  // The inner fish are the keenest to keep up, so a school that is dragged draws out into a ribbon.
+  to_goal = goal - @at
+  wanted = to_goal * (mix(2.6, 1.1, @radius) / (1 + to_goal.length() * 0.05))
+  @velocity += ((wanted - @velocity) * 5 + escape * 62) * tick_seconds
+  @at += @velocity * tick_seconds
+  @at.y = max(@at.y, 3)
+  @lap = modulo(@lap + mix(0.62, 0.36, @radius) * tick_seconds, tau)
+  @fright = max(@fright - tick_seconds * 1.5, saturate(escape.length() * 1.6))
+  @growth = min(@growth + tick_seconds * 0.3, 1)
+}
