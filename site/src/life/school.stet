@@ -53,6 +53,9 @@ pub fn School.move_to(edit self, place: Vec2, sea_width: F32) {
   @center = vec2(clamp(place.x, 8, sea_width - 8), clamp(place.y, shallowest, deepest))
 }
 
+// A hatchling starts as a speck, in the place of a fish that was eaten.
+pub fn School.hatch(edit self, fish: Int) { @fish[fish].growth = 0 }
+
 pub fn School.wander(edit self, time: F32, sea_width: F32, edit dice: Dice) {
   @drift = modulo(@drift + dice.between(-2, 2) * tick_seconds, tau)
   var velocity = vec2(cos(@drift) * 0.34, sin(@drift) * 0.12)

@@ -13,7 +13,7 @@ pub fn draw(canvas: HTMLCanvasElement, world: World, view: Camera2d) {
   frame.render_to_screen(black, (edit pass) => {
     pass.camera = view
     pass.fill(pixel => dithered(water.backdrop(pixel.position_2d(), scene), pixel))
-    fish.draw(edit pass, world.schools.flat_map(school => school.fish), scene)
+    fish.draw(edit pass, world.shoals.swimming(), scene)
   })
 }
 
