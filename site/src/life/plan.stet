@@ -1,0 +1,34 @@
+// Where a bird means to dive next, and why. A bird never knows where the schools are. It knows
+// where it last caught a fish, and which of the birds around it have come up with a full beak.
+import shading { Vec2, clamp, vec2 }
+import ./dice { Dice }
+
+// A bird can make out a beak from this many meters away.
+const neighborhood = 34
+
+pub type Source = probe | own_catch | neighbor(bird: Int)
+pub data Plan { place: Vec2, source: Source }
+
+// A bird that is resting at `x` with a full beak.
+pub data Success { bird: Int, x: F32, caught_at: Vec2 }
+
+// A guess, at any depth, and not far from the bird.
+pub fn Plan.probe(x: F32, sea_width: F32, edit dice: Dice) -> Plan {
+  place = vec2(clamp(x + dice.between(-26, 26), 6, sea_width - 6), dice.between(14, 66))
+  Plan { place, source: :probe }
+}
+
+// A bird goes back to where it has just caught something, and otherwise tries somewhere new.
+pub fn Plan.after_dive(last_catch: Vec2?, x: F32, sea_width: F32, edit dice: Dice) -> Plan {
+  place = last_catch else return Plan.probe(x, sea_width, edit dice)
+  Plan { place, source: :own_catch }
+}
+
+// Copies the nearest successful neighbor, if there is one. It's only a rough copy, since the bird
+// has to judge the depth by how long that neighbor was gone.
+pub fn Plan.copied(x: F32, successes: [Success], edit dice: Dice) -> Plan? {
+  nearest = try successes.min_by(success => (success.x - x).abs())
+  if (nearest.x - x).abs() > neighborhood { return none }
+  error = vec2(dice.between(-4, 4), dice.between(-3, 3))
+  Plan { place: nearest.caught_at + error, source: :neighbor(nearest.bird) }
+}
