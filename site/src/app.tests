@@ -35,6 +35,6 @@ fn is_golden(color: TestColor) -> Bool { color.r > 80 and color.r > color.b }
 
 test "a school of golden fish hangs at its depth" {
   tab = open_sea()
-  expect row_has(tab, 228.0, 280.0, is_golden)
+  expect row_has(tab, 228.0, 265.0, is_golden)
   expect not row_has(tab, 228.0, 200.0, is_golden)
 }

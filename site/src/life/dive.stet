@@ -9,7 +9,7 @@ import ./shoals { Prey }
 import ./units { across_at, meters, place_of, spot_at, tick_seconds }
 
 // A bird takes this many seconds to get a grip on one fish before it can strike at another.
-const handling_seconds = 0.75
+const handling_seconds = 0.6
 
 // `heading` is in radians. `caution` is the air that the bird likes to have in hand when it turns,
 // which pays for a graceful curve and for a little ice that it didn't expect. `lean` is the slope

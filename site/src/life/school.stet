@@ -63,7 +63,7 @@ pub fn School.wander(edit self, time: F32, sea_width: F32, edit dice: Dice) {
   // It turns away from the sides of the sea, and over some minutes returns from the extremes of
   // depth.
   velocity.x += smoothstep(24, 8, @center.x) * 0.4 - smoothstep(24, 8, sea_width - @center.x) * 0.4
-  velocity.y += smoothstep(18, 6, @center.y) * 0.15 - smoothstep(48, 70, @center.y) * 0.15
+  velocity.y += smoothstep(18, 6, @center.y) * 0.15 - smoothstep(42, 64, @center.y) * 0.15
   climb = (day.daylight(time) - day.daylight(time + 1)) * nightly_climb
   @move_to(@center + (velocity - vec2(0, climb)) * tick_seconds, sea_width)
 }

@@ -6,11 +6,11 @@ import ./school { Fish, School, fish_per_school }
 import ./units { tick_seconds }
 
 // The schools start at these depths, from left to right. A narrow sea has only the first few.
-const starting_depths: [F32; _] = [27, 52, 38, 20, 46]
+const starting_depths: [F32; _] = [22, 48, 34, 16, 42]
 
 // A fish that has been eaten is replaced after about this long, so a school that is hunted hard
 // grows thin, and one that is left alone recovers.
-const seconds_to_replace = 150
+const seconds_to_replace = 75
 
 // The stock's numbers run through the first school, and then through the second, and so on.
 pub type Shoals { pub readonly schools: List<School>, pub readonly stock: Stock, sea_width: F32 }

@@ -1,0 +1,105 @@
+// One bird's mind, and what it does between dives: it paddles into place and watches its neighbors.
+import math { tau }
+import shading { clamp, mix, modulo, sign }
+import ../rules/diver { Diver, Wish }
+import ../rules/ice { Ice }
+import ../rules/stock { Beakful }
+import ./dice { Dice }
+import ./dive { Dive }
+import ./plan { Plan, Success }
+import ./units { across_at, meters, tick_seconds }
+
+// In meters a second.
+const paddling_speed = 3.4
+
+// `dive` is the one that's under way, or else the latest. `plan_age` and `afloat_for` are in
+// seconds. `facing` runs from -1 for left to 1 for right, and `wingbeat` is an angle.
+pub type Bird {
+  pub readonly plan: Plan,
+  pub readonly plan_age: F32 = 0,
+  pub dive: Dive,
+  pub readonly afloat_for: F32 = 0,
+  pub readonly facing: F32 = 1,
+  pub readonly wingbeat: F32,
+  glide: F32 = 0,
+  is_curious: Bool = false,
+}
+
+pub fn Bird.new(x: F32, sea_width: F32, edit dice: Dice) -> Bird {
+  plan = Plan.probe(x, sea_width, edit dice)
+  Bird { plan, dive: Dive(x, plan.place, edit dice), wingbeat: dice.between(0, tau) }
+}
+
+// The emptier a bird's beak, the likelier it is to care what the others are doing. Some that have
+// nothing still go their own way, which is how the colony finds new schools.
+table curiosity(fish: Beakful) -> F32 {
+  0               => 0.7
+  stock.full_beak => 0
+  else            => 0.3
+}
+
+pub fn Bird.come_up(edit self, x: F32, fish: Beakful, sea_width: F32, edit dice: Dice) {
+  // Now and then a bird that didn't fill its beak thinks that it can do better elsewhere.
+  is_restless = fish < stock.full_beak and dice.chance(0.2)
+  worth_repeating = if is_restless { none } else { @dive.last_catch }
+  (@plan, @plan_age) = (Plan.after_dive(worth_repeating, x, sea_width, edit dice), 0)
+  (@afloat_for, @glide, @is_curious) = (0, 0, dice.chance(curiosity(fish)))
+}
+
+// A curious bird looks around about every two seconds, until it has found someone to copy.
+pub fn Bird.watch(edit self, x: F32, successes: [Success], edit dice: Dice) {
+  if not @is_curious or not dice.chance(tick_seconds / 2) { return }
+  copied = Plan.copied(x, successes, edit dice) else return
+  (@plan, @plan_age, @is_curious) = (copied, 0, false)
+}
+
+// How far the bird still has to go before it's in a good place to dive, with the sign of the way.
+// The deeper its goal, the farther to one side it can start.
+fn Bird.way_to_go(self, x: F32, ice: Ice) -> F32 {
+  to_opening = meters(ice.nearest_opening(across_at(@plan.place.x))) - x
+  is_near = to_opening.abs() < 3 + @plan.place.y * 0.42
+  if is_near and ice.is_open(across_at(x)) { 0 } else { to_opening }
+}
+
+pub fn Bird.is_ready(self, diver: Diver, ice: Ice) -> Bool {
+  diver.can_dive(ice) and @plan_age > 1.5 and @way_to_go(meters(diver.spot.x), ice) == 0
+}
+
+pub fn Bird.plunge(edit self, x: F32, edit dice: Dice) { @dive = Dive(x, @plan.place, edit dice) }
+
+// `jostle` is the push of the birds on either side, in meters a second.
+pub fn Bird.paddle(edit self, x: F32, jostle: F32, ice: Ice, sea_width: F32) -> Wish {
+  way = @way_to_go(x, ice)
+  wanted = if way != 0 { sign(way) * paddling_speed } else { jostle + push_of_ice(x, ice) }
+  @glide = mix(@glide, wanted, tick_seconds * 3)
+  @afloat_for += tick_seconds
+  if @glide.abs() > 0.6 { @face(@glide) }
+  :rest(across_at(clamp(x + @glide * tick_seconds, 2, sea_width - 2)))
+}
+
+// A bird that has nowhere to go keeps a little way off a floe, so that it isn't jostled onto it.
+fn push_of_ice(x: F32, ice: Ice) -> F32 {
+  from_left: F32 = if ice.is_open(across_at(x - 2)) { 0 } else { 3 }
+  from_right: F32 = if ice.is_open(across_at(x + 2)) { 0 } else { 3 }
+  from_left - from_right
+}
+
+fn Bird.face(edit self, way: F32) {
+  @facing = clamp(@facing + sign(way) * tick_seconds * 9, -1, 1)
+}
+
+// Moves the clocks and the wings on. A bird that is coming back is mostly gliding.
+pub fn Bird.pass_time(edit self, diver: Diver) {
+  @plan_age += tick_seconds
+  beats: F32 = match diver.effort {
+    :descending => 2.4
+    :chasing => 3.6
+    :returning => 0.9
+  }
+
+  @wingbeat = modulo(@wingbeat + beats * tau * tick_seconds, tau)
+  across = @dive.heading.cos()
+  if diver.is_under() {
+    @face(if across.abs() > 0.2 { across } else { @facing })
+  }
+}

@@ -1,0 +1,124 @@
+// All the birds. On each tick they make their wishes, the sea grants what it can, and those that
+// are near enough to a fish strike at it.
+import shading { Vec2, mix, sign, smoothstep }
+import ../rules/diver { Wish, full_lungs }
+import ../rules/ice { Ice }
+import ../rules/sea { Sea }
+import ../rules/stock { Stock, full_beak }
+import ./bird { Bird }
+import ./day
+import ./dice { Dice }
+import ./plan { Success }
+import ./shoals { Shoals }
+import ./units { across_at, meters, place_of }
+
+// How near a fish has to be for a bird to seize it, and how far apart birds like to float.
+const reach = 0.8
+const elbow_room = 4.2
+
+// A bird has the same number in `birds`, in the sea and in the stock.
+pub type Colony { pub readonly sea: Sea, pub readonly birds: List<Bird>, sea_width: F32 }
+
+pub fn Colony.new(sea_width: F32, count: Size, edit dice: Dice) -> Colony {
+  var sea = Sea(Ice()), birds = List<Bird>()
+  for k in 0..count {
+    x = sea_width * (F32(k) + 0.5) / F32(count)
+    sea.add_bird(across_at(x), dice.between(0, F32(full_lungs)).to_int_clamped(0, full_lungs))
+    birds.push(Bird(x, sea_width, edit dice))
+  }
+
+  Colony { sea, birds, sea_width }
+}
+
+pub fn Colony.place(self, bird: Int) -> Vec2 { place_of(@sea.divers[bird].spot) }
+
+pub fn Colony.places_under_water(self) -> List<Vec2> {
+  @sea.divers.filter(diver => diver.is_under()).map(diver => place_of(diver.spot))
+}
+
+pub fn Colony.step(edit self, edit shoals: Shoals, time: F32, edit dice: Dice) {
+  successes = @successes(shoals.stock)
+  var wishes = List<Wish>()
+  for bird in 0..@birds.size { wishes.push(@wish(bird, shoals, successes, time, edit dice)) }
+
+  were_under = @sea.divers.map(diver => diver.is_under())
+  @sea.step(wishes)
+  for bird in 0..@birds.size {
+    @follow_through(bird, were_under[bird], edit shoals, edit dice)
+  }
+}
+
+fn Colony.successes(self, stock: Stock) -> List<Success> {
+  var successes = List<Success>()
+  for bird, diver in @sea.divers {
+    if diver.is_under() or stock.beaks[bird] < full_beak { continue }
+    caught_at = @birds[bird].dive.last_catch else panic("a full beak has caught something")
+    successes.push(Success { bird, x: meters(diver.spot.x), caught_at })
+  }
+
+  successes
+}
+
+fn Colony.wish(
+  edit self,
+  number: Int,
+  shoals: Shoals,
+  successes: [Success],
+  time: F32,
+  edit dice: Dice,
+) -> Wish {
+  (diver, at) = (@sea.divers[number], @place(number))
+  if diver.is_under() {
+    prey = shoals.nearest(at, sight(at.y, time))
+    is_full = shoals.stock.beaks[number] == full_beak
+    return @birds[number].dive.wish(diver, @sea.ice, prey, is_full, @sea_width)
+  }
+
+  @birds[number].watch(at.x, successes, edit dice)
+  if not @birds[number].is_ready(diver, @sea.ice) {
+    jostle = @jostle(number)
+    return @birds[number].paddle(at.x, jostle, @sea.ice, @sea_width)
+  }
+
+  @birds[number].plunge(at.x, edit dice)
+  @birds[number].dive.wish(diver, @sea.ice, none, false, @sea_width)
+}
+
+// How far a bird can see, which is less in the deep and at night.
+fn sight(depth: F32, time: F32) -> F32 {
+  mix(7, 4.5, smoothstep(10, 70, depth)) * mix(0.75, 1, day.daylight(time))
+}
+
+// Two birds in the very same place part by their numbers.
+fn Colony.jostle(self, number: Int) -> F32 {
+  var push: F32 = 0
+  for other, diver in @sea.divers {
+    if other == number or diver.is_under() { continue }
+    gap = @place(number).x - meters(diver.spot.x)
+    push += sign(if gap == 0 { F32(number - other) } else { gap })
+      * smoothstep(elbow_room, 0, gap.abs())
+  }
+
+  push * 2.4
+}
+
+// A bird shows off its catch for the whole of its rest, and swallows it as it dives again.
+fn Colony.follow_through(
+  edit self,
+  number: Int,
+  was_under: Bool,
+  edit shoals: Shoals,
+  edit dice: Dice,
+) {
+  (diver, at) = (@sea.divers[number], @place(number))
+  edit bird = @birds[number]
+  bird.pass_time(diver)
+  if diver.is_under() and not was_under {
+    shoals.swallow(number)
+  } else if was_under and not diver.is_under() {
+    bird.come_up(at.x, shoals.stock.beaks[number], @sea_width, edit dice)
+  } else if diver.is_under() and diver.effort == :chasing and bird.dive.can_strike() {
+    prey = shoals.nearest(at, reach) else return
+    if shoals.seize(prey, number) { bird.dive.note_catch(prey.at) }
+  }
+}
