@@ -38,3 +38,11 @@ test "a school of golden fish hangs at its depth" {
   expect row_has(tab, 228.0, 265.0, is_golden)
   expect not row_has(tab, 228.0, 200.0, is_golden)
 }
+
+fn is_black(color: TestColor) -> Bool { brightness(color) < 130 }
+
+test "a line of black-backed birds floats on the surface" {
+  tab = open_sea()
+  expect row_has(tab, 100.0, 77.0, is_black) and row_has(tab, 500.0, 77.0, is_black)
+  expect not row_has(tab, 100.0, 68.0, is_black)
+}

@@ -3,6 +3,7 @@ import browser
 import graphics as g
 import shading { Camera2d, Rgb, black, sqrt, vec2 }
 import ../world { World }
+import ./birds
 import ./fish
 import ./scene { Scene, cell_random }
 import ./water
@@ -14,6 +15,7 @@ pub fn draw(canvas: HTMLCanvasElement, world: World, view: Camera2d) {
     pass.camera = view
     pass.fill(pixel => dithered(water.backdrop(pixel.position_2d(), scene), pixel))
     fish.draw(edit pass, world.shoals.swimming(), scene)
+    birds.draw(edit pass, world, scene)
   })
 }
 
