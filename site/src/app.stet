@@ -31,7 +31,7 @@ fn fit_to_window(canvas: HTMLCanvasElement) -> F32 {
 task play {
   run while @has_gpu == true and @screen is some(canvas)
 
-  var world = World(camera.sea_width_for(fit_to_window(canvas)))
+  var world = World.under_way(camera.sea_width_for(fit_to_window(canvas)))
   var last_frame = await Window.next_frame(), ticks_due = 0.25
   loop {
     now = await Window.next_frame()

@@ -1,48 +1,55 @@
-import test_tabs { BrowserTab, TestColor, css, open_blank_tab, open_tab, wait }
+import shading { vec2 }
+import test_tabs { open_tab, wait }
+import ./looking {
+  is_in_clear_water, brightness, is_black, is_golden, is_silver, is_white, open_sea,
+}
 
 with test_tabs
 
-fn open_sea() -> BrowserTab {
-  tab = open_blank_tab()
-  tab.add_gpu()
-  tab.resize(640, 400)
-  tab.visit("/")
-  wait(50ms)
-  tab
-}
-
-fn brightness(color: TestColor) -> Int { color.r + color.g + color.b }
-
 test "the sea falls away into darkness under a bright sky" {
-  tab = open_sea()
-  levels = [60.0, 100.0, 200.0, 395.0].map(y => brightness(tab.color_at(css("canvas"), 5.0, y)))
+  set_time_limit(120s)
+  sea = open_sea()
+  levels = [F32(-10), 5, 30, 80].map(depth => brightness(sea.color(vec2(0.3, depth))))
   expect levels[0] > levels[1] > levels[2] > levels[3]
   expect levels[0] > 300 and levels[3] < 50
+}
+
+test "each school shows as golden fish" {
+  set_time_limit(120s)
+  sea = open_sea()
+  for school in sea.twin.shoals.schools {
+    expect sea.shows(school.center, 4, is_golden)
+    expect not sea.shows(vec2(school.center.x, 78), 4, is_golden)
+  }
+}
+
+test "resting birds show their black backs, and divers their white fronts" {
+  set_time_limit(120s)
+  sea = open_sea()
+  places = List.filled_by(sea.twin.colony.birds.size, bird => sea.twin.colony.place(bird))
+  for place in places.filter(place => place.y == 0)[..5] {
+    expect sea.shows(place - vec2(0, 0.6), 0.5, is_black)
+    expect not sea.shows(place - vec2(0, 3.5), 0.5, is_black)
+  }
+
+  for place in places.filter(place => place.y > 5)[..5] { expect sea.shows(place, 0.6, is_white) }
+}
+
+test "silver tracks hang where the birds have been, and nowhere else" {
+  set_time_limit(120s)
+  sea = open_sea()
+  recent = sea.twin.curtain.strands.filter(
+    strand => 33 < strand.born < 34 and strand.to.y > 5 and is_in_clear_water(strand.to, sea.twin)
+  )
+  for k in 0..6 {
+    expect sea.shows(recent[k * recent.size / 6].to, 0.3, is_silver)
+  }
+
+  expect not sea.shows(vec2(80, 78), 3, is_silver)
 }
 
 test "a browser without WebGPU is told so" {
   tab = open_tab("/")
   wait(50ms)
   expect tab.is_visible("This page needs WebGPU.")
-}
-
-// Whether any of a row of pixels, which runs to the right from this one, has a color that's wanted.
-fn row_has(tab: BrowserTab, x: F64, y: F64, is_wanted: fn(TestColor) -> Bool) -> Bool {
-  any step in 0..24 { is_wanted(tab.color_at(css("canvas"), x + F64(step), y)) }
-}
-
-fn is_golden(color: TestColor) -> Bool { color.r > 80 and color.r > color.b }
-
-test "a school of golden fish hangs at its depth" {
-  tab = open_sea()
-  expect row_has(tab, 228.0, 265.0, is_golden)
-  expect not row_has(tab, 228.0, 200.0, is_golden)
-}
-
-fn is_black(color: TestColor) -> Bool { brightness(color) < 130 }
-
-test "a line of black-backed birds floats on the surface" {
-  tab = open_sea()
-  expect row_has(tab, 100.0, 77.0, is_black) and row_has(tab, 500.0, 77.0, is_black)
-  expect not row_has(tab, 100.0, 68.0, is_black)
 }

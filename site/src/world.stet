@@ -1,8 +1,9 @@
 // Everything that lives in the sea, and the order in which it moves.
 import ./life/colony { Colony }
+import ./life/curtain { Curtain }
 import ./life/dice { Dice }
 import ./life/shoals { Shoals }
-import ./life/units { tick_seconds }
+import ./life/units { tick_seconds, ticks_per_second }
 
 const meters_per_bird = 4.6
 
@@ -11,6 +12,7 @@ pub type World {
   pub readonly width: F32,
   pub readonly shoals: Shoals,
   pub readonly colony: Colony,
+  pub readonly curtain: Curtain,
   pub readonly ticks: Int = 0,
   dice: Dice,
 }
@@ -20,7 +22,14 @@ pub fn World.new(width: F32, seed: u32 = 1) -> World {
   birds = (width / meters_per_bird).to_int_clamped(1, 60)
   shoals = Shoals(width, birds, edit dice)
   colony = Colony(width, birds, edit dice)
-  World { width, shoals, colony, dice }
+  World { width, shoals, colony, curtain: Curtain(birds), dice }
+}
+
+// A world that has been running for long enough to have hung its first curtain.
+pub fn World.under_way(width: F32) -> World {
+  var world = World(width)
+  for _ in 0..35 * ticks_per_second { world.step() }
+  world
 }
 
 pub fn World.time(self) -> F32 { F32(@ticks) * tick_seconds }
@@ -29,5 +38,6 @@ pub fn World.step(edit self) {
   @ticks += 1
   time = @time()
   @shoals.step(time, @colony.places_under_water(), edit @dice)
-  @colony.step(edit @shoals, time, edit @dice)
+  events = @colony.step(edit @shoals, time, edit @dice)
+  @curtain.record(@colony, events, @ticks)
 }

@@ -29,14 +29,14 @@ test "the birds learn where the fish are, and learn again when they are moved de
   expect deep.size > 12 and 44 < median(deep) < 56
 }
 
-test "birds only copy a neighbor whose beak is full, and never when their own is" {
+test "birds only copy a neighbor whose beak is fuller than their own" {
   var world = World(90), copies = 0
   for _ in 0..120 * 60 {
     (beaks, plans) = (copy world.shoals.stock.beaks, world.colony.birds.map(bird => bird.plan))
     world.step()
     for number, bird in world.colony.birds {
       if bird.plan != plans[number] and bird.plan.source is :neighbor(other) {
-        expect beaks[other] == 3 and beaks[number] < 3
+        expect beaks[other] > beaks[number]
         expect (world.colony.place(other) - world.colony.place(number)).length() < 35
         copies += 1
       }

@@ -7,7 +7,7 @@ import ../rules/stock { Beakful }
 import ./dice { Dice }
 import ./dive { Dive }
 import ./plan { Plan, Success }
-import ./units { across_at, meters, tick_seconds }
+import ./units { across_at, margin, meters, tick_seconds }
 
 // In meters a second.
 const paddling_speed = 3.4
@@ -47,9 +47,9 @@ pub fn Bird.come_up(edit self, x: F32, fish: Beakful, sea_width: F32, edit dice:
 }
 
 // A curious bird looks around about every two seconds, until it has found someone to copy.
-pub fn Bird.watch(edit self, x: F32, successes: [Success], edit dice: Dice) {
+pub fn Bird.watch(edit self, x: F32, fish: Beakful, successes: [Success], edit dice: Dice) {
   if not @is_curious or not dice.chance(tick_seconds / 2) { return }
-  copied = Plan.copied(x, successes, edit dice) else return
+  copied = Plan.copied(x, fish, successes, edit dice) else return
   (@plan, @plan_age, @is_curious) = (copied, 0, false)
 }
 
@@ -74,7 +74,7 @@ pub fn Bird.paddle(edit self, x: F32, jostle: F32, ice: Ice, sea_width: F32) -> 
   @glide = mix(@glide, wanted, tick_seconds * 3)
   @afloat_for += tick_seconds
   if @glide.abs() > 0.6 { @face(@glide) }
-  :rest(across_at(clamp(x + @glide * tick_seconds, 2, sea_width - 2)))
+  :rest(across_at(clamp(x + @glide * tick_seconds, margin, sea_width - margin)))
 }
 
 // A bird that has nowhere to go keeps a little way off a floe, so that it isn't jostled onto it.

@@ -16,6 +16,9 @@ import ./units { across_at, meters, place_of }
 const reach = 0.8
 const elbow_room = 4.2
 
+// Something that leaves a trace in the water.
+pub type Event = caught(at: Vec2) | splashed(at: Vec2)
+
 // A bird has the same number in `birds`, in the sea and in the stock.
 pub type Colony { pub readonly sea: Sea, pub readonly birds: List<Bird>, sea_width: F32 }
 
@@ -36,24 +39,30 @@ pub fn Colony.places_under_water(self) -> List<Vec2> {
   @sea.divers.filter(diver => diver.is_under()).map(diver => place_of(diver.spot))
 }
 
-pub fn Colony.step(edit self, edit shoals: Shoals, time: F32, edit dice: Dice) {
+pub fn Colony.step(edit self, edit shoals: Shoals, time: F32, edit dice: Dice) -> List<Event> {
   successes = @successes(shoals.stock)
   var wishes = List<Wish>()
   for bird in 0..@birds.size { wishes.push(@wish(bird, shoals, successes, time, edit dice)) }
 
   were_under = @sea.divers.map(diver => diver.is_under())
   @sea.step(wishes)
+  var events = List<Event>()
   for bird in 0..@birds.size {
-    @follow_through(bird, were_under[bird], edit shoals, edit dice)
+    if @follow_through(bird, were_under[bird], edit shoals, edit dice) is some(event) {
+      events.push(event)
+    }
   }
+
+  events
 }
 
 fn Colony.successes(self, stock: Stock) -> List<Success> {
   var successes = List<Success>()
   for bird, diver in @sea.divers {
-    if diver.is_under() or stock.beaks[bird] < full_beak { continue }
-    caught_at = @birds[bird].dive.last_catch else panic("a full beak has caught something")
-    successes.push(Success { bird, x: meters(diver.spot.x), caught_at })
+    fish = stock.beaks[bird]
+    if diver.is_under() or fish == 0 { continue }
+    caught_at = @birds[bird].dive.last_catch else panic("the fish came from somewhere")
+    successes.push(Success { bird, x: meters(diver.spot.x), fish, caught_at })
   }
 
   successes
@@ -67,14 +76,13 @@ fn Colony.wish(
   time: F32,
   edit dice: Dice,
 ) -> Wish {
-  (diver, at) = (@sea.divers[number], @place(number))
+  (diver, at, fish) = (@sea.divers[number], @place(number), shoals.stock.beaks[number])
   if diver.is_under() {
     prey = shoals.nearest(at, sight(at.y, time))
-    is_full = shoals.stock.beaks[number] == full_beak
-    return @birds[number].dive.wish(diver, @sea.ice, prey, is_full, @sea_width)
+    return @birds[number].dive.wish(diver, @sea.ice, prey, fish == full_beak, @sea_width)
   }
 
-  @birds[number].watch(at.x, successes, edit dice)
+  @birds[number].watch(at.x, fish, successes, edit dice)
   if not @birds[number].is_ready(diver, @sea.ice) {
     jostle = @jostle(number)
     return @birds[number].paddle(at.x, jostle, @sea.ice, @sea_width)
@@ -86,7 +94,7 @@ fn Colony.wish(
 
 // How far a bird can see, which is less in the deep and at night.
 fn sight(depth: F32, time: F32) -> F32 {
-  mix(7, 4.5, smoothstep(10, 70, depth)) * mix(0.75, 1, day.daylight(time))
+  mix(8, 6, smoothstep(10, 70, depth)) * mix(0.75, 1, day.daylight(time))
 }
 
 // Two birds in the very same place part by their numbers.
@@ -109,16 +117,23 @@ fn Colony.follow_through(
   was_under: Bool,
   edit shoals: Shoals,
   edit dice: Dice,
-) {
+) -> Event? {
   (diver, at) = (@sea.divers[number], @place(number))
   edit bird = @birds[number]
   bird.pass_time(diver)
-  if diver.is_under() and not was_under {
-    shoals.swallow(number)
-  } else if was_under and not diver.is_under() {
-    bird.come_up(at.x, shoals.stock.beaks[number], @sea_width, edit dice)
-  } else if diver.is_under() and diver.effort == :chasing and bird.dive.can_strike() {
-    prey = shoals.nearest(at, reach) else return
-    if shoals.seize(prey, number) { bird.dive.note_catch(prey.at) }
+  if diver.is_under() != was_under {
+    if was_under {
+      bird.come_up(at.x, shoals.stock.beaks[number], @sea_width, edit dice)
+    } else {
+      shoals.swallow(number)
+    }
+
+    return :splashed(at)
   }
+
+  if not (diver.is_under() and diver.effort == :chasing and bird.dive.can_strike()) { return none }
+  prey = try shoals.nearest(at, reach)
+  if not shoals.seize(prey, number) { return none }
+  bird.dive.note_catch(prey.at)
+  :caught(prey.at)
 }

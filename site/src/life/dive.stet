@@ -6,7 +6,7 @@ import ../rules/diver { Diver, Effort, Spot, Wish, air_to_return, is_water }
 import ../rules/ice { Ice, draft }
 import ./dice { Dice }
 import ./shoals { Prey }
-import ./units { across_at, meters, place_of, spot_at, tick_seconds }
+import ./units { across_at, margin, meters, place_of, spot_at, tick_seconds }
 
 // A bird takes this many seconds to get a grip on one fish before it can strike at another.
 const handling_seconds = 0.6
@@ -61,7 +61,10 @@ pub fn Dive.wish(
   if effort == :chasing and prey is none { @patience -= tick_seconds }
   @turn_toward(course, turning_rate(effort))
   next = at + direction(@heading) * (speed(effort) * tick_seconds)
-  :swim(around_ice(diver.spot, spot_at(vec2(clamp(next.x, 1, sea_width - 1), next.y)), ice), effort)
+  :swim(
+    around_ice(diver.spot, spot_at(vec2(clamp(next.x, margin, sea_width - margin), next.y)), ice),
+    effort,
+  )
 }
 
 // In meters a second.
@@ -110,7 +113,7 @@ fn Dive.course_home(self, diver: Diver, ice: Ice, sea_width: F32) -> Vec2 {
 
   // In open water it slants off to one side, for as long as it has the air and the room.
   ahead = at.x + sign(@lean) * 4
-  has_room = 0 < ahead < sea_width and ice.is_open(across_at(ahead))
+  has_room = margin < ahead < sea_width - margin and ice.is_open(across_at(ahead))
   slack = smoothstep(50, 700, F32(spare_air(diver, ice)))
   vec2(if has_room { @lean * slack * smoothstep(-6, 30, at.y) } else { 0 }, -1)
 }

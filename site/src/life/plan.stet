@@ -1,5 +1,5 @@
 // Where a bird means to dive next, and why. A bird never knows where the schools are. It knows
-// where it last caught a fish, and which of the birds around it have come up with a full beak.
+// where it last caught a fish, and how full the beaks of the birds around it are.
 import shading { Vec2, clamp, vec2 }
 import ./dice { Dice }
 
@@ -9,12 +9,12 @@ const neighborhood = 34
 pub type Source = probe | own_catch | neighbor(bird: Int)
 pub data Plan { place: Vec2, source: Source }
 
-// A bird that is resting at `x` with a full beak.
-pub data Success { bird: Int, x: F32, caught_at: Vec2 }
+// A bird that is resting at `x` with fish in its beak.
+pub data Success { bird: Int, x: F32, fish: Int, caught_at: Vec2 }
 
 // A guess, at any depth, and not far from the bird.
 pub fn Plan.probe(x: F32, sea_width: F32, edit dice: Dice) -> Plan {
-  place = vec2(clamp(x + dice.between(-26, 26), 6, sea_width - 6), dice.between(14, 66))
+  place = vec2(clamp(x + dice.between(-26, 26), 10, sea_width - 10), dice.between(14, 66))
   Plan { place, source: :probe }
 }
 
@@ -24,11 +24,11 @@ pub fn Plan.after_dive(last_catch: Vec2?, x: F32, sea_width: F32, edit dice: Dic
   Plan { place, source: :own_catch }
 }
 
-// Copies the nearest successful neighbor, if there is one. It's only a rough copy, since the bird
-// has to judge the depth by how long that neighbor was gone.
-pub fn Plan.copied(x: F32, successes: [Success], edit dice: Dice) -> Plan? {
-  nearest = try successes.min_by(success => (success.x - x).abs())
-  if (nearest.x - x).abs() > neighborhood { return none }
+// Copies the neighbor with the fullest beak, if that has more than the bird's own `fish`. It's only
+// a rough copy, since the bird has to judge the depth by how long that neighbor was gone.
+pub fn Plan.copied(x: F32, fish: Int, successes: [Success], edit dice: Dice) -> Plan? {
+  better = successes.filter(other => other.fish > fish and (other.x - x).abs() <= neighborhood)
+  best = try better.min_by(other => (-other.fish, (other.x - x).abs()))
   error = vec2(dice.between(-4, 4), dice.between(-3, 3))
-  Plan { place: nearest.caught_at + error, source: :neighbor(nearest.bird) }
+  Plan { place: best.caught_at + error, source: :neighbor(best.bird) }
 }

@@ -7,19 +7,22 @@ test "a bird goes back to its last catch" {
 test "birds that caught nothing probe shallow and deep, inside the sea" {
   var dice = Dice(1), plans = List<Plan>()
   for _ in 0..50 { plans.push(Plan.after_dive(none, 2, 100, edit dice)) }
-  expect plans.all(plan => plan.source == :probe and 6 <= plan.place.x <= 28)
+  expect plans.all(plan => plan.source == :probe and 10 <= plan.place.x <= 28)
   expect plans.any(plan => plan.place.y < 20) and plans.any(plan => plan.place.y > 60)
 }
 
-test "a bird copies the nearest full beak, but can't see one that is far away" (seed: u32) {
+test "a bird copies the fullest beak that it can see, if that beats its own" (seed: u32) {
   var dice = Dice(seed)
   successes = [
-    Success { bird: 4, x: 20, caught_at: vec2(15, 20) },
-    Success { bird: 7, x: 55, caught_at: vec2(60, 50) },
+    Success { bird: 2, x: 44, fish: 1, caught_at: vec2(40, 30) },
+    Success { bird: 4, x: 20, fish: 2, caught_at: vec2(15, 20) },
+    Success { bird: 7, x: 55, fish: 2, caught_at: vec2(60, 50) },
+    Success { bird: 9, x: 5, fish: 3, caught_at: vec2(10, 10) },
   ]
 
-  plan = Plan.copied(45, successes, edit dice) else panic("both are neighbors")
+  plan = Plan.copied(45, 0, successes, edit dice) else panic("three of them are neighbors")
   expect plan.source == :neighbor(7) and (plan.place - vec2(60, 50)).length() <= 5
-  expect Plan.copied(90, successes, edit dice) is none
-  expect Plan.copied(45, [], edit dice) is none
+  expect Plan.copied(45, 2, successes, edit dice) is none
+  expect Plan.copied(90, 0, successes, edit dice) is none
+  expect Plan.copied(45, 0, [], edit dice) is none
 }

@@ -1,6 +1,6 @@
 // A school of fish, which mills around a wandering center and parts for a hunting bird.
 import math { tau }
-import shading { Vec2, clamp, cos, mix, modulo, saturate, sin, smoothstep, sqrt, vec2 }
+import shading { Vec2, clamp, cos, mix, modulo, saturate, sin, sqrt, vec2 }
 import ./day
 import ./dice { Dice }
 import ./units { tick_seconds }
@@ -26,11 +26,26 @@ pub data Fish {
   growth: F32 = 1,
 }
 
-// `drift` is the direction in which the school is wandering, in radians.
-pub type School { pub readonly center: Vec2, pub readonly fish: List<Fish>, drift: F32, sway: F32 }
+// `home_x` is the part of the sea that the school keeps to, and `drift` is the direction in which
+// it's wandering, in radians. `alarm` runs from 0 to 1, and is how much it has been hunted lately.
+pub type School {
+  pub readonly center: Vec2,
+  pub readonly fish: List<Fish>,
+  home_x: F32,
+  drift: F32,
+  sway: F32,
+  alarm: F32 = 0,
+}
 
 pub fn School.new(center: Vec2, edit dice: Dice) -> School {
-  var school = School { center, fish: [], drift: dice.between(0, tau), sway: dice.between(0, tau) }
+  var school = School {
+    center,
+    fish: [],
+    home_x: center.x,
+    drift: dice.between(0, tau),
+    sway: dice.between(0, tau),
+  }
+
   for _ in 0..fish_per_school {
     level = dice.between(-1, 1)
     radius = sqrt(dice.between(0.08, 1) * (1.1 - level * level))
@@ -50,7 +65,12 @@ fn Fish.place_in_school(self, sway: F32) -> Vec2 {
 }
 
 pub fn School.move_to(edit self, place: Vec2, sea_width: F32) {
-  @center = vec2(clamp(place.x, 8, sea_width - 8), clamp(place.y, shallowest, deepest))
+  @center = within_bounds(place, sea_width)
+  @home_x = @center.x
+}
+
+fn within_bounds(place: Vec2, sea_width: F32) -> Vec2 {
+  vec2(clamp(place.x, 8, sea_width - 8), clamp(place.y, shallowest, deepest))
 }
 
 // A hatchling starts as a speck, in the place of a fish that was eaten.
@@ -58,20 +78,19 @@ pub fn School.hatch(edit self, fish: Int) { @fish[fish].growth = 0 }
 
 pub fn School.wander(edit self, time: F32, sea_width: F32, edit dice: Dice) {
   @drift = modulo(@drift + dice.between(-2, 2) * tick_seconds, tau)
-  var velocity = vec2(cos(@drift) * 0.34, sin(@drift) * 0.12)
+  roaming = vec2(cos(@drift) * 0.3 + (@home_x - @center.x) * 0.025, sin(@drift) * 0.05)
 
-  // It turns away from the sides of the sea, and over some minutes returns from the extremes of
-  // depth.
-  velocity.x += smoothstep(24, 8, @center.x) * 0.4 - smoothstep(24, 8, sea_width - @center.x) * 0.4
-  velocity.y += smoothstep(18, 6, @center.y) * 0.15 - smoothstep(42, 64, @center.y) * 0.15
+  // A school sinks while it's hunted, and comes back up toward the light once it's left in peace.
+  sinking = clamp((mix(22, 64, @alarm) - @center.y) * 0.01, -0.16, 0.16)
   climb = (day.daylight(time) - day.daylight(time + 1)) * nightly_climb
-  @move_to(@center + (velocity - vec2(0, climb)) * tick_seconds, sea_width)
+  @center = within_bounds(@center + (roaming + vec2(0, sinking - climb)) * tick_seconds, sea_width)
 }
 
 // `birds` has the places of the birds that are under water.
 pub fn School.swim(edit self, birds: [Vec2]) {
   @sway = modulo(@sway + tick_seconds * 0.09, tau)
   threats = birds.filter(bird => (bird - @center).length() < 16)
+  @alarm = mix(@alarm, saturate(F32(threats.size) / 4), tick_seconds / 20)
   for edit fish in @fish { fish.swim(@center + fish.place_in_school(@sway), threats) }
 }
 

@@ -34,7 +34,19 @@ test "the fish make room around a bird" {
 }
 
 test "a school climbs as night falls" {
-  var school = school_at(vec2(50, 40)), dice = Dice(1)
-  for tick in 130 * 60..190 * 60 { school.wander(F32(tick) / 60, 100, edit dice) }
-  expect school.center.y < 36
+  var school = school_at(vec2(50, 22)), dice = Dice(1)
+  for tick in 150 * 60..210 * 60 { school.wander(F32(tick) / 60, 100, edit dice) }
+  expect school.center.y < 18
+}
+
+test "a hunted school sinks, and one that is left alone rises" {
+  var hunted = school_at(vec2(50, 35)), calm = school_at(vec2(50, 35)), dice = Dice(1)
+  for _ in 0..60 * 60 {
+    hunted.swim(List.filled(4, hunted.center))
+    calm.swim([])
+    hunted.wander(80, 100, edit dice)
+    calm.wander(80, 100, edit dice)
+  }
+
+  expect hunted.center.y > 39 and calm.center.y < 31
 }

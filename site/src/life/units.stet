@@ -6,6 +6,9 @@ import ../rules/ice { Across, widest_sea }
 pub const ticks_per_second = 60
 pub const tick_seconds: F32 = 1.0 / 60.0
 
+// Birds keep this many meters from the sides of the sea.
+pub const margin = 2
+
 pub fn meters(centimeters: Int) -> F32 { F32(centimeters) / 100 }
 
 pub fn place_of(spot: Spot) -> Vec2 { vec2(meters(spot.x), meters(spot.depth)) }

@@ -4,6 +4,7 @@ import graphics as g
 import shading { Camera2d, Rgb, black, sqrt, vec2 }
 import ../world { World }
 import ./birds
+import ./bubbles
 import ./fish
 import ./scene { Scene, cell_random }
 import ./water
@@ -14,6 +15,7 @@ pub fn draw(canvas: HTMLCanvasElement, world: World, view: Camera2d) {
   frame.render_to_screen(black, (edit pass) => {
     pass.camera = view
     pass.fill(pixel => dithered(water.backdrop(pixel.position_2d(), scene), pixel))
+    bubbles.draw(edit pass, world.curtain, scene)
     fish.draw(edit pass, world.shoals.swimming(), scene)
     birds.draw(edit pass, world, scene)
   })

@@ -1,0 +1,52 @@
+// Helpers for the tests that look at the picture.
+import shading { Camera2d, Vec2, vec2 }
+import test_tabs { BrowserTab, TestColor, css, open_blank_tab, wait }
+import ./camera
+import ./world { World }
+
+const window = vec2(960, 600)
+
+// The same steps always give the same world, so `twin` tells a test where things ought to be.
+pub data Sighting { tab: BrowserTab, twin: World, view: Camera2d }
+
+pub fn open_sea() -> Sighting {
+  tab = open_blank_tab()
+  tab.add_gpu()
+  tab.resize(960, 600)
+  tab.visit("/")
+  wait(40ms)
+  twin = World.under_way(camera.sea_width_for(window.x / window.y))
+  Sighting { tab, twin, view: camera.overview(twin.width, window.x / window.y) }
+}
+
+fn Sighting.pixel_of(self, place: Vec2) -> Vec2 { (place - @view.top_left) / @view.size * window }
+
+pub fn Sighting.color(self, place: Vec2) -> TestColor {
+  pixel = @pixel_of(place)
+  @tab.color_at(css("canvas"), F64(pixel.x), F64(pixel.y))
+}
+
+// Whether any pixel within `radius` meters of a place, across or down, has a color that's wanted.
+pub fn Sighting.shows(self, place: Vec2, radius: F32, is_wanted: fn(TestColor) -> Bool) -> Bool {
+  any step in -3..=3 {
+    offset = F32(step) / 3 * radius
+    is_wanted(@color(place + vec2(offset, 0))) or is_wanted(@color(place + vec2(0, offset)))
+  }
+}
+
+// Whether no fish or bird is drawn over this place.
+pub fn is_in_clear_water(place: Vec2, world: World) -> Bool {
+  world.shoals.nearest(place, 2) is none
+    and world.colony.places_under_water().all(bird => (bird - place).length() > 3)
+}
+
+pub fn brightness(color: TestColor) -> Int { color.r + color.g + color.b }
+
+pub fn is_golden(color: TestColor) -> Bool { color.r > 90 and color.r > color.b }
+
+pub fn is_black(color: TestColor) -> Bool { brightness(color) < 170 }
+
+pub fn is_white(color: TestColor) -> Bool { min(color.r, min(color.g, color.b)) > 140 }
+
+// The water has almost no red in it, and a track has nearly as much red as green.
+pub fn is_silver(color: TestColor) -> Bool { color.r > 45 and color.b > color.r }
