@@ -59,7 +59,8 @@ pub fn Dive.wish(
 
   @handling -= tick_seconds
   if effort == :chasing and prey is none { @patience -= tick_seconds }
-  @turn_toward(course, turning_rate(effort))
+  inward = smoothstep(9, margin, at.x) - smoothstep(9, margin, sea_width - at.x)
+  @turn_toward(course.normalize_or_zero() + vec2(inward * 0.7, 0), turning_rate(effort))
   next = at + direction(@heading) * (speed(effort) * tick_seconds)
   :swim(
     around_ice(diver.spot, spot_at(vec2(clamp(next.x, margin, sea_width - margin), next.y)), ice),

@@ -11,8 +11,9 @@ pub const fish_per_school = 190
 const shallowest = 8
 const deepest = 75
 
-// Schools climb this far at night, as the plankton that they eat does.
-const nightly_climb = 11
+// Schools climb at night, as the plankton that they eat does. These are in meters.
+const nightly_climb = 14
+const sinking_when_hunted = 14
 
 // `lap` is the angle that a fish has reached on its way around the school, and `radius` and `level`
 // say which ring it swims in. `fright` and `growth` run from 0 to 1.
@@ -26,12 +27,14 @@ pub data Fish {
   growth: F32 = 1,
 }
 
-// `home_x` is the part of the sea that the school keeps to, and `drift` is the direction in which
-// it's wandering, in radians. `alarm` runs from 0 to 1, and is how much it has been hunted lately.
+// The school's center is `straying` away from its `home`, which only the viewer can move. `drift`
+// is the direction in which it's wandering, in radians. `alarm` runs from 0 to 1, and is how much
+// it has been hunted lately.
 pub type School {
   pub readonly center: Vec2,
   pub readonly fish: List<Fish>,
-  home_x: F32,
+  home: Vec2,
+  straying: Vec2 = Vec2.zero(),
   drift: F32,
   sway: F32,
   alarm: F32 = 0,
@@ -41,7 +44,7 @@ pub fn School.new(center: Vec2, edit dice: Dice) -> School {
   var school = School {
     center,
     fish: [],
-    home_x: center.x,
+    home: center,
     drift: dice.between(0, tau),
     sway: dice.between(0, tau),
   }
@@ -66,7 +69,7 @@ fn Fish.place_in_school(self, sway: F32) -> Vec2 {
 
 pub fn School.move_to(edit self, place: Vec2, sea_width: F32) {
   @center = within_bounds(place, sea_width)
-  @home_x = @center.x
+  @home = @center - @straying
 }
 
 fn within_bounds(place: Vec2, sea_width: F32) -> Vec2 {
@@ -78,12 +81,10 @@ pub fn School.hatch(edit self, fish: Int) { @fish[fish].growth = 0 }
 
 pub fn School.wander(edit self, time: F32, sea_width: F32, edit dice: Dice) {
   @drift = modulo(@drift + dice.between(-2, 2) * tick_seconds, tau)
-  roaming = vec2(cos(@drift) * 0.3 + (@home_x - @center.x) * 0.025, sin(@drift) * 0.05)
-
-  // A school sinks while it's hunted, and comes back up toward the light once it's left in peace.
-  sinking = clamp((mix(22, 64, @alarm) - @center.y) * 0.01, -0.16, 0.16)
-  climb = (day.daylight(time) - day.daylight(time + 1)) * nightly_climb
-  @center = within_bounds(@center + (roaming + vec2(0, sinking - climb)) * tick_seconds, sea_width)
+  sinking = @alarm * sinking_when_hunted - (1 - day.daylight(time)) * nightly_climb
+  wanted = vec2(cos(@drift) * 10, sin(@drift) * 4 + sinking)
+  @straying = @straying.mix(wanted, tick_seconds / 30)
+  @center = within_bounds(@home + @straying, sea_width)
 }
 
 // `birds` has the places of the birds that are under water.

@@ -39,7 +39,7 @@ test "a school climbs as night falls" {
   expect school.center.y < 18
 }
 
-test "a hunted school sinks, and one that is left alone rises" {
+test "a hunted school sinks, and one that is left alone keeps near its depth" {
   var hunted = school_at(vec2(50, 35)), calm = school_at(vec2(50, 35)), dice = Dice(1)
   for _ in 0..60 * 60 {
     hunted.swim(List.filled(4, hunted.center))
@@ -48,5 +48,5 @@ test "a hunted school sinks, and one that is left alone rises" {
     calm.wander(80, 100, edit dice)
   }
 
-  expect hunted.center.y > 39 and calm.center.y < 31
+  expect hunted.center.y > 41 and 31 < calm.center.y < 39
 }

@@ -6,7 +6,7 @@ import ./school { Fish, School, fish_per_school }
 import ./units { tick_seconds }
 
 // The schools start at these depths, from left to right. A narrow sea has only the first few.
-const starting_depths: [F32; _] = [22, 48, 34, 16, 42]
+const starting_depths: [F32; _] = [22, 48, 34, 17, 42]
 
 // A fish that has been eaten is replaced after about this long, so a school that is hunted hard
 // grows thin, and one that is left alone recovers.
@@ -21,7 +21,7 @@ pub fn Shoals.new(sea_width: F32, birds: Size, edit dice: Dice) -> Shoals {
   count = (sea_width / 41).to_int_clamped(2, starting_depths.size)
   var schools = List<School>()
   for k in 0..count {
-    x = sea_width * (F32(k) + 0.5) / F32(count)
+    x = sea_width * (F32(k) + 0.75) / (F32(count) + 0.5)
     schools.push(School(vec2(x, starting_depths[k]), edit dice))
   }
 
