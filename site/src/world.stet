@@ -2,16 +2,18 @@
 import ./life/colony { Colony }
 import ./life/curtain { Curtain }
 import ./life/dice { Dice }
+import ./life/pack { Pack }
 import ./life/shoals { Shoals }
-import ./life/units { tick_seconds, ticks_per_second }
+import ./life/units { across_at, tick_seconds, ticks_per_second }
 
 const meters_per_bird = 4.6
 
 // `width` is in meters.
 pub type World {
   pub readonly width: F32,
-  pub readonly shoals: Shoals,
-  pub readonly colony: Colony,
+  pub shoals: Shoals,
+  pub colony: Colony,
+  pub pack: Pack,
   pub readonly curtain: Curtain,
   pub readonly ticks: Int = 0,
   dice: Dice,
@@ -22,12 +24,13 @@ pub fn World.new(width: F32, seed: u32 = 1) -> World {
   birds = (width / meters_per_bird).to_int_clamped(1, 60)
   shoals = Shoals(width, birds, edit dice)
   colony = Colony(width, birds, edit dice)
-  World { width, shoals, colony, curtain: Curtain(birds), dice }
+  World { width, shoals, colony, pack: Pack(across_at(width)), curtain: Curtain(birds), dice }
 }
 
-// A world that has been running for long enough to have hung its first curtain.
+// A world with one floe, which has been running for long enough to have hung its first curtain.
 pub fn World.under_way(width: F32) -> World {
   var world = World(width)
+  _ = world.pack.freeze(across_at(width * 0.6), across_at(width * 0.15))
   for _ in 0..35 * ticks_per_second { world.step() }
   world
 }
@@ -37,7 +40,9 @@ pub fn World.time(self) -> F32 { F32(@ticks) * tick_seconds }
 pub fn World.step(edit self) {
   @ticks += 1
   time = @time()
+  @colony.closing = @pack.closing()
   @shoals.step(time, @colony.places_under_water(), edit @dice)
   events = @colony.step(edit @shoals, time, edit @dice)
+  @pack.step(edit @colony)
   @curtain.record(@colony, events, @ticks)
 }

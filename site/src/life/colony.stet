@@ -2,7 +2,7 @@
 // are near enough to a fish strike at it.
 import shading { Vec2, mix, sign, smoothstep }
 import ../rules/diver { Wish, full_lungs }
-import ../rules/ice { Ice }
+import ../rules/ice { Floe, Ice }
 import ../rules/sea { Sea }
 import ../rules/stock { Stock, full_beak }
 import ./bird { Bird }
@@ -19,8 +19,14 @@ const elbow_room = 4.2
 // Something that leaves a trace in the water.
 pub type Event = caught(at: Vec2) | splashed(at: Vec2)
 
-// A bird has the same number in `birds`, in the sea and in the stock.
-pub type Colony { pub readonly sea: Sea, pub readonly birds: List<Bird>, sea_width: F32 }
+// A bird has the same number in `birds`, in the sea and in the stock. `closing` has the stretches
+// of the surface that ice is about to cover, where no bird will start a dive.
+pub type Colony {
+  pub readonly sea: Sea,
+  pub readonly birds: List<Bird>,
+  pub closing: List<Floe> = [],
+  sea_width: F32,
+}
 
 pub fn Colony.new(sea_width: F32, count: Size, edit dice: Dice) -> Colony {
   var sea = Sea(Ice()), birds = List<Bird>()
@@ -38,6 +44,8 @@ pub fn Colony.place(self, bird: Int) -> Vec2 { place_of(@sea.divers[bird].spot) 
 pub fn Colony.places_under_water(self) -> List<Vec2> {
   @sea.divers.filter(diver => diver.is_under()).map(diver => place_of(diver.spot))
 }
+
+pub fn Colony.place_ice(edit self, take ice: Ice) -> Int? { @sea.place_ice(ice) }
 
 pub fn Colony.step(edit self, edit shoals: Shoals, time: F32, edit dice: Dice) -> List<Event> {
   successes = @successes(shoals.stock)
@@ -83,7 +91,8 @@ fn Colony.wish(
   }
 
   @birds[number].watch(at.x, fish, successes, edit dice)
-  if not @birds[number].is_ready(diver, @sea.ice) {
+  is_ice_coming = @closing.any(floe => floe.covers(diver.spot.x))
+  if is_ice_coming or not @birds[number].is_ready(diver, @sea.ice) {
     jostle = @jostle(number)
     return @birds[number].paddle(at.x, jostle, @sea.ice, @sea_width)
   }

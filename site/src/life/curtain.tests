@@ -2,10 +2,13 @@ import ../world { World }
 
 test "a diving bird trails a track, and each fish that is caught leaves a mark" {
   var world = World(70)
-  for _ in 0..30 * 60 { world.step() }
-  newest = world.curtain.strands.filter(strand => strand.born == world.time())
-  expect newest.size > 3
-  expect world.colony.places_under_water().all(place => newest.any(strand => strand.to == place))
+  for _ in 0..30 {
+    for _ in 0..60 { world.step() }
+    newest = world.curtain.strands.filter(strand => strand.born == world.time())
+    expect world.colony.places_under_water().all(place => newest.any(strand => strand.to == place))
+  }
+
+  expect world.curtain.strands.size > 1000
   expect world.curtain.strands.all(strand => (strand.to - strand.from).length() < 1)
 
   stock = world.shoals.stock

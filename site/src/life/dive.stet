@@ -95,7 +95,7 @@ fn Dive.choose_effort(self, diver: Diver, ice: Ice, prey: Prey?) -> Effort {
 // A bird starts straight down, which takes it clear of any ice, and then bends toward its goal.
 fn Dive.course_down(self, at: Vec2) -> Vec2 {
   to_goal = @goal - at
-  bend = smoothstep(1, 4, at.y) * (0.45 + smoothstep(30, 4, to_goal.y) * 0.55)
+  bend = smoothstep(1.5, 5, at.y) * (0.45 + smoothstep(30, 4, to_goal.y) * 0.55)
   vec2(to_goal.x * bend + sin(at.y * 0.16 + @lean * 40) * to_goal.y * 0.07, to_goal.y)
 }
 

@@ -4,7 +4,7 @@
 pub const widest_sea = 24_000
 
 // How far a floe reaches below the surface.
-pub const draft = 220
+pub const draft = 340
 
 // Floes never close up, so there is always a lead of open water this wide between two of them.
 pub const lead = 600

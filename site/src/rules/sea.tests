@@ -26,7 +26,7 @@ test "ice may come to the very limit of a bird's air, and no farther" {
 }
 
 test "ice can't be put on a bird that is just below the surface" {
-  var shallow = sea_with_bird_at(200), deeper = sea_with_bird_at(220)
+  var shallow = sea_with_bird_at(320), deeper = sea_with_bird_at(340)
   expect shallow.place_ice(ice_from(9000, 11_000)) == 1
   expect deeper.place_ice(ice_from(9000, 11_000)) is none
 }

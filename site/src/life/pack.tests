@@ -1,0 +1,88 @@
+import ../world { World }
+import ./dice { Dice }
+
+fn floating_colony() -> Colony {
+  var dice = Dice(1)
+  Colony(100, 4, edit dice)
+}
+
+test "a floe slides to where it's wanted, and stops a lead short of the next" {
+  var pack = Pack(10_000), colony = floating_colony()
+  expect pack.freeze(2000, 2000) == 0 and pack.freeze(8000, 2000) == 1
+  pack.step(edit colony)
+  pack.slide(0, 9000)
+  pack.step(edit colony)
+  expect colony.sea.ice.floes[0] == Floe { left: 1055, right: 3055 }
+
+  for _ in 0..100 { pack.step(edit colony) }
+  expect colony.sea.ice.floes
+    == [Floe { left: 4400, right: 6400 }, Floe { left: 7000, right: 9000 }]
+}
+
+test "a floe can be stretched over all but the sides of the sea, and then there's no room for more" {
+  var pack = Pack(10_000), colony = floating_colony()
+  _ = pack.freeze(5000, 1000)
+  pack.stretch(0, 4500, 20_000)
+  pack.stretch(0, 9400, -5000)
+  expect pack.slabs[0].wanted == Floe { left: 600, right: 9400 }
+  expect pack.freeze(pack.roomiest_place(), 1000) is none
+
+  pack.step(edit colony)
+  pack.melt(edit colony)
+  expect colony.sea.ice.floes.is_empty() and pack.roomiest_place() == 5000
+}
+
+test "ice that would strand a bird waits for it, and closes once it's safe" {
+  var world = World.under_way(100), waits = 0
+  world.pack.melt(edit world.colony)
+  _ = world.pack.freeze(5000, 8000)
+  for _ in 0..20 * 60 {
+    world.step()
+    if world.pack.slabs[0].waits_for is some(bird) {
+      expect world.colony.sea.divers[bird].is_under() and world.colony.sea.ice.floes.is_empty()
+      waits += 1
+    }
+  }
+
+  expect waits > 60 and world.colony.sea.ice.floes == [Floe { left: 1000, right: 9000 }]
+}
+
+test "birds walk off a wide floe, and go on feeding from its edges" {
+  var world = World.under_way(100)
+  world.pack.melt(edit world.colony)
+  _ = world.pack.freeze(5000, 6000)
+  for _ in 0..40 * 60 { world.step() }
+  eaten = world.shoals.stock.eaten
+  for _ in 0..40 * 60 { world.step() }
+  expect world.shoals.stock.eaten > eaten + 15
+  expect world.colony.birds.all(bird => bird.afloat_for < 35)
+}
+
+type Reach = Int where -2000 <= it <= 12_000
+
+type Change =
+  | freeze(x: Reach, width: Reach)
+  | slide(slab: u8, left: Reach)
+  | stretch(slab: u8, anchor: Reach, x: Reach)
+  | melt
+  | pause(ticks: u8)
+
+test "however the ice is handled, it stays in the sea and ends up as wanted" (
+  changes: List<Change>,
+) {
+  var pack = Pack(10_000), colony = floating_colony()
+  for change in changes {
+    count = pack.slabs.size
+    match change {
+      :freeze(x, width) => _ = pack.freeze(x, width)
+      :slide(slab, left) => if count > 0 { pack.slide(slab % count, left) }
+      :stretch(slab, anchor, x) => if count > 0 { pack.stretch(slab % count, anchor, x) }
+      :melt => pack.melt(edit colony)
+      :pause(ticks) => for _ in 0..ticks { pack.step(edit colony) }
+    }
+  }
+
+  for _ in 0..200 { pack.step(edit colony) }
+  expect colony.sea.ice.floes == pack.slabs.map(slab => slab.wanted)
+  expect colony.sea.ice.floes.all(floe => 600 <= floe.left and floe.right <= 9400)
+}
