@@ -1,7 +1,8 @@
 import shading { vec2 }
 import test_tabs { open_tab, wait }
+import ./life/units { meters }
 import ./looking {
-  is_in_clear_water, brightness, is_black, is_golden, is_silver, is_white, open_sea,
+  is_ice, is_in_clear_water, brightness, is_black, is_golden, is_silver, is_white, open_sea,
 }
 
 with test_tabs
@@ -46,6 +47,17 @@ test "silver tracks hang where the birds have been, and nowhere else" {
   }
 
   expect not sea.shows(vec2(80, 78), 3, is_silver)
+}
+
+test "a floe is white above the water and turquoise below, and shades the sea under it" {
+  set_time_limit(120s)
+  sea = open_sea()
+  floe = sea.twin.colony.sea.ice.floes[0]
+  (left, right) = (meters(floe.left), meters(floe.right))
+  for x in [left + 2, right - 2] { expect is_ice(sea.color(vec2(x, 1))) }
+  for x in [left - 1, right + 1] { expect not is_ice(sea.color(vec2(x, 1))) }
+  expect is_white(sea.color(vec2((left + right) / 2, -1)))
+  expect sea.color(vec2((left + right) / 2, 6)).g < sea.color(vec2(left - 6, 6)).g - 20
 }
 
 test "a browser without WebGPU is told so" {

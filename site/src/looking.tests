@@ -48,5 +48,7 @@ pub fn is_black(color: TestColor) -> Bool { brightness(color) < 170 }
 
 pub fn is_white(color: TestColor) -> Bool { min(color.r, min(color.g, color.b)) > 140 }
 
+pub fn is_ice(color: TestColor) -> Bool { color.g > 140 and color.b > 140 and color.r < color.g - 30 }
+
 // The water has almost no red in it, and a track has nearly as much red as green.
 pub fn is_silver(color: TestColor) -> Bool { color.r > 45 and color.b > color.r }

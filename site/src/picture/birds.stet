@@ -1,10 +1,17 @@
 // Poses each bird from what it's doing, and draws them all.
 import gpu
 import graphics as g
-import shading { direction, mix, smoothstep, vec2 }
+import math { pi }
+import shading { Vec2, abs, direction, mix, sin, smoothstep, vec2 }
+import ../life/units { meters }
 import ../world { World }
+import ./floes { freeboard }
 import ./puffin { Puffin }
 import ./scene { Scene }
+
+// A bird tips over as it leaves the surface, and rights itself as it arrives, so its two poses are
+// blended over this many meters.
+const tipping_depth = 2.2
 
 pub fn draw(edit pass: g.RenderPass, world: World, scene: Scene) {
   puffins = List.filled_by(world.colony.birds.size, number => pose(world, number, scene))
@@ -16,17 +23,32 @@ pub fn draw(edit pass: g.RenderPass, world: World, scene: Scene) {
   )
 }
 
-// A bird tips over as it leaves the surface, and rights itself as it arrives, so the two poses are
-// blended over the top few meters.
+// Where a bird is drawn. One that is at the surface rides the waves, or hops up onto the ice.
+pub fn drawn_place(world: World, number: Int, scene: Scene) -> Vec2 {
+  at = world.colony.place(number)
+  standing = footing(world, number)
+  hop = sin(standing * pi) * 0.7 + abs(sin(at.x * 2.2)) * 0.15 * standing
+  resting = mix(scene.wave(at.x) - 0.15, -freeboard - 1, standing) - hop
+  at + vec2(0, resting * smoothstep(tipping_depth, 0, at.y))
+}
+
+// This runs from 0 for a bird in the water to 1 for one that is standing on a floe.
+fn footing(world: World, number: Int) -> F32 {
+  spot = world.colony.sea.divers[number].spot
+  if spot.depth > 0 { return 0 }
+  smoothstep(0, 1, meters((world.colony.sea.ice.nearest_opening(spot.x) - spot.x).abs()))
+}
+
 fn pose(world: World, number: Int, scene: Scene) -> Puffin {
   (bird, at) = (world.colony.birds[number], world.colony.place(number))
-  stretch = smoothstep(0, 2.2, at.y)
+  stretch = smoothstep(0, tipping_depth, at.y)
   side: F32 = if bird.facing < 0 { -1 } else { 1 }
   rocking = vec2(1, scene.wave(at.x + 0.5) - scene.wave(at.x - 0.5)) * side
-  forward = rocking.mix(direction(bird.dive.heading), stretch).normalize_or_zero()
-  turning = max(bird.facing.abs(), 0.35)
+  waddling = vec2(side, -0.45 + sin(at.x * 4.4) * 0.12)
+  forward = rocking.mix(waddling, footing(world, number)).mix(direction(bird.dive.heading), stretch).normalize_or_zero()
+  turning = max(abs(bird.facing), 0.35)
   Puffin {
-    at: at + vec2(0, (scene.wave(at.x) - 0.22) * (1 - stretch)),
+    at: drawn_place(world, number, scene),
     forward: forward * mix(turning, 1, stretch),
     down: forward.perpendicular() * (side * mix(1, turning, stretch)),
     stretch,

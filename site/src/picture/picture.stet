@@ -6,6 +6,7 @@ import ../world { World }
 import ./birds
 import ./bubbles
 import ./fish
+import ./floes
 import ./scene { Scene, cell_random }
 import ./water
 
@@ -15,8 +16,10 @@ pub fn draw(canvas: HTMLCanvasElement, world: World, view: Camera2d) {
   frame.render_to_screen(black, (edit pass) => {
     pass.camera = view
     pass.fill(pixel => dithered(water.backdrop(pixel.position_2d(), scene), pixel))
+    floes.draw_shadows(edit pass, world.colony.sea.ice, scene)
     bubbles.draw(edit pass, world.curtain, scene)
     fish.draw(edit pass, world.shoals.swimming(), scene)
+    floes.draw(edit pass, world.colony.sea.ice, scene)
     birds.draw(edit pass, world, scene)
   })
 }

@@ -40,10 +40,14 @@ pub fn Puffin.color_at(self, uv: Vec2, place: Vec2, scene: Scene) -> Rgba {
   brush.paint(@wing_color(at), @wing(at))
   @paint_face(edit brush, at - head)
 
+  brush.color * @light_on(place, scene).opaque()
+}
+
+// The part of a floating bird that's below the waterline is seen through the bright surface.
+fn Puffin.light_on(self, place: Vec2, scene: Scene) -> Rgb {
   depth = place.y - scene.wave(place.x)
-  light =
-    (scene.light * 0.8 + 0.2).mix(scene.light_at(depth) * 0.75 + 0.25, smoothstep(0, 0.2, depth))
-  brush.color * light.opaque()
+  wet = (scene.light_at(depth) * 0.75 + 0.25) * rgb(0.2, 0.5, 0.55).mix(rgb(1, 1, 1), @stretch)
+  (scene.light * 0.8 + 0.2).mix(wet, scene.coverage(-depth))
 }
 
 // Lays one shape over another, with smooth edges.
