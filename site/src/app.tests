@@ -60,6 +60,26 @@ test "a floe is white above the water and turquoise below, and shades the sea un
   expect sea.color(vec2((left + right) / 2, 6)).g < sea.color(vec2(left - 6, 6)).g - 20
 }
 
+test "a school and a floe go where they are dragged" {
+  set_time_limit(120s)
+  sea = open_sea()
+  sea.drag(sea.twin.shoals.schools[0].center, vec2(30, 70))
+  sea.drag(vec2(100, 0), vec2(60, 0))
+  sea.let_pass(12s)
+  expect sea.shows(vec2(30, 70), 5, is_golden)
+  expect is_ice(sea.color(vec2(60, 1))) and not is_ice(sea.color(vec2(100, 1)))
+}
+
+test "the same sea comes back after the browser has taken its GPU away" {
+  set_time_limit(120s)
+  sea = open_sea()
+  sea.drag(vec2(100, 0), vec2(60, 0))
+  sea.let_pass(12s)
+  sea.tab.lose_gpu(1s)
+  sea.let_pass(3s)
+  expect is_ice(sea.color(vec2(60, 1)))
+}
+
 test "a browser without WebGPU is told so" {
   tab = open_tab("/")
   wait(50ms)

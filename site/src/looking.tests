@@ -1,7 +1,7 @@
 // Helpers for the tests that look at the picture.
 import shading { Camera2d, Vec2, vec2 }
 import test_tabs { BrowserTab, TestColor, css, open_blank_tab, wait }
-import ./camera
+import ./viewer/camera
 import ./world { World }
 
 const window = vec2(960, 600)
@@ -20,6 +20,27 @@ pub fn open_sea() -> Sighting {
 }
 
 fn Sighting.pixel_of(self, place: Vec2) -> Vec2 { (place - @view.top_left) / @view.size * window }
+
+pub fn Sighting.point_at(self, place: Vec2) {
+  pixel = @pixel_of(place)
+  @tab.point_at(css("canvas"), F64(pixel.x), F64(pixel.y))
+}
+
+pub fn Sighting.drag(self, from: Vec2, to: Vec2) {
+  @point_at(from)
+  @tab.pointer_down()
+  @point_at(to)
+  @tab.pointer_up()
+}
+
+// Drawing in software is slow, so only the end of a wait is drawn.
+pub fn Sighting.let_pass(self, time: Duration) {
+  @tab.set_gpu_drawing(false)
+  @tab.set_frame_rate(5)
+  wait(time)
+  @tab.set_gpu_drawing(true)
+  wait(200ms)
+}
 
 pub fn Sighting.color(self, place: Vec2) -> TestColor {
   pixel = @pixel_of(place)
@@ -48,7 +69,9 @@ pub fn is_black(color: TestColor) -> Bool { brightness(color) < 170 }
 
 pub fn is_white(color: TestColor) -> Bool { min(color.r, min(color.g, color.b)) > 140 }
 
-pub fn is_ice(color: TestColor) -> Bool { color.g > 140 and color.b > 140 and color.r < color.g - 30 }
+pub fn is_ice(color: TestColor) -> Bool {
+  color.g > 140 and color.b > 140 and color.r < color.g - 30
+}
 
 // The water has almost no red in it, and a track has nearly as much red as green.
 pub fn is_silver(color: TestColor) -> Bool { color.r > 45 and color.b > color.r }

@@ -45,7 +45,10 @@ fn pose(world: World, number: Int, scene: Scene) -> Puffin {
   side: F32 = if bird.facing < 0 { -1 } else { 1 }
   rocking = vec2(1, scene.wave(at.x + 0.5) - scene.wave(at.x - 0.5)) * side
   waddling = vec2(side, -0.45 + sin(at.x * 4.4) * 0.12)
-  forward = rocking.mix(waddling, footing(world, number)).mix(direction(bird.dive.heading), stretch).normalize_or_zero()
+  forward = rocking
+    .mix(waddling, footing(world, number))
+    .mix(direction(bird.dive.heading), stretch)
+    .normalize_or_zero()
   turning = max(abs(bird.facing), 0.35)
   Puffin {
     at: drawn_place(world, number, scene),

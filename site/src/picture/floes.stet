@@ -15,7 +15,10 @@ const keel = F32(draft) / 100
 pub data Span { middle: F32, half_width: F32 }
 
 pub fn span_of(floe: Floe) -> Span {
-  Span { middle: meters(floe.left + floe.right) / 2, half_width: meters(floe.right - floe.left) / 2 }
+  Span {
+    middle: meters(floe.left + floe.right) / 2,
+    half_width: meters(floe.right - floe.left) / 2,
+  }
 }
 
 pub fn draw_shadows(edit pass: g.RenderPass, ice: Ice, scene: Scene) {
@@ -57,16 +60,22 @@ fn color_at(at: Vec2, span: Span, scene: Scene) -> Rgba {
   (color * (scene.light * 0.82 + rgb(0.1, 0.14, 0.18))).with_alpha(scene.coverage(outside))
 }
 
-fn ridges(x: F32) -> F32 { abs(noise(vec2(x, 0.5)) * 2 - 1) * 0.7 + noise(vec2(x * 3.1, 7.5)) * 0.3 }
+fn ridges(x: F32) -> F32 {
+  abs(noise(vec2(x, 0.5)) * 2 - 1) * 0.7 + noise(vec2(x * 3.1, 7.5)) * 0.3
+}
 
 fn hummocks(x: F32) -> F32 { max(ridges(x * 0.2 + 9) - 0.3, 0) * 2.6 }
 
 // The hummocks stand behind a flat shelf, whose broken front is blue.
 fn snow(on_floe: Vec2, top: F32) -> Rgb {
   slope = hummocks(on_floe.x + 0.3) - hummocks(on_floe.x - 0.3)
-  drifts = rgb(0.62, 0.74, 0.92).mix(white, smoothstep(-0.25, 0.1, slope) * smoothstep(1.6, 0, on_floe.y - top))
+  drifts = rgb(0.62, 0.74, 0.92)
+    .mix(white, smoothstep(-0.25, 0.1, slope) * smoothstep(1.6, 0, on_floe.y - top))
   streaks = noise(vec2(on_floe.x * 1.8, on_floe.y * 0.5))
-  front = white.mix(rgb(0.42, 0.7, 0.86), smoothstep(-0.85, -0.3, on_floe.y + streaks * 0.4 - 0.2) * (0.5 + streaks * 0.5))
+  front = white.mix(
+    rgb(0.42, 0.7, 0.86),
+    smoothstep(-0.85, -0.3, on_floe.y + streaks * 0.4 - 0.2) * (0.5 + streaks * 0.5),
+  )
   drifts.mix(front, smoothstep(-freeboard - 0.06, -freeboard + 0.06, on_floe.y))
 }
 

@@ -1,8 +1,8 @@
 // Draws the world, from back to front.
 import browser
 import graphics as g
-import shading { Camera2d, Rgb, black, sqrt, vec2 }
-import ../world { World }
+import shading { Rgb, black, sqrt, vec2 }
+import ../viewer/stage { Stage }
 import ./birds
 import ./bubbles
 import ./fish
@@ -10,7 +10,8 @@ import ./floes
 import ./scene { Scene, cell_random }
 import ./water
 
-pub fn draw(canvas: HTMLCanvasElement, world: World, view: Camera2d) {
+pub fn draw(canvas: HTMLCanvasElement, stage: Stage) {
+  (world, view) = (stage.world, stage.view())
   frame = g.Frame.new(canvas)
   scene = Scene(world.time(), view, view.size.y / F32(frame.height), world.width)
   frame.render_to_screen(black, (edit pass) => {

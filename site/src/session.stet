@@ -1,0 +1,66 @@
+// Runs the stage in the browser: it passes on the viewer's input, and draws each frame.
+import browser
+import gpu
+import graphics
+import ./picture/picture
+import ./viewer/stage { Input, Stage }
+
+pub var has_gpu: Bool? = none
+pub var cursor: Literal = "default"
+
+var screen: HTMLCanvasElement? = none
+var inputs: List<Input> = []
+
+pub fn show_on(canvas: HTMLCanvasElement) { @screen = canvas }
+
+pub fn send(input: Input) { @inputs.push(input) }
+
+// A browser may take its GPU away, as after a long sleep, and then have none for a while.
+task find_gpu {
+  loop {
+    @has_gpu = await gpu.start()
+    if @has_gpu == true {
+      await gpu.lost()
+      @has_gpu = none
+    }
+
+    await sleep(2s)
+  }
+}
+
+// Nothing is kept on the GPU from one frame to the next, so the world just waits while it's away.
+task play {
+  run while @screen is some(canvas)
+
+  var stage = Stage(fit_to_window(canvas))
+  var last_frame = await Window.next_frame()
+  loop {
+    now = await Window.next_frame()
+
+    // A hidden tab gets no frames, so the gap is limited.
+    seconds = min(now - last_frame, 250.0) / 1000.0
+    last_frame = now
+    for input in replace(edit @inputs, []) { stage.handle(input) }
+    if @has_gpu != true { continue }
+
+    stage.resize(fit_to_window(canvas))
+    stage.advance(seconds)
+    picture.draw(canvas, stage)
+    @cursor = cursor_for(stage)
+  }
+}
+
+// Returns the canvas's width over its height.
+fn fit_to_window(canvas: HTMLCanvasElement) -> F32 {
+  graphics.resize_to_display(canvas)
+  F32(max(canvas.width, 1)) / F32(max(canvas.height, 1))
+}
+
+fn cursor_for(stage: Stage) -> Literal {
+  match stage.grip() {
+    none => "default"
+    some(:edge(_, _, _)) => "ew-resize"
+    some(:open_water(_)) => "crosshair"
+    some(_) => if stage.is_holding() { "grabbing" } else { "grab" }
+  }
+}

@@ -1,0 +1,65 @@
+// What the viewer can take hold of, and what dragging it does. Places are in meters.
+import shading { Vec2, vec2 }
+import ../life/units { across_at, meters }
+import ../rules/ice { narrowest_floe }
+import ../world { World }
+
+// A school is picked up anywhere within this ellipse around its center.
+pub const school_radii = vec2(12, 8)
+
+// Ice is handled from this far above the surface to this far below it.
+const surface_reach = 6
+
+// `offset` is where the thing was held, so that it doesn't jump to the pointer. `anchor` is the
+// end of a floe that stays where it is.
+pub type Grip =
+  | school(number: Int, offset: Vec2)
+  | floe(slab: Int, offset: F32)
+  | edge(slab: Int, anchor: Int, offset: F32)
+  | open_water(x: F32)
+
+pub fn grip_at(place: Vec2, world: World) -> Grip? {
+  if place.y.abs() < surface_reach {
+    grip_on_surface(place.x, world)
+  } else {
+    grip_on_school(place, world)
+  }
+}
+
+fn grip_on_surface(x: F32, world: World) -> Grip {
+  for slab, each in world.pack.slabs {
+    floe = each.placed else each.wanted
+    (left, right) = (meters(floe.left), meters(floe.right))
+    if (x - left).abs() < 2.5 { return :edge(slab, floe.right, x - left) }
+    if (x - right).abs() < 2.5 { return :edge(slab, floe.left, x - right) }
+    if left < x < right { return :floe(slab, x - left) }
+  }
+
+  :open_water(x)
+}
+
+fn grip_on_school(place: Vec2, world: World) -> Grip? {
+  var best: Grip? = none, least: F32 = 1
+  for number, school in world.shoals.schools {
+    offset = place - school.center
+    away = (offset / school_radii).length()
+    if away < least { (best, least) = (:school(number, offset), away) }
+  }
+
+  best
+}
+
+// Dragging along open water starts a new floe, and from then on the hand is holding its edge.
+pub fn Grip.drag_to(edit self, place: Vec2, edit world: World) {
+  match copy self {
+    :school(number, offset) => world.shoals.move_school(number, place - offset)
+    :floe(slab, offset) => world.pack.slide(slab, across_at(place.x - offset))
+    :edge(slab, anchor, offset) => world.pack.stretch(slab, anchor, across_at(place.x - offset))
+    :open_water(x) => {
+      if (place.x - x).abs() < 3 { return }
+      slab = world.pack.freeze(across_at((x + place.x) / 2), narrowest_floe) else return
+      self = :edge(slab, across_at(x), 0)
+      @drag_to(place, edit world)
+    }
+  }
+}

@@ -1,0 +1,57 @@
+import shading { vec2 }
+import ../rules/ice { Floe }
+
+fn Stage.point_of(self, place: Vec2) -> Vec2 { (place - @view().top_left) / @view().size }
+
+fn Stage.swipe(edit self, from: Vec2, to: Vec2) {
+  @handle(:press(@point_of(from)))
+  @handle(:move(@point_of(to)))
+  @handle(:release)
+}
+
+// This sea is 104 meters wide, and its floe reaches from 54.6 to 70.2.
+fn square_stage() -> Stage { Stage(1) }
+
+fn Stage.wanted_floes(self) -> List<Floe> { @world.pack.slabs.map(slab => slab.wanted) }
+
+test "a school is dragged by the point where it was picked up, and stays near where it's left" {
+  var stage = square_stage()
+  stage.swipe(stage.world.shoals.schools[0].center + vec2(3, 2), vec2(43, 62))
+  expect (stage.world.shoals.schools[0].center - vec2(40, 60)).length() < 0.01
+
+  stage.handle(:move(vec2(0.9, 0.3)))
+  stage.advance(10.0)
+  expect (stage.world.shoals.schools[0].center - vec2(40, 60)).length() < 6
+}
+
+test "a floe slides by its middle, and stretches by either end" {
+  var stage = square_stage()
+  stage.swipe(vec2(60, 0), vec2(40, 20))
+  expect stage.wanted_floes() == [Floe { left: 3460, right: 5020 }]
+
+  stage.advance(15.0)
+  stage.swipe(vec2(51, 1), vec2(61, 1))
+  expect stage.wanted_floes() == [Floe { left: 3460, right: 6020 }]
+
+  stage.advance(15.0)
+  stage.swipe(vec2(34, -1), vec2(24, -1))
+  expect stage.wanted_floes() == [Floe { left: 2460, right: 6020 }]
+}
+
+test "dragging along open water freezes it, but a tap or a drag in the deep does nothing" {
+  var stage = square_stage()
+  stage.swipe(vec2(20, 0), vec2(20.5, 0))
+  stage.swipe(vec2(20, 80), vec2(40, 80))
+  expect stage.wanted_floes().size == 1
+
+  stage.swipe(vec2(40, 0), vec2(15, 0))
+  expect stage.wanted_floes()[1] == Floe { left: 1500, right: 4000 }
+}
+
+test "a small change to the window keeps the sea, and turning a phone makes a new one" {
+  var stage = square_stage()
+  stage.resize(1.3)
+  expect stage.world.width == 104
+  stage.resize(2)
+  expect stage.world.width == 208
+}
