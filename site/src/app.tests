@@ -2,7 +2,7 @@ import shading { vec2 }
 import test_tabs { open_tab, wait }
 import ./life/units { meters }
 import ./looking {
-  is_ice, is_in_clear_water, brightness, is_black, is_golden, is_silver, is_white, open_sea,
+  is_ice, is_red, is_in_clear_water, brightness, is_black, is_golden, is_silver, is_white, open_sea,
 }
 
 with test_tabs
@@ -68,6 +68,17 @@ test "a school and a floe go where they are dragged" {
   sea.let_pass(12s)
   expect sea.shows(vec2(30, 70), 5, is_golden)
   expect is_ice(sea.color(vec2(60, 1))) and not is_ice(sea.color(vec2(100, 1)))
+}
+
+test "ice that would strand a bird is only outlined, in red" {
+  set_time_limit(120s)
+  sea = open_sea()
+  sea.drag(vec2(8, 0), vec2(80, 0))
+  sea.let_pass(0s)
+  expect sea.shows(vec2(45, 3.4), 0.6, is_red) and not is_ice(sea.color(vec2(45, 1)))
+
+  sea.let_pass(15s)
+  expect not sea.shows(vec2(45, 3.4), 0.6, is_red) and is_ice(sea.color(vec2(45, 1)))
 }
 
 test "the same sea comes back after the browser has taken its GPU away" {

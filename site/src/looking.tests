@@ -69,6 +69,8 @@ pub fn is_black(color: TestColor) -> Bool { brightness(color) < 170 }
 
 pub fn is_white(color: TestColor) -> Bool { min(color.r, min(color.g, color.b)) > 140 }
 
+pub fn is_red(color: TestColor) -> Bool { color.r > 180 and color.g < 140 and color.b < 140 }
+
 pub fn is_ice(color: TestColor) -> Bool {
   color.g > 140 and color.b > 140 and color.r < color.g - 30
 }

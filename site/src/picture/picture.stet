@@ -7,6 +7,8 @@ import ./birds
 import ./bubbles
 import ./fish
 import ./floes
+import ./guides
+import ./ink { Ink }
 import ./scene { Scene, cell_random }
 import ./water
 
@@ -14,6 +16,9 @@ pub fn draw(canvas: HTMLCanvasElement, stage: Stage) {
   (world, view) = (stage.world, stage.view())
   frame = g.Frame.new(canvas)
   scene = Scene(world.time(), view, view.size.y / F32(frame.height), world.width)
+  var ink = Ink()
+  guides.sketch(edit ink, stage)
+
   frame.render_to_screen(black, (edit pass) => {
     pass.camera = view
     pass.fill(pixel => dithered(water.backdrop(pixel.position_2d(), scene), pixel))
@@ -22,6 +27,7 @@ pub fn draw(canvas: HTMLCanvasElement, stage: Stage) {
     fish.draw(edit pass, world.shoals.swimming(), scene)
     floes.draw(edit pass, world.colony.sea.ice, scene)
     birds.draw(edit pass, world, scene)
+    ink.draw(edit pass, scene)
   })
 }
 

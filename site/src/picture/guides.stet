@@ -1,0 +1,50 @@
+// Shows the viewer what they are holding, and why the ice won't go where they put it.
+import shading { rgb, vec2, white }
+import ../life/pack { Slab }
+import ../life/units { meters }
+import ../rules/ice { draft }
+import ../viewer/hand { school_radii }
+import ../viewer/stage { Stage }
+import ../world { World }
+import ./floes { freeboard }
+import ./ink { Ink }
+
+const alarm = rgb(1, 0.12, 0.08)
+
+pub fn sketch(edit ink: Ink, stage: Stage) {
+  for slab in stage.world.pack.slabs {
+    if not slab.is_settled() { sketch_wanted_ice(edit ink, slab, stage.world) }
+  }
+
+  sketch_grip(edit ink, stage)
+}
+
+fn sketch_wanted_ice(edit ink: Ink, slab: Slab, world: World) {
+  top_left = vec2(meters(slab.wanted.left), -freeboard)
+  bottom_right = vec2(meters(slab.wanted.right), meters(draft))
+  bird = slab.waits_for else {
+    ink.dashed_box(top_left, bottom_right, white.with_alpha(0.8))
+    return
+  }
+
+  // The bird that the ice is waiting for is ringed, and tied to the opening that it needs.
+  at = world.colony.place(bird)
+  opening = meters(world.colony.sea.ice.nearest_opening(world.colony.sea.divers[bird].spot.x))
+  ink.dashed_box(top_left, bottom_right, alarm.opaque())
+  ink.ring(at, vec2(3, 3), alarm.opaque(), weight: 2.5)
+  ink.line(at, vec2(opening, 0), alarm.opaque(), weight: 2, is_dashed: true)
+}
+
+fn sketch_grip(edit ink: Ink, stage: Stage) {
+  color = white.with_alpha(if stage.is_holding() { 0.6 } else { 0.25 })
+  match stage.grip() {
+    some(:school(number, _)) => ink.ring(stage.world.shoals.schools[number].center, school_radii, color)
+    some(:floe(slab, _)) | some(:edge(slab, _, _)) => {
+      floe = stage.world.pack.slabs[slab].placed else return
+      for x in [meters(floe.left), meters(floe.right)] {
+        ink.line(vec2(x, -3.5), vec2(x, 5), white.with_alpha(0.85), weight: 3)
+      }
+    }
+    else => return
+  }
+}
