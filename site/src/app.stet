@@ -1,6 +1,8 @@
-// The page: a canvas that fills the window.
+// The page: a canvas that fills the window, with a few words and controls over it.
 import browser
 import shading { Vec2, vec2 }
+import widgets/tooltips
+import ./controls
 import ./session
 
 fn point_of(event: PointerEvent) -> Vec2 {
@@ -8,10 +10,31 @@ fn point_of(event: PointerEvent) -> Vec2 {
 }
 
 view Page() {
-  <main>
+  <main class="dark" on.keydown={controls.hear_key(event)}>
     <Sea/>
-    if session.has_gpu == false { <p>"This page needs WebGPU."</p> }
+    <header class="masthead">
+      <h1>"One Breath Down"</h1>
+      <p>{session.report.tally}</p>
+    </header>
+    if session.has_gpu == false {
+      <p class="no-gpu">"This page needs WebGPU."</p>
+    } else {
+      <Gauge/>
+      <div class="footer">
+        <p class="stranding" role="status">{session.report.warning}</p>
+        <p class="hint">"Drag a school deeper, or slide the ice over it."</p>
+        <controls.Toolbar/>
+      </div>
+    }
+    <controls.Help/>
+    <tooltips.Tooltips/>
   </main>
+}
+
+view Gauge() {
+  <div class="gauge" aria-hidden="true">
+    for mark in session.report.marks { <span style.top="{mark.top}%">"{mark.meters} m"</span> }
+  </div>
 }
 
 // Only the first finger is followed, so that a second can't snatch what it's dragging.

@@ -8,7 +8,7 @@ import ./looking {
 with test_tabs
 
 test "the sea falls away into darkness under a bright sky" {
-  set_time_limit(120s)
+  set_time_limit(480s)
   sea = open_sea()
   levels = [F32(-10), 5, 30, 80].map(depth => brightness(sea.color(vec2(0.3, depth))))
   expect levels[0] > levels[1] > levels[2] > levels[3]
@@ -16,7 +16,7 @@ test "the sea falls away into darkness under a bright sky" {
 }
 
 test "each school shows as golden fish" {
-  set_time_limit(120s)
+  set_time_limit(480s)
   sea = open_sea()
   for school in sea.twin.shoals.schools {
     expect sea.shows(school.center, 4, is_golden)
@@ -25,7 +25,7 @@ test "each school shows as golden fish" {
 }
 
 test "resting birds show their black backs, and divers their white fronts" {
-  set_time_limit(120s)
+  set_time_limit(480s)
   sea = open_sea()
   places = List.filled_by(sea.twin.colony.birds.size, bird => sea.twin.colony.place(bird))
   for place in places.filter(place => place.y == 0)[..5] {
@@ -37,7 +37,7 @@ test "resting birds show their black backs, and divers their white fronts" {
 }
 
 test "silver tracks hang where the birds have been, and nowhere else" {
-  set_time_limit(120s)
+  set_time_limit(480s)
   sea = open_sea()
   recent = sea.twin.curtain.strands.filter(
     strand => 33 < strand.born < 34 and strand.to.y > 5 and is_in_clear_water(strand.to, sea.twin)
@@ -50,7 +50,7 @@ test "silver tracks hang where the birds have been, and nowhere else" {
 }
 
 test "a floe is white above the water and turquoise below, and shades the sea under it" {
-  set_time_limit(120s)
+  set_time_limit(480s)
   sea = open_sea()
   floe = sea.twin.colony.sea.ice.floes[0]
   (left, right) = (meters(floe.left), meters(floe.right))
@@ -61,30 +61,36 @@ test "a floe is white above the water and turquoise below, and shades the sea un
 }
 
 test "a school and a floe go where they are dragged" {
-  set_time_limit(120s)
+  set_time_limit(480s)
   sea = open_sea()
   sea.drag(sea.twin.shoals.schools[0].center, vec2(30, 70))
   sea.drag(vec2(100, 0), vec2(60, 0))
+  sea.tab.click("Pause")
   sea.let_pass(12s)
   expect sea.shows(vec2(30, 70), 5, is_golden)
   expect is_ice(sea.color(vec2(60, 1))) and not is_ice(sea.color(vec2(100, 1)))
 }
 
 test "ice that would strand a bird is only outlined, in red" {
-  set_time_limit(120s)
+  set_time_limit(480s)
   sea = open_sea()
+  warning = "The ice is waiting. It would strand the bird that's ringed in red."
   sea.drag(vec2(8, 0), vec2(80, 0))
   sea.let_pass(0s)
   expect sea.shows(vec2(45, 3.4), 0.6, is_red) and not is_ice(sea.color(vec2(45, 1)))
+  expect sea.tab.is_visible(warning)
 
+  sea.tab.click("Pause")
   sea.let_pass(15s)
   expect not sea.shows(vec2(45, 3.4), 0.6, is_red) and is_ice(sea.color(vec2(45, 1)))
+  expect not sea.tab.is_visible(warning)
 }
 
 test "the same sea comes back after the browser has taken its GPU away" {
-  set_time_limit(120s)
+  set_time_limit(480s)
   sea = open_sea()
   sea.drag(vec2(100, 0), vec2(60, 0))
+  sea.tab.click("Pause")
   sea.let_pass(12s)
   sea.tab.lose_gpu(1s)
   sea.let_pass(3s)

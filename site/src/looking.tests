@@ -9,14 +9,19 @@ const window = vec2(960, 600)
 // The same steps always give the same world, so `twin` tells a test where things ought to be.
 pub data Sighting { tab: BrowserTab, twin: World, view: Camera2d }
 
+// The page starts paused for someone who wants less motion, so it stays the same as its twin.
 pub fn open_sea() -> Sighting {
   tab = open_blank_tab()
   tab.add_gpu()
+  tab.set_reduced_motion(true)
+  tab.set_frame_rate(5)
+  tab.set_gpu_drawing(false)
   tab.resize(960, 600)
   tab.visit("/")
-  wait(40ms)
   twin = World.under_way(camera.sea_width_for(window.x / window.y))
-  Sighting { tab, twin, view: camera.overview(twin.width, window.x / window.y) }
+  sea = Sighting { tab, twin, view: camera.overview(twin.width, window.x / window.y) }
+  sea.let_pass(200ms)
+  sea
 }
 
 fn Sighting.pixel_of(self, place: Vec2) -> Vec2 { (place - @view.top_left) / @view.size * window }
@@ -35,11 +40,10 @@ pub fn Sighting.drag(self, from: Vec2, to: Vec2) {
 
 // Drawing in software is slow, so only the end of a wait is drawn.
 pub fn Sighting.let_pass(self, time: Duration) {
-  @tab.set_gpu_drawing(false)
-  @tab.set_frame_rate(5)
   wait(time)
   @tab.set_gpu_drawing(true)
   wait(200ms)
+  @tab.set_gpu_drawing(false)
 }
 
 pub fn Sighting.color(self, place: Vec2) -> TestColor {

@@ -3,9 +3,11 @@ import browser
 import gpu
 import graphics
 import ./picture/picture
+import ./viewer/report { Report }
 import ./viewer/stage { Input, Stage }
 
 pub var has_gpu: Bool? = none
+pub var report = Report {}
 pub var cursor: Literal = "default"
 
 var screen: HTMLCanvasElement? = none
@@ -33,6 +35,8 @@ task play {
   run while @screen is some(canvas)
 
   var stage = Stage(fit_to_window(canvas))
+  if Window.matches_media("(prefers-reduced-motion: reduce)") { stage.handle(:command(:pause)) }
+
   var last_frame = await Window.next_frame()
   loop {
     now = await Window.next_frame()
@@ -46,7 +50,7 @@ task play {
     stage.resize(fit_to_window(canvas))
     stage.advance(seconds)
     picture.draw(canvas, stage)
-    @cursor = cursor_for(stage)
+    (@report, @cursor) = (Report.about(stage), cursor_for(stage))
   }
 }
 

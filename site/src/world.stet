@@ -40,9 +40,13 @@ pub fn World.time(self) -> F32 { F32(@ticks) * tick_seconds }
 pub fn World.step(edit self) {
   @ticks += 1
   time = @time()
-  @colony.closing = @pack.closing()
   @shoals.step(time, @colony.places_under_water(), edit @dice)
   events = @colony.step(edit @shoals, time, edit @dice)
-  @pack.step(edit @colony)
+  @move_ice()
   @curtain.record(@colony, events, @ticks)
+}
+
+pub fn World.move_ice(edit self) {
+  @pack.step(edit @colony)
+  @colony.closing = @pack.closing()
 }

@@ -73,7 +73,7 @@ pub fn Bird.paddle(edit self, x: F32, jostle: F32, ice: Ice, sea_width: F32) -> 
   wanted = if way != 0 { sign(way) * paddling_speed } else { jostle + push_of_ice(x, ice) }
   @glide = mix(@glide, wanted, tick_seconds * 3)
   @afloat_for += tick_seconds
-  if @glide.abs() > 0.6 { @face(@glide) }
+  if @glide.abs() > 1.2 { @face(@glide) } else { @face(@facing) }
   :rest(across_at(clamp(x + @glide * tick_seconds, margin, sea_width - margin)))
 }
 
@@ -85,7 +85,7 @@ fn push_of_ice(x: F32, ice: Ice) -> F32 {
 }
 
 fn Bird.face(edit self, way: F32) {
-  @facing = clamp(@facing + sign(way) * tick_seconds * 9, -1, 1)
+  @facing = clamp(@facing + (if way < 0 { -9 } else { 9 }) * tick_seconds, -1, 1)
 }
 
 // Moves the clocks and the wings on. A bird that is coming back is mostly gliding.

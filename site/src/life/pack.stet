@@ -53,12 +53,12 @@ pub fn Pack.freeze(edit self, x: Int, width: Int) -> Int? {
   @slabs.size - 1
 }
 
-// The middle of the longest stretch that a new floe could fill.
-pub fn Pack.roomiest_place(self) -> Int {
+// The middle of the longest stretch that a new floe could fill, if there's room for one.
+pub fn Pack.roomiest_place(self) -> Int? {
   rooms = [@room_at(0)] + @slabs.map(slab => @room_at(slab.sweep().right))
   (from, to) =
     rooms.max_by(((start, end)) => end - start) else panic("the first room is always there")
-  (from + to) / 2
+  if to - from < narrowest_floe { none } else { (from + to) / 2 }
 }
 
 pub fn Pack.slide(edit self, slab: Int, left: Int) {
@@ -66,6 +66,10 @@ pub fn Pack.slide(edit self, slab: Int, left: Int) {
   size = @slabs[slab].wanted.right - @slabs[slab].wanted.left
   allowed = left.clamp(from, to - size)
   @slabs[slab].wanted = Floe { left: allowed, right: allowed + size }
+}
+
+pub fn Pack.slide_all(edit self, distance: Int) {
+  for slab in 0..@slabs.size { @slide(slab, @slabs[slab].wanted.left + distance) }
 }
 
 // Keeps one edge of a floe at `anchor`, and moves the other toward `x`, on either side of it.

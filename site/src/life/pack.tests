@@ -25,7 +25,7 @@ test "a floe can be stretched over all but the sides of the sea, and then there'
   pack.stretch(0, 4500, 20_000)
   pack.stretch(0, 9400, -5000)
   expect pack.slabs[0].wanted == Floe { left: 600, right: 9400 }
-  expect pack.freeze(pack.roomiest_place(), 1000) is none
+  expect pack.roomiest_place() is none and pack.freeze(300, 1000) is none
 
   pack.step(edit colony)
   pack.melt(edit colony)

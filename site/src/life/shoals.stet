@@ -82,3 +82,7 @@ pub fn Shoals.swallow(edit self, bird: Int) { @stock.swallow(bird) }
 pub fn Shoals.move_school(edit self, school: Int, to: Vec2) {
   @schools[school].move_to(to, @sea_width)
 }
+
+pub fn Shoals.move_all(edit self, offset: Vec2) {
+  for edit school in @schools { school.move_to(school.center + offset, @sea_width) }
+}

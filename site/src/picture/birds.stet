@@ -28,7 +28,7 @@ pub fn drawn_place(world: World, number: Int, scene: Scene) -> Vec2 {
   at = world.colony.place(number)
   standing = footing(world, number)
   hop = sin(standing * pi) * 0.7 + abs(sin(at.x * 2.2)) * 0.15 * standing
-  resting = mix(scene.wave(at.x) - 0.15, -freeboard - 1, standing) - hop
+  resting = mix(scene.wave(at.x) - 0.36, -freeboard - 1, standing) - hop
   at + vec2(0, resting * smoothstep(tipping_depth, 0, at.y))
 }
 

@@ -13,7 +13,14 @@ pub type Ink { lines: List<Line> = [] }
 
 pub fn Ink.new() -> Ink { Ink {} }
 
-pub fn Ink.line(edit self, from: Vec2, to: Vec2, color: Rgba, weight: F32 = 1, is_dashed: Bool = false) {
+pub fn Ink.line(
+  edit self,
+  from: Vec2,
+  to: Vec2,
+  color: Rgba,
+  weight: F32 = 1,
+  is_dashed: Bool = false,
+) {
   if from != to { @lines.push(Line { from, to, color, weight, is_dashed }) }
 }
 
@@ -25,13 +32,27 @@ pub fn Ink.curve(edit self, point: fn(F32) -> Vec2, color: Rgba, weight: F32 = 1
 }
 
 // Goes clockwise from the top, for `share` of the way around.
-pub fn Ink.ring(edit self, center: Vec2, radii: Vec2, color: Rgba, weight: F32 = 1, share: F32 = 1) {
-  @curve(along => center + direction((along - 0.25) * tau) * radii, color, weight: weight, share: share)
+pub fn Ink.ring(
+  edit self,
+  center: Vec2,
+  radii: Vec2,
+  color: Rgba,
+  weight: F32 = 1,
+  share: F32 = 1,
+) {
+  @curve(
+    along => center + direction((along - 0.25) * tau) * radii,
+    color,
+    weight: weight,
+    share: share,
+  )
 }
 
 pub fn Ink.dashed_box(edit self, from: Vec2, to: Vec2, color: Rgba) {
   corners = [from, vec2(to.x, from.y), to, vec2(from.x, to.y)]
-  for k in 0..4 { @line(corners[k], corners[(k + 1) % 4], color, weight: 1.5, is_dashed: true) }
+  for k in 0..4 {
+    @line(corners[k], corners[(k + 1) % 4], color, weight: 1.5, is_dashed: true)
+  }
 }
 
 pub fn Ink.draw(self, edit pass: g.RenderPass, scene: Scene) {

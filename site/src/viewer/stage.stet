@@ -1,18 +1,21 @@
 // The world, together with all that the viewer is doing to it. The page passes on what happens as
 // Inputs, so none of this needs a browser.
-import shading { Camera2d, Vec2 }
+import shading { Camera2d, Vec2, vec2 }
 import ../life/units { ticks_per_second }
 import ../world { World }
 import ./camera
+import ./command { Command }
 import ./hand { Grip }
 
 // Points run from (0, 0) to (1, 1) across the window.
-pub type Input = press(Vec2) | move(Vec2) | release | leave
+pub type Input = press(Vec2) | move(Vec2) | release | leave | command(Command)
 
 // `aspect` is the window's width over its height. `ticks_due` starts away from a whole number, so
 // that a frame that is a little early or late still gets one tick.
 pub type Stage {
   pub readonly world: World,
+  pub readonly is_paused: Bool = false,
+  pub readonly is_fast: Bool = false,
   aspect: F32,
   pointer: Vec2? = none,
   held: Grip? = none,
@@ -27,7 +30,7 @@ pub fn Stage.new(aspect: F32) -> Stage {
 // turned.
 pub fn Stage.resize(edit self, aspect: F32) {
   fit = camera.sea_width_for(aspect) / @world.width
-  if not (0.6 < fit < 1.7) { self = Stage(aspect) }
+  if not (0.6 < fit < 1.7) { self = Stage { ..Stage(aspect), is_paused: @is_paused } }
   @aspect = aspect
 }
 
@@ -49,6 +52,24 @@ pub fn Stage.handle(edit self, input: Input) {
     }
     :release => @held = none
     :leave => (@pointer, @held) = (none, none)
+    :command(command) => @obey(command)
+  }
+}
+
+fn Stage.obey(edit self, command: Command) {
+  match command {
+    :pause => @is_paused = not @is_paused
+    :hurry => @is_fast = not @is_fast
+    :add_ice => _ = @world.pack.freeze(@world.pack.roomiest_place() else return, 2400)
+    :melt_ice => {
+      // The hand may be holding one of the floes.
+      @held = none
+      @world.pack.melt(edit @world.colony)
+    }
+    :ice_left => @world.pack.slide_all(-600)
+    :ice_right => @world.pack.slide_all(600)
+    :fish_down => @world.shoals.move_all(vec2(0, 6))
+    :fish_up => @world.shoals.move_all(vec2(0, -6))
   }
 }
 
@@ -57,12 +78,13 @@ fn Stage.drag(edit self) {
   if edit @held is some(grip) { grip.drag_to(place, edit @world) }
 }
 
-// Dragging goes on while the pointer is still, so that a school can't wander out of the hand.
+// Dragging goes on while the pointer is still, so that a school can't wander out of the hand. The
+// ice moves even in a pause, when the viewer can try it against birds that are holding still.
 pub fn Stage.advance(edit self, seconds: F64) {
   @drag()
-  @ticks_due += seconds * F64(ticks_per_second)
+  @ticks_due += seconds * F64(ticks_per_second) * (if @is_fast { 4.0 } else { 1.0 })
   while @ticks_due >= 1.0 {
-    @world.step()
+    if @is_paused { @world.move_ice() } else { @world.step() }
     @ticks_due -= 1.0
   }
 }

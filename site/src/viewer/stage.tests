@@ -55,3 +55,42 @@ test "a small change to the window keeps the sea, and turning a phone makes a ne
   stage.resize(2)
   expect stage.world.width == 208
 }
+
+test "a pause stops the birds but not the ice, and hurrying runs four times as fast" {
+  var stage = square_stage()
+  (start, birds) = (stage.world.ticks, copy stage.world.colony.sea.divers)
+  stage.handle(:command(:pause))
+  stage.handle(:command(:melt_ice))
+  stage.handle(:command(:add_ice))
+  stage.advance(1.0)
+  expect stage.world.ticks == start and stage.world.colony.sea.divers == birds
+  expect stage.world.pack.slabs[0].is_settled() or stage.world.pack.slabs[0].waits_for is not none
+
+  stage.handle(:command(:pause))
+  stage.advance(1.0)
+  stage.handle(:command(:hurry))
+  stage.advance(1.0)
+  expect stage.world.ticks == start + 60 + 240
+}
+
+test "the arrow keys move all the fish and all the ice" {
+  var stage = square_stage()
+  depths = stage.world.shoals.schools.map(school => school.center.y)
+  for command in [Command.fish_down, :fish_down, :fish_up, :ice_left, :ice_left, :ice_right] {
+    stage.handle(:command(command))
+  }
+
+  for k, school in stage.world.shoals.schools {
+    expect (school.center.y - depths[k] - 6).abs() < 0.01
+  }
+
+  expect stage.wanted_floes() == [Floe { left: 4860, right: 6420 }]
+}
+
+test "ice can be melted while it's being dragged" {
+  var stage = square_stage()
+  stage.handle(:press(stage.point_of(vec2(60, 0))))
+  stage.handle(:command(:melt_ice))
+  stage.handle(:move(vec2(0.1, 0.2)))
+  expect stage.wanted_floes().is_empty()
+}

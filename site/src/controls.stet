@@ -1,0 +1,70 @@
+// The toolbar, the keys and the help.
+import icons { Icon }
+import widgets/dialog
+import widgets/shortcuts
+import ./session
+import ./viewer/command { Command }
+
+var listener = shortcuts.Listener()
+var shows_help = false
+
+live bindings = Command.all.map(command => shortcuts.Command {
+  id: command,
+  label: command.label,
+  keys: command.keys,
+})
+
+pub fn hear_key(event: KeyEvent) {
+  if @listener.press(event, @bindings) is some(command) { session.send(:command(command)) }
+}
+
+pub view Toolbar() {
+  <div class="toolbar panel" role="group" aria-label="Controls">
+    <Tool command={:pause} is_on={session.report.is_paused}><Icon name={icons.pause}/></Tool>
+    <Tool command={:hurry} is_on={session.report.is_fast}><Icon name={icons.fast_forward}/></Tool>
+    <Tool command={:add_ice} disabled={not session.report.has_room_for_ice}>
+      <Icon name={icons.snowflake}/>
+    </Tool>
+    <Tool command={:melt_ice}><Icon name={icons.sun}/></Tool>
+    <button class="ghost" aria-label="Help" data-tip="Help" on.click={@shows_help = true}>
+      <Icon name={icons.info}/>
+    </button>
+  </div>
+}
+
+// `is_on` is none for a button that isn't a switch.
+view Tool(command: Command, children: view(), is_on: Bool? = none, ...button) {
+  <button
+    class="ghost"
+    aria-label={command.label}
+    aria-pressed={is_on}
+    data-tip={command.label}
+    data-tip-keys={command.keys.upper_ascii()}
+    on.click={session.send(:command(command))}
+    ...
+  >
+    children()
+    <span class="wide-only">{command.label}</span>
+  </button>
+}
+
+pub view Help() {
+  if not @shows_help { return }
+  <dialog.Dialog aria-label="Help" on.close={@shows_help = false}>
+    <h2>"One breath down"</h2>
+    <p>
+      "A puffin has one breath for going down, chasing fish and coming back, and it rests until it has "
+      "got that breath back. It dives where it last caught something, copies a neighbor whose beak is "
+      "fuller, or else tries its luck. Silver tracks show its dives, and golden glints its catches."
+    </p>
+    <ul>
+      <li>"Drag a school anywhere. Below about 70 meters, no bird can afford to chase it."</li>
+      <li>"Drag a floe to slide it, or one of its ends to stretch it."</li>
+      <li>
+        "Drag along open water to freeze it. Ice always waits for a bird that it would strand."
+      </li>
+    </ul>
+    <shortcuts.Sheet commands={@bindings}/>
+    <button class="primary" on.click={@shows_help = false}>"Close"</button>
+  </dialog.Dialog>
+}

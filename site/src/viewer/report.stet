@@ -1,0 +1,45 @@
+// What the page says in words and figures about the stage.
+import ./stage { Stage }
+
+// `top` is how far down the window the mark is, in percent.
+pub data DepthMark { key meters: Int, top: F64 }
+
+pub data Report {
+  tally: Text = "",
+  warning: Text = "",
+  marks: List<DepthMark> = [],
+  is_paused: Bool = false,
+  is_fast: Bool = false,
+  has_room_for_ice: Bool = true,
+}
+
+pub fn Report.about(stage: Stage) -> Report {
+  Report {
+    tally: tally(stage),
+    warning: warning(stage),
+    marks: depth_marks(stage),
+    is_paused: stage.is_paused,
+    is_fast: stage.is_fast,
+    has_room_for_ice: stage.world.pack.roomiest_place() is not none,
+  }
+}
+
+fn tally(stage: Stage) -> Text {
+  (divers, stock) = (stage.world.colony.sea.divers, stage.world.shoals.stock)
+  diving = divers.count(diver => diver.is_under())
+  caught = stock.eaten + stock.beaks.sum()
+  "{diving} diving · {divers.size - diving} resting · {caught.with_commas()} fish caught"
+}
+
+fn warning(stage: Stage) -> Text {
+  if stage.world.pack.slabs.all(slab => slab.waits_for is none) { return "" }
+  "The ice is waiting. It would strand the bird that's ringed in red."
+}
+
+fn depth_marks(stage: Stage) -> List<DepthMark> {
+  view = stage.view()
+  [20, 40, 60].map(meters => DepthMark {
+    meters,
+    top: F64((F32(meters) - view.top_left.y) / view.size.y * 100),
+  })
+}
