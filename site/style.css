@@ -20,6 +20,17 @@ canvas { position: fixed; inset: 0; width: 100%; height: 100%; touch-action: non
 .hint { color: #9db9cf; }
 .stranding { color: #ff9d8f; }
 
+/* picture/minds.stet has the same colors. */
+.own-catch { --swatch: #6cf3bc; }
+.neighbor { --swatch: #ffce50; }
+.probe { --swatch: #c4a0ff; }
+.spare { --swatch: #b3f3ff; }
+.reserve { --swatch: #ff897c; }
+
+.key { display: flex; flex-wrap: wrap; justify-content: center; gap: 0 1rem; margin: 0; padding: 0; list-style: none; font-size: 0.85rem; color: #c5d8e6; }
+.key li { margin: 0; }
+.key li::before { content: ""; display: inline-block; width: 0.6em; height: 0.6em; margin-right: 0.4em; border-radius: 50%; background: var(--swatch); }
+
 .panel { pointer-events: auto; border: 1px solid rgb(150 200 255 / 0.14); border-radius: 0.8rem; background: rgb(5 14 32 / 0.72); }
 .toolbar { display: flex; gap: 0.1rem; padding: 0.2rem; }
 .toolbar button[aria-pressed="true"] { background: rgb(110 200 240 / 0.25); }

@@ -22,13 +22,27 @@ view Page() {
       <Gauge/>
       <div class="footer">
         <p class="stranding" role="status">{session.report.warning}</p>
-        <p class="hint">"Drag a school deeper, or slide the ice over it."</p>
+        if session.report.shows_plans {
+          <Key/>
+        } else {
+          <p class="hint">"Drag a school deeper, or slide the ice over it."</p>
+        }
         <controls.Toolbar/>
       </div>
     }
     <controls.Help/>
     <tooltips.Tooltips/>
   </main>
+}
+
+view Key() {
+  <ul class="key" aria-label="Key to the plans">
+    <li class="own-catch">"its last catch"</li>
+    <li class="neighbor">"copied"</li>
+    <li class="probe">"a guess"</li>
+    <li class="spare">"air to spare"</li>
+    <li class="reserve">"air to get back"</li>
+  </ul>
 }
 
 view Gauge() {

@@ -22,6 +22,7 @@ pub view Toolbar() {
   <div class="toolbar panel" role="group" aria-label="Controls">
     <Tool command={:pause} is_on={session.report.is_paused}><Icon name={icons.pause}/></Tool>
     <Tool command={:hurry} is_on={session.report.is_fast}><Icon name={icons.fast_forward}/></Tool>
+    <Tool command={:plans} is_on={session.report.shows_plans}><Icon name={icons.route}/></Tool>
     <Tool command={:add_ice} disabled={not session.report.has_room_for_ice}>
       <Icon name={icons.snowflake}/>
     </Tool>
@@ -55,7 +56,8 @@ pub view Help() {
     <p>
       "A puffin has one breath for going down, chasing fish and coming back, and it rests until it has "
       "got that breath back. It dives where it last caught something, copies a neighbor whose beak is "
-      "fuller, or else tries its luck. Silver tracks show its dives, and golden glints its catches."
+      "fuller, or else tries its luck. Silver tracks show its dives, and golden glints its catches. "
+      "A golden arc above the water is one bird copying another."
     </p>
     <ul>
       <li>"Drag a school anywhere. Below about 70 meters, no bird can afford to chase it."</li>

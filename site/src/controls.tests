@@ -1,6 +1,7 @@
-import shading { vec2 }
+import shading { Vec2, vec2 }
 import test_tabs { css, open_blank_tab, wait }
-import ./looking { is_ice, open_sea }
+import ./life/colony { Colony }
+import ./looking { is_ice, is_like, open_sea }
 
 with test_tabs
 
@@ -49,4 +50,52 @@ test "on a phone the controls fit, the world runs by itself, and the help opens 
   expect tab.is_visible("Send the fish down")
   tab.click("Close")
   expect not tab.is_visible("Send the fish down")
+}
+
+test "Plans marks where each resting bird means to dive, and rings each diver with its air" {
+  set_time_limit(480s)
+  sea = open_sea()
+  flock = sea.twin.colony
+  returning = flock.birds.filter(
+    bird => bird.afloat_for < 2 and bird.plan_age < 2 and bird.plan.source == :own_catch
+  )
+  goal = returning[0].plan.place + vec2(0.7, 0)
+  deepest = flock.places_under_water().max_by(place => place.y) else panic("some are diving")
+  top_of_ring = deepest + vec2(0.5, -2.45)
+  expect not sea.shows(goal, 0.3, color => is_like(color, 108, 243, 188))
+  expect not sea.shows(top_of_ring, 0.3, color => is_like(color, 255, 137, 124))
+
+  sea.tab.click("Plans")
+  sea.let_pass(0s)
+  expect sea.shows(goal, 0.3, color => is_like(color, 108, 243, 188))
+  expect sea.shows(top_of_ring, 0.3, color => is_like(color, 255, 137, 124))
+  expect sea.tab.is_visible("air to get back")
+}
+
+// The top of an arc that has just been drawn in full, if there is one.
+fn top_of_arc(colony: Colony) -> Vec2? {
+  for number, bird in colony.birds {
+    :neighbor(teacher) = bird.plan.source else continue
+    (from, to) = (colony.place(teacher), colony.place(number))
+    if 0.7 < bird.plan_age < 1 and from.y + to.y == 0 and (to - from).length() > 8 {
+      return (from + to) / 2 - vec2(0, 4 + (to - from).length() * 0.16)
+    }
+  }
+
+  none
+}
+
+test "a golden arc joins a bird to the neighbor that it has just copied" {
+  set_time_limit(480s)
+  sea = open_sea()
+  var twin = copy sea.twin, frames = 0
+  while frames == 0 or top_of_arc(twin.colony) is none {
+    for _ in 0..12 { twin.step() }
+    frames += 1
+  }
+
+  sea.tab.press("p")
+  sea.let_pass(200ms * (frames - 1))
+  top = top_of_arc(twin.colony) else panic("the loop ended at an arc")
+  expect sea.shows(top, 0.5, color => is_like(color, 255, 206, 80))
 }

@@ -75,6 +75,11 @@ pub fn is_white(color: TestColor) -> Bool { min(color.r, min(color.g, color.b)) 
 
 pub fn is_red(color: TestColor) -> Bool { color.r > 180 and color.g < 140 and color.b < 140 }
 
+// Whether a color is close to this one.
+pub fn is_like(color: TestColor, r: Int, g: Int, b: Int) -> Bool {
+  max((color.r - r).abs(), max((color.g - g).abs(), (color.b - b).abs())) < 45
+}
+
 pub fn is_ice(color: TestColor) -> Bool {
   color.g > 140 and color.b > 140 and color.r < color.g - 30
 }

@@ -33,9 +33,9 @@ pub fn Bird.new(x: F32, sea_width: F32, edit dice: Dice) -> Bird {
 // The emptier a bird's beak, the likelier it is to care what the others are doing. Some that have
 // nothing still go their own way, which is how the colony finds new schools.
 table curiosity(fish: Beakful) -> F32 {
-  0               => 0.7
+  0               => 0.8
   stock.full_beak => 0
-  else            => 0.3
+  else            => 0.55
 }
 
 pub fn Bird.come_up(edit self, x: F32, fish: Beakful, sea_width: F32, edit dice: Dice) {

@@ -9,6 +9,7 @@ import ./fish
 import ./floes
 import ./guides
 import ./ink { Ink }
+import ./minds
 import ./scene { Scene, cell_random }
 import ./water
 
@@ -17,6 +18,7 @@ pub fn draw(canvas: HTMLCanvasElement, stage: Stage) {
   frame = g.Frame.new(canvas)
   scene = Scene(world.time(), view, view.size.y / F32(frame.height), world.width)
   var ink = Ink()
+  minds.sketch(edit ink, stage, scene)
   guides.sketch(edit ink, stage)
 
   frame.render_to_screen(black, (edit pass) => {

@@ -10,6 +10,7 @@ pub data Report {
   marks: List<DepthMark> = [],
   is_paused: Bool = false,
   is_fast: Bool = false,
+  shows_plans: Bool = false,
   has_room_for_ice: Bool = true,
 }
 
@@ -20,6 +21,7 @@ pub fn Report.about(stage: Stage) -> Report {
     marks: depth_marks(stage),
     is_paused: stage.is_paused,
     is_fast: stage.is_fast,
+    shows_plans: stage.shows_plans,
     has_room_for_ice: stage.world.pack.roomiest_place() is not none,
   }
 }

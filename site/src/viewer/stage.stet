@@ -16,6 +16,7 @@ pub type Stage {
   pub readonly world: World,
   pub readonly is_paused: Bool = false,
   pub readonly is_fast: Bool = false,
+  pub readonly shows_plans: Bool = false,
   aspect: F32,
   pointer: Vec2? = none,
   held: Grip? = none,
@@ -60,6 +61,7 @@ fn Stage.obey(edit self, command: Command) {
   match command {
     :pause => @is_paused = not @is_paused
     :hurry => @is_fast = not @is_fast
+    :plans => @shows_plans = not @shows_plans
     :add_ice => _ = @world.pack.freeze(@world.pack.roomiest_place() else return, 2400)
     :melt_ice => {
       // The hand may be holding one of the floes.
