@@ -26,6 +26,9 @@ canvas { position: fixed; inset: 0; width: 100%; height: 100%; touch-action: non
 .probe { --swatch: #c4a0ff; }
 .spare { --swatch: #b3f3ff; }
 .reserve { --swatch: #ff897c; }
+.returning { --swatch: #5c7f8f; }
+.chasing { --swatch: #9a8246; }
+.descending { --swatch: #3d5a94; }
 
 .key { display: flex; flex-wrap: wrap; justify-content: center; gap: 0 1rem; margin: 0; padding: 0; list-style: none; font-size: 0.85rem; color: #c5d8e6; }
 .key li { margin: 0; }
@@ -35,10 +38,24 @@ canvas { position: fixed; inset: 0; width: 100%; height: 100%; touch-action: non
 .toolbar { display: flex; gap: 0.1rem; padding: 0.2rem; }
 .toolbar button[aria-pressed="true"] { background: rgb(110 200 240 / 0.25); }
 
+.portrait { position: fixed; left: 1rem; bottom: 6.5rem; width: 18rem; padding: 0.7rem 0.9rem; color: white; font-size: 0.85rem; pointer-events: none; }
+.portrait h2 { margin: 0; font: italic 400 1.35rem Georgia, serif; }
+.portrait p { margin: 0; }
+.portrait .key { display: block; }
+.portrait li { display: flex; align-items: center; }
+.portrait b { margin-left: auto; font-weight: 400; font-variant-numeric: tabular-nums; }
+.breath { display: flex; height: 0.6rem; margin: 0.6rem 0 0.5rem; overflow: hidden; border-radius: 0.3rem; background: rgb(255 255 255 / 0.1); }
+.breath span { background: var(--swatch); }
+
 .no-gpu { position: fixed; inset: 45% 1rem auto; text-align: center; color: white; }
 
 dialog > * + * { margin-top: 0.8rem; }
 
+@media (max-width: 760px) {
+  .toolbar .wide-only { display: none; }
+}
+
 @media (max-height: 480px) {
-  .hint, .toolbar .wide-only { display: none; }
+  .footer .hint, .toolbar .wide-only { display: none; }
+  .portrait { bottom: 4rem; }
 }

@@ -2,8 +2,10 @@
 import browser
 import shading { Vec2, vec2 }
 import widgets/tooltips
+import ./card { Card }
 import ./controls
 import ./session
+import ./viewer/stage { Input }
 
 fn point_of(event: PointerEvent) -> Vec2 {
   vec2(F32(event.x / max(event.width, 1.0)), F32(event.y / max(event.height, 1.0)))
@@ -20,12 +22,13 @@ view Page() {
       <p class="no-gpu">"This page needs WebGPU."</p>
     } else {
       <Gauge/>
+      if session.report.followed is some(bird) { <Card bird={bird}/> }
       <div class="footer">
         <p class="stranding" role="status">{session.report.warning}</p>
         if session.report.shows_plans {
           <Key/>
         } else {
-          <p class="hint">"Drag a school deeper, or slide the ice over it."</p>
+          <p class="hint">"Drag a school deeper, slide the ice over it, or tap a bird."</p>
         }
         <controls.Toolbar/>
       </div>
@@ -55,10 +58,10 @@ view Gauge() {
 view Sea() {
   var finger: Int? = none
 
-  fn lift(event: PointerEvent) {
+  fn lift(event: PointerEvent, input: Input) {
     if @finger != event.id { return }
     @finger = none
-    session.send(:release)
+    session.send(input)
   }
 
   <canvas
@@ -73,8 +76,8 @@ view Sea() {
       }
     }
     on.pointermove={if (@finger else event.id) == event.id { session.send(:move(point_of(event))) }}
-    on.pointerup={lift(event)}
-    on.pointercancel={lift(event)}
+    on.pointerup={lift(event, :release)}
+    on.pointercancel={lift(event, :leave)}
     on.pointerleave={if @finger is none { session.send(:leave) }}
   ></canvas>
 }

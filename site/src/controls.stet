@@ -23,6 +23,9 @@ pub view Toolbar() {
     <Tool command={:pause} is_on={session.report.is_paused}><Icon name={icons.pause}/></Tool>
     <Tool command={:hurry} is_on={session.report.is_fast}><Icon name={icons.fast_forward}/></Tool>
     <Tool command={:plans} is_on={session.report.shows_plans}><Icon name={icons.route}/></Tool>
+    <Tool command={:follow} is_on={session.report.followed is not none}>
+      <Icon name={icons.bird}/>
+    </Tool>
     <Tool command={:add_ice} disabled={not session.report.has_room_for_ice}>
       <Icon name={icons.snowflake}/>
     </Tool>
@@ -65,6 +68,7 @@ pub view Help() {
       <li>
         "Drag along open water to freeze it. Ice always waits for a bird that it would strand."
       </li>
+      <li>"Tap a bird to follow it and watch its air. Tap the water to stop."</li>
     </ul>
     <shortcuts.Sheet commands={@bindings}/>
     <button class="primary" on.click={@shows_help = false}>"Close"</button>

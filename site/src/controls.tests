@@ -1,7 +1,7 @@
 import shading { Vec2, vec2 }
 import test_tabs { css, open_blank_tab, wait }
 import ./life/colony { Colony }
-import ./looking { is_ice, is_like, open_sea }
+import ./looking { is_ice, is_like, is_white, open_sea }
 
 with test_tabs
 
@@ -98,4 +98,24 @@ test "a golden arc joins a bird to the neighbor that it has just copied" {
   sea.let_pass(200ms * (frames - 1))
   top = top_of_arc(twin.colony) else panic("the loop ended at an arc")
   expect sea.shows(top, 0.5, color => is_like(color, 255, 206, 80))
+}
+
+test "tapping a bird shows its card, and fills the middle of the window with it" {
+  set_time_limit(480s)
+  sea = open_sea()
+  divers = sea.twin.colony.sea.divers
+  number = divers.find_where(diver => diver.spot.depth > 1000 and 5000 < diver.spot.x < 11_000)
+    else panic("some are diving")
+  sea.drag(sea.twin.colony.place(number), sea.twin.colony.place(number))
+  sea.let_pass(3s)
+
+  diver = divers[number]
+  rows = sea.tab.texts(css(".portrait li"))
+  expect rows.size == 5 and rows[4] == "Spent going down {diver.spending.descending.with_commas()}"
+  expect sea.tab.has_text(css(".portrait"), " {diver.spot.depth / 100} m")
+  expect sea.shows(sea.view.top_left + sea.view.size / 2, 1, is_white)
+
+  sea.tab.click("Follow a bird")
+  sea.let_pass(0s)
+  expect sea.tab.count(css(".portrait")) == 0
 }

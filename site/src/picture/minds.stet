@@ -23,7 +23,7 @@ const reserve_color = rgb(1, 0.25, 0.2)
 pub fn sketch(edit ink: Ink, stage: Stage, scene: Scene) {
   for number in 0..stage.world.colony.birds.size {
     sketch_glance(edit ink, stage.world, number, scene)
-    if stage.shows_plans {
+    if stage.shows_plans or stage.followed == number {
       sketch_plan(edit ink, stage.world, number, scene)
       sketch_air(edit ink, stage.world, number, scene)
     }

@@ -4,6 +4,7 @@ pub table Command | label: Str            | keys: Str {
   pause           | "Pause"               | "p"
   hurry           | "Hurry"               | "h"
   plans           | "Plans"               | "l"
+  follow          | "Follow a bird"       | "f"
   add_ice         | "Add ice"             | "i"
   melt_ice        | "Melt ice"            | "m"
   ice_left        | "Slide the ice left"  | "left"

@@ -49,6 +49,14 @@ fn grip_on_school(place: Vec2, world: World) -> Grip? {
   best
 }
 
+// The nearest bird, if there's one close enough to have been meant.
+pub fn bird_at(place: Vec2, world: World) -> Int? {
+  distances =
+    List.filled_by(world.colony.birds.size, bird => (world.colony.place(bird) - place).length())
+  nearest = try distances.min_by(distance => distance)
+  if nearest < 3.5 { distances.find(nearest) } else { none }
+}
+
 // Dragging along open water starts a new floe, and from then on the hand is holding its edge.
 pub fn Grip.drag_to(edit self, place: Vec2, edit world: World) {
   match copy self {

@@ -1,4 +1,5 @@
 // What the page says in words and figures about the stage.
+import ./portrait { Portrait }
 import ./stage { Stage }
 
 // `top` is how far down the window the mark is, in percent.
@@ -8,6 +9,7 @@ pub data Report {
   tally: Text = "",
   warning: Text = "",
   marks: List<DepthMark> = [],
+  followed: Portrait? = none,
   is_paused: Bool = false,
   is_fast: Bool = false,
   shows_plans: Bool = false,
@@ -19,6 +21,7 @@ pub fn Report.about(stage: Stage) -> Report {
     tally: tally(stage),
     warning: warning(stage),
     marks: depth_marks(stage),
+    followed: stage.followed.map(bird => Portrait.about(bird, stage.world)),
     is_paused: stage.is_paused,
     is_fast: stage.is_fast,
     shows_plans: stage.shows_plans,

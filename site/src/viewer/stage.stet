@@ -3,7 +3,7 @@
 import shading { Camera2d, Vec2, vec2 }
 import ../life/units { ticks_per_second }
 import ../world { World }
-import ./camera
+import ./camera { Lens }
 import ./command { Command }
 import ./hand { Grip }
 
@@ -11,14 +11,18 @@ import ./hand { Grip }
 pub type Input = press(Vec2) | move(Vec2) | release | leave | command(Command)
 
 // `aspect` is the window's width over its height. `ticks_due` starts away from a whole number, so
-// that a frame that is a little early or late still gets one tick.
+// that a frame that is a little early or late still gets one tick. `pressed_at` is none once the
+// pointer has moved too far for the press to be a tap.
 pub type Stage {
   pub readonly world: World,
   pub readonly is_paused: Bool = false,
   pub readonly is_fast: Bool = false,
   pub readonly shows_plans: Bool = false,
+  pub readonly followed: Int? = none,
   aspect: F32,
+  lens: Lens = Lens(),
   pointer: Vec2? = none,
+  pressed_at: Vec2? = none,
   held: Grip? = none,
   ticks_due: F64 = 0.25,
 }
@@ -35,7 +39,7 @@ pub fn Stage.resize(edit self, aspect: F32) {
   @aspect = aspect
 }
 
-pub fn Stage.view(self) -> Camera2d { camera.overview(@world.width, @aspect) }
+pub fn Stage.view(self) -> Camera2d { @lens.view(camera.overview(@world.width, @aspect)) }
 
 fn Stage.place_of(self, point: Vec2) -> Vec2 { @view().top_left + point * @view().size }
 
@@ -46,13 +50,18 @@ pub fn Stage.is_holding(self) -> Bool { @held is not none }
 
 pub fn Stage.handle(edit self, input: Input) {
   match input {
-    :press(point) => (@pointer, @held) = (point, hand.grip_at(@place_of(point), @world))
+    :press(point) =>
+      (@pointer, @pressed_at, @held) = (point, point, hand.grip_at(@place_of(point), @world))
     :move(point) => {
       @pointer = point
+      if @pressed_at is some(start) and (point - start).length() > 0.012 { @pressed_at = none }
       @drag()
     }
-    :release => @held = none
-    :leave => (@pointer, @held) = (none, none)
+    :release => {
+      @held = none
+      if @pressed_at.take() is some(point) { @followed = hand.bird_at(@place_of(point), @world) }
+    }
+    :leave => (@pointer, @pressed_at, @held) = (none, none, none)
     :command(command) => @obey(command)
   }
 }
@@ -62,6 +71,7 @@ fn Stage.obey(edit self, command: Command) {
     :pause => @is_paused = not @is_paused
     :hurry => @is_fast = not @is_fast
     :plans => @shows_plans = not @shows_plans
+    :follow => @followed = if @followed is none { @next_to_dive() } else { none }
     :add_ice => _ = @world.pack.freeze(@world.pack.roomiest_place() else return, 2400)
     :melt_ice => {
       // The hand may be holding one of the floes.
@@ -75,7 +85,16 @@ fn Stage.obey(edit self, command: Command) {
   }
 }
 
+// The resting bird that has the most air, so that the viewer sees a dive from its start.
+fn Stage.next_to_dive(self) -> Int? {
+  divers = @world.colony.sea.divers
+  List
+    .filled_by(divers.size, bird => bird)
+    .max_by(bird => (not divers[bird].is_under(), divers[bird].air))
+}
+
 fn Stage.drag(edit self) {
+  if @pressed_at is not none { return }
   place = @place_of(@pointer else return)
   if edit @held is some(grip) { grip.drag_to(place, edit @world) }
 }
@@ -84,9 +103,15 @@ fn Stage.drag(edit self) {
 // ice moves even in a pause, when the viewer can try it against birds that are holding still.
 pub fn Stage.advance(edit self, seconds: F64) {
   @drag()
-  @ticks_due += seconds * F64(ticks_per_second) * (if @is_fast { 4.0 } else { 1.0 })
+  pace = if @is_fast { 4.0 } else { 1.0 }
+  @ticks_due += seconds * pace * F64(ticks_per_second)
   while @ticks_due >= 1.0 {
     if @is_paused { @world.move_ice() } else { @world.step() }
     @ticks_due -= 1.0
+  }
+
+  // The camera holds still during a drag, or it would carry the held thing along with it.
+  if @held is none {
+    @lens.track(@followed.map(bird => @world.colony.place(bird)), F32(seconds * pace))
   }
 }

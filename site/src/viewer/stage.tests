@@ -94,3 +94,47 @@ test "ice can be melted while it's being dragged" {
   stage.handle(:move(vec2(0.1, 0.2)))
   expect stage.wanted_floes().is_empty()
 }
+
+test "a tap on a bird brings the camera in after it, and a tap on the water takes it out again" {
+  var stage = square_stage()
+  at = stage.world.colony.place(3)
+  stage.swipe(at, at)
+  expect stage.followed == 3
+
+  for _ in 0..200 { stage.advance(0.1) }
+  point = stage.point_of(stage.world.colony.place(3))
+  expect stage.view().size.y < 45 and 0 < point.x < 1 and 0.3 < point.y < 0.7
+
+  stage.swipe(vec2(-20, 90), vec2(-20, 90))
+  stage.advance(5.0)
+  expect stage.followed is none and stage.view().size.y > 103
+}
+
+test "a drag that starts on a bird doesn't follow it" {
+  var stage = square_stage()
+  at = stage.world.colony.place(3)
+  stage.swipe(at, at + vec2(2, 2))
+  expect stage.followed is none
+}
+
+// A drag goes on outside the window, so a point may be well beyond it.
+type Percent = Int where -100 <= it <= 200
+type Act = press(Percent, Percent) | move(Percent, Percent) | release | obey(Command) | wait
+
+test "nothing that the viewer does loses a bird or a school out of the sea" (acts: List<Act>) {
+  var stage = Stage { world: World(60), aspect: 0.5 }
+  for act in acts {
+    match act {
+      :press(x, y) => stage.handle(:press(vec2(F32(x), F32(y)) / 100))
+      :move(x, y) => stage.handle(:move(vec2(F32(x), F32(y)) / 100))
+      :release => stage.handle(:release)
+      :obey(command) => stage.handle(:command(command))
+      :wait => stage.advance(0.5)
+    }
+  }
+
+  expect stage.world.colony.sea.divers.all(diver => diver.spot.x <= 6000)
+  expect stage.world.shoals.schools.all(
+    school => 0 < school.center.x < 60 and 0 < school.center.y < 80
+  )
+}

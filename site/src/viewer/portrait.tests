@@ -1,0 +1,29 @@
+import shading { vec2 }
+import ../rules/diver { Spot }
+import ../rules/ice { Floe }
+import ./camera
+
+test "every bird of the widest sea has a name of its own" {
+  expect Set.of(names).size >= World(camera.sea_width_for(100)).colony.birds.size
+}
+
+test "a diver's shares are what it has spent, what it needs and what is left" {
+  ice = Ice.from_floes([Floe { left: 5000, right: 9000 }]) else panic("one floe is never crowded")
+  var diver = Diver.afloat(5000, full_lungs)
+  for k in 1..=50 {
+    diver.act(:swim(Spot { x: 5000, depth: k * 20 }, :descending), ice)
+  }
+
+  for k in 1..=20 {
+    diver.act(:swim(Spot { x: 5000 + k * 20, depth: 1000 }, :chasing), ice)
+  }
+
+  expect shares(diver, ice).map(share => share.air) == [1400, 19_400, 0, 1200, 2000]
+  expect doing(diver, 2) == "Hunting at 10 m, with 2 fish"
+}
+
+test "a resting bird says how long it has to go, and what it means to do next" {
+  expect doing(Diver.afloat(100, 6000), 0) == "Resting for 10 s more, with an empty beak"
+  expect doing(Diver.afloat(100, 24_000), 3) == "Ready to dive"
+  expect reason(Plan { place: vec2(80, 33.6), source: :neighbor(2) }) == "Plan: 34 m, copying Dagny"
+}
