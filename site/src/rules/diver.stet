@@ -88,9 +88,11 @@ pub fn Diver.act(edit self, wish: Wish, ice: Ice) {
   claim @is_safe(ice)
   claim follows(old self, self, ice)
 
-  // A bird isn't turned back while it can afford to go on.
-  claim if wish is :swim(to, effort) and (old self).is_under() and old @effort != :returning {
-    if (old self).can_afford(to, effort, ice) { @spot == to and @effort == effort }
+  // A rested bird may dive, and isn't turned back while it can afford to go on.
+  claim if wish is :swim(to, effort) and (old self).can_afford(to, effort, ice) {
+    is_going_on = (old self).is_under() and old @effort != :returning
+    is_starting = (old self).can_dive(ice) and to.depth > 0
+    if is_going_on or is_starting { @spot == to and @effort == effort }
   }
 
   if @is_under() { @act_below(wish, ice) } else { @act_above(wish, ice) }
@@ -102,7 +104,9 @@ pub spec fn follows(before: Diver, after: Diver, ice: Ice) -> Bool {
   is_paid_for =
     1 <= length <= longest_stroke and after.air == before.air - length * after.effort.price
   if before.is_under() {
-    is_paid_for and (before.effort != :returning or after.effort == :returning)
+    is_paid_for
+      and (before.effort != :returning or after.effort == :returning)
+      and (after.is_under() or ice.is_open(after.spot.x))
   } else if after.is_under() {
     is_paid_for and before.air == full_lungs and ice.is_open(before.spot.x)
   } else {

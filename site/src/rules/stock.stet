@@ -18,10 +18,14 @@ pub type Stock {
   claim @hatched == @fates.count(fate => fate == :swimming) + @beaks.sum() + @eaten
   claim every method { none_changes_hands(old @fates, @fates) }
 
-// A fish that has been caught is never let go or taken by another bird.
+// Only a swimming fish can be caught, and it then stays with that bird until it's eaten.
 spec fn none_changes_hands(before: [Fate], after: [Fate]) -> Bool {
   before.size == after.size and every fish in 0..before.size {
-    before[fish] is not :held(_) or after[fish] == before[fish] or after[fish] == :eaten
+    after[fish] == before[fish] or match before[fish] {
+      :swimming => after[fish] is :held(_)
+      :held(_) => after[fish] == :eaten
+      :eaten => after[fish] == :swimming
+    }
   }
 }
 
