@@ -2,7 +2,8 @@ import shading { vec2 }
 import test_tabs { open_tab, wait }
 import ./life/units { meters }
 import ./looking {
-  is_ice, is_red, is_in_clear_water, brightness, is_black, is_golden, is_silver, is_white, open_sea,
+  is_clear_of_birds, is_spray, is_yellow, is_ice, is_red, is_in_clear_water, brightness, is_black,
+  is_golden, is_silver, is_white, open_sea,
 }
 
 with test_tabs
@@ -47,6 +48,45 @@ test "silver tracks hang where the birds have been, and nowhere else" {
   }
 
   expect not sea.shows(vec2(80, 78), 3, is_silver)
+}
+
+test "a catch leaves a golden glint, and shows in the bird's beak when it's up" {
+  set_time_limit(480s)
+  sea = open_sea()
+  (world, now) = (sea.twin, sea.twin.time())
+  glint = world.curtain.catches.last_where(
+    mark => world.shoals.nearest(mark.at, 1.5) is none and is_clear_of_birds(mark.at, world)
+  ) else panic("the fish move on")
+  expect sea.shows(glint.at - vec2(0, (now - glint.born) * 0.025), 0.3, is_golden)
+
+  for number, bird in world.colony.birds {
+    at = world.colony.place(number)
+    if at.y > 0 or world.shoals.stock.beaks[number] < 3 or bird.facing.abs() < 1 { continue }
+    if sea.shows(at + vec2(bird.facing * 1.45, -0.6), 0.4, is_yellow) { return }
+  }
+
+  panic("no full beak was drawn")
+}
+
+test "a bird that dives throws spray into the air" {
+  set_time_limit(480s)
+  sea = open_sea()
+  (world, now) = (sea.twin, sea.twin.time())
+  birds = List.filled_by(world.colony.birds.size, bird => world.colony.place(bird))
+  splashes = world.curtain.splashes.filter(
+    mark => 0.15 < now - mark.born < 0.8 and birds.all(bird => (bird - mark.at).length() > 2.2)
+  )
+  expect splashes.any(mark => sea.shows(vec2(mark.at.x, -0.9), 0.5, is_spray))
+}
+
+test "night comes, and the tracks still show in it" {
+  set_time_limit(480s)
+  sea = open_sea()
+  by_day = brightness(sea.color(vec2(150, -19)))
+  for key in ["h", "p"] { sea.tab.press(key) }
+  sea.let_pass(45s)
+  expect brightness(sea.color(vec2(150, -19))) < by_day * 2 / 3
+  expect any x in 20..60 { sea.color(vec2(F32(x), 12)).g > 110 }
 }
 
 test "a floe is white above the water and turquoise below, and shades the sea under it" {

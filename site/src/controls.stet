@@ -63,7 +63,7 @@ pub view Help() {
       "A golden arc above the water is one bird copying another."
     </p>
     <ul>
-      <li>"Drag a school anywhere. Below about 70 meters, no bird can afford to chase it."</li>
+      <li>"Drag a school anywhere. At the very bottom, hardly a bird can afford to reach it."</li>
       <li>"Drag a floe to slide it, or one of its ends to stretch it."</li>
       <li>
         "Drag along open water to freeze it. Ice always waits for a bird that it would strand."

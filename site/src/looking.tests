@@ -59,11 +59,19 @@ pub fn Sighting.shows(self, place: Vec2, radius: F32, is_wanted: fn(TestColor) -
   }
 }
 
+pub fn is_clear_of_birds(place: Vec2, world: World) -> Bool {
+  world.colony.places_under_water().all(bird => (bird - place).length() > 3)
+}
+
 // Whether no fish or bird is drawn over this place.
 pub fn is_in_clear_water(place: Vec2, world: World) -> Bool {
-  world.shoals.nearest(place, 2) is none
-    and world.colony.places_under_water().all(bird => (bird - place).length() > 3)
+  world.shoals.nearest(place, 2) is none and is_clear_of_birds(place, world)
 }
+
+// The morning sky is pink, so these two ask for more green than that has.
+pub fn is_yellow(color: TestColor) -> Bool { color.g > 170 and color.b < color.g - 60 }
+
+pub fn is_spray(color: TestColor) -> Bool { color.g > 185 and color.b > 170 }
 
 pub fn brightness(color: TestColor) -> Int { color.r + color.g + color.b }
 

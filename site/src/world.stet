@@ -30,7 +30,7 @@ pub fn World.new(width: F32, seed: u32 = 1) -> World {
 // A world with one floe, which has been running for long enough to have hung its first curtain.
 pub fn World.under_way(width: F32) -> World {
   var world = World(width)
-  _ = world.pack.freeze(across_at(width * 0.6), across_at(width * 0.15))
+  _ = world.pack.freeze(across_at(width * 0.6), across_at(max(width * 0.15, 14)))
   for _ in 0..35 * ticks_per_second { world.step() }
   world
 }

@@ -29,6 +29,13 @@ test "the birds learn where the fish are, and learn again when they are moved de
   expect deep.size > 12 and 44 < median(deep) < 56
 }
 
+test "fish at the very bottom are all but out of reach" {
+  var near = World(90), far = World(90)
+  _ = near.plans_after_holding_fish_at(30, 120)
+  _ = far.plans_after_holding_fish_at(90, 120)
+  expect far.shoals.stock.eaten * 20 < near.shoals.stock.eaten
+}
+
 test "birds only copy a neighbor whose beak is fuller than their own" {
   var world = World(90), copies = 0
   for _ in 0..120 * 60 {

@@ -49,7 +49,7 @@ fn pose(world: World, number: Int, scene: Scene) -> Puffin {
     .mix(waddling, footing(world, number))
     .mix(direction(bird.dive.heading), stretch)
     .normalize_or_zero()
-  turning = max(abs(bird.facing), 0.35)
+  turning = max(abs(bird.facing), 0.55)
   Puffin {
     at: drawn_place(world, number, scene),
     forward: forward * mix(turning, 1, stretch),

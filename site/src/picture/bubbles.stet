@@ -72,7 +72,11 @@ fn thread_quad(strand: Strand, scene: Scene) -> Quad {
 
 fn thread_color(pixel: g.Fragment, strand: Strand, scene: Scene) -> Rgba {
   profile = smoothstep(1, 0, abs(pixel.uv.y * 2 - 1))
-  silver(strand.to, scene).with_alpha(profile * strength(scene.time - strand.born) * 0.55)
+  age = scene.time - strand.born
+
+  // A faint silver looks gray, so a thread takes on the sea's blue as it fades.
+  tint = rgb(1, 1, 1).mix(rgb(0.5, 0.95, 1.35), smoothstep(0, 30, age))
+  (silver(strand.to, scene) * tint).with_alpha(profile * strength(age) * 0.6)
 }
 
 data Bead { at: Vec2, radius: F32, strength: F32 }
@@ -118,7 +122,7 @@ fn splash_color(at: Vec2, mark: Mark, scene: Scene) -> Rgba {
   for k in 0..7 {
     speed = 3.2 + cell_random(mark.at, F32(k)) * 2.6
     drop = vec2((F32(k) - 3) * 0.65 * age, (age * 6 - speed) * age)
-    drops += scene.coverage((offset - drop).length() - 0.1) * smoothstep(0.1, -0.1, drop.y)
+    drops += scene.coverage((offset - drop).length() - 0.16) * smoothstep(0.1, -0.1, drop.y)
   }
 
   foam = smoothstep(1, 0.3, (offset / vec2(0.8 + age * 1.4, 0.3)).length())

@@ -30,7 +30,7 @@ fn color_at(pixel: g.Fragment, fish: Fish, scene: Scene) -> Rgba {
   // Fish on the far side of the school are dimmer.
   nearness = 0.65 + sin(fish.lap) * 0.35
   flash = saturate(sin(fish.lap * 2 + fish.level * 2 + scene.time * 0.8)).powi(14) + fish.fright
-  scales = rgb(0.3, 0.2, 0.05).mix(rgb(2.1, 1.15, 0.3), smoothstep(-0.5, 0.3, across))
-  lit = scales * (scene.light_at(fish.at.y) + 0.08) * (nearness + flash * 1.3)
+  scales = rgb(0.3, 0.2, 0.05).mix(rgb(2, 1, 0.26), smoothstep(-0.5, 0.3, across))
+  lit = scales * (scene.light_at(fish.at.y) + 0.08) * (nearness + flash * 0.9)
   lit.with_alpha(scene.coverage((abs(across) - half_width) * 0.22))
 }

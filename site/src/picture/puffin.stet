@@ -46,7 +46,7 @@ pub fn Puffin.color_at(self, uv: Vec2, place: Vec2, scene: Scene) -> Rgba {
 // The part of a floating bird that's below the waterline is seen through the bright surface.
 fn Puffin.light_on(self, place: Vec2, scene: Scene) -> Rgb {
   depth = place.y - scene.wave(place.x)
-  wet = (scene.light_at(depth) * 0.75 + 0.25) * rgb(0.2, 0.5, 0.55).mix(rgb(1, 1, 1), @stretch)
+  wet = (scene.light_at(depth) * 0.75 + 0.25) * rgb(0.5, 0.72, 0.76).mix(rgb(1, 1, 1), @stretch)
   (scene.light * 0.8 + 0.2).mix(wet, scene.coverage(-depth))
 }
 
@@ -100,13 +100,13 @@ fn Puffin.feet(self, at: Vec2) -> F32 {
 // `at` is measured from the middle of the head. The fish hang crosswise from the beak.
 fn Puffin.paint_face(self, edit brush: Brush, at: Vec2) {
   brush.paint(black_back, (at - vec2(0.1, -0.04)).length() - 0.042)
-  beak = max(taper(at, vec2(0.24, 0.02), vec2(0.55, 0.07), 0.2, 0.03), 0.25 - at.x)
-  brush.paint(rgb(1, 0.65, 0.1).mix(orange, smoothstep(0.28, 0.35, at.x)), beak)
   for k in 0..3 {
-    grip = vec2(0.3 + F32(k) * 0.1, 0.1)
-    droop = direction(1.85 - F32(k) * 0.42 + @stretch * 0.9 + sin(@wingbeat + F32(k) * 2) * 0.1)
-    if F32(k) < @fish {
-      brush.paint(rgb(1.6, 1.15, 0.35), taper(at, grip, grip + droop * 0.52, 0.07, 0.025))
-    }
+    grip = vec2(0.28 + F32(k) * 0.11, 0.14)
+    droop = direction(1.8 - F32(k) * 0.38 + @stretch * 0.7 + sin(@wingbeat + F32(k) * 2) * 0.1)
+    fish = taper(at, grip, grip + droop * 0.52, 0.068, 0.025)
+    if F32(k) < @fish { brush.paint(rgb(1.3, 0.85, 0.2), fish) }
   }
+
+  beak = max(taper(at, vec2(0.24, 0.02), vec2(0.57, 0.07), 0.21, 0.03), 0.25 - at.x)
+  brush.paint(rgb(1, 0.65, 0.1).mix(orange, smoothstep(0.26, 0.32, at.x)), beak)
 }
