@@ -50,6 +50,15 @@ test "silver tracks hang where the birds have been, and nowhere else" {
   expect not sea.shows(vec2(80, 78), 3, is_silver)
 }
 
+test "fresh tracks are strung with bubbles, which are brighter than the thread" {
+  set_time_limit(480s)
+  sea = open_sea()
+  fresh = sea.twin.curtain.strands.filter(
+    strand => strand.born > 33.5 and strand.to.y > 5 and is_in_clear_water(strand.to, sea.twin)
+  )
+  expect fresh.count(strand => sea.shows(strand.to, 0.35, color => color.r > 165)) > fresh.size / 7
+}
+
 test "a catch leaves a golden glint, and shows in the bird's beak when it's up" {
   set_time_limit(480s)
   sea = open_sea()
@@ -124,6 +133,24 @@ test "ice that would strand a bird is only outlined, in red" {
   sea.let_pass(15s)
   expect not sea.shows(vec2(45, 3.4), 0.6, is_red) and is_ice(sea.color(vec2(45, 1)))
   expect not sea.tab.is_visible(warning)
+}
+
+test "birds that a floe slides under stand on top of it" {
+  set_time_limit(480s)
+  sea = open_sea()
+  var twin = copy sea.twin
+  _ = twin.pack.freeze(2600, 3600)
+  sea.drag(vec2(8, 0), vec2(44, 0))
+  sea.tab.press("p")
+  var frames = 0
+  while twin.colony.sea.ice.floes.size < 2 or frames < 1 {
+    for _ in 0..12 { twin.step() }
+    frames += 1
+  }
+
+  sea.let_pass(200ms * (frames + 2))
+  expect is_ice(sea.color(vec2(26, 1)))
+  expect any step in 0..64 { is_black(sea.color(vec2(10 + F32(step) / 2, -2.5))) }
 }
 
 test "the same sea comes back after the browser has taken its GPU away" {

@@ -85,3 +85,19 @@ test "a fish is only ever caught by a bird that is chasing it, and is beside it"
 
   expect catches > 20
 }
+
+test "a bird turns back as soon as its beak is full" {
+  var world = World(70), full_beaks = 0
+  for _ in 0..40 * 60 {
+    beaks = copy world.shoals.stock.beaks
+    world.step()
+    for number, diver in world.colony.sea.divers {
+      if diver.is_under() and beaks[number] == 3 and world.shoals.stock.beaks[number] == 3 {
+        expect diver.effort == :returning
+        full_beaks += 1
+      }
+    }
+  }
+
+  expect full_beaks > 0
+}

@@ -47,6 +47,25 @@ test "ice that would strand a bird waits for it, and closes once it's safe" {
   expect waits > 60 and world.colony.sea.ice.floes == [Floe { left: 1000, right: 9000 }]
 }
 
+test "no bird starts a dive where ice is on its way" {
+  var world = World.under_way(100), ticks = 0
+  world.pack.melt(edit world.colony)
+  _ = world.pack.freeze(5000, 8000)
+  world.move_ice()
+  while not world.pack.slabs[0].is_settled() {
+    before = copy world.colony.sea.divers
+    world.step()
+    for number, diver in world.colony.sea.divers {
+      was_floating_there = not before[number].is_under() and 1000 < before[number].spot.x < 9000
+      expect not (was_floating_there and diver.is_under())
+    }
+
+    ticks += 1
+  }
+
+  expect ticks > 60
+}
+
 test "birds walk off a wide floe, and go on feeding from its edges" {
   var world = World.under_way(100)
   world.pack.melt(edit world.colony)

@@ -21,8 +21,8 @@ pub fn draw(edit pass: g.RenderPass, curtain: Curtain, scene: Scene) {
     pass.draw_quads(
       strands,
       :add,
-      strand => Quad.square(bead_of(strand, looseness, scene).at, 0.26 + scene.pixel),
-      (pixel, strand) => bead_of(strand, looseness, scene).color_at(pixel.position_2d(), scene),
+      strand => Quad.square(bead_of(strand, looseness, scene).at, bead_reach(scene)),
+      (pixel, strand) => bead_of(strand, looseness, scene).color_at(pixel.uv, scene),
     )
   }
 
@@ -96,9 +96,12 @@ fn bead_of(strand: Strand, looseness: F32, scene: Scene) -> Bead {
   }
 }
 
-// Seen from close by, a bubble is a bright rim around a clear middle.
-fn Bead.color_at(self, at: Vec2, scene: Scene) -> Rgba {
-  outside = (at - @at).length() - @radius
+fn bead_reach(scene: Scene) -> F32 { 0.26 + scene.pixel }
+
+// Seen from close by, a bubble is a bright rim around a clear middle. It's centered on its quad and
+// not on `at`, since a GPU may round the random numbers differently when it places the quad.
+fn Bead.color_at(self, uv: Vec2, scene: Scene) -> Rgba {
+  outside = (uv * 2 - 1).length() * bead_reach(scene) - @radius
   rim = scene.coverage(outside) - scene.coverage(outside + 0.07) * 0.7
   silver(@at, scene).with_alpha(rim * @strength * 1.5)
 }
