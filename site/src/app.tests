@@ -2,8 +2,8 @@ import shading { vec2 }
 import test_tabs { open_tab, wait }
 import ./life/units { meters }
 import ./looking {
-  is_clear_of_birds, is_spray, is_yellow, is_ice, is_red, is_in_clear_water, brightness, is_black,
-  is_golden, is_silver, is_white, open_sea,
+  brightness, is_black, is_clear_of_birds, is_golden, is_ice, is_in_clear_water, is_red, is_silver,
+  is_spray, is_white, is_yellow, open_sea,
 }
 
 with test_tabs
@@ -143,7 +143,7 @@ test "birds that a floe slides under stand on top of it" {
   sea.drag(vec2(8, 0), vec2(44, 0))
   sea.tab.press("p")
   var frames = 0
-  while twin.colony.sea.ice.floes.size < 2 or frames < 1 {
+  while twin.colony.sea.ice.floes.size < 2 {
     for _ in 0..12 { twin.step() }
     frames += 1
   }
