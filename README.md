@@ -30,12 +30,12 @@ Air is in whole units, and a breath is 24,000 of them. A centimeter costs 2 goin
 and 1 coming back, where distance across and distance down are added together.
 
 These are **proved** of the code in site/src/rules, whatever the birds wish for and wherever the
-viewer asks for ice. No other code can move a bird, change its air, place ice or give out a fish.
+viewer asks for ice. Other code has to go through it to move a bird, place ice or catch a fish.
 
 - **No bird drowns.** A bird under water always has enough air to reach open water, and is never
   inside a floe. It only comes up in open water.
-- **A bird isn't turned back early by the rules.** It gets any stroke of legal length that is clear
-  of the ice and leaves it the air to return. Once it has turned back, it stays turned back.
+- **A bird isn't turned back early by the rules.** Until it turns back, it gets any stroke of legal
+  length that is clear of the ice and leaves it the air to return. After that, it stays turned back.
 - **Every dive ends.** Each tick under water costs at least one unit, at the price of the stroke.
   What's left and what's been spent always add up to one breath.
 - **A dive that spends more air needs more rest.** A resting bird gets back 30 units a tick, and

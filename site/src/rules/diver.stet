@@ -89,13 +89,24 @@ pub fn Diver.act(edit self, wish: Wish, ice: Ice) {
   claim follows(old self, self, ice)
 
   // A rested bird may dive, and isn't turned back while it can afford to go on.
-  claim if wish is :swim(to, effort) and (old self).can_afford(to, effort, ice) {
+  claim if wish is :swim(to, effort) and is_within_means(old self, to, effort, ice) {
     is_going_on = (old self).is_under() and old @effort != :returning
-    is_starting = (old self).can_dive(ice) and to.depth > 0
+    is_starting =
+      old @spot.depth == 0 and old @air == full_lungs and ice.is_open(old @spot.x) and to.depth > 0
     if is_going_on or is_starting { @spot == to and @effort == effort }
   }
 
   if @is_under() { @act_below(wish, ice) } else { @act_above(wish, ice) }
+}
+
+// This is worked out apart from `can_afford`, so that a slip there can't hide a needless refusal.
+spec fn is_within_means(diver: Diver, to: Spot, effort: Effort, ice: Ice) -> Bool {
+  length = (to.x - diver.spot.x).abs() + (to.depth - diver.spot.depth).abs()
+  has_way_back = any gap: Across {
+    ice.is_open(gap) and length * effort.price + (gap - to.x).abs() + to.depth <= diver.air
+  }
+
+  1 <= length <= longest_stroke and (to.depth >= draft or ice.is_open(to.x)) and has_way_back
 }
 
 // What one tick may do to a bird, whatever it wished for.
