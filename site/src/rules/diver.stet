@@ -87,16 +87,33 @@ pub fn Diver.act(edit self, wish: Wish, ice: Ice) {
   proved require @is_safe(ice)
   claim @is_safe(ice)
   claim follows(old self, self, ice)
-
-  // A rested bird may dive, and isn't turned back while it can afford to go on.
-  claim if wish is :swim(to, effort) and is_within_means(old self, to, effort, ice) {
-    is_going_on = (old self).is_under() and old @effort != :returning
-    is_starting =
-      old @spot.depth == 0 and old @air == full_lungs and ice.is_open(old @spot.x) and to.depth > 0
-    if is_going_on or is_starting { @spot == to and @effort == effort }
-  }
+  claim is_heeded(wish, old self, self, ice)
 
   if @is_under() { @act_below(wish, ice) } else { @act_above(wish, ice) }
+}
+
+// A bird gets what it wishes for whenever it can, so a rested bird may dive, and a diver isn't
+// turned back while it can afford to go on. Otherwise a diver turns back, and a floater stays put.
+pub spec fn is_heeded(wish: Wish, before: Diver, after: Diver, ice: Ice) -> Bool {
+  is_under = before.spot.depth > 0
+  match wish {
+    :rest(x) => if is_under {
+      after.effort == :returning
+    } else {
+      after.spot == Spot { x, depth: 0 }
+    }
+    :swim(to, wanted) => {
+      effort = if is_under and before.effort == :returning { Effort.returning } else { wanted }
+      can_start = before.air == full_lungs and ice.is_open(before.spot.x) and to.depth > 0
+      if (is_under or can_start) and is_within_means(before, to, effort, ice) {
+        after.spot == to and after.effort == effort
+      } else if is_under {
+        after.effort == :returning
+      } else {
+        after.spot == before.spot
+      }
+    }
+  }
 }
 
 // This is worked out apart from `can_afford`, so that a slip there can't hide a needless refusal.

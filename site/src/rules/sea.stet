@@ -1,6 +1,6 @@
 // The birds and the ice together. Other modules can only change them through these methods, so
 // nothing that a bird plans or the viewer does can break the rules here.
-import ./diver { Diver, Wish, follows }
+import ./diver { Diver, Wish, follows, is_heeded }
 import ./ice { Across, Ice }
 
 pub type Sea { pub readonly ice: Ice, pub readonly divers: List<Diver> }
@@ -9,13 +9,18 @@ pub type Sea { pub readonly ice: Ice, pub readonly divers: List<Diver> }
 // Every bird starts at the surface, so any ice will do.
 pub fn Sea.new(take ice: Ice) -> Sea { Sea { ice, divers: [] } }
 
-pub fn Sea.add_bird(edit self, x: Across, air: diver.Air) { @divers.push(Diver.afloat(x, air)) }
+pub fn Sea.add_bird(edit self, x: Across, air: diver.Air) {
+  claim @ice == old @ice and @divers == old @divers + [Diver.afloat(x, air)]
+
+  @divers.push(Diver.afloat(x, air))
+}
 
 // Moves every bird on by one tick. There is one wish for each.
 pub fn Sea.step(edit self, wishes: [Wish]) {
   require wishes.size == @divers.size
   claim @ice == old @ice and @divers.size == old @divers.size
   claim every i, after in @divers { follows((old @divers)[i], after, @ice) }
+  claim every i, after in @divers { is_heeded(wishes[i], (old @divers)[i], after, @ice) }
 
   for i, wish in wishes { @divers[i].act(wish, @ice) }
 }
