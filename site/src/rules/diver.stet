@@ -7,8 +7,9 @@ pub const full_lungs = 24_000
 // The air that a bird gets back for each tick that it rests.
 pub const breath = 30
 
-// The farthest that a bird can swim in one tick.
+// The farthest that a bird can swim in one tick, and the farthest that it can paddle or walk.
 pub const longest_stroke = 40
+const longest_paddle = 10
 const homeward_stroke = 18
 
 pub type Depth = Int where 0 <= it <= deepest
@@ -100,7 +101,8 @@ pub spec fn is_heeded(wish: Wish, before: Diver, after: Diver, ice: Ice) -> Bool
     :rest(x) => if is_under {
       after.effort == :returning
     } else {
-      after.spot == Spot { x, depth: 0 }
+      way_left = max((x - before.spot.x).abs() - longest_paddle, 0)
+      after.spot.depth == 0 and (x - after.spot.x).abs() == way_left
     }
     :swim(to, wanted) => {
       effort = if is_under and before.effort == :returning { Effort.returning } else { wanted }
@@ -138,7 +140,7 @@ pub spec fn follows(before: Diver, after: Diver, ice: Ice) -> Bool {
   } else if after.is_under() {
     is_paid_for and before.air == full_lungs and ice.is_open(before.spot.x)
   } else {
-    after.air == min(before.air + breath, full_lungs)
+    length <= longest_paddle and after.air == min(before.air + breath, full_lungs)
   }
 }
 
@@ -154,7 +156,10 @@ fn Diver.act_above(edit self, wish: Wish, ice: Ice) {
     return
   }
 
-  if wish is :rest(x) { @spot.x = x }
+  if wish is :rest(x) {
+    @spot.x += (x - @spot.x).clamp(-longest_paddle, longest_paddle)
+  }
+
   @air = min(@air + breath, full_lungs)
 }
 

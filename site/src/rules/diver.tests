@@ -68,3 +68,13 @@ test "a dive three times as long takes three times the rest" {
   expect ticks_of_rest(after_diving_to(2000)) == 200
   expect ticks_of_rest(after_diving_to(6000)) == 600
 }
+
+test "a floating bird goes where it wishes, but only 10 centimeters in a tick" {
+  var diver = Diver.afloat(1000, 0), places = List<Int>()
+  for x in [1007, 24_000, 0, 997, 997] {
+    diver.act(:rest(x), Ice())
+    places.push(diver.spot.x)
+  }
+
+  expect places == [1007, 1017, 1007, 997, 997]
+}

@@ -1,0 +1,27 @@
+import shading { vec2 }
+import ../rules/diver { full_lungs }
+
+fn bird_with_goal(goal: shading.Vec2) -> Bird {
+  var dice = Dice(1)
+  Bird { ..Bird(50, 200, edit dice), plan: Plan { place: goal, source: :own_catch } }
+}
+
+// Lets a rested bird paddle from `x` until it's ready to dive, for a minute at most. Returns where
+// it was after each tick.
+fn Bird.paddle_from(edit self, x: F32, ice: Ice, sea_width: F32 = 200) -> List<F32> {
+  var diver = Diver.afloat(across_at(x), full_lungs), track = List<F32>()
+  while track.size < 60 * 60 and not @is_ready(diver, ice) {
+    diver.act(@paddle(meters(diver.spot.x), 0, ice, sea_width), ice)
+    @pass_time(diver)
+    track.push(meters(diver.spot.x))
+  }
+
+  track
+}
+
+test "a bird paddles toward its goal at about 3.5 meters a second, until it's near enough" {
+  var bird = bird_with_goal(vec2(100, 20))
+  track = bird.paddle_from(50, Ice())
+  expect 16 < track[7 * 60] - track[2 * 60] < 19
+  expect 88 < track[track.size - 1] < 89
+}
