@@ -1,6 +1,8 @@
 // One bird's breath. The bird may wish to swim anywhere, and these rules decide what it does.
 import ./ice { Across, Ice, draft }
 
+part history
+
 pub const deepest = 9000
 pub const full_lungs = 24_000
 
@@ -41,8 +43,12 @@ pub fn distance(from: Spot, to: Spot) -> Int {
 
 // The air that it takes to come up from this spot, by way of the nearest open water.
 pub fn air_to_return(from: Spot, ice: Ice) -> Int {
-  claim every x: Across {
-    if ice.is_open(x) { result <= distance(from, Spot { x, depth: 0 }) }
+  claim every gap: Across {
+    if ice.is_open(gap) { result <= (gap - from.x).abs() + from.depth }
+  }
+
+  claim any gap: Across {
+    ice.is_open(gap) and result == (gap - from.x).abs() + from.depth
   }
 
   distance(from, Spot { x: ice.nearest_opening(from.x), depth: 0 }) * Effort.returning.price
@@ -128,20 +134,32 @@ spec fn is_within_means(diver: Diver, to: Spot, effort: Effort, ice: Ice) -> Boo
   1 <= length <= longest_stroke and (to.depth >= draft or ice.is_open(to.x)) and has_way_back
 }
 
-// What one tick may do to a bird, whatever it wished for.
+// What one tick may do to a bird, whatever it wished for. Like `is_within_means`, it calls none of
+// the helpers that move a bird.
 pub spec fn follows(before: Diver, after: Diver, ice: Ice) -> Bool {
-  length = distance(before.spot, after.spot)
-  is_paid_for =
-    1 <= length <= longest_stroke and after.air == before.air - length * after.effort.price
-  if before.is_under() {
+  length = (after.spot.x - before.spot.x).abs() + (after.spot.depth - before.spot.depth).abs()
+  cost = length * after.effort.price
+  is_paid_for = 1 <= length <= longest_stroke and after.air == before.air - cost
+  if before.spot.depth > 0 {
     is_paid_for
+      and is_booked(cost, after.effort, before.spending, after.spending)
       and (before.effort != :returning or after.effort == :returning)
-      and (after.is_under() or ice.is_open(after.spot.x))
-  } else if after.is_under() {
-    is_paid_for and before.air == full_lungs and ice.is_open(before.spot.x)
+      and (after.spot.depth > 0 or ice.is_open(after.spot.x))
+  } else if after.spot.depth > 0 {
+    is_paid_for
+      and is_booked(cost, after.effort, Spending {}, after.spending)
+      and before.air == full_lungs
+      and ice.is_open(before.spot.x)
   } else {
     length <= longest_paddle and after.air == min(before.air + breath, full_lungs)
   }
+}
+
+// A stroke's cost is added to the kind of swimming that it was, and to no other.
+spec fn is_booked(cost: Int, effort: Effort, before: Spending, after: Spending) -> Bool {
+  after.descending == before.descending + (if effort == :descending { cost } else { 0 })
+    and after.chasing == before.chasing + (if effort == :chasing { cost } else { 0 })
+    and after.returning == before.returning + (if effort == :returning { cost } else { 0 })
 }
 
 fn Diver.act_above(edit self, wish: Wish, ice: Ice) {

@@ -78,3 +78,12 @@ test "a floating bird goes where it wishes, but only 10 centimeters in a tick" {
 
   expect places == [1007, 1017, 1007, 997, 997]
 }
+
+test "a stroke is 1 to 40 centimeters long, and any other wish turns a diver back" {
+  for (across, down, is_granted) in [(0, 1, true), (15, 25, true), (16, 25, false), (0, 0, false)] {
+    var diver = Diver.afloat(1000, full_lungs)
+    diver.push(0, 40, :descending, Ice())
+    diver.push(across, down, :chasing, Ice())
+    expect diver.effort == if is_granted { Effort.chasing } else { :returning }
+  }
+}

@@ -33,7 +33,12 @@ pub fn Ice.new() -> Ice { Ice { floes: [] } }
 
 // Returns none if any two of the floes are too close together.
 pub fn Ice.from_floes(floes: [Floe]) -> Ice? {
-  claim (result is not none) == are_all_apart(floes)
+  claim (result is none) == any i in 0..floes.size {
+    any j in 0..i {
+      max(floes[i].left, floes[j].left) - min(floes[i].right, floes[j].right) < lead
+    }
+  }
+
   claim if result is some(ice) { ice.floes == floes }
 
   if are_all_apart(floes) { Ice { floes } } else { none }

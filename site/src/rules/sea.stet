@@ -1,7 +1,7 @@
 // The birds and the ice together. Other modules can only change them through these methods, so
 // nothing that a bird plans or the viewer does can break the rules here.
 import ./diver { Diver, Wish, follows, is_heeded }
-import ./ice { Across, Ice }
+import ./ice { Across, Ice, draft }
 
 pub type Sea { pub readonly ice: Ice, pub readonly divers: List<Diver> }
   claim every diver in @divers { diver.is_safe(@ice) }
@@ -31,7 +31,7 @@ pub fn Sea.place_ice(edit self, take ice: Ice) -> Int? {
   claim @divers == old @divers
   claim match result {
     none => @ice == ice
-    some(bird) => @ice == old @ice and 0 <= bird < @divers.size and not @divers[bird].is_safe(ice)
+    some(bird) => @ice == old @ice and 0 <= bird < @divers.size and is_in_peril(@divers[bird], ice)
   }
 
   in_the_way = @divers.find_where(diver => not diver.is_safe(ice))
@@ -39,17 +39,22 @@ pub fn Sea.place_ice(edit self, take ice: Ice) -> Int? {
   in_the_way
 }
 
-// This says what must never happen from the bird's side, without the helpers that the rules use. A
-// bird under water has air, isn't inside a floe, and has a gap in the ice within its reach.
-pub proof fn nobody_drowns(sea: Sea, diver: Diver) {
-  require sea.divers.has(diver) and diver.spot.depth > 0
-  claim diver.air > 0
-  claim every floe in sea.ice.floes {
-    not (floe.left < diver.spot.x < floe.right and diver.spot.depth < ice.draft)
+// Whether a bird is under water, and is inside a floe or has no gap in the ice within its reach.
+// This is said from the bird's side, without the helpers that the rules use.
+pub spec fn is_in_peril(diver: Diver, ice: Ice) -> Bool {
+  is_hit = any floe in ice.floes {
+    floe.left < diver.spot.x < floe.right and diver.spot.depth < draft
   }
 
-  claim any gap: Across {
+  has_way_out = any gap: Across {
     (gap - diver.spot.x).abs() + diver.spot.depth <= diver.air
-      and every floe in sea.ice.floes { gap <= floe.left or gap >= floe.right }
+      and every floe in ice.floes { gap <= floe.left or gap >= floe.right }
   }
+
+  diver.spot.depth > 0 and (is_hit or not has_way_out)
+}
+
+pub proof fn nobody_drowns(sea: Sea, diver: Diver) {
+  require sea.divers.has(diver) and diver.spot.depth > 0
+  claim diver.air > 0 and not is_in_peril(diver, sea.ice)
 }
