@@ -14,9 +14,14 @@ pub type Stock {
 }
   // A beak has just the fish that name that bird as their holder, so no fish is in two beaks.
   claim every bird in 0..@beaks.size { @beaks[bird] == @fates.count(fate => fate == :held(bird)) }
+  claim every fate in @fates {
+    if fate is :held(bird) { 0 <= bird < @beaks.size }
+  }
   // Every fish that ever hatched is counted exactly once.
   claim @hatched == @fates.count(fate => fate == :swimming) + @beaks.sum() + @eaten
-  claim every method { none_changes_hands(old @fates, @fates) }
+  claim every method {
+    none_changes_hands(old @fates, @fates) and @beaks.size == old @beaks.size
+  }
 
 // Only a swimming fish can be caught, and it then stays with that bird until it's eaten.
 spec fn none_changes_hands(before: [Fate], after: [Fate]) -> Bool {
@@ -29,7 +34,15 @@ spec fn none_changes_hands(before: [Fate], after: [Fate]) -> Bool {
   }
 }
 
+// Whether two lists differ nowhere, unless it's at this position.
+pub spec fn is_same_but<T: Equal>(position: Int, before: [T], after: [T]) -> Bool {
+  before.size == after.size and every i in 0..before.size { i == position or after[i] == before[i] }
+}
+
 pub fn Stock.new(fish: Size, birds: Size) -> Stock {
+  claim result.fates.size == fish and result.fates.all(fate => fate == :swimming)
+  claim result.beaks.size == birds and result.beaks.all(held => held == 0) and result.eaten == 0
+
   Stock { fates: List.filled(fish, Fate.swimming), beaks: List.filled(birds, 0), hatched: fish }
 }
 
@@ -39,7 +52,9 @@ pub fn Stock.is_swimming(self, fish: Int) -> Bool { @fates[fish] == :swimming }
 pub fn Stock.seize(edit self, fish: Int, bird: Int) -> Bool {
   claim result == (old @fates[fish] == :swimming and old @beaks[bird] < full_beak)
   claim if result { @fates[fish] == :held(bird) } else { identical(self, old self) }
-  claim every other in 0..@fates.size { other == fish or @fates[other] == (old @fates)[other] }
+  claim is_same_but(fish, old @fates, @fates) and is_same_but(bird, old @beaks, @beaks)
+  claim if result { @beaks[bird] == old @beaks[bird] + 1 }
+  claim @hatched == old @hatched and @eaten == old @eaten
 
   if not @is_swimming(fish) or @beaks[bird] == full_beak { return false }
   @fates[fish] = :held(bird)
@@ -49,7 +64,8 @@ pub fn Stock.seize(edit self, fish: Int, bird: Int) -> Bool {
 
 // The bird eats all that it holds.
 pub fn Stock.swallow(edit self, bird: Int) {
-  claim @eaten == old @eaten + old @beaks[bird]
+  claim @eaten == old @eaten + old @beaks[bird] and @hatched == old @hatched
+  claim @beaks[bird] == 0 and is_same_but(bird, old @beaks, @beaks)
   claim @fates == (old @fates).map(fate => if fate == :held(bird) { Fate.eaten } else { fate })
 
   @fates = @fates.map(fate => if fate == :held(bird) { Fate.eaten } else { fate })
@@ -60,7 +76,8 @@ pub fn Stock.swallow(edit self, bird: Int) {
 // Gives the number of a fish that has been eaten to a new one.
 pub fn Stock.hatch(edit self, fish: Int) {
   require @fates[fish] == :eaten
-  claim @is_swimming(fish) and @hatched == old @hatched + 1
+  claim @fates[fish] == :swimming and is_same_but(fish, old @fates, @fates)
+  claim @hatched == old @hatched + 1 and @beaks == old @beaks and @eaten == old @eaten
 
   @fates[fish] = :swimming
   @hatched += 1
