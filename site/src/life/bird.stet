@@ -1,6 +1,6 @@
 // One bird's mind, and what it does between dives: it paddles into place and watches its neighbors.
 import math { tau }
-import shading { clamp, mix, modulo, sign }
+import shading { Vec2, clamp, mix, modulo, sign }
 import ../rules/diver { Diver, Wish }
 import ../rules/ice { Ice }
 import ../rules/stock { Beakful }
@@ -12,12 +12,14 @@ import ./units { across_at, margin, meters, tick_seconds }
 // In meters a second.
 const paddling_speed = 3.4
 
-// `dive` is the one that's under way, or else the latest. `plan_age` and `afloat_for` are in
-// seconds. `facing` runs from -1 for left to 1 for right, and `wingbeat` is an angle.
+// `dive` is the one that's under way, or else the latest that it tried to start. `last_catch` is
+// where it got the newest fish in its beak. `plan_age` and `afloat_for` are in seconds. `facing`
+// runs from -1 for left to 1 for right, and `wingbeat` is an angle.
 pub type Bird {
   pub readonly plan: Plan,
   pub readonly plan_age: F32 = 0,
   pub dive: Dive,
+  pub readonly last_catch: Vec2? = none,
   pub readonly afloat_for: F32 = 0,
   pub readonly facing: F32 = 1,
   pub readonly wingbeat: F32,
@@ -41,7 +43,7 @@ table curiosity(fish: Beakful) -> F32 {
 pub fn Bird.come_up(edit self, x: F32, fish: Beakful, sea_width: F32, edit dice: Dice) {
   // Now and then a bird that didn't fill its beak thinks that it can do better elsewhere.
   is_restless = fish < stock.full_beak and dice.chance(0.2)
-  worth_repeating = if is_restless { none } else { @dive.last_catch }
+  worth_repeating = if is_restless { none } else { @last_catch }
   (@plan, @plan_age) = (Plan.after_dive(worth_repeating, x, sea_width, edit dice), 0)
   (@afloat_for, @glide, @is_curious) = (0, 0, dice.chance(curiosity(fish)))
 }
@@ -66,6 +68,13 @@ pub fn Bird.is_ready(self, diver: Diver, ice: Ice) -> Bool {
 }
 
 pub fn Bird.plunge(edit self, x: F32, edit dice: Dice) { @dive = Dive(x, @plan.place, edit dice) }
+
+pub fn Bird.note_catch(edit self, at: Vec2) {
+  @last_catch = at
+  @dive.note_catch()
+}
+
+pub fn Bird.swallow(edit self) { @last_catch = none }
 
 // `jostle` is the push of the birds on either side, in meters a second.
 pub fn Bird.paddle(edit self, x: F32, jostle: F32, ice: Ice, sea_width: F32) -> Wish {

@@ -48,10 +48,24 @@ pub fn Colony.places_under_water(self) -> List<Vec2> {
 pub fn Colony.place_ice(edit self, take ice: Ice) -> Int? { @sea.place_ice(ice) }
 
 pub fn Colony.step(edit self, edit shoals: Shoals, time: F32, edit dice: Dice) -> List<Event> {
+  wishes = @wishes(shoals, time, edit dice)
+  @carry_out(wishes, edit shoals, edit dice)
+}
+
+fn Colony.wishes(edit self, shoals: Shoals, time: F32, edit dice: Dice) -> List<Wish> {
   successes = @successes(shoals.stock)
   var wishes = List<Wish>()
   for bird in 0..@birds.size { wishes.push(@wish(bird, shoals, successes, time, edit dice)) }
+  wishes
+}
 
+// The sea may refuse any of the wishes, so this goes by what each bird did.
+fn Colony.carry_out(
+  edit self,
+  wishes: [Wish],
+  edit shoals: Shoals,
+  edit dice: Dice,
+) -> List<Event> {
   were_under = @sea.divers.map(diver => diver.is_under())
   @sea.step(wishes)
   var events = List<Event>()
@@ -69,7 +83,7 @@ fn Colony.successes(self, stock: Stock) -> List<Success> {
   for bird, diver in @sea.divers {
     fish = stock.beaks[bird]
     if diver.is_under() or fish == 0 { continue }
-    caught_at = @birds[bird].dive.last_catch else panic("the fish came from somewhere")
+    caught_at = @birds[bird].last_catch else panic("the fish came from somewhere")
     successes.push(Success { bird, x: meters(diver.spot.x), fish, caught_at })
   }
 
@@ -135,6 +149,7 @@ fn Colony.follow_through(
       bird.come_up(at.x, shoals.stock.beaks[number], @sea_width, edit dice)
     } else {
       shoals.swallow(number)
+      bird.swallow()
     }
 
     return :splashed(at)
@@ -143,6 +158,6 @@ fn Colony.follow_through(
   if not (diver.is_under() and diver.effort == :chasing and bird.dive.can_strike()) { return none }
   prey = try shoals.nearest(at, reach)
   if not shoals.seize(prey, number) { return none }
-  bird.dive.note_catch(prey.at)
+  bird.note_catch(prey.at)
   :caught(prey.at)
 }

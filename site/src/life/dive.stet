@@ -16,7 +16,6 @@ const handling_seconds = 0.6
 // of its way back, and `patience` the seconds that it will search without seeing a fish.
 pub type Dive {
   pub readonly heading: F32 = pi / 2,
-  pub readonly last_catch: Vec2? = none,
   goal: Vec2,
   caution: Int,
   lean: F32,
@@ -38,7 +37,7 @@ pub fn spare_air(diver: Diver, ice: Ice) -> Int { diver.air - air_to_return(dive
 
 pub fn Dive.can_strike(self) -> Bool { @handling <= 0 }
 
-pub fn Dive.note_catch(edit self, at: Vec2) { (@last_catch, @handling) = (at, handling_seconds) }
+pub fn Dive.note_catch(edit self) { @handling = handling_seconds }
 
 // `prey` is the nearest fish that the bird can see.
 pub fn Dive.wish(
