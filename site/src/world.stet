@@ -1,4 +1,5 @@
 // Everything that lives in the sea, and the order in which it moves.
+import shading { Vec2 }
 import ./life/colony { Colony }
 import ./life/curtain { Curtain }
 import ./life/dice { Dice }
@@ -11,13 +12,14 @@ const meters_per_bird = 4.6
 // `width` is in meters.
 pub type World {
   pub readonly width: F32,
-  pub shoals: Shoals,
-  pub colony: Colony,
+  pub readonly shoals: Shoals,
+  pub readonly colony: Colony,
   pub pack: Pack,
   pub readonly curtain: Curtain,
   pub readonly ticks: Int = 0,
   dice: Dice,
 }
+  claim @colony.agrees_with(@shoals.stock)
 
 pub fn World.new(width: F32, seed: u32 = 1) -> World {
   var dice = Dice(seed)
@@ -50,3 +52,9 @@ pub fn World.move_ice(edit self) {
   @pack.step(edit @colony)
   @colony.closing = @pack.closing()
 }
+
+pub fn World.melt_ice(edit self) { @pack.melt(edit @colony) }
+
+pub fn World.move_school(edit self, school: Int, to: Vec2) { @shoals.move_school(school, to) }
+
+pub fn World.move_schools(edit self, offset: Vec2) { @shoals.move_all(offset) }

@@ -1,7 +1,7 @@
 // All the birds. On each tick they make their wishes, the sea grants what it can, and those that
 // are near enough to a fish strike at it.
 import shading { Vec2, mix, sign, smoothstep }
-import ../rules/diver { Wish, full_lungs }
+import ../rules/diver { Wish, follows, full_lungs }
 import ../rules/ice { Floe, Ice }
 import ../rules/sea { Sea }
 import ../rules/stock { Stock, full_beak }
@@ -27,8 +27,17 @@ pub type Colony {
   pub closing: List<Floe> = [],
   sea_width: F32,
 }
+  claim @birds.size == @sea.divers.size
+
+// Each bird has a beak, and knows where it caught a fish just when there is one in it.
+pub spec fn Colony.agrees_with(self, stock: Stock) -> Bool {
+  stock.beaks.size == @birds.size
+    and every number, bird in @birds { (bird.last_catch is none) == (stock.beaks[number] == 0) }
+}
 
 pub fn Colony.new(sea_width: F32, count: Size, edit dice: Dice) -> Colony {
+  claim result.birds.size == count and every bird in result.birds { bird.last_catch is none }
+
   var sea = Sea(Ice()), birds = List<Bird>()
   for k in 0..count {
     x = sea_width * (F32(k) + 0.5) / F32(count)
@@ -48,11 +57,17 @@ pub fn Colony.places_under_water(self) -> List<Vec2> {
 pub fn Colony.place_ice(edit self, take ice: Ice) -> Int? { @sea.place_ice(ice) }
 
 pub fn Colony.step(edit self, edit shoals: Shoals, time: F32, edit dice: Dice) -> List<Event> {
+  proved require @agrees_with(shoals.stock)
+  claim @agrees_with(shoals.stock)
+
   wishes = @wishes(shoals, time, edit dice)
   @carry_out(wishes, edit shoals, edit dice)
 }
 
 fn Colony.wishes(edit self, shoals: Shoals, time: F32, edit dice: Dice) -> List<Wish> {
+  proved require @agrees_with(shoals.stock)
+  claim @agrees_with(shoals.stock)
+
   successes = @successes(shoals.stock)
   var wishes = List<Wish>()
   for bird in 0..@birds.size { wishes.push(@wish(bird, shoals, successes, time, edit dice)) }
@@ -66,6 +81,9 @@ fn Colony.carry_out(
   edit shoals: Shoals,
   edit dice: Dice,
 ) -> List<Event> {
+  proved require @agrees_with(shoals.stock)
+  claim @agrees_with(shoals.stock)
+
   were_under = @sea.divers.map(diver => diver.is_under())
   @sea.step(wishes)
   var events = List<Event>()
@@ -79,6 +97,9 @@ fn Colony.carry_out(
 }
 
 fn Colony.successes(self, stock: Stock) -> List<Success> {
+  proved require @agrees_with(stock)
+  claim never panics
+
   var successes = List<Success>()
   for bird, diver in @sea.divers {
     fish = stock.beaks[bird]

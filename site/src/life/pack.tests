@@ -34,7 +34,7 @@ test "a floe can be stretched over all but the sides of the sea, and then there'
 
 test "ice that would strand a bird waits for it, and closes once it's safe" {
   var world = World.under_way(100), waits = 0
-  world.pack.melt(edit world.colony)
+  world.melt_ice()
   _ = world.pack.freeze(5000, 8000)
   for _ in 0..20 * 60 {
     world.step()
@@ -49,7 +49,7 @@ test "ice that would strand a bird waits for it, and closes once it's safe" {
 
 test "no bird starts a dive where ice is on its way" {
   var world = World.under_way(100), ticks = 0
-  world.pack.melt(edit world.colony)
+  world.melt_ice()
   _ = world.pack.freeze(5000, 8000)
   world.move_ice()
   while not world.pack.slabs[0].is_settled() {
@@ -68,7 +68,7 @@ test "no bird starts a dive where ice is on its way" {
 
 test "birds walk off a wide floe, and go on feeding from its edges" {
   var world = World.under_way(100)
-  world.pack.melt(edit world.colony)
+  world.melt_ice()
   _ = world.pack.freeze(5000, 6000)
   for _ in 0..40 * 60 { world.step() }
   eaten = world.shoals.stock.eaten

@@ -60,7 +60,7 @@ pub fn bird_at(place: Vec2, world: World) -> Int? {
 // Dragging along open water starts a new floe, and from then on the hand is holding its edge.
 pub fn Grip.drag_to(edit self, place: Vec2, edit world: World) {
   match copy self {
-    :school(number, offset) => world.shoals.move_school(number, place - offset)
+    :school(number, offset) => world.move_school(number, place - offset)
     :floe(slab, offset) => world.pack.slide(slab, across_at(place.x - offset))
     :edge(slab, anchor, offset) => world.pack.stretch(slab, anchor, across_at(place.x - offset))
     :open_water(x) => {

@@ -76,12 +76,12 @@ fn Stage.obey(edit self, command: Command) {
     :melt_ice => {
       // The hand may be holding one of the floes.
       @held = none
-      @world.pack.melt(edit @world.colony)
+      @world.melt_ice()
     }
     :ice_left => @world.pack.slide_all(-600)
     :ice_right => @world.pack.slide_all(600)
-    :fish_down => @world.shoals.move_all(vec2(0, 6))
-    :fish_up => @world.shoals.move_all(vec2(0, -6))
+    :fish_down => @world.move_schools(vec2(0, 6))
+    :fish_up => @world.move_schools(vec2(0, -6))
   }
 }
 
