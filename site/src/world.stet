@@ -6,6 +6,7 @@ import ./life/dice { Dice }
 import ./life/pack { Pack }
 import ./life/shoals { Shoals }
 import ./life/units { across_at, tick_seconds, ticks_per_second }
+import ./rules/diver { follows }
 
 const meters_per_bird = 4.6
 
@@ -20,6 +21,10 @@ pub type World {
   dice: Dice,
 }
   claim @colony.agrees_with(@shoals.stock)
+  // Nothing but a tick moves a bird, or changes who has which fish.
+  claim every method except [step] {
+    @colony.sea.divers == old @colony.sea.divers and @shoals.stock == old @shoals.stock
+  }
 
 pub fn World.new(width: F32, seed: u32 = 1) -> World {
   var dice = Dice(seed)
@@ -39,7 +44,19 @@ pub fn World.under_way(width: F32) -> World {
 
 pub fn World.time(self) -> F32 { F32(@ticks) * tick_seconds }
 
+// The claims carry the rules up to here, so that no code in between can go around them, as it would
+// by stepping the sea twice, or putting a new sea or stock in the place of the old.
 pub fn World.step(edit self) {
+  spec sea = old @colony.sea
+  spec stock = old @shoals.stock
+  claim @colony.sea.divers.size == sea.divers.size
+  claim every bird, after in @colony.sea.divers { follows(sea.divers[bird], after, sea.ice) }
+  claim @shoals.stock.fates.size == stock.fates.size
+  claim @shoals.stock.hatched >= stock.hatched and @shoals.stock.eaten >= stock.eaten
+  claim every fish, after in @shoals.stock.fates {
+    if stock.fates[fish] is :held(_) { after == stock.fates[fish] or after == :eaten }
+  }
+
   @ticks += 1
   time = @time()
   @shoals.step(time, @colony.places_under_water(), edit @dice)

@@ -1,7 +1,7 @@
 // All the birds. On each tick they make their wishes, the sea grants what it can, and those that
 // are near enough to a fish strike at it.
 import shading { Vec2, mix, sign, smoothstep }
-import ../rules/diver { Wish, follows, full_lungs }
+import ../rules/diver { Wish, full_lungs, is_heeded }
 import ../rules/ice { Floe, Ice }
 import ../rules/sea { Sea }
 import ../rules/stock { Stock, full_beak }
@@ -83,6 +83,9 @@ fn Colony.carry_out(
 ) -> List<Event> {
   proved require @agrees_with(shoals.stock)
   claim @agrees_with(shoals.stock)
+  claim every bird, after in @sea.divers {
+    is_heeded(wishes[bird], (old @sea.divers)[bird], after, @sea.ice)
+  }
 
   were_under = @sea.divers.map(diver => diver.is_under())
   @sea.step(wishes)
