@@ -1,6 +1,6 @@
 // Where the viewer wants the ice to be. Each floe edges toward its place a little at a time, and
 // waits whenever the sea refuses the next step for the sake of a bird.
-import ../rules/ice { Floe, Ice, lead, narrowest_floe }
+import ../rules/ice { Across, Floe, Ice, lead, narrowest_floe }
 import ./colony { Colony }
 
 // In centimeters for each tick.
@@ -17,14 +17,40 @@ pub fn Slab.sweep(self) -> Floe {
 
 pub fn Slab.is_settled(self) -> Bool { @placed == @wanted }
 
-// The methods here keep the slabs' sweeps a lead apart, from each other and from the sides of the
-// sea. `sea_width` is in centimeters, like all lengths in this module.
-pub type Pack { pub readonly slabs: List<Slab> = [], sea_width: Int }
+// `sea_width` is in centimeters, like all lengths in this module.
+pub type Pack { pub readonly slabs: List<Slab> = [], sea_width: Across }
+  // The sweeps are a lead apart, from each other and from the sides of the sea. So wherever each
+  // floe has got to on its way, they make a layout that the rules allow.
+  claim every slab in @slabs {
+    lead <= slab.sweep().left and slab.sweep().right + lead <= @sea_width
+  }
+  claim are_kept_apart(@slabs)
 
-pub fn Pack.new(sea_width: Int) -> Pack { Pack { sea_width } }
+spec fn is_clear_of(a: Floe, b: Floe) -> Bool {
+  a.right + lead <= b.left or b.right + lead <= a.left
+}
+
+spec fn are_kept_apart(slabs: [Slab]) -> Bool {
+  every i, one in slabs {
+    every j, other in slabs { i == j or is_clear_of(one.sweep(), other.sweep()) }
+  }
+}
+
+pub fn Pack.new(sea_width: Across) -> Pack { Pack { sea_width } }
 
 // The stretch around `x` that a floe could fill. It may be too short for one, or even backward.
 fn Pack.room_at(self, x: Int, ignoring: Int? = none) -> (Int, Int) {
+  claim lead <= result.0 and result.1 + lead <= @sea_width
+  claim every number, slab in @slabs {
+    number == ignoring
+      or slab.sweep().right + lead <= result.0
+      or result.1 + lead <= slab.sweep().left
+  }
+
+  claim if ignoring is some(own) and 0 <= own < @slabs.size and x == @slabs[own].wanted.left {
+    result.0 <= @slabs[own].sweep().left and @slabs[own].sweep().right <= result.1
+  }
+
   var from = lead, to = @sea_width - lead
   for number, slab in @slabs {
     if number == ignoring { continue }
@@ -84,6 +110,8 @@ pub fn Pack.stretch(edit self, slab: Int, anchor: Int, x: Int) {
 }
 
 pub fn Pack.melt(edit self, edit colony: Colony) {
+  claim @slabs.is_empty() and colony.sea.ice.floes.is_empty()
+
   if colony.place_ice(Ice()) is none { @slabs.clear() }
 }
 
@@ -93,6 +121,13 @@ pub fn Pack.closing(self) -> List<Floe> {
 }
 
 pub fn Pack.step(edit self, edit colony: Colony) {
+  claim never panics
+  claim @slabs.size == old @slabs.size
+  claim every number, slab in @slabs { has_advanced((old @slabs)[number], slab, colony) }
+  claim if old colony.sea.ice.floes == old @placed_floes() {
+    colony.sea.ice.floes == @placed_floes()
+  }
+
   for slab in 0..@slabs.size { @advance(slab, edit colony) }
 }
 
@@ -102,9 +137,42 @@ fn Pack.advance(edit self, number: Int, edit colony: Colony) {
   if slab.is_settled() { return }
 
   @slabs[number].placed = toward(slab.placed else slab.wanted, slab.wanted)
-  proposed =
-    Ice.from_floes(@slabs.filter_map(each => each.placed)) else panic("sweeps are kept apart")
+  proposed = Ice.from_floes(@placed_floes()) else panic("sweeps are kept apart")
   if colony.place_ice(proposed) is some(bird) { @slabs[number] = Slab { ..slab, waits_for: bird } }
+}
+
+// A floe that isn't in its place gets nearer to it, unless it's waiting for a bird under water.
+spec fn has_advanced(before: Slab, after: Slab, colony: Colony) -> Bool {
+  after.wanted == before.wanted and match after.waits_for {
+    some(bird) => after.placed == before.placed
+      and 0 <= bird < colony.sea.divers.size
+      and colony.sea.divers[bird].spot.depth > 0
+    none => way_to_go(after) <= max(way_to_go(before) - 1, 0)
+  }
+}
+
+// How far a slab's edges are from where they're wanted. A new one is put straight there.
+spec fn way_to_go(slab: Slab) -> Int {
+  now = slab.placed else return 1
+  (slab.wanted.left - now.left).abs() + (slab.wanted.right - now.right).abs()
+}
+
+fn Pack.placed_floes(self) -> List<Floe> {
+  claim result == @slabs.filter_map(slab => slab.placed)
+  claim every i in 0..result.size {
+    every j in 0..i { is_clear_of(result[i], result[j]) }
+  }
+
+  var floes = List<Floe>()
+  for number, slab in @slabs {
+    invariant every floe in floes {
+      every later in number..@slabs.size { is_clear_of(floe, @slabs[later].sweep()) }
+    }
+
+    if slab.placed is some(floe) { floes.push(floe) }
+  }
+
+  floes
 }
 
 fn toward(now: Floe, wanted: Floe) -> Floe {
