@@ -105,3 +105,71 @@ test "however the ice is handled, it stays in the sea and ends up as wanted" (
   expect colony.sea.ice.floes == pack.slabs.map(slab => slab.wanted)
   expect colony.sea.ice.floes.all(floe => 600 <= floe.left and floe.right <= 9400)
 }
+
+// Moves the world on by a tick, or in a pause just the ice, and returns how many floes had to wait.
+fn step_and_watch(edit world: World, is_paused: Bool) -> Int {
+  var slabs = copy world.pack.slabs
+  if is_paused { world.move_ice() } else { world.step() }
+  for number, slab in world.pack.slabs {
+    if slab.waits_for is some(bird) {
+      slabs[number].placed = toward(slab.placed else slab.wanted, slab.wanted)
+      refused = Ice.from_floes(slabs.filter_map(each => each.placed)) else panic("floes collided")
+      expect not world.colony.sea.divers[bird].is_safe(refused)
+    }
+
+    slabs[number] = slab
+  }
+
+  expect world.colony.sea.ice.floes == slabs.filter_map(slab => slab.placed)
+  slabs.count(slab => slab.waits_for is not none)
+}
+
+// Makes the changes over a busy sea, and lets the ice settle. Returns how often a floe waited.
+fn handle_ice_over_divers(seed: u32, changes: [(Change, Bool)]) -> Int {
+  var world = World(100, seed: seed), waits = 0
+  for _ in 0..15 * 60 { world.step() }
+  for (change, is_paused) in changes {
+    count = world.pack.slabs.size
+    match change {
+      :freeze(x, width) => _ = world.pack.freeze(x, width)
+      :slide(slab, left) => if count > 0 { world.pack.slide(slab % count, left) }
+      :stretch(slab, anchor, x) => if count > 0 { world.pack.stretch(slab % count, anchor, x) }
+      :melt => world.melt_ice()
+      :pause(ticks) => for _ in 0..ticks { waits += step_and_watch(edit world, is_paused) }
+    }
+
+    waits += step_and_watch(edit world, is_paused)
+  }
+
+  for _ in 0..45 * 60 {
+    if world.pack.slabs.all(slab => slab.is_settled()) { break }
+    waits += step_and_watch(edit world, false)
+  }
+
+  expect world.colony.sea.ice.floes == world.pack.slabs.map(slab => slab.wanted)
+  waits
+}
+
+test "floes that are sent at each other while they wait for birds stay apart, and get there" {
+  changes: List<Change> = [
+    :freeze(1500, 1800),
+    :freeze(8500, 1800),
+    :pause(255),
+    :stretch(0, 600, 5000),
+    :stretch(1, 9400, 0),
+    :pause(60),
+    :slide(0, 9000),
+    :stretch(1, 9400, 8000),
+    :stretch(0, 600, 9000),
+  ]
+
+  expect handle_ice_over_divers(1, changes.map(change => (change, false))) > 100
+}
+
+test "however the ice is handled over diving birds, it only waits for one in peril, and gets there" (
+  seed: u32,
+  changes: List<(Change, Bool)>,
+) {
+  set_time_limit(120s)
+  _ = handle_ice_over_divers(seed, changes)
+}
