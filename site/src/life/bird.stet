@@ -49,9 +49,16 @@ pub fn Bird.come_up(edit self, x: F32, fish: Beakful, sea_width: F32, edit dice:
 }
 
 // A curious bird looks around about every two seconds, until it has found someone to copy.
-pub fn Bird.watch(edit self, x: F32, fish: Beakful, successes: [Success], edit dice: Dice) {
+pub fn Bird.watch(
+  edit self,
+  x: F32,
+  fish: Beakful,
+  successes: [Success],
+  sea_width: F32,
+  edit dice: Dice,
+) {
   if not @is_curious or not dice.chance(tick_seconds / 2) { return }
-  copied = Plan.copied(x, fish, successes, edit dice) else return
+  copied = Plan.copied(x, fish, successes, sea_width, edit dice) else return
   (@plan, @plan_age, @is_curious) = (copied, 0, false)
 }
 

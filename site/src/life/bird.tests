@@ -1,7 +1,8 @@
 import shading { vec2 }
 import ../rules/diver { full_lungs }
+import ../rules/ice { Floe }
 
-fn bird_with_goal(goal: shading.Vec2) -> Bird {
+fn bird_with_goal(goal: Vec2) -> Bird {
   var dice = Dice(1)
   Bird { ..Bird(50, 200, edit dice), plan: Plan { place: goal, source: :own_catch } }
 }
@@ -24,4 +25,23 @@ test "a bird paddles toward its goal at about 3.5 meters a second, until it's ne
   track = bird.paddle_from(50, Ice())
   expect 16 < track[7 * 60] - track[2 * 60] < 19
   expect 88 < track[track.size - 1] < 89
+}
+
+test "a bird that copies a catch from the top corner of the sea still gets to dive" {
+  var dice = Dice(1)
+  for x in [F32(1.3), 58.7] {
+    for _ in 0..200 {
+      teacher = Success { bird: 1, x: 30, fish: 3, caught_at: vec2(x, 3) }
+      plan = Plan.copied(30, 0, [teacher], 60, edit dice) else panic("its beak is fuller")
+      var bird = bird_with_goal(plan.place)
+      expect bird.paddle_from(30, Ice(), sea_width: 60).size < 10 * 60
+    }
+  }
+}
+
+test "a bird whose goal is under a floe walks to the nearer edge, and dives from open water" {
+  ice = Ice.from_floes([Floe { left: 4000, right: 12_000 }]) else panic("one floe is never crowded")
+  var bird = bird_with_goal(vec2(90, 60))
+  track = bird.paddle_from(70, ice)
+  expect 120 <= track[track.size - 1] < 121
 }

@@ -128,7 +128,7 @@ fn Colony.wish(
     return @birds[number].dive.wish(diver, @sea.ice, prey, fish == full_beak, @sea_width)
   }
 
-  @birds[number].watch(at.x, fish, successes, edit dice)
+  @birds[number].watch(at.x, fish, successes, @sea_width, edit dice)
   is_ice_coming = @closing.any(floe => floe.covers(diver.spot.x))
   if is_ice_coming or not @birds[number].is_ready(diver, @sea.ice) {
     jostle = @jostle(number)

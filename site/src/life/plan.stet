@@ -26,9 +26,17 @@ pub fn Plan.after_dive(last_catch: Vec2?, x: F32, sea_width: F32, edit dice: Dic
 
 // Copies the neighbor with the fullest beak, if that has more than the bird's own `fish`. It's only
 // a rough copy, since the bird has to judge the depth by how long that neighbor was gone.
-pub fn Plan.copied(x: F32, fish: Int, successes: [Success], edit dice: Dice) -> Plan? {
+pub fn Plan.copied(
+  x: F32,
+  fish: Int,
+  successes: [Success],
+  sea_width: F32,
+  edit dice: Dice,
+) -> Plan? {
   better = successes.filter(other => other.fish > fish and (other.x - x).abs() <= neighborhood)
   best = try better.min_by(other => (-other.fish, (other.x - x).abs()))
-  error = vec2(dice.between(-4, 4), dice.between(-3, 3))
-  Plan { place: best.caught_at + error, source: :neighbor(best.bird) }
+  guess = best.caught_at + vec2(dice.between(-4, 4), dice.between(-3, 3))
+
+  // A bird could never get near enough to dive for a place that's outside the sea.
+  Plan { place: vec2(clamp(guess.x, 0, sea_width), guess.y), source: :neighbor(best.bird) }
 }

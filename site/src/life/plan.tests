@@ -20,9 +20,9 @@ test "a bird copies the fullest beak that it can see, if that beats its own" (se
     Success { bird: 9, x: 5, fish: 3, caught_at: vec2(10, 10) },
   ]
 
-  plan = Plan.copied(45, 0, successes, edit dice) else panic("three of them are neighbors")
+  plan = Plan.copied(45, 0, successes, 100, edit dice) else panic("three of them are neighbors")
   expect plan.source == :neighbor(7) and (plan.place - vec2(60, 50)).length() <= 5
-  expect Plan.copied(45, 2, successes, edit dice) is none
-  expect Plan.copied(90, 0, successes, edit dice) is none
-  expect Plan.copied(45, 0, [], edit dice) is none
+  expect Plan.copied(45, 2, successes, 100, edit dice) is none
+  expect Plan.copied(90, 0, successes, 100, edit dice) is none
+  expect Plan.copied(45, 0, [], 100, edit dice) is none
 }
