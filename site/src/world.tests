@@ -1,14 +1,20 @@
 import shading { Vec2, vec2 }
+import ./life/plan { Plan }
+import ./rules/diver { Diver }
+import ./rules/stock { Stock }
+
+// The widths that a window can give a sea, in meters. A laptop's is about 185.
+type Width = Int where 60 <= it <= 236
 
 fn World.run_for(edit self, seconds: Int) {
   for _ in 0..seconds * 60 { @step() }
 }
 
-// Runs the world with its two schools pinned to one depth, and returns the depths of the birds'
-// plans, leaving out the probes.
+// Runs the world with its schools pinned to one depth, and returns the depths of the birds' plans,
+// leaving out the probes.
 fn World.plans_after_holding_fish_at(edit self, depth: F32, seconds: Int) -> List<F32> {
   for _ in 0..seconds * 60 {
-    for school in 0..2 {
+    for school in 0..@shoals.schools.size {
       @shoals.move_school(school, vec2(25 + F32(school) * 40, depth))
     }
 
@@ -21,7 +27,9 @@ fn World.plans_after_holding_fish_at(edit self, depth: F32, seconds: Int) -> Lis
 fn median(values: [F32]) -> F32 { values.sorted_by(value => value)[values.size / 2] }
 
 test "the birds learn where the fish are, and learn again when they are moved deeper" {
-  var world = World(90)
+  set_time_limit(120s)
+  (width, seed) = each((90, 1), (90, 2), (185, 3), (236, 4))
+  var world = World(F32(width), seed: u32(seed))
   shallow = world.plans_after_holding_fish_at(18, 70)
   expect shallow.size > 12 and 13 < median(shallow) < 23
 
@@ -34,23 +42,6 @@ test "fish at the very bottom are all but out of reach" {
   _ = near.plans_after_holding_fish_at(30, 120)
   _ = far.plans_after_holding_fish_at(90, 120)
   expect far.shoals.stock.eaten * 20 < near.shoals.stock.eaten
-}
-
-test "birds only copy a neighbor whose beak is fuller than their own" {
-  var world = World(90), copies = 0
-  for _ in 0..120 * 60 {
-    (beaks, plans) = (copy world.shoals.stock.beaks, world.colony.birds.map(bird => bird.plan))
-    world.step()
-    for number, bird in world.colony.birds {
-      if bird.plan != plans[number] and bird.plan.source is :neighbor(other) {
-        expect beaks[other] > beaks[number]
-        expect (world.colony.place(other) - world.colony.place(number)).length() < 35
-        copies += 1
-      }
-    }
-  }
-
-  expect copies > 10
 }
 
 test "through a whole day and night, every bird keeps diving and gets something to eat" {
@@ -68,36 +59,119 @@ test "through a whole day and night, every bird keeps diving and gets something 
   expect world.shoals.swimming().size > 150
 }
 
-test "a fish is only ever caught by a bird that is chasing it, and is beside it" {
-  var world = World(70), catches = 0
-  for _ in 0..40 * 60 {
-    before = copy world.shoals.stock.fates
-    world.step()
-    for number, fate in world.shoals.stock.fates {
-      if fate != before[number] and fate is :held(bird) {
-        fish = world.shoals.schools[number / 190].fish[number % 190]
-        expect (fish.at - world.colony.place(bird)).length() < 1
-        expect world.colony.sea.divers[bird].effort == :chasing
-        catches += 1
-      }
+// A rest is 13.4 seconds at most, and a new plan takes 1.5 to think over. In a wide sea, a bird may
+// also have a long way to paddle.
+test "in every sea, a bird only stays up to rest and to get somewhere, and all of them are fed" {
+  set_time_limit(120s)
+  (width, seed) = each((60, 2), (104, 4), (185, 5), (236, 3))
+  var world = World(F32(width), seed: u32(seed))
+  _ = world.pack.freeze(width * 60, width * 15)
+  birds = world.colony.birds.size
+  var paddled = List.filled(birds, F32(0)), dives = List.filled(birds, 0)
+  var has_eaten = List.filled(birds, false)
+  for _ in 0..240 {
+    places = List.filled_by(birds, bird => world.colony.place(bird))
+    world.run_for(1)
+    for number, bird in world.colony.birds {
+      (from, to) = (places[number], world.colony.place(number))
+      paddled[number] = if from.y > 0 { 0 } else { paddled[number] + (to.x - from.x).abs() }
+      if to.y == 0 { expect bird.afloat_for < 16 + paddled[number] / 3 }
+      if from.y == 0 and to.y > 0 { dives[number] += 1 }
+      if world.shoals.stock.beaks[number] > 0 { has_eaten[number] = true }
     }
   }
 
-  expect catches > 20
+  expect dives.all(count => count >= 7) and has_eaten.all(it => it)
+  expect world.shoals.swimming().size > world.shoals.stock.fates.size / 3
 }
 
-test "a bird turns back as soon as its beak is full" {
-  var world = World(70), full_beaks = 0
-  for _ in 0..40 * 60 {
-    beaks = copy world.shoals.stock.beaks
-    world.step()
-    for number, diver in world.colony.sea.divers {
-      if diver.is_under() and beaks[number] == 3 and world.shoals.stock.beaks[number] == 3 {
-        expect diver.effort == :returning
-        full_beaks += 1
-      }
+// What the birds had and meant to do at the start of a tick.
+data Before { stock: Stock, divers: List<Diver>, plans: List<Plan> }
+
+// How often each rule had something to say.
+data Seen { copies: Int = 0, catches: Int = 0, full_beaks: Int = 0 }
+
+// Runs the world, and checks the birds' conduct after every tick.
+fn World.watch_for(edit self, seconds: Int) -> Seen {
+  var seen = Seen {}
+  for _ in 0..seconds * 60 {
+    before = Before {
+      stock: @shoals.stock,
+      divers: @colony.sea.divers,
+      plans: @colony.birds.map(bird => bird.plan),
+    }
+
+    @step()
+    seen.copies += @check_copies(before)
+    seen.catches += @check_catches(before)
+    seen.full_beaks += @check_beaks(before)
+    expect @colony.sea.divers.all(diver => 200 <= diver.spot.x <= across_at(@width) - 200)
+  }
+
+  seen
+}
+
+// Birds only copy a neighbor that is afloat, and whose beak is fuller than their own.
+fn World.check_copies(self, before: Before) -> Int {
+  var copies = 0
+  for number, bird in @colony.birds {
+    if bird.plan != before.plans[number] and bird.plan.source is :neighbor(other) {
+      expect before.stock.beaks[other] > before.stock.beaks[number]
+      expect not before.divers[other].is_under()
+      expect (@colony.place(other) - @colony.place(number)).length() < 35
+      copies += 1
     }
   }
 
-  expect full_beaks > 0
+  copies
+}
+
+// A fish is only ever caught by a bird that is chasing it, and is beside it.
+fn World.check_catches(self, before: Before) -> Int {
+  var catches = 0
+  for number, fate in @shoals.stock.fates {
+    if fate is :held(bird) and fate != before.stock.fates[number] {
+      fish = @shoals.schools[number / 190].fish[number % 190]
+      expect (fish.at - @colony.place(bird)).length() < 1
+      expect @colony.sea.divers[bird].effort == :chasing
+      expect @colony.birds[bird].last_catch == fish.at
+      catches += 1
+    }
+  }
+
+  catches
+}
+
+// A bird turns back as soon as its beak is full, and shows its catch until it dives again.
+fn World.check_beaks(self, before: Before) -> Int {
+  var full_beaks = 0
+  for number, diver in @colony.sea.divers {
+    (had, has) = (before.stock.beaks[number], @shoals.stock.beaks[number])
+    is_plunging = diver.is_under() and not before.divers[number].is_under()
+    expect if is_plunging { has == 0 } else { had <= has <= had + 1 }
+    if diver.is_under() and had == 3 and has == 3 {
+      expect diver.effort == :returning
+      full_beaks += 1
+    }
+  }
+
+  full_beaks
+}
+
+test "birds copy fuller beaks, catch fish that are beside them, and turn back when full" {
+  (width, seed) = each((70, 1), (90, 1), (60, 2), (185, 3), (236, 4))
+  var world = World(F32(width), seed: u32(seed))
+  early = world.watch_for(40)
+  expect early.catches > 20 and early.full_beaks > 0
+  expect early.copies + world.watch_for(80).copies > 10
+}
+
+test "the birds keep to that in a sea of any width, with any luck, around a floe" (
+  width: Width,
+  seed: u32,
+) {
+  set_time_limit(120s)
+  var world = World(F32(width), seed: seed)
+  _ = world.pack.freeze(width * 60, width * 15)
+  expect world.watch_for(25).catches > 0
 }
