@@ -1,5 +1,7 @@
 import shading { vec2 }
+import ../life/units { meters }
 import ../rules/ice { Floe }
+import ./report { Report }
 
 fn Stage.point_of(self, place: Vec2) -> Vec2 { (place - @view().top_left) / @view().size }
 
@@ -121,20 +123,69 @@ test "a drag that starts on a bird doesn't follow it" {
 type Percent = Int where -100 <= it <= 200
 type Act = press(Percent, Percent) | move(Percent, Percent) | release | obey(Command) | wait
 
+fn Stage.perform(edit self, act: Act) {
+  match act {
+    :press(x, y) => @handle(:press(vec2(F32(x), F32(y)) / 100))
+    :move(x, y) => @handle(:move(vec2(F32(x), F32(y)) / 100))
+    :release => @handle(:release)
+    :obey(command) => @handle(:command(command))
+    :wait => @advance(0.5)
+  }
+}
+
 test "nothing that the viewer does loses a bird or a school out of the sea" (acts: List<Act>) {
   var stage = Stage { world: World(60), aspect: 0.5 }
-  for act in acts {
-    match act {
-      :press(x, y) => stage.handle(:press(vec2(F32(x), F32(y)) / 100))
-      :move(x, y) => stage.handle(:move(vec2(F32(x), F32(y)) / 100))
-      :release => stage.handle(:release)
-      :obey(command) => stage.handle(:command(command))
-      :wait => stage.advance(0.5)
-    }
-  }
+  for act in acts { stage.perform(act) }
 
   expect stage.world.colony.sea.divers.all(diver => diver.spot.x <= 6000)
   expect stage.world.shoals.schools.all(
     school => 0 < school.center.x < 60 and 0 < school.center.y < 80
   )
+}
+
+// A window's width over its height, in tenths. These go past the narrowest sea and the widest.
+type Shape = Int where 3 <= it <= 30
+
+// Random points seldom land on anything, so a pull starts on the surface or on a school.
+type Whim =
+  | act(Act)
+  | pull_surface(from: Percent, to: Percent)
+  | pull_school(u8, Percent, Percent)
+  | resize(Shape)
+
+test "in any window, whatever the viewer does, all stays in the sea and the page can report it" (
+  shape: Shape,
+  seed: u32,
+  whims: List<Whim>,
+) {
+  set_time_limit(120s)
+  aspect = F32(shape) / 10
+  var stage = Stage { world: World(camera.sea_width_for(aspect), seed: seed), aspect }
+  stage.advance(8.0)
+  for whim in whims {
+    match whim {
+      :act(act) => stage.perform(act)
+      :pull_surface(from, to) => {
+        stage.handle(
+          :press(stage.point_of(vec2(stage.world.width * F32(from.floor_mod(100)) / 100, 0)))
+        )
+        stage.perform(:move(to, 20))
+      }
+      :pull_school(school, x, y) => {
+        schools = stage.world.shoals.schools
+        stage.handle(:press(stage.point_of(schools[Int(school) % schools.size].center)))
+        stage.perform(:move(x, y))
+      }
+      :resize(other) => stage.resize(F32(other) / 10)
+    }
+
+    stage.advance(0.25)
+    (width, sea) = (stage.world.width, stage.world.colony.sea)
+    expect sea.divers.all(diver => 0 < meters(diver.spot.x) < width)
+    expect sea.ice.floes.all(floe => meters(floe.right) < width)
+    expect stage.world.shoals.schools.all(
+      school => 0 < school.center.x < width and 0 < school.center.y < 80
+    )
+    expect (Report.about(stage).followed is none) == (stage.followed is none)
+  }
 }
