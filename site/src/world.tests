@@ -44,6 +44,24 @@ test "fish at the very bottom are all but out of reach" {
   expect far.shoals.stock.eaten * 20 < near.shoals.stock.eaten
 }
 
+test "the world's own schools sink when its birds hunt them, and climb when its night falls" {
+  var hunted = World(60), left_alone = World(60)
+  hunted.run_for(100)
+  for tick in 1..=100 * 60 {
+    left_alone.shoals.step(F32(tick) / 60, [], edit left_alone.dice)
+  }
+
+  expect hunted.mean_school_depth() > left_alone.mean_school_depth() + 2
+
+  at_noon = hunted.mean_school_depth()
+  hunted.run_for(130)
+  expect hunted.mean_school_depth() < at_noon - 4
+}
+
+fn World.mean_school_depth(self) -> F32 {
+  @shoals.schools.sum(school => school.center.y) / F32(@shoals.schools.size)
+}
+
 test "through a whole day and night, every bird keeps diving and gets something to eat" {
   var world = World(70)
   var longest_rest: F32 = 0, has_eaten = List.filled(world.colony.birds.size, false)
@@ -105,6 +123,7 @@ fn World.watch_for(edit self, seconds: Int) -> Seen {
     seen.copies += @check_copies(before)
     seen.catches += @check_catches(before)
     seen.full_beaks += @check_beaks(before)
+    @check_splashes(before)
     expect @colony.sea.divers.all(diver => 200 <= diver.spot.x <= across_at(@width) - 200)
   }
 
@@ -156,6 +175,16 @@ fn World.check_beaks(self, before: Before) -> Int {
   }
 
   full_beaks
+}
+
+// There's a splash wherever a bird goes under or comes up, and nowhere else.
+fn World.check_splashes(self, before: Before) {
+  var places = List<Vec2>()
+  for number, diver in @colony.sea.divers {
+    if diver.is_under() != before.divers[number].is_under() { places.push(@colony.place(number)) }
+  }
+
+  expect @curtain.splashes.filter(mark => mark.born == @time()).map(mark => mark.at) == places
 }
 
 test "birds copy fuller beaks, catch fish that are beside them, and turn back when full" {

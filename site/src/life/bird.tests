@@ -45,3 +45,45 @@ test "a bird whose goal is under a floe walks to the nearer edge, and dives from
   track = bird.paddle_from(70, ice)
   expect 120 <= track[track.size - 1] < 121
 }
+
+test "a bird with a full beak always goes back, and one with less now and then tries elsewhere" {
+  var dice = Dice(1), probes = [0, 0, 0, 0]
+  for fish in 1..=3 {
+    for _ in 0..500 {
+      var bird = bird_with_goal(vec2(50, 20))
+      bird.note_catch(vec2(70, 44))
+      bird.come_up(60, fish, 200, edit dice)
+      if bird.plan.source == :probe {
+        probes[fish] += 1
+      } else {
+        expect bird.plan.place == vec2(70, 44)
+      }
+    }
+  }
+
+  expect 70 < probes[1] < 130 and 70 < probes[2] < 130 and probes[3] == 0
+}
+
+test "most birds that come up empty copy a neighbor, and then keep to that plan" {
+  var dice = Dice(1), copiers = 0
+  teacher = Success { bird: 1, x: 55, fish: 2, caught_at: vec2(60, 30) }
+  for _ in 0..200 {
+    var bird = bird_with_goal(vec2(50, 20)), changes = 0
+    bird.come_up(50, 0, 200, edit dice)
+    for _ in 0..13 * 60 {
+      plan = copy bird.plan
+      bird.watch(50, 0, [teacher], 200, edit dice)
+      if bird.plan != plan { changes += 1 }
+    }
+
+    expect changes <= 1
+    copiers += changes
+  }
+
+  expect 140 < copiers < 180
+}
+
+test "a bird that's waiting beside a floe keeps off it" {
+  ice = Ice.from_floes([Floe { left: 4000, right: 12_000 }]) else panic("one floe is never crowded")
+  expect push_of_ice(39, ice) < 0 and push_of_ice(121, ice) > 0 and push_of_ice(30, ice) == 0
+}

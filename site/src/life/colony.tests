@@ -47,3 +47,28 @@ test "the colony carries on, whichever of its wishes are refused" (
     }
   }
 }
+
+test "a resting bird shows the others where it really caught its last fish" {
+  var trial = Trial(1), shown = 0
+  for _ in 0..40 * 60 {
+    trial.step(_ => false)
+    for success in trial.colony.successes(trial.shoals.stock) {
+      expect success.caught_at == trial.colony.birds[success.bird].last_catch
+      expect success.x == trial.colony.place(success.bird).x
+      shown += 1
+    }
+  }
+
+  expect shown > 1000
+}
+
+test "a bird sees only a few meters, and less in the deep and at night" {
+  (noon, midnight) = (F32(100), F32(220))
+  expect sight(5, noon) == 8 and sight(80, noon) == 6 and sight(5, midnight) == 6
+}
+
+test "floating birds that are too close push each other apart" {
+  var dice = Dice(1)
+  (crowded, roomy) = (Colony(6, 2, edit dice), Colony(60, 2, edit dice))
+  expect crowded.jostle(0) < 0 and crowded.jostle(1) > 0 and roomy.jostle(0) == 0
+}

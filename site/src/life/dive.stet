@@ -2,7 +2,7 @@
 // has to be right for the bird to be safe.
 import math { pi, tau }
 import shading { Vec2, clamp, direction, modulo, sign, sin, smoothstep, vec2 }
-import ../rules/diver { Diver, Effort, Spot, Wish, air_to_return, is_water }
+import ../rules/diver { Diver, Effort, Spot, Wish, air_to_return, deepest, is_water }
 import ../rules/ice { Ice, draft }
 import ./dice { Dice }
 import ./shoals { Prey }
@@ -61,8 +61,13 @@ pub fn Dive.wish(
   inward = smoothstep(9, margin, at.x) - smoothstep(9, margin, sea_width - at.x)
   @turn_toward(course.normalize_or_zero() + vec2(inward * 0.7, 0), turning_rate(effort))
   next = at + direction(@heading) * (speed(effort) * tick_seconds)
+  ahead = spot_at(vec2(clamp(next.x, margin, sea_width - margin), next.y))
+  to = around_ice(diver.spot, ahead, ice)
+
+  // A bird that is pressed square against a floe or a side dips a little, since the rules would
+  // turn it back for wishing to stay where it is.
   :swim(
-    around_ice(diver.spot, spot_at(vec2(clamp(next.x, margin, sea_width - margin), next.y)), ice),
+    if to == diver.spot { Spot { ..to, depth: min(to.depth + 1, deepest) } } else { to },
     effort,
   )
 }

@@ -48,3 +48,55 @@ test "a goal that is too deep is given up on the way" {
   track = dive_to(vec2(50, 89), Ice())
   expect passes(track, vec2(50, 70), 4) and not passes(track, vec2(50, 89), 9)
 }
+
+// Chases a fish that never gets caught, from x = 50 m. Returns how many of the bird's strokes the
+// rules had to overrule, and the air that it had to spare when it turned back.
+fn chase_in_vain(fish: Vec2, ice: Ice, seed: u32) -> (Int, Int) {
+  var dice = Dice(seed), diver = Diver.afloat(5000, full_lungs), overruled = 0, spare = 0
+  var dive = Dive(50, fish, edit dice)
+  loop {
+    wish = dive.wish(diver, ice, Prey { number: 0, at: fish, velocity: Vec2.zero() }, false, 200)
+    diver.act(wish, ice)
+    if wish != :swim(diver.spot, diver.effort) { overruled += 1 }
+    if diver.effort != :returning { spare = spare_air(diver, ice) }
+    if not diver.is_under() { return (overruled, spare) }
+  }
+}
+
+test "a bird turns back by itself, with a margin, and finds its own way around the ice" (
+  seed: u32,
+) {
+  floe =
+    Ice.from_floes([Floe { left: 5000, right: 15_000 }]) else panic("one floe is never crowded")
+  for (fish, ice) in [(vec2(56, 30), Ice()), (vec2(70, 30), floe), (vec2(62, 4), floe)] {
+    (overruled, spare) = chase_in_vain(fish, ice, seed)
+    expect overruled == 0 and 1000 < spare < 2200
+  }
+}
+
+test "a bird needs 0.6 seconds to get a grip on one fish before it strikes at the next" {
+  var dice = Dice(1), ticks = 0
+  var dive = Dive(50, vec2(50, 30), edit dice)
+  expect dive.can_strike()
+  dive.note_catch()
+  while not dive.can_strike() {
+    _ = dive.wish(Diver.afloat(5000, full_lungs), Ice(), none, false, 200)
+    ticks += 1
+  }
+
+  expect 36 <= ticks <= 37
+}
+
+test "a bird that swims square into a floe isn't turned back by that" {
+  ice = Ice.from_floes([Floe { left: 5000, right: 15_000 }]) else panic("one floe is never crowded")
+  expect chase_in_vain(vec2(62, 4), ice, 3_920_361_003).0 == 0
+
+  // This fish is straight above a bird that's already up against the floe.
+  var dice = Dice(1), diver = Diver.afloat(5000, full_lungs)
+  for depth in 34..=340 by 34 { diver.act(:swim(Spot { x: 5000, depth }, :descending), ice) }
+  diver.act(:swim(Spot { x: 5040, depth: 340 }, :chasing), ice)
+  var dive = Dive { ..Dive(50, vec2(50, 5), edit dice), heading: -pi / 2 }
+  fish = Prey { number: 0, at: vec2(50.4, 3), velocity: Vec2.zero() }
+  diver.act(dive.wish(diver, ice, fish, false, 200), ice)
+  expect diver.effort == :chasing
+}

@@ -32,6 +32,21 @@ test "a floe can be stretched over all but the sides of the sea, and then there'
   expect colony.sea.ice.floes.is_empty() and pack.roomiest_place() == 5000
 }
 
+test "new ice goes in the widest stretch of open water" {
+  var pack = Pack(10_000)
+  _ = pack.freeze(3000, 1000)
+  expect pack.roomiest_place() == (4100 + 9400) / 2
+}
+
+test "all the water that a floe has still to pass over counts as closing" {
+  var pack = Pack(10_000), colony = floating_colony()
+  _ = pack.freeze(2000, 2000)
+  pack.step(edit colony)
+  expect pack.closing().is_empty()
+  pack.slide(0, 7000)
+  expect pack.closing() == [Floe { left: 1000, right: 9000 }]
+}
+
 test "ice that would strand a bird waits for it, and closes once it's safe" {
   var world = World.under_way(100), waits = 0
   world.melt_ice()
@@ -163,7 +178,8 @@ test "floes that are sent at each other while they wait for birds stay apart, an
     :stretch(0, 600, 9000),
   ]
 
-  expect handle_ice_over_divers(1, changes.map(change => (change, false))) > 100
+  unpaused = changes.map(change => (change, false))
+  expect [u32(1), 2, 3, 4].sum(seed => handle_ice_over_divers(seed, unpaused)) > 400
 }
 
 test "however the ice is handled over diving birds, it only waits for one in peril, and gets there" (

@@ -50,3 +50,11 @@ test "a hunted school sinks, and one that is left alone keeps near its depth" {
 
   expect hunted.center.y > 41 and 31 < calm.center.y < 39
 }
+
+test "fish that are hunted from below don't leave the water" {
+  var school = school_at(vec2(50, 8))
+  for _ in 0..10 * 60 {
+    school.swim([vec2(46, 6), vec2(50, 5), vec2(54, 6)])
+    expect school.fish.all(fish => fish.at.y >= 3)
+  }
+}

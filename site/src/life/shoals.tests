@@ -1,3 +1,5 @@
+import ../rules/stock { Fate }
+
 fn two_schools() -> Shoals {
   var dice = Dice(1)
   Shoals(80, 2, edit dice)
@@ -30,4 +32,45 @@ test "a school that has been eaten grows back" {
 
   for _ in 0..150 * 60 { shoals.hatch_some(edit dice) }
   expect 75 < shoals.stock.hatched - 2 * fish_per_school < 100
+}
+
+test "in the widest sea, the fish that birds see and the page draws are the ones left swimming" (
+  seed: u32,
+  taken: List<u16>,
+  near: u16,
+) {
+  var dice = Dice(seed)
+  var shoals = Shoals(236, 1, edit dice)
+  everyone = shoals.schools.flat_map(school => school.fish)
+  for pick in taken + [near] {
+    _ = shoals.stock.seize(Int(pick) * 37 % everyone.size, 0)
+    shoals.swallow(0)
+  }
+
+  var left = List<Fish>()
+  for number, fish in everyone {
+    if shoals.stock.fates[number] == Fate.swimming { left.push(fish) }
+  }
+
+  expect shoals.swimming() == left
+
+  from = everyone[Int(near) * 37 % everyone.size].at
+  nearest = left.min_by(fish => (fish.at - from).length_squared()) else panic("few were taken")
+  for range in [F32(0.8), 8] {
+    seen = shoals.nearest(from, range).map(prey => everyone[prey.number])
+    expect seen
+      == if (nearest.at - from).length_squared() < range * range { some(nearest) } else { none }
+  }
+}
+
+test "a hatchling starts as a speck in the place of the fish that was eaten, and grows" {
+  var shoals = two_schools(), dice = Dice(2)
+  expect shoals.stock.seize(200, 0)
+  shoals.swallow(0)
+  for _ in 0..1_000_000 { shoals.hatch_some(edit dice) }
+  expect shoals.schools[1].fish[10].growth == 0
+    and shoals.swimming().count(fish => fish.growth < 1) == 1
+
+  for _ in 0..4 * 60 { shoals.step(0, [], edit dice) }
+  expect shoals.schools[1].fish[10].growth == 1
 }

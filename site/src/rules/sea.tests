@@ -29,6 +29,9 @@ test "ice can't be put on a bird that is just below the surface" {
   var shallow = sea_with_bird_at(320), deeper = sea_with_bird_at(340)
   expect shallow.place_ice(ice_from(9000, 11_000)) == 1
   expect deeper.place_ice(ice_from(9000, 11_000)) is none
+
+  shallow.step([:rest(10_000), :swim(Spot { x: 10_000, depth: 339 }, :descending)])
+  expect shallow.place_ice(ice_from(9000, 11_000)) == 1
 }
 
 type Nudge = Int where -20 <= it <= 20
