@@ -27,3 +27,13 @@ test "a resting bird says how long it has to go, and what it means to do next" {
   expect doing(Diver.afloat(100, 24_000), 3) == "Ready to dive"
   expect reason(Plan { place: vec2(80, 33.6), source: :neighbor(2) }) == "Plan: 34 m, copying Dagny"
 }
+
+test "each bird's card has its own fish, and under water its shares add up to one breath" {
+  world = World.under_way(236)
+  expect world.colony.sea.divers.any(diver => diver.is_under() and diver.spending.returning > 0)
+  for number, diver in world.colony.sea.divers {
+    (card, fish) = (Portrait.about(number, world), world.shoals.stock.beaks[number])
+    expect card.doing == doing(diver, fish)
+    expect card.shares.sum(share => share.air) == if diver.is_under() { 24_000 } else { diver.air }
+  }
+}

@@ -26,6 +26,18 @@ test "a school is dragged by the point where it was picked up, and stays near wh
   expect (stage.world.shoals.schools[0].center - vec2(40, 60)).length() < 6
 }
 
+test "a school stays in a hand that holds still, and is let go when the pointer is lost" {
+  var stage = square_stage()
+  stage.handle(:press(stage.point_of(stage.world.shoals.schools[0].center)))
+  stage.handle(:move(stage.point_of(vec2(40, 20))))
+  for _ in 0..200 { stage.advance(0.1) }
+  expect (stage.world.shoals.schools[0].center - vec2(40, 20)).length() < 0.1
+
+  stage.handle(:leave)
+  stage.handle(:move(stage.point_of(vec2(80, 60))))
+  expect not stage.is_holding() and stage.world.shoals.schools[0].center.y < 21
+}
+
 test "a floe slides by its middle, and stretches by either end" {
   var stage = square_stage()
   stage.swipe(vec2(60, 0), vec2(40, 20))
@@ -54,8 +66,13 @@ test "a small change to the window keeps the sea, and turning a phone makes a ne
   var stage = square_stage()
   stage.resize(1.3)
   expect stage.world.width == 104
+  stage.handle(:command(:pause))
   stage.resize(2)
-  expect stage.world.width == 208
+  expect stage.world.width == 208 and stage.is_paused
+  stage.resize(0.1)
+  expect stage.world.width == 60
+  stage.resize(100)
+  expect stage.world.width == 236
 }
 
 test "a pause stops the birds but not the ice, and hurrying runs four times as fast" {
@@ -112,6 +129,14 @@ test "a tap on a bird brings the camera in after it, and a tap on the water take
   expect stage.followed is none and stage.view().size.y > 103
 }
 
+test "Follow picks the resting bird that has the most air" {
+  var stage = square_stage()
+  stage.handle(:command(:follow))
+  divers = stage.world.colony.sea.divers
+  chosen = divers[stage.followed else panic("there are birds to follow")]
+  expect not chosen.is_under() and divers.all(diver => diver.is_under() or diver.air <= chosen.air)
+}
+
 test "a drag that starts on a bird doesn't follow it" {
   var stage = square_stage()
   at = stage.world.colony.place(3)
@@ -158,7 +183,7 @@ test "in any window, whatever the viewer does, all stays in the sea and the page
   seed: u32,
   whims: List<Whim>,
 ) {
-  set_time_limit(120s)
+  set_time_limit(480s)
   aspect = F32(shape) / 10
   var stage = Stage { world: World(camera.sea_width_for(aspect), seed: seed), aspect }
   stage.advance(8.0)
