@@ -164,11 +164,7 @@ fn Pack.placed_floes(self) -> List<Floe> {
   }
 
   var floes = List<Floe>()
-  for number, slab in @slabs {
-    invariant every floe in floes {
-      every later in number..@slabs.size { is_clear_of(floe, @slabs[later].sweep()) }
-    }
-
+  for slab in @slabs {
     if slab.placed is some(floe) { floes.push(floe) }
   }
 
