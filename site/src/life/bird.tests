@@ -87,3 +87,14 @@ test "a bird that's waiting beside a floe keeps off it" {
   ice = Ice.from_floes([Floe { left: 4000, right: 12_000 }]) else panic("one floe is never crowded")
   expect push_of_ice(39, ice) < 0 and push_of_ice(121, ice) > 0 and push_of_ice(30, ice) == 0
 }
+
+test "a bird thinks a new plan over for 1.5 seconds, even if it's already in place" {
+  var bird = bird_with_goal(vec2(50, 20))
+  expect 90 <= bird.paddle_from(50, Ice()).size <= 91
+}
+
+test "a bird that has just caught a fish can't strike again at once" {
+  var bird = bird_with_goal(vec2(50, 20))
+  bird.note_catch(vec2(50, 20))
+  expect not bird.dive.can_strike()
+}

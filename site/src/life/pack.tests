@@ -166,20 +166,22 @@ fn handle_ice_over_divers(seed: u32, changes: [(Change, Bool)]) -> Int {
 }
 
 test "floes that are sent at each other while they wait for birds stay apart, and get there" {
-  changes: List<Change> = [
-    :freeze(1500, 1800),
-    :freeze(8500, 1800),
-    :pause(255),
-    :stretch(0, 600, 5000),
-    :stretch(1, 9400, 0),
-    :pause(60),
-    :slide(0, 9000),
-    :stretch(1, 9400, 8000),
-    :stretch(0, 600, 9000),
+  // The changes marked true are made in a pause, when a bird that's in the way stays there.
+  changes: List<(Change, Bool)> = [
+    (:freeze(1500, 1800), false),
+    (:freeze(8500, 1800), false),
+    (:pause(255), false),
+    (:stretch(0, 600, 5000), true),
+    (:stretch(1, 9400, 0), true),
+    (:pause(255), true),
+    (:pause(60), false),
+    (:slide(0, 9000), false),
+    (:stretch(1, 9400, 8000), false),
+    (:stretch(0, 600, 9000), false),
+    (:pause(255), true),
   ]
 
-  unpaused = changes.map(change => (change, false))
-  expect [u32(1), 2, 3, 4].sum(seed => handle_ice_over_divers(seed, unpaused)) > 400
+  expect [u32(1), 2, 3, 4].sum(seed => handle_ice_over_divers(seed, changes)) > 400
 }
 
 test "however the ice is handled over diving birds, it only waits for one in peril, and gets there" (
