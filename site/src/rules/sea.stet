@@ -18,6 +18,7 @@ pub fn Sea.add_bird(edit self, x: Across, air: diver.Air) {
 // Moves every bird on by one tick. There is one wish for each.
 pub fn Sea.step(edit self, wishes: [Wish]) {
   require wishes.size == @divers.size
+  claim never panics
   claim @ice == old @ice and @divers.size == old @divers.size
   claim every i, after in @divers { follows((old @divers)[i], after, @ice) }
   claim every i, after in @divers { is_heeded(wishes[i], (old @divers)[i], after, @ice) }
@@ -28,6 +29,7 @@ pub fn Sea.step(edit self, wishes: [Wish]) {
 // Replaces the ice, unless that would strand a bird or hit one. Then nothing changes, and the
 // result is the number of such a bird.
 pub fn Sea.place_ice(edit self, take ice: Ice) -> Int? {
+  claim never panics
   claim @divers == old @divers
   claim match result {
     none => @ice == ice
