@@ -27,33 +27,59 @@ other large change in the window's shape, starts a new sea.
 ## The rules
 
 Air is in whole units, and a breath is 24,000 of them. A centimeter costs 2 going down, 3 chasing
-and 1 coming back, where distance across and distance down are added together.
+and 1 coming back, where distance across and distance down are added together. There are 60 ticks in
+a second, and a stroke of legal length is 1 to 40 centimeters in one tick.
 
-These are **proved** of the code in site/src/rules, whatever the birds wish for and wherever the
-viewer asks for ice. Other code has to go through it to move a bird, place ice or catch a fish.
+These are **proved**, whatever the birds wish for and wherever the viewer asks for ice:
 
 - **No bird drowns.** A bird under water always has enough air to reach open water, and is never
   inside a floe. It only comes up in open water.
-- **A bird isn't turned back early by the rules.** Until it turns back, it gets any stroke of legal
-  length that is clear of the ice and leaves it the air to return. After that, it stays turned back.
+- **A bird isn't turned back early by the rules.** The sea gives each bird any stroke of legal
+  length that it asks for, if that ends clear of the ice and leaves it the air to return. That
+  includes the first stroke of a rested bird in open water. Any other wish turns a diver back, and
+  it then stays turned back.
 - **Every dive ends.** Each tick under water costs at least one unit, at the price of the stroke.
-  What's left and what's been spent always add up to one breath.
+  What's left and what's been spent on each kind of swimming always add up to one breath.
 - **A dive that spends more air needs more rest.** A resting bird gets back 30 units a tick, and
   can't dive until its lungs are full.
-- **Ice can't be placed where it would strand a bird or hit one.** The sea refuses a layout of floes
-  for no other reason, and a refusal changes nothing.
+- **A floating bird moves at most 10 centimeters in a tick,** toward where it wishes to be.
+- **Ice can't be placed where it would strand a bird or hit a diver.** The sea refuses a layout of
+  floes for no other reason, and a refusal changes nothing.
+- **Floes never run into each other,** or come within 6 meters of each other or of the sides. On
+  each tick, a floe that's on its way gets nearer, unless it's waiting for a bird under water.
+  Melting always clears the ice.
 - **Each fish is caught by at most one bird.** Only a swimming fish can be caught, and it stays with
   that bird until it's eaten. Every fish that has hatched is counted once, as swimming, held or
-  eaten.
+  eaten. A catch, a meal or a hatching leaves all the other fish and beaks as they were.
+- **A bird that has fish in its beak knows where it caught one,** even if it's refused a dive. So
+  the panic "the fish came from somewhere" is never reached. Nor is "sweeps are kept apart", or any
+  other in `Sea.step`, `Sea.place_ice` or `Pack.step`.
+
+**Where the proofs stop.** They reach up to `World`: a tick moves each bird by just one legal step,
+and takes no fish out of one beak for another, and no other method of it moves a bird or changes who
+has a fish. They don't say that a bird's wishes are sensible, so its own mind may still turn it back
+early. They know a fish by its number, and not by where it swims. They look at where each stroke
+ends, and not at the water in between. A claim about a fish's number starts again when it's given to
+a hatchling. Nothing is proved of viewer/, picture/ or the page.
+
+These are **checked at run time**, and a failure would stop the world. No test has made one fail.
+
+- That the number of a bird, a fish, a school or a floe is in range, wherever that isn't proved.
+- That the sea gets one wish for each bird, and that only an eaten fish's number is hatched again.
+- That a floe which is frozen, slid or stretched fits in the room that's found for it.
 
 These are **only tested**:
 
-- All that the birds decide: probing, going back to a catch, copying, steering, turning back with a
-  margin or a full beak, and finding a school again after it's moved.
-- That a bird only catches a fish that is beside it, and that every bird goes on diving and eating
-  through a day and a night.
-- That schools flee, sink, climb and grow back, and that a floe which is waiting gets there in the
-  end.
+- The prices of the strokes, their legal length, the 10 centimeters, the 6 meters, and the 3.4
+  meters that a floe reaches down. The proofs take those numbers from the code.
+- All that the birds decide: probing, going back to a catch, copying, paddling, steering around ice,
+  turning back with a margin or a full beak, and finding a school again after it's moved.
+- That a bird only catches a fish that is beside it, keeps it until its next dive, and stays inside
+  the sea, and that every bird goes on diving and eating through a day and a night. The tests run
+  seas from the narrowest, 60 meters, to the widest, 236, with many seeds.
+- That schools flee, sink, climb and grow back.
+- That a floe only waits for a bird that its next step would strand or hit, that the floes in the
+  sea are the ones that the viewer holds, and that a floe which is waiting gets there in the end.
 - Dragging, the controls, the words on the page and the picture. The page tests look for the water,
   birds, fish, tracks, bubbles, glints, spray, ice and overlays where a twin of the world says that
   they should be.
@@ -66,7 +92,8 @@ in a flat sea.
 
 It's all in site/src. Start with rules/diver.stet, and then world.stet.
 
-- **rules/** has the proved part, in whole centimeters, units of air and ticks.
+- **rules/** has the rules of air, ice and fish, in whole centimeters, units of air and ticks. The
+  other claims are in life/colony.stet, life/pack.stet and world.stet.
 - **life/** has the birds' minds, the schools, the moving ice and the tracks. It makes wishes, and
   the rules decide.
 - **viewer/** has the hand, the camera and what the page says, with no browser in it.
