@@ -66,7 +66,8 @@ These are **checked at run time**, and a failure would stop the world. No test h
 
 - That the number of a bird, a fish, a school or a floe is in range, wherever that isn't proved.
 - That the sea gets one wish for each bird, and that only an eaten fish's number is hatched again.
-- That a floe which is frozen, slid or stretched fits in the room that's found for it.
+- That a floe which is frozen, slid or stretched fits in the room that's found for it, and that the
+  search for the roomiest place has a stretch of water to look at.
 
 These are **only tested**:
 
@@ -78,8 +79,8 @@ These are **only tested**:
   the sea, and that every bird goes on diving and eating through a day and a night. The tests run
   seas from the narrowest, 60 meters, to the widest, 236, with many seeds.
 - That schools flee, sink, climb and grow back.
-- That a floe only waits for a bird that its next step would strand or hit, that the floes in the
-  sea are the ones that the viewer holds, and that a floe which is waiting gets there in the end.
+- That a floe only waits for a bird that its next step would strand or hit, that the sea has just
+  the floes that the viewer has placed, and that a floe which is waiting gets there in the end.
 - Dragging, the controls, the words on the page and the picture. The page tests look for the water,
   birds, fish, tracks, bubbles, glints, spray, ice and overlays where a twin of the world says that
   they should be.
