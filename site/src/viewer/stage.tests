@@ -144,6 +144,27 @@ test "a drag that starts on a bird doesn't follow it" {
   expect stage.followed is none
 }
 
+test "a tap follows a diver that has swum on by the time the finger lifts" {
+  var stage = square_stage()
+  bird = stage.world.colony.sea.divers.find_where(diver => diver.spot.depth > 3000)
+    else panic("some are diving")
+  stage.handle(:command(:hurry))
+  stage.handle(:press(stage.point_of(stage.world.colony.place(bird))))
+  stage.advance(0.15)
+  stage.handle(:release)
+  expect stage.followed == bird
+}
+
+test "on a phone, a finger that rolls sideways by 6 pixels still taps" {
+  var stage = Stage(F32(360) / 740)
+  point = stage.point_of(stage.world.colony.place(3))
+  for input in [Input.press(point), :move(point + vec2(6, 0) / 360), :release] {
+    stage.handle(input)
+  }
+
+  expect stage.followed == 3
+}
+
 // A drag goes on outside the window, so a point may be well beyond it.
 type Percent = Int where -100 <= it <= 200
 type Act = press(Percent, Percent) | move(Percent, Percent) | release | obey(Command) | wait
