@@ -235,3 +235,33 @@ test "in any window, whatever the viewer does, all stays in the sea and the page
     expect (Report.about(stage).followed is none) == (stage.followed is none)
   }
 }
+
+// How long a finger stays down, in frames, and how far it rolls each way, in pixels.
+type Frames = Int where 0 <= it <= 30
+type Roll = Int where -6 <= it <= 6
+
+test "a tap follows the bird that was under the finger, in any window and at any pace" (
+  shape: Shape,
+  commands: [Command; 2],
+  pick: u8,
+  frames: Frames,
+  roll: (Roll, Roll),
+) {
+  set_time_limit(120s)
+  aspect = F32(shape) / 10
+  var stage = Stage { world: World(60), aspect }
+  stage.advance(8.0)
+  for command in commands { stage.handle(:command(command)) }
+  stage.advance(0.25)
+
+  // The window is a phone's, whose longer side is 740 pixels.
+  pixels = vec2(aspect, 1) * (740 / max(aspect, 1))
+  places = List.filled_by(stage.world.colony.birds.size, bird => stage.world.colony.place(bird))
+  place = places[Int(pick) % places.size]
+  point = stage.point_of(place)
+  stage.handle(:press(point))
+  stage.handle(:move(point + vec2(F32(roll.0), F32(roll.1)) / pixels))
+  for _ in 0..frames { stage.advance(1.0 / 60.0) }
+  stage.handle(:release)
+  expect stage.followed.map(bird => places[bird]) == place
+}
