@@ -10,9 +10,14 @@ import ./hand { Grip }
 // Points run from (0, 0) to (1, 1) across the window.
 pub type Input = press(Vec2) | move(Vec2) | release | leave | command(Command)
 
+// A press that hasn't become a drag. `bird` is the one that was under it, and may have swum on.
+data Tap { point: Vec2, bird: Int? }
+
+// How far the pointer can move during a tap, as a share of the window's longer side.
+const tap_slack = 0.012
+
 // `aspect` is the window's width over its height. `ticks_due` starts away from a whole number, so
-// that a frame that is a little early or late still gets one tick. `pressed_at` is none once the
-// pointer has moved too far for the press to be a tap.
+// that a frame that is a little early or late still gets one tick.
 pub type Stage {
   pub readonly world: World,
   pub readonly is_paused: Bool = false,
@@ -22,7 +27,7 @@ pub type Stage {
   aspect: F32,
   lens: Lens = Lens(),
   pointer: Vec2? = none,
-  pressed_at: Vec2? = none,
+  tap: Tap? = none,
   held: Grip? = none,
   ticks_due: F64 = 0.25,
 }
@@ -43,6 +48,11 @@ pub fn Stage.view(self) -> Camera2d { @lens.view(camera.overview(@world.width, @
 
 fn Stage.place_of(self, point: Vec2) -> Vec2 { @view().top_left + point * @view().size }
 
+// The length of a move, as a share of the window's longer side.
+fn Stage.share_of_window(self, move: Vec2) -> F32 {
+  (move * vec2(@aspect, 1)).length() / max(@aspect, 1)
+}
+
 // What the viewer is holding, or else would take hold of by pressing.
 pub fn Stage.grip(self) -> Grip? { @held else hand.grip_at(@place_of(try @pointer), @world) }
 
@@ -50,18 +60,21 @@ pub fn Stage.is_holding(self) -> Bool { @held is not none }
 
 pub fn Stage.handle(edit self, input: Input) {
   match input {
-    :press(point) =>
-      (@pointer, @pressed_at, @held) = (point, point, hand.grip_at(@place_of(point), @world))
+    :press(point) => {
+      place = @place_of(point)
+      (@pointer, @held) = (point, hand.grip_at(place, @world))
+      @tap = Tap { point, bird: hand.bird_at(place, @world) }
+    }
     :move(point) => {
       @pointer = point
-      if @pressed_at is some(start) and (point - start).length() > 0.012 { @pressed_at = none }
+      if @tap is some(tap) and @share_of_window(point - tap.point) > tap_slack { @tap = none }
       @drag()
     }
     :release => {
       @held = none
-      if @pressed_at.take() is some(point) { @followed = hand.bird_at(@place_of(point), @world) }
+      if @tap.take() is some(tap) { @followed = tap.bird }
     }
-    :leave => (@pointer, @pressed_at, @held) = (none, none, none)
+    :leave => (@pointer, @tap, @held) = (none, none, none)
     :command(command) => @obey(command)
   }
 }
@@ -94,7 +107,7 @@ fn Stage.next_to_dive(self) -> Int? {
 }
 
 fn Stage.drag(edit self) {
-  if @pressed_at is not none { return }
+  if @tap is not none { return }
   place = @place_of(@pointer else return)
   if edit @held is some(grip) { grip.drag_to(place, edit @world) }
 }
