@@ -62,6 +62,12 @@ test "dragging along open water freezes it, but a tap or a drag in the deep does
   expect stage.wanted_floes()[1] == Floe { left: 1500, right: 4000 }
 }
 
+test "a quick drag from open water across a floe freezes the water where it began" {
+  var stage = square_stage()
+  stage.swipe(vec2(40, 0), vec2(100, 0))
+  expect stage.wanted_floes()[1] == Floe { left: 4000, right: 4860 }
+}
+
 test "a small change to the window keeps the sea, and turning a phone makes a new one" {
   var stage = square_stage()
   stage.resize(1.3)
