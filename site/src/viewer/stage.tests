@@ -271,3 +271,27 @@ test "a tap follows the bird that was under the finger, in any window and at any
   stage.handle(:release)
   expect stage.followed.map(bird => places[bird]) == place
 }
+
+test "a drag along the surface leaves the same ice, whatever way the pointer took to its end" (
+  floes: List<u8>,
+  from: u8,
+  by_way_of: List<Percent>,
+  to: Percent,
+) {
+  var start = Stage { world: World(236), aspect: 2.3 }
+  for x in floes { _ = start.world.pack.freeze(Int(x) * 100, 800) }
+  start.world.move_ice()
+
+  // Both drags first go far enough to be drags, one of them in a leap and the other by a step.
+  var quick = copy start, slow = copy start
+  place = vec2(F32(from), 0)
+  quick.handle(:press(quick.point_of(place)))
+  quick.handle(:move(quick.point_of(place + vec2(if from < 118 { 90 } else { -90 }, 0))))
+  slow.handle(:press(slow.point_of(place)))
+  slow.handle(:move(slow.point_of(place + vec2(4, 0))))
+  for x in by_way_of { slow.perform(:move(x, 20)) }
+
+  quick.perform(:move(to, 20))
+  slow.perform(:move(to, 20))
+  expect quick.wanted_floes() == slow.wanted_floes()
+}
