@@ -65,7 +65,7 @@ pub fn Grip.drag_to(edit self, place: Vec2, edit world: World) {
     :edge(slab, anchor, offset) => world.pack.stretch(slab, anchor, across_at(place.x - offset))
     :open_water(x) => {
       if (place.x - x).abs() < 3 { return }
-      slab = world.pack.freeze(across_at((x + place.x) / 2), narrowest_floe) else return
+      slab = world.pack.freeze(across_at(x), narrowest_floe) else return
       self = :edge(slab, across_at(x), 0)
       @drag_to(place, edit world)
     }
