@@ -81,6 +81,13 @@ test "a small change to the window keeps the sea, and turning a phone makes a ne
   expect stage.world.width == 236
 }
 
+test "turning a phone leaves Hurry and Plans on" {
+  var stage = Stage(0.5)
+  for command in [Command.hurry, :plans] { stage.handle(:command(command)) }
+  stage.resize(2)
+  expect stage.world.width == 208 and stage.is_fast and stage.shows_plans
+}
+
 test "a pause stops the birds but not the ice, and hurrying runs four times as fast" {
   var stage = square_stage()
   (start, birds) = (stage.world.ticks, copy stage.world.colony.sea.divers)
