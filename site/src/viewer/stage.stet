@@ -31,6 +31,10 @@ pub type Stage {
   held: Grip? = none,
   ticks_due: F64 = 0.25,
 }
+  // Only the viewer turns Pause, Hurry and Plans on or off.
+  claim every method except [handle, obey] {
+    @is_paused == old @is_paused and @is_fast == old @is_fast and @shows_plans == old @shows_plans
+  }
 
 pub fn Stage.new(aspect: F32) -> Stage {
   Stage { world: World.under_way(camera.sea_width_for(aspect)), aspect }
