@@ -44,7 +44,15 @@ pub fn Stage.new(aspect: F32) -> Stage {
 // turned.
 pub fn Stage.resize(edit self, aspect: F32) {
   fit = camera.sea_width_for(aspect) / @world.width
-  if not (0.6 < fit < 1.7) { self = Stage { ..Stage(aspect), is_paused: @is_paused } }
+  if not (0.6 < fit < 1.7) {
+    self = Stage {
+      ..Stage(aspect),
+      is_paused: @is_paused,
+      is_fast: @is_fast,
+      shows_plans: @shows_plans,
+    }
+  }
+
   @aspect = aspect
 }
 
