@@ -14,6 +14,13 @@ test "a bird sees the nearest fish, and none that is out of range" {
   expect shoals.nearest(vec2(56, 32), 9) is none
 }
 
+test "a bird sees a fish that is trailing far behind a dragged school" {
+  var shoals = two_schools()
+  fish = copy shoals.schools[0].fish[0]
+  shoals.move_school(0, vec2(24, 70))
+  expect shoals.nearest(fish.at, 0.8)?.number == 0
+}
+
 test "a fish that two birds have both seen goes to the first, and is then gone from the water" {
   var shoals = two_schools()
   prey = shoals.nearest(vec2(24, 22), 9) else panic("the first school is here")
