@@ -70,6 +70,35 @@ test "in the widest sea, the fish that birds see and the page draws are the ones
   }
 }
 
+// Places are in meters.
+type Upset = drag(is_second: Bool, x: u8, y: u8) | hunt(x: u8, y: u8, ticks: u8)
+
+test "however the schools are dragged and hunted, a bird sees the nearest fish that's in range" (
+  upsets: List<Upset>,
+  near: u16,
+  off: (i8, i8),
+) {
+  var shoals = two_schools(), dice = Dice(2)
+  for upset in upsets {
+    match upset {
+      :drag(is_second, x, y) =>
+        shoals.move_school(if is_second { 1 } else { 0 }, vec2(F32(x), F32(y)))
+      :hunt(x, y, ticks) => for _ in 0..ticks / 4 {
+        shoals.step(0, [vec2(F32(x), F32(y)) / 4], edit dice)
+      }
+    }
+
+    fish = shoals.swimming()
+    for range in [F32(0.8), 8] {
+      from = fish[Int(near) * 37 % fish.size].at + vec2(F32(off.0), F32(off.1)) * (range / 100)
+      in_range =
+        fish.map(one => (one.at - from).length_squared()).filter(squared => squared < range * range)
+      expect shoals.nearest(from, range).map(prey => (prey.at - from).length_squared())
+        == in_range.min_by(it => it)
+    }
+  }
+}
+
 test "a hatchling starts as a speck in the place of the fish that was eaten, and grows" {
   var shoals = two_schools(), dice = Dice(2)
   expect shoals.stock.seize(200, 0)
