@@ -29,7 +29,8 @@ pub data Fish {
 
 // The school's center is `straying` away from its `home`, which only the viewer can move. `drift`
 // is the direction in which it's wandering, in radians. `alarm` runs from 0 to 1, and is how much
-// it has been hunted lately.
+// it has been hunted lately. `corners` are those of a box around its fish, which may be far from
+// its center.
 pub type School {
   pub readonly center: Vec2,
   pub readonly fish: List<Fish>,
@@ -38,6 +39,7 @@ pub type School {
   drift: F32,
   sway: F32,
   alarm: F32 = 0,
+  corners: (Vec2, Vec2) = (Vec2.zero(), Vec2.zero()),
 }
 
 pub fn School.new(center: Vec2, edit dice: Dice) -> School {
@@ -57,7 +59,20 @@ pub fn School.new(center: Vec2, edit dice: Dice) -> School {
     school.fish.push(fish)
   }
 
+  school.measure()
   school
+}
+
+// Call this whenever the fish have moved.
+fn School.measure(edit self) {
+  var low = @fish[0].at, high = @fish[0].at
+  for fish in @fish { (low, high) = (low.min(fish.at), high.max(fish.at)) }
+  @corners = (low, high)
+}
+
+// If this is false, none of the school's fish is within `range` of the place.
+pub fn School.is_near(self, place: Vec2, range: F32) -> Bool {
+  (place.max(@corners.0).min(@corners.1) - place).length_squared() < range * range
 }
 
 // The school is a flattened whirl, seen from the side, which slowly tilts and stretches.
@@ -93,6 +108,7 @@ pub fn School.swim(edit self, birds: [Vec2]) {
   threats = birds.filter(bird => (bird - @center).length() < 16)
   @alarm = mix(@alarm, saturate(F32(threats.size) / 4), tick_seconds / 20)
   for edit fish in @fish { fish.swim(@center + fish.place_in_school(@sway), threats) }
+  @measure()
 }
 
 fn Fish.swim(edit self, goal: Vec2, threats: [Vec2]) {

@@ -63,7 +63,7 @@ pub fn Shoals.swimming(self) -> List<Fish> {
 pub fn Shoals.nearest(self, from: Vec2, range: F32) -> Prey? {
   var best: Prey? = none, least = range * range
   for k, school in @schools {
-    if (school.center - from).length() > range + 14 { continue }
+    if not school.is_near(from, range) { continue }
     for i, fish in school.fish {
       (number, squared) = (k * fish_per_school + i, (fish.at - from).length_squared())
       if squared < least and @stock.is_swimming(number) {
