@@ -33,6 +33,18 @@ test "the fish make room around a bird" {
   expect calm.count_near(bird, 1.5) > 5 and hunted.count_near(bird, 1.5) == 0
 }
 
+test "a fish flees a bird that is beside it, however far its school has been dragged" (
+  x: u8,
+  y: u8,
+  pick: u8,
+) {
+  var school = school_at(vec2(30, 20))
+  school.move_to(vec2(F32(x), F32(y)), 236)
+  number = Int(pick) % fish_per_school
+  school.swim([school.fish[number].at + vec2(1, 0)])
+  expect school.fish[number].fright > 0.9
+}
+
 test "a school climbs as night falls" {
   var school = school_at(vec2(50, 22)), dice = Dice(1)
   for tick in 150 * 60..210 * 60 { school.wander(F32(tick) / 60, 100, edit dice) }
