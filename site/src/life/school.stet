@@ -15,6 +15,9 @@ const deepest = 75
 const nightly_climb = 14
 const sinking_when_hunted = 14
 
+// A fish flees from a bird that is within this many meters.
+const wariness = 4
+
 // `lap` is the angle that a fish has reached on its way around the school, and `radius` and `level`
 // say which ring it swims in. `fright` and `growth` run from 0 to 1.
 pub data Fish {
@@ -105,8 +108,9 @@ pub fn School.wander(edit self, time: F32, sea_width: F32, edit dice: Dice) {
 // `birds` has the places of the birds that are under water.
 pub fn School.swim(edit self, birds: [Vec2]) {
   @sway = modulo(@sway + tick_seconds * 0.09, tau)
-  threats = birds.filter(bird => (bird - @center).length() < 16)
-  @alarm = mix(@alarm, saturate(F32(threats.size) / 4), tick_seconds / 20)
+  hunters = birds.count(bird => (bird - @center).length() < 16)
+  @alarm = mix(@alarm, saturate(F32(hunters) / 4), tick_seconds / 20)
+  threats = birds.filter(bird => @is_near(bird, wariness))
   for edit fish in @fish { fish.swim(@center + fish.place_in_school(@sway), threats) }
   @measure()
 }
@@ -115,7 +119,9 @@ fn Fish.swim(edit self, goal: Vec2, threats: [Vec2]) {
   var escape = Vec2.zero()
   for threat in threats {
     away = @at - threat
-    if away.length_squared() < 16 { escape += away.normalize_or_zero() * (1 - away.length() / 4) }
+    if away.length_squared() < wariness * wariness {
+      escape += away.normalize_or_zero() * (1 - away.length() / wariness)
+    }
   }
 
   // The inner fish are the keenest to keep up, so a school that is dragged draws out into a ribbon.
