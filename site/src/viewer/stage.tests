@@ -1,4 +1,5 @@
 import shading { vec2 }
+import ../life/school { School }
 import ../life/units { meters }
 import ../rules/ice { Floe }
 import ./report { Report }
@@ -36,6 +37,19 @@ test "a school stays in a hand that holds still, and is let go when the pointer 
   stage.handle(:leave)
   stage.handle(:move(stage.point_of(vec2(80, 60))))
   expect not stage.is_holding() and stage.world.shoals.schools[0].center.y < 21
+}
+
+fn middle_of(school: School) -> Vec2 {
+  vec2(school.fish.sum(fish => fish.at.x), school.fish.sum(fish => fish.at.y))
+    / F32(school.fish.size)
+}
+
+test "a school that is dragged in a pause goes there, fish and all" {
+  var stage = square_stage()
+  stage.handle(:command(:pause))
+  stage.swipe(middle_of(stage.world.shoals.schools[0]), vec2(40, 60))
+  stage.advance(0.1)
+  expect (middle_of(stage.world.shoals.schools[0]) - vec2(40, 60)).length() < 0.1
 }
 
 test "a floe slides by its middle, and stretches by either end" {
