@@ -316,3 +316,31 @@ test "a drag along the surface leaves the same ice, whatever way the pointer too
   slow.perform(:move(to, 20))
   expect quick.wanted_floes() == slow.wanted_floes()
 }
+
+// A school goes to a point in the window, or all of them go down or up.
+type Shove = drag(school: u8, Percent, Percent) | down | up
+
+test "in a pause, however the schools are moved, each can be picked up where its fish are seen" (
+  shoves: List<Shove>,
+) {
+  var stage = Stage { world: World(104), aspect: 1, is_paused: true }
+  for shove in shoves {
+    match shove {
+      :drag(school, x, y) => {
+        schools = stage.world.shoals.schools
+        stage.handle(:press(stage.point_of(middle_of(schools[Int(school) % schools.size]))))
+        stage.perform(:move(x, y))
+        stage.handle(:release)
+      }
+      :down => stage.handle(:command(:fish_down))
+      :up => stage.handle(:command(:fish_up))
+    }
+
+    stage.advance(0.02)
+    for school in stage.world.shoals.schools {
+      expect (middle_of(school) - school.center).length() < 1
+      expect school.fish.all(fish => fish.at.y >= 3 and school.is_near(fish.at, 0.01))
+      expect hand.grip_at(middle_of(school), stage.world) is some(:school(_, _))
+    }
+  }
+}
