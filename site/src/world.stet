@@ -65,6 +65,12 @@ pub fn World.step(edit self) {
   @curtain.record(@colony, events, @ticks)
 }
 
+// In a pause nothing swims, but the ice and the fish still go where the viewer puts them.
+pub fn World.step_in_pause(edit self) {
+  @shoals.carry_fish()
+  @move_ice()
+}
+
 pub fn World.move_ice(edit self) {
   @pack.step(edit @colony)
   @colony.closing = @pack.closing()

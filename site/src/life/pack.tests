@@ -124,7 +124,7 @@ test "however the ice is handled, it stays in the sea and ends up as wanted" (
 // Moves the world on by a tick, or in a pause just the ice, and returns how many floes had to wait.
 fn step_and_watch(edit world: World, is_paused: Bool) -> Int {
   var slabs = copy world.pack.slabs
-  if is_paused { world.move_ice() } else { world.step() }
+  if is_paused { world.step_in_pause() } else { world.step() }
   for number, slab in world.pack.slabs {
     if slab.waits_for is some(bird) {
       slabs[number].placed = toward(slab.placed else slab.wanted, slab.wanted)

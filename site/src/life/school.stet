@@ -33,7 +33,7 @@ pub data Fish {
 // The school's center is `straying` away from its `home`, which only the viewer can move. `drift`
 // is the direction in which it's wandering, in radians. `alarm` runs from 0 to 1, and is how much
 // it has been hunted lately. `corners` are those of a box around its fish, which may be far from
-// its center.
+// its center. `last_center` is where that was when they last moved.
 pub type School {
   pub readonly center: Vec2,
   pub readonly fish: List<Fish>,
@@ -43,6 +43,7 @@ pub type School {
   sway: F32,
   alarm: F32 = 0,
   corners: (Vec2, Vec2) = (Vec2.zero(), Vec2.zero()),
+  last_center: Vec2 = Vec2.zero(),
 }
 
 pub fn School.new(center: Vec2, edit dice: Dice) -> School {
@@ -70,7 +71,7 @@ pub fn School.new(center: Vec2, edit dice: Dice) -> School {
 fn School.measure(edit self) {
   var low = @fish[0].at, high = @fish[0].at
   for fish in @fish { (low, high) = (low.min(fish.at), high.max(fish.at)) }
-  @corners = (low, high)
+  (@corners, @last_center) = ((low, high), @center)
 }
 
 // If this is false, none of the school's fish is within `range` of the place.
@@ -115,6 +116,17 @@ pub fn School.swim(edit self, birds: [Vec2]) {
   @measure()
 }
 
+// The fish can't swim in a pause, so they're carried as far as the center has been moved.
+pub fn School.carry_fish(edit self) {
+  for edit fish in @fish { fish.shift(@center - @last_center) }
+  @measure()
+}
+
+fn Fish.shift(edit self, offset: Vec2) {
+  @at += offset
+  @at.y = max(@at.y, 3)
+}
+
 fn Fish.swim(edit self, goal: Vec2, threats: [Vec2]) {
   var escape = Vec2.zero()
   for threat in threats {
@@ -128,8 +140,7 @@ fn Fish.swim(edit self, goal: Vec2, threats: [Vec2]) {
   to_goal = goal - @at
   wanted = to_goal * (mix(2.6, 1.1, @radius) / (1 + to_goal.length() * 0.05))
   @velocity += ((wanted - @velocity) * 5 + escape * 62) * tick_seconds
-  @at += @velocity * tick_seconds
-  @at.y = max(@at.y, 3)
+  @shift(@velocity * tick_seconds)
   @lap = modulo(@lap + mix(0.62, 0.36, @radius) * tick_seconds, tau)
   @fright = max(@fright - tick_seconds * 1.5, saturate(escape.length() * 1.6))
   @growth = min(@growth + tick_seconds * 0.3, 1)

@@ -86,3 +86,7 @@ pub fn Shoals.move_school(edit self, school: Int, to: Vec2) {
 pub fn Shoals.move_all(edit self, offset: Vec2) {
   for edit school in @schools { school.move_to(school.center + offset, @sea_width) }
 }
+
+pub fn Shoals.carry_fish(edit self) {
+  for edit school in @schools { school.carry_fish() }
+}

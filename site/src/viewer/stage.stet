@@ -131,7 +131,7 @@ pub fn Stage.advance(edit self, seconds: F64) {
   pace = if @is_fast { 4.0 } else { 1.0 }
   @ticks_due += seconds * pace * F64(ticks_per_second)
   while @ticks_due >= 1.0 {
-    if @is_paused { @world.move_ice() } else { @world.step() }
+    if @is_paused { @world.step_in_pause() } else { @world.step() }
     @ticks_due -= 1.0
   }
 
