@@ -1,5 +1,5 @@
 import shading { Vec2, vec2 }
-import test_tabs { css, open_blank_tab, wait }
+import test_tabs { BrowserTab, css, open_blank_tab, wait }
 import ./life/colony { Colony }
 import ./looking { is_ice, is_like, is_white, open_sea }
 
@@ -32,6 +32,34 @@ test "the buttons melt the ice and add more" {
   for button in ["Add ice", "Hurry", "Pause"] { sea.tab.click(button) }
   sea.let_pass(3s)
   expect is_ice(sea.color(vec2(83, 1))) and not is_ice(sea.color(vec2(100, 1)))
+}
+
+// A page that draws nothing, and starts paused so that its words hold still.
+fn open_page(width: Int, height: Int) -> BrowserTab {
+  tab = open_blank_tab()
+  tab.add_gpu()
+  tab.set_reduced_motion(true)
+  tab.set_frame_rate(5)
+  tab.set_gpu_drawing(false)
+  tab.resize(width, height)
+  tab.visit("/")
+  wait(400ms)
+  tab
+}
+
+// Holds a key down until the keyboard has repeated it three times.
+fn hold(tab: BrowserTab, key: Str) {
+  tab.key_down(key)
+  for _ in 0..3 { tab.key_repeat(key) }
+  tab.key_up(key)
+  wait(200ms)
+}
+
+test "holding P down switches the pause once" {
+  set_time_limit(480s)
+  tab = open_page(360, 740)
+  hold(tab, "p")
+  expect tab.attribute("Pause", "aria-pressed") == "false"
 }
 
 test "on a phone the controls fit, the world runs by itself, and the help opens and closes" {
