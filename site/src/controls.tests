@@ -1,7 +1,7 @@
 import shading { Vec2, vec2 }
 import test_tabs { BrowserTab, css, open_blank_tab, wait }
 import ./life/colony { Colony }
-import ./looking { is_ice, is_like, is_white, open_sea }
+import ./looking { is_golden, is_ice, is_like, is_white, open_sea }
 
 with test_tabs
 
@@ -60,6 +60,27 @@ test "holding P down switches the pause once" {
   tab = open_page(360, 740)
   hold(tab, "p")
   expect tab.attribute("Pause", "aria-pressed") == "false"
+}
+
+// P is left to the test above, since the two pages only stay alike while they're paused.
+test "holding any key down leaves the page's words and switches as one press does" {
+  set_time_limit(480s)
+  (pressed, held) = (open_page(960, 600), open_page(960, 600))
+  for command in Command.all.filter(command => command != :pause) {
+    pressed.press(command.keys)
+    hold(held, command.keys)
+    expect held.screen() == pressed.screen()
+  }
+}
+
+test "holding an arrow key down goes on moving the fish" {
+  set_time_limit(480s)
+  sea = open_sea()
+  below = sea.twin.shoals.schools[0].center + vec2(0, 4 * 6)
+  expect not sea.shows(below, 2, is_golden)
+  hold(sea.tab, "down")
+  sea.let_pass(0s)
+  expect sea.shows(below, 2, is_golden)
 }
 
 test "on a phone the controls fit, the world runs by itself, and the help opens and closes" {
