@@ -15,7 +15,8 @@ live bindings = Command.all.map(command => shortcuts.Command {
 })
 
 pub fn hear_key(event: KeyEvent) {
-  if @listener.press(event, @bindings) is some(command) { session.send(:command(command)) }
+  command = @listener.press(event, @bindings) else return
+  if command.repeats or not event.repeat { session.send(:command(command)) }
 }
 
 pub view Toolbar() {
