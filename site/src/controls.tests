@@ -101,6 +101,14 @@ test "on a phone the controls fit, the world runs by itself, and the help opens 
   expect not tab.is_visible("Send the fish down")
 }
 
+test "on a phone, the help opens at its beginning" {
+  set_time_limit(480s)
+  tab = open_page(360, 740)
+  tab.click("Help")
+  wait(400ms)
+  expect tab.bounding_box(css("dialog h2")).y > 0.0
+}
+
 test "Plans marks where each resting bird means to dive, and rings each diver with its air" {
   set_time_limit(480s)
   sea = open_sea()
