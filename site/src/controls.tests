@@ -109,6 +109,21 @@ test "on a phone, the help opens at its beginning" {
   expect tab.bounding_box(css("dialog h2")).y > 0.0
 }
 
+test "in a window of any shape, the help's title is in sight when it opens, and it can be closed" {
+  set_time_limit(480s)
+  (width, height) = each((320, 480), (740, 340), (1280, 650))
+  tab = open_page(width, height)
+  tab.click("Help")
+  wait(400ms)
+  (box, title) = (tab.bounding_box(css("dialog")), tab.bounding_box(css("dialog h2")))
+  expect 0.0 <= box.y <= title.y and title.y + title.height <= box.y + box.height <= F64(height)
+
+  tab.press("tab")
+  expect tab.is_focused("Close")
+  tab.press("enter")
+  expect tab.count(css("dialog")) == 0
+}
+
 test "Plans marks where each resting bird means to dive, and rings each diver with its air" {
   set_time_limit(480s)
   sea = open_sea()
