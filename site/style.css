@@ -50,6 +50,7 @@ canvas { position: fixed; inset: 0; width: 100%; height: 100%; touch-action: non
 .no-gpu { position: fixed; inset: 45% 1rem auto; text-align: center; color: white; }
 
 dialog > * + * { margin-top: 0.8rem; }
+dialog h2 { outline: none; }
 
 @media (max-width: 760px) {
   .toolbar .wide-only { display: none; }

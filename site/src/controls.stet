@@ -56,7 +56,8 @@ view Tool(command: Command, children: view(), is_on: Bool? = none, ...button) {
 pub view Help() {
   if not @shows_help { return }
   <dialog.Dialog aria-label="Help" on.close={@shows_help = false}>
-    <h2>"One breath down"</h2>
+    // The focus would otherwise start at Close, and scroll the help to its end.
+    <h2 tabindex="-1" autofocus>"One breath down"</h2>
     <p>
       "A puffin has one breath for going down, chasing fish and coming back, and it rests until it has "
       "got that breath back. It dives where it last caught something, copies a neighbor whose beak is "
