@@ -141,6 +141,15 @@ test "ice can be melted while it's being dragged" {
   expect stage.wanted_floes().is_empty()
 }
 
+test "a school stays in the hand whichever key is pressed, Melt ice included" {
+  var stage = square_stage()
+  stage.handle(:press(stage.point_of(stage.world.shoals.schools[0].center)))
+  stage.handle(:move(stage.point_of(vec2(40, 20))))
+  stage.handle(:command(each(Command.all)))
+  stage.handle(:move(stage.point_of(vec2(60, 50))))
+  expect (stage.world.shoals.schools[0].center - vec2(60, 50)).length() < 0.01
+}
+
 test "a tap on a bird brings the camera in after it, and a tap on the water takes it out again" {
   var stage = square_stage()
   at = stage.world.colony.place(3)
