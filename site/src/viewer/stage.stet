@@ -100,7 +100,7 @@ fn Stage.obey(edit self, command: Command) {
     :add_ice => _ = @world.pack.freeze(@world.pack.roomiest_place() else return, 2400)
     :melt_ice => {
       // The hand may be holding one of the floes.
-      @held = none
+      if @held is not some(:school(_, _)) { @held = none }
       @world.melt_ice()
     }
     :ice_left => @world.pack.slide_all(-600)
