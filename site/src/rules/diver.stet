@@ -105,7 +105,7 @@ pub spec fn is_heeded(wish: Wish, before: Diver, after: Diver, ice: Ice) -> Bool
   is_under = before.spot.depth > 0
   match wish {
     :rest(x) => if is_under {
-      after.effort == :returning
+      is_sent_home(before, after, ice)
     } else {
       way_left = max((x - before.spot.x).abs() - longest_paddle, 0)
       after.spot.depth == 0 and (x - after.spot.x).abs() == way_left
@@ -116,12 +116,17 @@ pub spec fn is_heeded(wish: Wish, before: Diver, after: Diver, ice: Ice) -> Bool
       if (is_under or can_start) and is_within_means(before, to, effort, ice) {
         after.spot == to and after.effort == effort
       } else if is_under {
-        after.effort == :returning
+        is_sent_home(before, after, ice)
       } else {
         after.spot == before.spot
       }
     }
   }
+}
+
+// A diver that the rules overrule is really moved nearer to open water, and not just said to be.
+spec fn is_sent_home(before: Diver, after: Diver, ice: Ice) -> Bool {
+  after.effort == :returning and air_to_return(after.spot, ice) < air_to_return(before.spot, ice)
 }
 
 // This is worked out apart from `can_afford`, so that a slip there can't hide a needless refusal.
