@@ -3,7 +3,7 @@ import shading { Vec2 }
 import ./life/colony { Colony }
 import ./life/curtain { Curtain }
 import ./life/dice { Dice }
-import ./life/pack { Pack }
+import ./life/pack { Pack, has_advanced }
 import ./life/shoals { Shoals }
 import ./life/units { across_at, tick_seconds, ticks_per_second }
 import ./rules/diver { follows }
@@ -57,6 +57,9 @@ pub fn World.step(edit self) {
     if stock.fates[fish] is :held(_) { after == stock.fates[fish] or after == :eaten }
   }
 
+  claim @pack.slabs.size == old @pack.slabs.size
+  claim every number, slab in @pack.slabs { has_advanced((old @pack.slabs)[number], slab, @colony) }
+
   @ticks += 1
   time = @time()
   @shoals.step(time, @colony.places_under_water(), edit @dice)
@@ -67,6 +70,9 @@ pub fn World.step(edit self) {
 
 // In a pause nothing swims, but the ice and the fish still go where the viewer puts them.
 pub fn World.step_in_pause(edit self) {
+  claim @pack.slabs.size == old @pack.slabs.size
+  claim every number, slab in @pack.slabs { has_advanced((old @pack.slabs)[number], slab, @colony) }
+
   @shoals.carry_fish()
   @move_ice()
 }
@@ -76,7 +82,11 @@ pub fn World.move_ice(edit self) {
   @colony.closing = @pack.closing()
 }
 
-pub fn World.melt_ice(edit self) { @pack.melt(edit @colony) }
+pub fn World.melt_ice(edit self) {
+  claim @pack.slabs.is_empty() and @colony.sea.ice.floes.is_empty()
+
+  @pack.melt(edit @colony)
+}
 
 pub fn World.move_school(edit self, school: Int, to: Vec2) { @shoals.move_school(school, to) }
 

@@ -142,7 +142,7 @@ fn Pack.advance(edit self, number: Int, edit colony: Colony) {
 }
 
 // A floe that isn't in its place gets nearer to it, unless it's waiting for a bird under water.
-spec fn has_advanced(before: Slab, after: Slab, colony: Colony) -> Bool {
+pub spec fn has_advanced(before: Slab, after: Slab, colony: Colony) -> Bool {
   after.wanted == before.wanted and match after.waits_for {
     some(bird) => after.placed == before.placed
       and 0 <= bird < colony.sea.divers.size
