@@ -58,6 +58,22 @@ test "the world's own schools sink when its birds hunt them, and climb when its 
   expect hunted.mean_school_depth() < at_noon - 4
 }
 
+test "the world's own birds see fish sooner by day than by night" {
+  var night = World { ..World(60), ticks: 195 * 60 }, sooner = 0
+  for _ in 0..25 * 60 {
+    var noon = World { ..night, ticks: 100 * 60 }
+    night.step()
+    noon.step()
+    for bird, diver in night.colony.sea.divers {
+      if diver.effort == :descending and noon.colony.sea.divers[bird].effort == :chasing {
+        sooner += 1
+      }
+    }
+  }
+
+  expect sooner > 50
+}
+
 fn World.mean_school_depth(self) -> F32 {
   @shoals.schools.sum(school => school.center.y) / F32(@shoals.schools.size)
 }

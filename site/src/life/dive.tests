@@ -100,3 +100,12 @@ test "a bird that swims square into a floe isn't turned back by that" {
   diver.act(dive.wish(diver, ice, fish, false, 200), ice)
   expect diver.effort == :chasing
 }
+
+test "a bird that dives beside either side of the sea steers away from it" (seed: u32) {
+  for x in [F32(3), 197] {
+    var dice = Dice(seed), diver = Diver.afloat(across_at(x), full_lungs)
+    var dive = Dive(x, vec2(x, 60), edit dice)
+    for _ in 0..2 * 60 { diver.act(dive.wish(diver, Ice(), none, false, 200), Ice()) }
+    expect 500 < diver.spot.x < 19_500
+  }
+}
