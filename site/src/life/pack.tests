@@ -47,9 +47,19 @@ test "all the water that a floe has still to pass over counts as closing" {
   expect pack.closing() == [Floe { left: 1000, right: 9000 }]
 }
 
+// A sea with no ice, in which a floe from 10 to 90 meters would strand a bird that is deep down.
+fn world_with_bird_in_the_way(seed: u32) -> World {
+  ice = Ice.from_floes([Floe { left: 1000, right: 9000 }]) else panic("one floe is never crowded")
+  var world = World(100, seed: seed)
+  while world.colony.sea.divers.all(diver => diver.spot.depth < 2000 or diver.is_safe(ice)) {
+    world.step()
+  }
+
+  world
+}
+
 test "ice that would strand a bird waits for it, and closes once it's safe" {
-  var world = World.under_way(100), waits = 0
-  world.melt_ice()
+  var world = world_with_bird_in_the_way(each(1, 2, 3, 4)), waits = 0
   _ = world.pack.freeze(5000, 8000)
   for _ in 0..20 * 60 {
     world.step()
@@ -63,8 +73,7 @@ test "ice that would strand a bird waits for it, and closes once it's safe" {
 }
 
 test "no bird starts a dive where ice is on its way" {
-  var world = World.under_way(100), ticks = 0
-  world.melt_ice()
+  var world = world_with_bird_in_the_way(each(1, 2, 3, 4)), ticks = 0
   _ = world.pack.freeze(5000, 8000)
   world.move_ice()
   while not world.pack.slabs[0].is_settled() {
