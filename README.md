@@ -12,17 +12,39 @@ It's written in Stet, and needs a browser that has WebGPU.
     stet prove   # proves the claims
     stet test    # runs the tests, some of them in Chromium
 
+## Questions for the owner
+
+- **Should rest go by a dive's time, or by its air?** The spec says that longer dives demand longer
+  rests. Here rest goes by the air spent, so a dive of 6.4 seconds with a hard chase can need 12.8
+  seconds of rest, while one of 9.7 seconds needs 9.4. In about one pair of dives in five, the
+  longer has the shorter rest.
+- **Should a bird that has turned back have to head straight for open water?** Here it pays the
+  price of coming back whichever way it swims. That lets it turn in a curve, on which birds go up to
+  4 meters deeper. The rules would allow far more.
+- **Should the arrow keys move floes that are close together as one?** Here no floe sets out for
+  water that another is still on. So in a tight row, one press moves only the first.
+- **Should a new window shape keep what the viewer has arranged?** Here a large change starts a new
+  sea, and the viewer's floes and schools are lost with the old one.
+- **Should the keyboard do all that a pointer does?** Here it moves all the schools or all the floes
+  at once. It can't move just one, move a school sideways, stretch a floe, choose where ice goes, or
+  choose which bird to follow.
+- **Should fish be kept inside the sea?** Here a school that's dragged to the side spills up to 3
+  meters past it, and a bird may press against the side for 5 seconds after those fish.
+- **Should a bird's card be smaller on a phone?** Here it covers much of the lower half of the
+  close-up, and can cover the bird.
+
 ## What you can do
 
 - **Drag a school** deeper, or anywhere else, and watch the birds lose it and find it again.
-- **Drag a floe** to slide it, or one of its ends to stretch it. Drag along open water to freeze it.
-  If the ice would strand a bird, it waits, and the bird is ringed in red.
+- **Drag a floe** to slide it, or one of its ends to stretch it. Drag along open water to freeze it,
+  as far as the next floe. If the ice would strand a bird, it waits, and the bird is ringed in red.
 - **Tap a bird** to follow it, and see where its breath goes.
 - **Turn on Plans** to see where every bird means to dive, and why.
 
-The toolbar also pauses, hurries, adds ice and melts it, and its help lists the keys. A day lasts
-four minutes. The page starts paused if your device asks for less motion. Turning a phone, or any
-other large change in the window's shape, starts a new sea.
+The toolbar also pauses, hurries, adds ice and melts it, and its help lists the keys. Only the arrow
+keys repeat when they're held. A day lasts four minutes. The page starts paused if your device asks
+for less motion, and schools and floes can still be moved in a pause. Turning a phone, or any other
+large change in the window's shape, starts a new sea.
 
 ## The rules
 
@@ -37,7 +59,7 @@ These are **proved**, whatever the birds wish for and wherever the viewer asks f
 - **A bird isn't turned back early by the rules.** The sea gives each bird any stroke of legal
   length that it asks for, if that ends clear of the ice and leaves it the air to return. That
   includes the first stroke of a rested bird in open water. Any other wish turns a diver back, and
-  it then stays turned back.
+  moves it nearer to open water. It then pays the price of coming back for the rest of the dive.
 - **Every dive ends.** Each tick under water costs at least one unit, at the price of the stroke.
   What's left and what's been spent on each kind of swimming always add up to one breath.
 - **A dive that spends more air needs more rest.** A resting bird gets back 30 units a tick, and
@@ -54,13 +76,16 @@ These are **proved**, whatever the birds wish for and wherever the viewer asks f
 - **A bird that has fish in its beak knows where it caught one,** even if it's refused a dive. So
   the panic "the fish came from somewhere" is never reached. Nor is "sweeps are kept apart", or any
   other in `Sea.step`, `Sea.place_ice` or `Pack.step`.
+- **A new window shape leaves Pause, Hurry and Plans as they were.**
 
 **Where the proofs stop.** They reach up to `World`: a tick moves each bird by just one legal step,
-and takes no fish out of one beak for another, and no other method of it moves a bird or changes who
-has a fish. They don't say that a bird's wishes are sensible, so its own mind may still turn it back
-early. They know a fish by its number, and not by where it swims. They look at where each stroke
-ends, and not at the water in between. A claim about a fish's number starts again when it's given to
-a hatchling. Nothing is proved of viewer/, picture/ or the page.
+moves the floes on, and takes no fish out of one beak for another, and no other method of it moves a
+bird or changes who has a fish. They don't say that a bird's wishes are sensible, so its own mind
+may still turn it back early. A bird says which kind of swimming a stroke is, and they don't say
+that one which is coming back by its own wish heads for the surface. They know a fish by its number,
+and not by where it swims. They look at where each stroke ends, and not at the water in between. A
+claim about a fish's number starts again when it's given to a hatchling. Apart from the last rule,
+nothing is proved of viewer/, picture/ or the page.
 
 These are **checked at run time**, and a failure would stop the world. No test has made one fail.
 
@@ -78,6 +103,7 @@ These are **only tested**:
 - That a bird only catches a fish that is beside it, keeps it until its next dive, and stays inside
   the sea, and that every bird goes on diving and eating through a day and a night. The tests run
   seas from the narrowest, 60 meters, to the widest, 236, with many seeds.
+- That a bird sees the nearest fish in range, and less far at night.
 - That schools flee, sink, climb and grow back.
 - That a floe only waits for a bird that its next step would strand or hit, that the sea has just
   the floes that the viewer has placed, and that a floe which is waiting gets there in the end.
