@@ -95,7 +95,17 @@ test "night comes, and the tracks still show in it" {
   for key in ["h", "p"] { sea.tab.press(key) }
   sea.let_pass(45s)
   expect brightness(sea.color(vec2(150, -19))) < by_day * 2 / 3
-  expect any x in 20..60 { sea.color(vec2(F32(x), 12)).g > 110 }
+
+  // The picture is of the frame after the wait, and the world has been going four times as fast.
+  var twin = copy sea.twin
+  for _ in 0..(45 * 60 + 12) * 4 { twin.step() }
+  recent = twin.curtain.strands.filter(
+    strand => 1 < twin.time() - strand.born < 2
+      and strand.to.y > 5
+      and is_in_clear_water(strand.to, twin)
+  )
+  places = List.filled_by(12, k => recent[k * recent.size / 12].to)
+  expect places.count(place => sea.shows(place, 0.3, color => color.g > 110)) >= 10
 }
 
 test "a floe is white above the water and turquoise below, and shades the sea under it" {
