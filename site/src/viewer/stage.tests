@@ -353,3 +353,91 @@ test "in a pause, however the schools are moved, each can be picked up where its
     }
   }
 }
+
+// The floes that are on the sea, from left to right, each by its two ends in meters.
+fn Stage.floes(self) -> List<(F32, F32)> {
+  @world.colony.sea.ice.floes
+    .sorted_by(floe => floe.left)
+    .map(floe => (meters(floe.left), meters(floe.right)))
+}
+
+fn Stage.press_key(edit self, command: Command) { @handle(:command(command)) }
+
+// Gives any bird that's in the way the time to come up.
+fn Stage.let_ice_settle(edit self) {
+  for _ in 0..30 * 60 {
+    @advance(1.0 / 60.0)
+    if @world.pack.slabs.all(slab => slab.is_settled()) { return }
+  }
+}
+
+// A laptop's sea, with floes 20 meters wide that are frozen in this order, by their left ends.
+fn stage_with_floes(lefts: [Int]) -> Stage {
+  var stage = Stage(F32(1280) / 720)
+  stage.press_key(:melt_ice)
+  for left in lefts { _ = stage.world.pack.freeze(left * 100 + 1000, 2000) }
+  stage.let_ice_settle()
+  stage
+}
+
+test "one press of an arrow moves a whole row of floes, whichever was frozen first" {
+  var stage = stage_with_floes(each([40, 66, 92], [92, 66, 40], [66, 92, 40]))
+  stage.press_key(:ice_left)
+  stage.let_ice_settle()
+  expect stage.floes() == [(34, 54), (60, 80), (86, 106)]
+}
+
+test "three presses within a tick add up" {
+  var stage = stage_with_floes([40, 66, 92])
+  for _ in 0..3 { stage.press_key(:ice_right) }
+  stage.let_ice_settle()
+  expect stage.floes() == [(58, 78), (84, 104), (110, 130)]
+}
+
+test "a floe stops 6 meters from the side, or from where the floe ahead of it stops" {
+  var stage = stage_with_floes([8, 36, 70])
+  for last in [F32(64), 58, 58] {
+    stage.press_key(:ice_left)
+    stage.let_ice_settle()
+    expect stage.floes() == [(6, 26), (32, 52), (last, last + 20)]
+  }
+}
+
+// The row is at 40, 66 and 92 meters, and is paused with a diver just off its left end.
+fn row_beside_diver() -> (Stage, Int) {
+  var stage = stage_with_floes([40, 66, 92])
+  for _ in 0..120 * 60 {
+    stage.advance(1.0 / 60.0)
+    near = stage.world.colony.sea.divers.find_where(
+      diver => 0 < diver.spot.depth < 300 and 3500 < diver.spot.x < 3900
+    )
+    if near is some(bird) {
+      stage.press_key(:pause)
+      return (stage, bird)
+    }
+  }
+
+  panic("no bird dived beside the row")
+}
+
+test "a row waits behind a floe that waits for a bird, and then finishes with no further press" {
+  (paused, bird) = row_beside_diver()
+  var stage = paused
+  stage.press_key(:ice_left)
+  stage.advance(2.0)
+  floes = stage.world.colony.sea.ice.floes
+  expect stage.world.pack.slabs.map(slab => slab.waits_for) == [some(bird), none, none]
+  expect 0 <= floes[0].left - stage.world.colony.sea.divers[bird].spot.x < 55
+  expect floes[1].left == floes[0].right + 600 and floes[2].left == floes[1].right + 600
+
+  stage.press_key(:pause)
+  stage.let_ice_settle()
+  expect stage.floes() == [(34, 54), (60, 80), (86, 106)]
+}
+
+test "a floe that's dragged stops at its neighbor, and doesn't push it" {
+  var stage = stage_with_floes([40, 66, 92])
+  stage.swipe(vec2(76, 0), vec2(66, 0))
+  stage.let_ice_settle()
+  expect stage.floes() == [(40, 60), (66, 86), (92, 112)]
+}
