@@ -95,7 +95,28 @@ pub fn Pack.slide(edit self, slab: Int, left: Int) {
 }
 
 pub fn Pack.slide_all(edit self, distance: Int) {
+  claim @slabs.size == old @slabs.size
+  claim every number, slab in @slabs {
+    is_sent((old @slabs)[number], slab, distance, @slabs, @sea_width)
+  }
+
   for slab in 0..@slabs.size { @slide(slab, @slabs[slab].wanted.left + distance) }
+}
+
+// A floe is sent the whole distance, at its own width. It only stops short at a lead from the side,
+// or from where the floe ahead of it stops.
+spec fn is_sent(before: Slab, after: Slab, distance: Int, slabs: [Slab], sea_width: Int) -> Bool {
+  (moved, floe) = (after.wanted.left - before.wanted.left, after.wanted)
+  is_stopped = if distance < 0 {
+    floe.left == lead or any other in slabs { other.wanted.right + lead == floe.left }
+  } else {
+    floe.right + lead == sea_width or any other in slabs { floe.right + lead == other.wanted.left }
+  }
+
+  after.placed == before.placed
+    and floe.right - before.wanted.right == moved
+    and min(distance, 0) <= moved <= max(distance, 0)
+    and (moved == distance or is_stopped)
 }
 
 // Keeps one edge of a floe at `anchor`, and moves the other toward `x`, on either side of it.

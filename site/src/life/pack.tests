@@ -107,8 +107,35 @@ type Change =
   | freeze(x: Reach, width: Reach)
   | slide(slab: u8, left: Reach)
   | stretch(slab: u8, anchor: Reach, x: Reach)
+  | arrow(is_left: Bool)
   | melt
   | pause(ticks: u8)
+
+// Where a press sends the floes, worked out a centimeter at a time. They all go on together, apart
+// from those that are jammed against the side, or against one that is.
+fn after_arrow(floes: [Floe], is_left: Bool) -> List<Floe> {
+  var row = floes.map(floe => floe)
+  for _ in 0..600 {
+    var wall = if is_left { 600 } else { 9400 }, is_jammed = List.filled(row.size, false)
+    while row.find_where(floe => wall == if is_left { floe.left } else { floe.right }) is some(k) {
+      is_jammed[k] = true
+      wall = if is_left { row[k].right + 600 } else { row[k].left - 600 }
+    }
+
+    for k in 0..row.size {
+      step = if is_jammed[k] { 0 } else if is_left { -1 } else { 1 }
+      row[k] = Floe { left: row[k].left + step, right: row[k].right + step }
+    }
+  }
+
+  row
+}
+
+fn Pack.press_arrow(edit self, is_left: Bool) {
+  expected = after_arrow(@slabs.map(slab => slab.wanted), is_left)
+  @slide_all(if is_left { -600 } else { 600 })
+  expect @slabs.map(slab => slab.wanted) == expected
+}
 
 test "however the ice is handled, it stays in the sea and ends up as wanted" (
   changes: List<Change>,
@@ -120,6 +147,7 @@ test "however the ice is handled, it stays in the sea and ends up as wanted" (
       :freeze(x, width) => _ = pack.freeze(x, width)
       :slide(slab, left) => if count > 0 { pack.slide(slab % count, left) }
       :stretch(slab, anchor, x) => if count > 0 { pack.stretch(slab % count, anchor, x) }
+      :arrow(is_left) => pack.press_arrow(is_left)
       :melt => pack.melt(edit colony)
       :pause(ticks) => for _ in 0..ticks { pack.step(edit colony) }
     }
@@ -158,6 +186,7 @@ fn handle_ice_over_divers(seed: u32, changes: [(Change, Bool)]) -> Int {
       :freeze(x, width) => _ = world.pack.freeze(x, width)
       :slide(slab, left) => if count > 0 { world.pack.slide(slab % count, left) }
       :stretch(slab, anchor, x) => if count > 0 { world.pack.stretch(slab % count, anchor, x) }
+      :arrow(is_left) => world.pack.press_arrow(is_left)
       :melt => world.melt_ice()
       :pause(ticks) => for _ in 0..ticks { waits += step_and_watch(edit world, is_paused) }
     }
