@@ -21,8 +21,6 @@ It's written in Stet, and needs a browser that has WebGPU.
 - **Should a bird that has turned back have to head straight for open water?** Here it pays the
   price of coming back whichever way it swims. That lets it turn in a curve, on which birds go up to
   4 meters deeper. The rules would allow far more.
-- **Should the arrow keys move floes that are close together as one?** Here no floe sets out for
-  water that another is still on. So in a tight row, one press moves only the first.
 - **Should a new window shape keep what the viewer has arranged?** Here a large change starts a new
   sea, and the viewer's floes and schools are lost with the old one.
 - **Should the keyboard do all that a pointer does?** Here it moves all the schools or all the floes
@@ -38,6 +36,9 @@ It's written in Stet, and needs a browser that has WebGPU.
 - **Drag a school** deeper, or anywhere else, and watch the birds lose it and find it again.
 - **Drag a floe** to slide it, or one of its ends to stretch it. Drag along open water to freeze it,
   as far as the next floe. If the ice would strand a bird, it waits, and the bird is ringed in red.
+- **Press the left or right arrow** to slide every floe 6 meters, and quick presses add up. If one
+  floe has to wait for a bird, those behind it wait too, and then they all finish the move. A floe
+  that's dragged stops at its neighbor, and doesn't push it.
 - **Tap a bird** to follow it, and see where its breath goes.
 - **Turn on Plans** to see where every bird means to dive, and why.
 
@@ -67,14 +68,19 @@ These are **proved**, whatever the birds wish for and wherever the viewer asks f
 - **A floating bird moves at most 10 centimeters in a tick,** toward where it wishes to be.
 - **Ice can't be placed where it would strand a bird or hit a diver.** The sea refuses a layout of
   floes for no other reason, and a refusal changes nothing.
-- **Floes never run into each other,** or come within 6 meters of each other or of the sides. On
-  each tick, a floe that's on its way gets nearer, unless it's waiting for a bird under water.
+- **Floes never run into each other,** or come within 6 meters of each other or of the sides.
   Melting always clears the ice.
+- **Sliding all the ice sends every floe the whole way, at its own width.** A floe is only sent less
+  far to stop 6 meters from the side, or from where the floe ahead of it stops. Dragging or
+  stretching one floe changes no other.
+- **Once no bird is in the way, every floe gets to where it was sent.** On each tick when no floe is
+  waiting for a bird under water, every floe on the sea that's on its way gets nearer. A new floe
+  may also wait for one that's still sliding by, and then appears.
 - **Each fish is caught by at most one bird.** Only a swimming fish can be caught, and it stays with
   that bird until it's eaten. Every fish that has hatched is counted once, as swimming, held or
   eaten. A catch, a meal or a hatching leaves all the other fish and beaks as they were.
 - **A bird that has fish in its beak knows where it caught one,** even if it's refused a dive. So
-  the panic "the fish came from somewhere" is never reached. Nor is "sweeps are kept apart", or any
+  the panic "the fish came from somewhere" is never reached. Nor is "floes are kept apart", or any
   other in `Sea.step`, `Sea.place_ice` or `Pack.step`.
 - **A new window shape leaves Pause, Hurry and Plans as they were.**
 
@@ -105,8 +111,9 @@ These are **only tested**:
   seas from the narrowest, 60 meters, to the widest, 236, with many seeds.
 - That a bird sees the nearest fish in range, and less far at night.
 - That schools flee, sink, climb and grow back.
-- That a floe only waits for a bird that its next step would strand or hit, that the sea has just
-  the floes that the viewer has placed, and that a floe which is waiting gets there in the end.
+- That an arrow key asks for 6 meters. That a floe only waits for a bird that its next step would
+  strand or hit, or for the floe just ahead of it, and that the bird gets out of the way in the end.
+  That the sea has just the floes that the viewer has placed.
 - Dragging, the controls, the words on the page and the picture. The page tests look for the water,
   birds, fish, tracks, bubbles, glints, spray, ice and overlays where a twin of the world says that
   they should be.
@@ -120,7 +127,7 @@ in a flat sea.
 It's all in site/src. Start with rules/diver.stet, and then world.stet.
 
 - **rules/** has the rules of air, ice and fish, in whole centimeters, units of air and ticks. The
-  other claims are in life/colony.stet, life/pack.stet and world.stet.
+  other claims are in life/colony.stet, life/pack.stet, life/progress.stet and world.stet.
 - **life/** has the birds' minds, the schools, the moving ice and the tracks. It makes wishes, and
   the rules decide.
 - **viewer/** has the hand, the camera and what the page says, with no browser in it.

@@ -58,7 +58,9 @@ pub fn World.step(edit self) {
   }
 
   claim @pack.slabs.size == old @pack.slabs.size
-  claim every number, slab in @pack.slabs { has_advanced((old @pack.slabs)[number], slab, @colony) }
+  claim every number, slab in @pack.slabs {
+    has_advanced((old @pack.slabs)[number], slab, @pack.slabs, @colony)
+  }
 
   @ticks += 1
   time = @time()
@@ -71,7 +73,9 @@ pub fn World.step(edit self) {
 // In a pause nothing swims, but the ice and the fish still go where the viewer puts them.
 pub fn World.step_in_pause(edit self) {
   claim @pack.slabs.size == old @pack.slabs.size
-  claim every number, slab in @pack.slabs { has_advanced((old @pack.slabs)[number], slab, @colony) }
+  claim every number, slab in @pack.slabs {
+    has_advanced((old @pack.slabs)[number], slab, @pack.slabs, @colony)
+  }
 
   @shoals.carry_fish()
   @move_ice()

@@ -1,7 +1,10 @@
 // Where the viewer wants the ice to be. Each floe edges toward its place a little at a time, and
-// waits whenever the sea refuses the next step for the sake of a bird.
-import ../rules/ice { Across, Floe, Ice, lead, narrowest_floe }
+// waits whenever the sea refuses the next step for the sake of a bird, or another floe is in its
+// way.
+import ../rules/ice { Across, Floe, Ice, lead, narrowest_floe, widest_sea }
 import ./colony { Colony }
+
+part progress
 
 // In centimeters for each tick.
 const sliding_speed = 55
@@ -17,10 +20,20 @@ pub fn Slab.sweep(self) -> Floe {
 
 pub fn Slab.is_settled(self) -> Bool { @placed == @wanted }
 
+// Where the floe would be after its next step. A new one is put straight in its place.
+fn Slab.next(self) -> Floe { toward(@placed else @wanted, @wanted) }
+
+// Floes never pass each other, so the one that's wanted farther left has to stay on the left.
+fn Slab.is_blocked_by(self, other: Slab) -> Bool {
+  there = other.placed else return false
+  (other.wanted.left < @wanted.left and @next().left < there.right + lead)
+    or (other.wanted.left > @wanted.left and @next().right + lead > there.left)
+}
+
 // `sea_width` is in centimeters, like all lengths in this module.
 pub type Pack { pub readonly slabs: List<Slab> = [], sea_width: Across }
-  // The sweeps are a lead apart, from each other and from the sides of the sea. So wherever each
-  // floe has got to on its way, they make a layout that the rules allow.
+  // The floes are a lead apart, from each other and from the sides of the sea, both where they are
+  // and where they're wanted. They're in the same order in both, so that they can all get there.
   claim every slab in @slabs {
     lead <= slab.sweep().left and slab.sweep().right + lead <= @sea_width
   }
@@ -30,30 +43,28 @@ spec fn is_clear_of(a: Floe, b: Floe) -> Bool {
   a.right + lead <= b.left or b.right + lead <= a.left
 }
 
+spec fn is_left_of(a: Slab, b: Slab) -> Bool {
+  a.wanted.right + lead <= b.wanted.left
+    and if a.placed is some(one) and b.placed is some(other) { one.right + lead <= other.left }
+}
+
 spec fn are_kept_apart(slabs: [Slab]) -> Bool {
   every i, one in slabs {
-    every j, other in slabs { i == j or is_clear_of(one.sweep(), other.sweep()) }
+    every j, other in slabs { i == j or is_left_of(one, other) or is_left_of(other, one) }
   }
 }
 
 pub fn Pack.new(sea_width: Across) -> Pack { Pack { sea_width } }
 
-// The stretch around `x` that a floe could fill. It may be too short for one, or even backward.
-fn Pack.room_at(self, x: Int, ignoring: Int? = none) -> (Int, Int) {
+// The stretch around `x` that a new floe could fill. It may be too short for one, or even backward.
+fn Pack.room_at(self, x: Int) -> (Int, Int) {
   claim lead <= result.0 and result.1 + lead <= @sea_width
-  claim every number, slab in @slabs {
-    number == ignoring
-      or slab.sweep().right + lead <= result.0
-      or result.1 + lead <= slab.sweep().left
-  }
-
-  claim if ignoring is some(own) and 0 <= own < @slabs.size and x == @slabs[own].wanted.left {
-    result.0 <= @slabs[own].sweep().left and @slabs[own].sweep().right <= result.1
+  claim every slab in @slabs {
+    slab.sweep().right + lead <= result.0 or result.1 + lead <= slab.sweep().left
   }
 
   var from = lead, to = @sea_width - lead
-  for number, slab in @slabs {
-    if number == ignoring { continue }
+  for slab in @slabs {
     taken = slab.sweep()
     if taken.left + taken.right < 2 * x {
       from = max(from, taken.right + lead)
@@ -65,8 +76,51 @@ fn Pack.room_at(self, x: Int, ignoring: Int? = none) -> (Int, Int) {
   (from, to)
 }
 
-fn Pack.room_for(self, slab: Int) -> (Int, Int) {
-  @room_at(@slabs[slab].wanted.left, ignoring: slab)
+// The stretch between the places where a floe's neighbors are wanted.
+fn Pack.room_for(self, number: Int) -> (Int, Int) {
+  spec own = @slabs[number].wanted
+  claim lead <= result.0 <= own.left and own.right <= result.1 <= @sea_width - lead
+  claim every slab in @slabs {
+    slab.wanted.left >= own.left or slab.wanted.right + lead <= result.0
+  }
+
+  claim every slab in @slabs {
+    slab.wanted.left <= own.left or result.1 + lead <= slab.wanted.left
+  }
+
+  claim result.0 == lead or any slab in @slabs { slab.wanted.right + lead == result.0 }
+  claim result.1 + lead == @sea_width or any slab in @slabs { result.1 + lead == slab.wanted.left }
+
+  @room_beside(number, slab => slab.wanted)
+}
+
+// A floe that's dragged also keeps off the water that its neighbors have still to pass over, unless
+// it has already been sent there after one of them.
+fn Pack.room_to_drag(self, number: Int) -> (Int, Int) {
+  spec own = @slabs[number].wanted
+  claim lead <= result.0 <= own.left and own.right <= result.1 <= @sea_width - lead
+  claim every slab in @slabs {
+    slab.wanted.left >= own.left or slab.wanted.right + lead <= result.0
+  }
+
+  claim every slab in @slabs {
+    slab.wanted.left <= own.left or result.1 + lead <= slab.wanted.left
+  }
+
+  (from, to) = @room_beside(number, slab => slab.sweep())
+  (min(from, @slabs[number].wanted.left), max(to, @slabs[number].wanted.right))
+}
+
+// `taken` gives the water that a neighbor keeps for itself.
+fn Pack.room_beside(self, number: Int, taken: fn(Slab) -> Floe) -> (Int, Int) {
+  left = @slabs[number].wanted.left
+  var from = lead, to = @sea_width - lead
+  for slab in @slabs {
+    if slab.wanted.left < left { from = max(from, taken(slab).right + lead) }
+    if slab.wanted.left > left { to = min(to, taken(slab).left - lead) }
+  }
+
+  (from, to)
 }
 
 // Starts a floe around `x`, as wide as there's room for, and returns its number.
@@ -88,19 +142,55 @@ pub fn Pack.roomiest_place(self) -> Int? {
 }
 
 pub fn Pack.slide(edit self, slab: Int, left: Int) {
-  (from, to) = @room_for(slab)
-  size = @slabs[slab].wanted.right - @slabs[slab].wanted.left
-  allowed = left.clamp(from, to - size)
-  @slabs[slab].wanted = Floe { left: allowed, right: allowed + size }
+  claim @slabs.size == old @slabs.size
+  claim every number, other in @slabs { number == slab or other == (old @slabs)[number] }
+
+  @slabs[slab].wanted = slid(@slabs[slab].wanted, left, @room_to_drag(slab))
 }
 
+// The floe with its left end as near to `left` as the room allows.
+fn slid(floe: Floe, left: Int, room: (Int, Int)) -> Floe {
+  size = floe.right - floe.left
+  allowed = left.clamp(room.0, room.1 - size)
+  Floe { left: allowed, right: allowed + size }
+}
+
+// The floe in front is sent first, so that each of the others knows where the one ahead will stop.
 pub fn Pack.slide_all(edit self, distance: Int) {
   claim @slabs.size == old @slabs.size
   claim every number, slab in @slabs {
     is_sent((old @slabs)[number], slab, distance, @slabs, @sea_width)
   }
 
-  for slab in 0..@slabs.size { @slide(slab, @slabs[slab].wanted.left + distance) }
+  spec before = @slabs
+  order = @front_first(distance)
+  for done, number in order {
+    invariant every k in done..order.size { @slabs[order[k]] == before[order[k]] }
+    invariant every k in 0..done {
+      is_sent(before[order[k]], @slabs[order[k]], distance, @slabs, @sea_width)
+    }
+
+    floe = @slabs[number].wanted
+    @slabs[number].wanted = slid(floe, floe.left + distance, @room_for(number))
+  }
+}
+
+// The floes' numbers, starting from the side that they're being sent toward.
+fn Pack.front_first(self, distance: Int) -> List<Int> {
+  claim result.size == @slabs.size
+  claim every number in result { 0 <= number < @slabs.size }
+  claim every number in 0..@slabs.size { result.has(number) }
+  claim every later in 0..result.size {
+    every earlier in 0..later {
+      (ahead, behind) = (@slabs[result[earlier]].wanted, @slabs[result[later]].wanted)
+      if distance < 0 { ahead.left < behind.left } else { ahead.left > behind.left }
+    }
+  }
+
+  lefts = @slabs.map(slab => slab.wanted.left)
+  List
+    .filled_by(lefts.size, number => number)
+    .sorted_by(number => if distance < 0 { lefts[number] } else { -lefts[number] })
 }
 
 // A floe is sent the whole distance, at its own width. It only stops short at a lead from the side,
@@ -121,7 +211,10 @@ spec fn is_sent(before: Slab, after: Slab, distance: Int, slabs: [Slab], sea_wid
 
 // Keeps one edge of a floe at `anchor`, and moves the other toward `x`, on either side of it.
 pub fn Pack.stretch(edit self, slab: Int, anchor: Int, x: Int) {
-  (from, to) = @room_for(slab)
+  claim @slabs.size == old @slabs.size
+  claim every number, other in @slabs { number == slab or other == (old @slabs)[number] }
+
+  (from, to) = @room_to_drag(slab)
   size = max((x - anchor).abs(), narrowest_floe)
   (left, right) = if x < anchor { (anchor - size, anchor) } else { (anchor, anchor + size) }
   @slabs[slab].wanted = Floe {
@@ -143,39 +236,62 @@ pub fn Pack.closing(self) -> List<Floe> {
 
 pub fn Pack.step(edit self, edit colony: Colony) {
   claim never panics
+  claim terminates
   claim @slabs.size == old @slabs.size
-  claim every number, slab in @slabs { has_advanced((old @slabs)[number], slab, colony) }
+  claim every number, slab in @slabs { has_advanced((old @slabs)[number], slab, @slabs, colony) }
   claim if old colony.sea.ice.floes == old @placed_floes() {
     colony.sea.ice.floes == @placed_floes()
   }
 
-  for slab in 0..@slabs.size { @advance(slab, edit colony) }
-}
+  spec before = @slabs
+  @slabs = @slabs.map(slab => Slab { ..slab, waits_for: none })
 
-fn Pack.advance(edit self, number: Int, edit colony: Colony) {
-  slab = copy @slabs[number]
-  @slabs[number].waits_for = none
-  if slab.is_settled() { return }
+  // A floe takes its step as soon as the one ahead has made room, so that a row moves as one.
+  var to_move = @slabs.map(slab => not slab.is_settled())
+  while @first_with_room(to_move) is some(number) {
+    invariant colony.sea.divers == old colony.sea.divers and is_partway(before, @slabs, to_move)
+    invariant every slab in @slabs {
+      if slab.waits_for is some(bird) {
+        0 <= bird < colony.sea.divers.size and colony.sea.divers[bird].spot.depth > 0
+      }
+    }
 
-  @slabs[number].placed = toward(slab.placed else slab.wanted, slab.wanted)
-  proposed = Ice.from_floes(@placed_floes()) else panic("sweeps are kept apart")
-  if colony.place_ice(proposed) is some(bird) { @slabs[number] = Slab { ..slab, waits_for: bird } }
-}
+    invariant if old colony.sea.ice.floes == old @placed_floes() {
+      colony.sea.ice.floes == @placed_floes()
+    }
 
-// A floe that isn't in its place gets nearer to it, unless it's waiting for a bird under water.
-pub spec fn has_advanced(before: Slab, after: Slab, colony: Colony) -> Bool {
-  after.wanted == before.wanted and match after.waits_for {
-    some(bird) => after.placed == before.placed
-      and 0 <= bird < colony.sea.divers.size
-      and colony.sea.divers[bird].spot.depth > 0
-    none => way_to_go(after) <= max(way_to_go(before) - 1, 0)
+    decreases to_move.count(it => it)
+
+    to_move[number] = false
+    @advance(number, edit colony)
+  }
+
+  prove every number in 0..@slabs.size {
+    if to_move[number] { is_held_up(@slabs[number], @slabs) }
+  } by {
+    ahead = @slabs.find_where(other => @slabs[number].is_blocked_by(other))
+    if ahead is some(other) and @slabs[number].placed is not none {
+      jam_has_a_bird(before, @slabs, to_move, number, other)
+    }
   }
 }
 
-// How far a slab's edges are from where they're wanted. A new one is put straight there.
-spec fn way_to_go(slab: Slab) -> Int {
-  now = slab.placed else return 1
-  (slab.wanted.left - now.left).abs() + (slab.wanted.right - now.right).abs()
+fn Pack.first_with_room(self, to_move: [Bool]) -> Int? {
+  for number, slab in @slabs {
+    if to_move[number] and not @slabs.any(other => slab.is_blocked_by(other)) { return number }
+  }
+
+  none
+}
+
+fn Pack.advance(edit self, number: Int, edit colony: Colony) {
+  proved require 0 <= number < @slabs.size
+  proved require every other in @slabs { not @slabs[number].is_blocked_by(other) }
+
+  slab = copy @slabs[number]
+  @slabs[number].placed = slab.next()
+  proposed = Ice.from_floes(@placed_floes()) else panic("floes are kept apart")
+  if colony.place_ice(proposed) is some(bird) { @slabs[number] = Slab { ..slab, waits_for: bird } }
 }
 
 fn Pack.placed_floes(self) -> List<Floe> {

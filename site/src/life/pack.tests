@@ -32,6 +32,46 @@ test "a floe can be stretched over all but the sides of the sea, and then there'
   expect colony.sea.ice.floes.is_empty() and pack.roomiest_place() == 5000
 }
 
+// Floes 10 meters wide and a lead apart, from 30 meters on, which aren't numbered in their order.
+fn tight_row(edit colony: Colony) -> Pack {
+  var pack = Pack(10_000)
+  for x in [5100, 3500, 6700] { _ = pack.freeze(x, 1000) }
+  pack.step(edit colony)
+  pack
+}
+
+test "the floes of a row set out on the same tick, and keep their distance" {
+  var colony = floating_colony(), pack = tight_row(edit colony)
+  way = each(-1, 1)
+  pack.slide_all(way * 600)
+  for tick in 1..=11 {
+    pack.step(edit colony)
+    expect colony.sea.ice.floes.map(floe => floe.left)
+      == [4600, 3000, 6200].map(left => left + way * min(tick * 55, 600))
+  }
+}
+
+test "a floe that's dragged while its row is on its way doesn't undo the press" {
+  var colony = floating_colony(), pack = tight_row(edit colony)
+  pack.slide_all(-600)
+  pack.slide(0, each(0, 4600, 9000))
+  for _ in 0..11 { pack.step(edit colony) }
+  expect colony.sea.ice.floes.map(floe => floe.left) == [4000, 2400, 5600]
+}
+
+test "a new floe that's sent past where another still is waits for that one to go by" {
+  var pack = Pack(10_000), colony = floating_colony()
+  _ = pack.freeze(7000, 800)
+  pack.step(edit colony)
+  _ = pack.freeze(8400, 800)
+  for _ in 0..8 { pack.slide_all(-600) }
+  pack.step(edit colony)
+  expect colony.sea.ice.floes == [Floe { left: 6545, right: 7345 }]
+
+  for _ in 0..100 { pack.step(edit colony) }
+  expect colony.sea.ice.floes.map(floe => floe.left) == [1800, 3200]
+}
+
 test "new ice goes in the widest stretch of open water" {
   var pack = Pack(10_000)
   _ = pack.freeze(3000, 1000)
@@ -160,20 +200,18 @@ test "however the ice is handled, it stays in the sea and ends up as wanted" (
 
 // Moves the world on by a tick, or in a pause just the ice, and returns how many floes had to wait.
 fn step_and_watch(edit world: World, is_paused: Bool) -> Int {
-  var slabs = copy world.pack.slabs
   if is_paused { world.step_in_pause() } else { world.step() }
   for number, slab in world.pack.slabs {
     if slab.waits_for is some(bird) {
+      var slabs = copy world.pack.slabs
       slabs[number].placed = toward(slab.placed else slab.wanted, slab.wanted)
       refused = Ice.from_floes(slabs.filter_map(each => each.placed)) else panic("floes collided")
       expect not world.colony.sea.divers[bird].is_safe(refused)
     }
-
-    slabs[number] = slab
   }
 
-  expect world.colony.sea.ice.floes == slabs.filter_map(slab => slab.placed)
-  slabs.count(slab => slab.waits_for is not none)
+  expect world.colony.sea.ice.floes == world.pack.slabs.filter_map(slab => slab.placed)
+  world.pack.slabs.count(slab => slab.waits_for is not none)
 }
 
 // Makes the changes over a busy sea, and lets the ice settle. Returns how often a floe waited.
