@@ -1,7 +1,7 @@
 import shading { Vec2, vec2 }
 import test_tabs { BrowserTab, css, open_blank_tab, wait }
 import ./life/colony { Colony }
-import ./looking { is_golden, is_ice, is_like, is_white, open_sea }
+import ./looking { is_golden, is_ice, is_like, is_white, open_page, open_sea }
 
 with test_tabs
 
@@ -32,19 +32,6 @@ test "the buttons melt the ice and add more" {
   for button in ["Add ice", "Hurry", "Pause"] { sea.tab.click(button) }
   sea.let_pass(3s)
   expect is_ice(sea.color(vec2(83, 1))) and not is_ice(sea.color(vec2(100, 1)))
-}
-
-// A page that draws nothing, and starts paused so that its words hold still.
-fn open_page(width: Int, height: Int) -> BrowserTab {
-  tab = open_blank_tab()
-  tab.add_gpu()
-  tab.set_reduced_motion(true)
-  tab.set_frame_rate(5)
-  tab.set_gpu_drawing(false)
-  tab.resize(width, height)
-  tab.visit("/")
-  wait(400ms)
-  tab
 }
 
 // Holds a key down until the keyboard has repeated it three times.

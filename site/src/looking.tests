@@ -24,6 +24,19 @@ pub fn open_sea() -> Sighting {
   sea
 }
 
+// A page that draws nothing, and starts paused so that its words hold still.
+pub fn open_page(width: Int, height: Int) -> BrowserTab {
+  tab = open_blank_tab()
+  tab.add_gpu()
+  tab.set_reduced_motion(true)
+  tab.set_frame_rate(5)
+  tab.set_gpu_drawing(false)
+  tab.resize(width, height)
+  tab.visit("/")
+  wait(400ms)
+  tab
+}
+
 fn Sighting.pixel_of(self, place: Vec2) -> Vec2 { (place - @view.top_left) / @view.size * window }
 
 pub fn Sighting.point_at(self, place: Vec2) {
