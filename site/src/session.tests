@@ -98,3 +98,45 @@ test "the deepest schools are clear of the toolbar and the hint, and can be drag
   expect middles_of_schools(page.twin).all(middle => (middle.y - 30).abs() < 3)
   expect page.shows(middles_of_schools, 3, is_golden)
 }
+
+// The smallest windows, the largest, and those on each side of a change in the style sheet.
+fn windows() -> List<(Int, Int)> {
+  [320, 390, 568, 600, 601, 761, 1280, 3840]
+    .flat_map(width => [320, 480, 481, 568, 720, 2160].map(height => (width, height)))
+    .filter(((width, height)) => max(width, height) >= 568)
+    .sorted_by(((width, height)) => width * 100 / height)
+}
+
+// How far down the window a depth is shown, going by the marks at its side.
+fn level_of(depth: F64, tab: BrowserTab) -> F64 {
+  marks = tab.bounding_boxes(css(".gauge span")).map(mark => mark.y + mark.height / 2.0)
+  marks[0] + (marks[2] - marks[0]) * (depth - 20.0) / 40.0
+}
+
+// world.tests shows that no fish's middle goes below 81 meters, and a fish is under 2 meters long.
+test "in any window, all the water that a fish can reach is above the toolbar and the hint" {
+  set_time_limit(480s)
+  tab = open_page(320, 2160)
+  for (width, height) in windows() {
+    tab.resize(width, height)
+    wait(400ms)
+    floor = level_of(81.9, tab)
+    expect tab.bounding_boxes(css(".toolbar, .footer .hint"))
+      .all(cover => cover.height == 0.0 or floor <= cover.y)
+    expect (level_of(0.0, tab) - F64(height) / 5.0).abs() < 1.0
+  }
+}
+
+test "the sea holds still when the key to the plans or the warning comes" {
+  set_time_limit(480s)
+  (width, height) = each((320, 568), (568, 320), (1280, 720))
+  var page = visit(width, height)
+  floor = level_of(80.0, page.tab)
+  page.press(:plans)
+  page.press(:melt_ice)
+  page.drag(vec2(7, 0), vec2(page.twin.world.width - 7, 0))
+  page.run_frames(3)
+  expect page.tab.is_visible("air to get back") and page.tab.has_text(css(".stranding"), "waiting")
+  expect not page.tab.is_visible("Drag a school deeper, slide the ice over it, or tap a bird.")
+  expect level_of(80.0, page.tab) == floor
+}

@@ -44,6 +44,21 @@ test "fish at the very bottom are all but out of reach" {
   expect far.shoals.stock.eaten * 20 < near.shoals.stock.eaten
 }
 
+test "a school goes down to 75 meters, and none of its fish below 81, even if birds follow it" {
+  set_time_limit(120s)
+  (seed, meters_a_second) = each((1, 0.5), (2, 1.0), (3, 70.0))
+  var world = World(60, seed: u32(seed))
+  for _ in 0..150 {
+    world.move_schools(vec2(0, F32(meters_a_second)))
+    for _ in 0..60 {
+      world.step()
+      expect world.shoals.schools.all(school => school.fish.all(fish => fish.at.y < 81))
+    }
+  }
+
+  expect world.shoals.schools.all(school => 74 < school.center.y <= 75)
+}
+
 test "the world's own schools sink when its birds hunt them, and climb when its night falls" {
   var hunted = World(60), left_alone = World(60)
   hunted.run_for(100)
