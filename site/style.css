@@ -20,6 +20,10 @@ canvas { position: fixed; inset: 0; width: 100%; height: 100%; touch-action: non
 .hint { color: #9db9cf; }
 .stranding { color: #ff9d8f; }
 
+/* The sea is fitted above the hint, so that keeps its place while the key is shown there. */
+.footer .hint, .footer .key { grid-area: 2 / 1; align-self: end; }
+.unseen { visibility: hidden; }
+
 /* picture/minds.stet has the same colors. */
 .own-catch { --swatch: #6cf3bc; }
 .neighbor { --swatch: #ffce50; }
@@ -35,7 +39,7 @@ canvas { position: fixed; inset: 0; width: 100%; height: 100%; touch-action: non
 .key li::before { content: ""; display: inline-block; width: 0.6em; height: 0.6em; margin-right: 0.4em; border-radius: 50%; background: var(--swatch); }
 
 .panel { pointer-events: auto; border: 1px solid rgb(150 200 255 / 0.14); border-radius: 0.8rem; background: rgb(5 14 32 / 0.72); }
-.toolbar { display: flex; gap: 0.1rem; padding: 0.2rem; }
+.toolbar { grid-row: 3; display: flex; gap: 0.1rem; padding: 0.2rem; }
 .toolbar button[aria-pressed="true"] { background: rgb(110 200 240 / 0.25); }
 
 .portrait { position: fixed; left: 1rem; bottom: 6.5rem; width: 18rem; padding: 0.7rem 0.9rem; color: white; font-size: 0.85rem; pointer-events: none; }

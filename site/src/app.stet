@@ -25,11 +25,10 @@ view Page() {
       if session.report.followed is some(bird) { <Card bird={bird}/> }
       <div class="footer">
         <p class="stranding" role="status">{session.report.warning}</p>
-        if session.report.shows_plans {
-          <Key/>
-        } else {
-          <p class="hint">"Drag a school deeper, slide the ice over it, or tap a bird."</p>
-        }
+        <p class="hint" class.unseen={session.report.shows_plans}>
+          "Drag a school deeper, slide the ice over it, or tap a bird."
+        </p>
+        if session.report.shows_plans { <Key/> }
         <controls.Toolbar/>
       </div>
     }

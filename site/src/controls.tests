@@ -12,9 +12,9 @@ test "the page counts the birds and their catch, and marks the depths where they
   tally = "{diving} diving · {36 - diving} resting · {caught} fish caught"
   expect sea.tab.texts(css(".masthead p")) == [tally]
 
-  // The surface is 120 pixels down, and 104 meters fill 600.
+  // The surface is 120 pixels down, and 82 meters reach the hint, which is 522 down.
   mark = sea.tab.bounding_box(css(".gauge span", text: "40 m"))
-  expect (mark.y + mark.height / 2.0 - 351.0).abs() < 2.0
+  expect (mark.y + mark.height / 2.0 - 316.0).abs() < 2.0
 
   sea.tab.press("p")
   sea.let_pass(3s)

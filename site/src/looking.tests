@@ -1,7 +1,7 @@
 // Helpers for the tests that look at the picture.
 import shading { Camera2d, Vec2, vec2 }
 import test_tabs { BrowserTab, TestColor, css, open_blank_tab, wait }
-import ./viewer/camera
+import ./viewer/camera { Layout }
 import ./world { World }
 
 const window = vec2(960, 600)
@@ -19,9 +19,17 @@ pub fn open_sea() -> Sighting {
   tab.resize(960, 600)
   tab.visit("/")
   twin = World.under_way(camera.sea_width_for(window.x / window.y))
-  sea = Sighting { tab, twin, view: camera.overview(twin.width, window.x / window.y) }
-  sea.let_pass(200ms)
+  wait(200ms)
+  view = camera.overview(twin.width, window.x / window.y, layout_of(tab))
+  sea = Sighting { tab, twin, view }
+  sea.let_pass(0s)
   sea
+}
+
+pub fn layout_of(tab: BrowserTab) -> Layout {
+  covers = tab.bounding_boxes(css(".toolbar, .footer .hint")).filter(box => box.height > 0.0)
+  top = covers.min_by(box => box.y) else panic("there's always a toolbar")
+  Layout { footer_top: F32(top.y / tab.bounding_box(css("canvas")).height) }
 }
 
 // A page that draws nothing, and starts paused so that its words hold still.

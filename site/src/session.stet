@@ -2,7 +2,9 @@
 import browser
 import gpu
 import graphics
+import page
 import ./picture/picture
+import ./viewer/camera { Layout }
 import ./viewer/report { Report }
 import ./viewer/stage { Input, Stage }
 
@@ -48,6 +50,7 @@ task play {
     if @has_gpu != true { continue }
 
     stage.resize(fit_to_window(canvas))
+    if measure_layout() is some(layout) { stage.layout = layout }
     stage.advance(seconds)
     picture.draw(canvas, stage)
     (@report, @cursor) = (Report.about(stage), cursor_for(stage))
@@ -58,6 +61,15 @@ task play {
 fn fit_to_window(canvas: HTMLCanvasElement) -> F32 {
   graphics.resize_to_display(canvas)
   F32(max(canvas.width, 1)) / F32(max(canvas.height, 1))
+}
+
+// The page is measured, since its words wrap by the window and the font. This is none until the
+// controls have been put on it.
+fn measure_layout() -> Layout? {
+  (window, hint, toolbar) =
+    (try page.rect("canvas"), try page.rect(".footer .hint"), try page.rect(".toolbar"))
+  footer = if hint.height > 0.0 { hint } else { toolbar }
+  Layout { footer_top: F32(footer.y / max(window.height, 1.0)) }
 }
 
 fn cursor_for(stage: Stage) -> Literal {

@@ -1,7 +1,7 @@
 // Tests of where the sea is shown, among the page's own words and controls.
 import shading { Vec2, vec2 }
 import test_tabs { BoundingBox, BrowserTab, css, wait }
-import ./looking { is_golden, open_page }
+import ./looking { is_golden, layout_of, open_page }
 import ./viewer/command { Command }
 
 with test_tabs
@@ -14,7 +14,9 @@ fn visit(width: Int, height: Int) -> Visit {
   window = vec2(F32(width), F32(height))
   var twin = Stage(window.x / window.y)
   twin.handle(:command(:pause))
-  Visit { tab: open_page(width, height), twin, window }
+  tab = open_page(width, height)
+  twin.layout = layout_of(tab)
+  Visit { tab, twin, window }
 }
 
 fn Visit.press(edit self, command: Command) {

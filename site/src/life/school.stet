@@ -9,7 +9,7 @@ pub const fish_per_school = 190
 
 // A school can go a little deeper than any bird can chase it.
 const shallowest = 8
-const deepest = 75
+pub const deepest = 75
 
 // Schools climb at night, as the plankton that they eat does. These are in meters.
 const nightly_climb = 14

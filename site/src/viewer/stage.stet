@@ -3,7 +3,7 @@
 import shading { Camera2d, Vec2, vec2 }
 import ../life/units { ticks_per_second }
 import ../world { World }
-import ./camera { Lens }
+import ./camera { Layout, Lens }
 import ./command { Command }
 import ./hand { Grip }
 
@@ -24,6 +24,7 @@ pub type Stage {
   pub readonly is_fast: Bool = false,
   pub readonly shows_plans: Bool = false,
   pub readonly followed: Int? = none,
+  pub layout: Layout = Layout {},
   aspect: F32,
   lens: Lens = Lens(),
   pointer: Vec2? = none,
@@ -56,7 +57,12 @@ pub fn Stage.resize(edit self, aspect: F32) {
   @aspect = aspect
 }
 
-pub fn Stage.view(self) -> Camera2d { @lens.view(camera.overview(@world.width, @aspect)) }
+pub fn Stage.view(self) -> Camera2d {
+  @lens.view(
+    camera.overview(@world.width, @aspect, @layout),
+    camera.close_up_size(@world.width, @aspect),
+  )
+}
 
 fn Stage.place_of(self, point: Vec2) -> Vec2 { @view().top_left + point * @view().size }
 
