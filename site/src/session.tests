@@ -1,7 +1,10 @@
 // Tests of where the sea is shown, among the page's own words and controls.
 import shading { Vec2, vec2 }
-import test_tabs { BoundingBox, BrowserTab, css, wait }
-import ./looking { is_golden, layout_of, open_page }
+import test_tabs { BoundingBox, BrowserTab, TestColor, css, wait }
+import ./looking { is_golden, is_white, layout_of, open_page }
+import ./picture/birds { drawn_place }
+import ./picture/scene { Scene }
+import ./viewer/portrait { Portrait }
 import ./viewer/command { Command }
 
 with test_tabs
@@ -61,7 +64,7 @@ fn Visit.shows(
   edit self,
   places: fn(Stage) -> List<Vec2>,
   radius: F32,
-  is_wanted: fn(test_tabs.TestColor) -> Bool,
+  is_wanted: fn(TestColor) -> Bool,
 ) -> Bool {
   @tab.set_gpu_drawing(true)
   @run_frames(1)
@@ -141,4 +144,101 @@ test "the sea holds still when the key to the plans or the warning comes" {
   expect page.tab.is_visible("air to get back") and page.tab.has_text(css(".stranding"), "waiting")
   expect not page.tab.is_visible("Drag a school deeper, slide the ice over it, or tap a bird.")
   expect level_of(80.0, page.tab) == floor
+}
+
+fn followed_bird(stage: Stage) -> Int { stage.followed else panic("a bird is being followed") }
+
+fn drawn_bird(stage: Stage) -> Vec2 {
+  scene = Scene(stage.world.time(), stage.view(), 1, stage.world.width)
+  drawn_place(stage.world, followed_bird(stage), scene)
+}
+
+fn Visit.is_bird_under(self) -> Bool {
+  @twin.world.colony.sea.divers[followed_bird(@twin)].is_under()
+}
+
+fn Visit.holds(self, box: BoundingBox) -> Bool {
+  0.0 <= box.x <= F64(@window.x) - box.width and 0.0 <= box.y <= F64(@window.y) - box.height
+}
+
+// Returns the card's box. All of a bird is drawn within 2.7 meters of its middle.
+fn Visit.expect_bird_in_sight(self) -> BoundingBox {
+  covers = @tab.bounding_boxes(css(".portrait, .toolbar"))
+  bird = @box_around(drawn_bird(@twin), 2.7)
+  expect covers.size == 2 and not covers.any(cover => cover.overlaps(bird))
+  expect @holds(bird) and @holds(covers[0]) and not covers[0].overlaps(covers[1])
+  covers[0]
+}
+
+fn Visit.expect_whole_card(self) {
+  bird = Portrait.about(followed_bird(@twin), @twin.world)
+  shares = bird.shares.map(share => "{share.label} {share.air.with_commas()}")
+  expect shares.size == 5
+  expect @tab.texts(css(".portrait :is(h2, p, li)")) == [bird.name, bird.doing, bird.plan] + shares
+}
+
+// Checks every frame until the bird has come up this many times, and returns the places it went.
+fn Visit.watch_bird(edit self, surfacings: Int) -> List<Vec2> {
+  first = @expect_bird_in_sight()
+  var left = surfacings, places = List<Vec2>()
+  while left > 0 {
+    was_under = @is_bird_under()
+    @run_frames(1)
+    card = @expect_bird_in_sight()
+    expect (card.x, card.y) == (first.x, first.y)
+    if @is_bird_under() { @expect_whole_card() } else if was_under { left -= 1 }
+    places.push(drawn_bird(@twin))
+  }
+
+  places
+}
+
+test "a followed bird is clear of the card and the toolbar, through three dives and rests" {
+  set_time_limit(480s)
+  (width, height) = each((800, 360), (390, 700))
+  var page = visit(width, height)
+  page.press(:pause)
+  page.run_frames(10 * 5)
+  page.press(:follow)
+  page.run_frames(5)
+  _ = page.watch_bird(4)
+  expect page.shows(stage => [drawn_bird(stage)], 1, is_white)
+}
+
+// Taps the next bird that sets out for a school, and gives the camera a second, in a pause.
+fn Visit.follow_bird_bound_for(edit self, school: Int) {
+  for _ in 0..1000 {
+    @run_frames(1)
+    (colony, goal) = (copy @twin.world.colony, middles_of_schools(@twin)[school])
+    for number, diver in colony.sea.divers {
+      is_setting_out = diver.effort == :descending and 0 < diver.spot.depth < 800
+      if is_setting_out and (colony.birds[number].plan.place - goal).length() < 9 {
+        @press(:pause)
+        @drag(colony.place(number), colony.place(number))
+        @run_frames(5)
+        expect @twin.followed == number
+        @press(:pause)
+        return
+      }
+    }
+  }
+
+  panic("no bird dived for the school")
+}
+
+test "in the smallest windows and in a hurry, a bird stays in sight down either side of the sea" {
+  set_time_limit(480s)
+  (width, height) = each((320, 568), (568, 320))
+  var page = visit(width, height)
+  last = page.twin.world.shoals.schools.size - 1
+  page.drag(middles_of_schools(page.twin)[0], vec2(0, 55))
+  page.drag(middles_of_schools(page.twin)[last], vec2(page.twin.world.width, 55))
+  for command in [Command.hurry, :pause] { page.press(command) }
+  for (school, side) in [(0, F32(0)), (last, page.twin.world.width)] {
+    page.follow_bird_bound_for(school)
+    expect page.watch_bird(1).any(place => place.y > 40 and (place.x - side).abs() < 25)
+    expect page.shows(stage => [drawn_bird(stage)], 1, is_white)
+    page.press(:follow)
+    page.run_frames(5)
+  }
 }
