@@ -242,3 +242,27 @@ test "in the smallest windows and in a hurry, a bird stays in sight down either 
     page.run_frames(5)
   }
 }
+
+test "in any window, the whole card fits, and a second after it comes the bird is in sight" {
+  set_time_limit(480s)
+  var page = visit(320, 2160)
+  for (width, height) in windows() {
+    page.tab.resize(width, height)
+    page.window = vec2(F32(width), F32(height))
+    page.twin.resize(page.window.x / page.window.y)
+    page.twin.layout = layout_of(page.tab)
+    page.run_frames(1)
+
+    // The diver that's farthest to the left has the tallest card, and is the nearest to it.
+    diver = page.twin.world.colony.places_under_water().min_by(place => place.x)
+      else panic("some are diving")
+    page.drag(diver, diver)
+    page.run_frames(5)
+    card = page.expect_bird_in_sight()
+    expect not page.tab.bounding_boxes(css(".masthead, .footer .hint"))
+      .any(words => words.overlaps(card))
+    expect (level_of(20.0, page.tab) - F64(page.pixel_of(vec2(0, 20)).y)).abs() < 1.0
+    page.press(:follow)
+    page.run_frames(15)
+  }
+}

@@ -10,8 +10,9 @@ const shown_height = 104
 const fish_floor = school.deepest + 7
 
 // Where the page's own parts lie over the sea, as shares of the window. `footer_top` is the top of
-// the hint, or of the toolbar where there's no hint.
-pub data Layout { footer_top: F32 = 1 }
+// the hint, or of the toolbar where there's no hint. The card is in the bottom left of the window,
+// and `card_corner` is its top right corner.
+pub data Layout { footer_top: F32 = 1, card_corner: Vec2 = vec2(0, 1) }
 
 // The width of sea that fills a window of this shape. `aspect` is its width over its height.
 pub fn sea_width_for(aspect: F32) -> F32 { clamp(shown_height * aspect, 60, 236) }

@@ -235,6 +235,22 @@ type Whim =
   | pull_school(u8, Percent, Percent)
   | resize(Shape)
 
+fn Stage.indulge(edit self, whim: Whim) {
+  match whim {
+    :act(act) => @perform(act)
+    :pull_surface(from, to) => {
+      @handle(:press(@point_of(vec2(@world.width * F32(from.floor_mod(100)) / 100, 0))))
+      @perform(:move(to, 20))
+    }
+    :pull_school(school, x, y) => {
+      schools = @world.shoals.schools
+      @handle(:press(@point_of(schools[Int(school) % schools.size].center)))
+      @perform(:move(x, y))
+    }
+    :resize(other) => @resize(F32(other) / 10)
+  }
+}
+
 test "in any window, whatever the viewer does, all stays in the sea and the page can report it" (
   shape: Shape,
   seed: u32,
@@ -245,22 +261,7 @@ test "in any window, whatever the viewer does, all stays in the sea and the page
   var stage = Stage { world: World(camera.sea_width_for(aspect), seed: seed), aspect }
   stage.advance(8.0)
   for whim in whims {
-    match whim {
-      :act(act) => stage.perform(act)
-      :pull_surface(from, to) => {
-        stage.handle(
-          :press(stage.point_of(vec2(stage.world.width * F32(from.floor_mod(100)) / 100, 0)))
-        )
-        stage.perform(:move(to, 20))
-      }
-      :pull_school(school, x, y) => {
-        schools = stage.world.shoals.schools
-        stage.handle(:press(stage.point_of(schools[Int(school) % schools.size].center)))
-        stage.perform(:move(x, y))
-      }
-      :resize(other) => stage.resize(F32(other) / 10)
-    }
-
+    stage.indulge(whim)
     stage.advance(0.25)
     (width, sea) = (stage.world.width, stage.world.colony.sea)
     expect sea.divers.all(diver => 0 < meters(diver.spot.x) < width)
@@ -445,4 +446,95 @@ test "a floe that's dragged stops at its neighbor, and doesn't push it" {
   stage.swipe(vec2(76, 0), vec2(66, 0))
   stage.let_ice_settle()
   expect stage.floes() == [(40, 60), (66, 86), (92, 112)]
+}
+
+// A window's longer and shorter sides, and the size of the page's parts in it, all in pixels.
+type LongSide = Int where 568 <= it <= 3840
+type ShortSide = Int where 320 <= it <= 2160
+type Extra = Int where 0 <= it <= 50
+data Screen { long: LongSide, short: ShortSide, is_upright: Bool, extra: Extra }
+
+fn Screen.size(self) -> Vec2 {
+  if @is_upright { vec2(F32(@short), F32(@long)) } else { vec2(F32(@long), F32(@short)) }
+}
+
+fn Stage.show_on(edit self, screen: Screen) {
+  (size, extra) = (screen.size(), F32(screen.extra))
+  @resize(size.x / size.y)
+  @layout = Layout {
+    footer_top: (size.y - 52 - extra) / size.y,
+    card_corner: vec2(280 + extra, size.y - 280 - extra) / size,
+  }
+}
+
+// A bird is drawn within 2.7 meters of its middle, which is 3.1 higher when it hops onto a floe.
+fn Stage.expect_in_sight(self, bird: Int) {
+  place = @world.colony.place(bird)
+  (low, high) = (@point_of(place - vec2(2.7, 5.8)), @point_of(place + 2.7))
+  expect 0 <= low.x and high.x <= 1 and 0 <= low.y and high.y <= @layout.footer_top
+  expect low.x >= @layout.card_corner.x or high.y <= @layout.card_corner.y
+}
+
+type Move = whim(Whim) | tap_bird(u8) | follow | hurry | screen(Screen)
+type FrameRate = Int where 4 <= it <= 60
+
+test "whatever the viewer does, a bird that has been followed for a second is in clear sight" (
+  first: Screen,
+  rate: FrameRate,
+  moves: List<Move>,
+) {
+  set_time_limit(480s)
+  var screen = first, frames = 0
+  var stage = Stage {
+    world: World(camera.sea_width_for(first.size().x / first.size().y)),
+    aspect: first.size().x / first.size().y,
+  }
+
+  stage.show_on(screen)
+  stage.advance(6.0)
+  for move in [Move.follow] + moves {
+    before = stage.followed
+    match move {
+      :whim(:resize(_)) => continue
+      :whim(whim) => stage.indulge(whim)
+      :tap_bird(pick) => {
+        place = stage.world.colony.place(Int(pick) % stage.world.colony.birds.size)
+        stage.swipe(place, place)
+      }
+      :follow => stage.press_key(:follow)
+      :hurry => stage.press_key(:hurry)
+      :screen(other) => screen = other
+    }
+
+    if stage.followed != before { frames = 0 }
+    for _ in 0..rate {
+      stage.show_on(screen)
+      stage.advance(1.0 / F64(rate))
+      frames += 1
+      if stage.followed is some(bird) and frames >= rate { stage.expect_in_sight(bird) }
+    }
+  }
+}
+
+test "while a school is held, the followed bird stays in sight, and the school stays where it's put" {
+  var stage = Stage(F32(568) / 320)
+  stage.show_on(Screen { long: 568, short: 320, is_upright: false, extra: 0 })
+  stage.press_key(:hurry)
+  is_zoomed_in = each(false, true)
+  if is_zoomed_in {
+    stage.press_key(:follow)
+    stage.advance(1.0)
+  }
+
+  stage.handle(:press(stage.point_of(stage.world.shoals.schools[0].center)))
+  stage.handle(:move(stage.point_of(vec2(40, 50))))
+  if not is_zoomed_in { stage.press_key(:follow) }
+  for frame in 1..=200 {
+    stage.advance(0.05)
+    if frame >= 20 {
+      stage.expect_in_sight(stage.followed else panic("F chose a bird"))
+    }
+
+    expect (stage.world.shoals.schools[0].center - vec2(40, 50)).length() < 0.1
+  }
 }
