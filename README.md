@@ -28,8 +28,6 @@ It's written in Stet, and needs a browser that has WebGPU.
   choose which bird to follow.
 - **Should fish be kept inside the sea?** Here a school that's dragged to the side spills up to 3
   meters past it, and a bird may press against the side for 5 seconds after those fish.
-- **Should a bird's card be smaller on a phone?** Here it covers much of the lower half of the
-  close-up, and can cover the bird.
 
 ## What you can do
 
@@ -41,7 +39,9 @@ It's written in Stet, and needs a browser that has WebGPU.
 - **Press the left or right arrow** to slide every floe 6 meters, and quick presses add up. If one
   floe has to wait for a bird, those behind it wait too, and then they all finish the move. A floe
   that's dragged stops at its neighbor, and doesn't push it.
-- **Tap a bird** to follow it, and see where its breath goes.
+- **Tap a bird** to follow it, and see where its breath goes. From a second later, all of it is in
+  the window, and clear of its card and the toolbar. The card stays in one place. During a drag the
+  camera only moves if it must to keep the bird in sight, and doesn't carry the held thing along.
 - **Turn on Plans** to see where every bird means to dive, and why.
 
 The toolbar also pauses, hurries, adds ice and melts it, and its help lists the keys. Only the arrow

@@ -42,10 +42,12 @@ canvas { position: fixed; inset: 0; width: 100%; height: 100%; touch-action: non
 .toolbar { grid-row: 3; display: flex; gap: 0.1rem; padding: 0.2rem; }
 .toolbar button[aria-pressed="true"] { background: rgb(110 200 240 / 0.25); }
 
-.portrait { position: fixed; left: 1rem; bottom: 6.5rem; width: 18rem; padding: 0.7rem 0.9rem; color: white; font-size: 0.85rem; pointer-events: none; }
-.portrait h2 { margin: 0; font: italic 400 1.35rem Georgia, serif; }
+/* The camera keeps the followed bird out of the slot, which has room for the card at its tallest. */
+.card-slot { position: fixed; left: 1rem; bottom: 6.5rem; width: 22.5em; height: 15.8em; font-size: 0.85rem; pointer-events: none; }
+.portrait { padding: 0.8em 1em; color: white; pointer-events: none; }
+.portrait h2 { margin: 0; font: italic 400 1.6em Georgia, serif; }
 .portrait p { margin: 0; }
-.portrait .key { display: block; }
+.portrait .key { display: block; font-size: inherit; }
 .portrait li { display: flex; align-items: center; }
 .portrait b { margin-left: auto; font-weight: 400; font-variant-numeric: tabular-nums; }
 .breath { display: flex; height: 0.6rem; margin: 0.6rem 0 0.5rem; overflow: hidden; border-radius: 0.3rem; background: rgb(255 255 255 / 0.1); }
@@ -60,7 +62,13 @@ dialog h2 { outline: none; }
   .toolbar .wide-only { display: none; }
 }
 
+@media (max-width: 600px), (max-height: 480px) {
+  .card-slot { bottom: 9.25rem; height: 13.9em; font-size: 0.8rem; line-height: 1.25; }
+  .portrait { padding-block: 0.6em; }
+  .portrait h2 { font-size: 1.4em; }
+}
+
 @media (max-height: 480px) {
   .footer .hint, .toolbar .wide-only { display: none; }
-  .portrait { bottom: 4rem; }
+  .card-slot { bottom: 5rem; }
 }

@@ -22,7 +22,9 @@ view Page() {
       <p class="no-gpu">"This page needs WebGPU."</p>
     } else {
       <Gauge/>
-      if session.report.followed is some(bird) { <Card bird={bird}/> }
+      <div class="card-slot">
+        if session.report.followed is some(bird) { <Card bird={bird}/> }
+      </div>
       <div class="footer">
         <p class="stranding" role="status">{session.report.warning}</p>
         <p class="hint" class.unseen={session.report.shows_plans}>

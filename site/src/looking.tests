@@ -29,7 +29,11 @@ pub fn open_sea() -> Sighting {
 pub fn layout_of(tab: BrowserTab) -> Layout {
   covers = tab.bounding_boxes(css(".toolbar, .footer .hint")).filter(box => box.height > 0.0)
   top = covers.min_by(box => box.y) else panic("there's always a toolbar")
-  Layout { footer_top: F32(top.y / tab.bounding_box(css("canvas")).height) }
+  (canvas, card) = (tab.bounding_box(css("canvas")), tab.bounding_box(css(".card-slot")))
+  Layout {
+    footer_top: F32(top.y / canvas.height),
+    card_corner: vec2(F32((card.x + card.width) / canvas.width), F32(card.y / canvas.height)),
+  }
 }
 
 // A page that draws nothing, and starts paused so that its words hold still.

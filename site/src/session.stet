@@ -3,6 +3,7 @@ import browser
 import gpu
 import graphics
 import page
+import shading { vec2 }
 import ./picture/picture
 import ./viewer/camera { Layout }
 import ./viewer/report { Report }
@@ -66,10 +67,14 @@ fn fit_to_window(canvas: HTMLCanvasElement) -> F32 {
 // The page is measured, since its words wrap by the window and the font. This is none until the
 // controls have been put on it.
 fn measure_layout() -> Layout? {
-  (window, hint, toolbar) =
-    (try page.rect("canvas"), try page.rect(".footer .hint"), try page.rect(".toolbar"))
+  (canvas, card) = (try page.rect("canvas"), try page.rect(".card-slot"))
+  (hint, toolbar) = (try page.rect(".footer .hint"), try page.rect(".toolbar"))
   footer = if hint.height > 0.0 { hint } else { toolbar }
-  Layout { footer_top: F32(footer.y / max(window.height, 1.0)) }
+  (width, height) = (max(canvas.width, 1.0), max(canvas.height, 1.0))
+  Layout {
+    footer_top: F32(footer.y / height),
+    card_corner: vec2(F32((card.x + card.width) / width), F32(card.y / height)),
+  }
 }
 
 fn cursor_for(stage: Stage) -> Literal {

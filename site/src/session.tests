@@ -179,13 +179,13 @@ fn Visit.expect_whole_card(self) {
 
 // Checks every frame until the bird has come up this many times, and returns the places it went.
 fn Visit.watch_bird(edit self, surfacings: Int) -> List<Vec2> {
-  first = @expect_bird_in_sight()
+  (first, slot) = (@expect_bird_in_sight(), @tab.bounding_box(css(".card-slot")))
   var left = surfacings, places = List<Vec2>()
   while left > 0 {
     was_under = @is_bird_under()
     @run_frames(1)
     card = @expect_bird_in_sight()
-    expect (card.x, card.y) == (first.x, first.y)
+    expect (card.x, card.y) == (first.x, first.y) and card.height <= slot.height
     if @is_bird_under() { @expect_whole_card() } else if was_under { left -= 1 }
     places.push(drawn_bird(@twin))
   }

@@ -3,7 +3,7 @@
 import shading { Camera2d, Vec2, vec2 }
 import ../life/units { ticks_per_second }
 import ../world { World }
-import ./camera { Layout, Lens }
+import ./camera { Framing, Layout, Lens }
 import ./command { Command }
 import ./hand { Grip }
 
@@ -27,6 +27,7 @@ pub type Stage {
   pub layout: Layout = Layout {},
   aspect: F32,
   lens: Lens = Lens(),
+  lens_at_press: Lens = Lens(),
   pointer: Vec2? = none,
   tap: Tap? = none,
   held: Grip? = none,
@@ -57,14 +58,14 @@ pub fn Stage.resize(edit self, aspect: F32) {
   @aspect = aspect
 }
 
-pub fn Stage.view(self) -> Camera2d {
-  @lens.view(
-    camera.overview(@world.width, @aspect, @layout),
-    camera.close_up_size(@world.width, @aspect),
-  )
-}
+fn Stage.framing(self) -> Framing { Framing(@world.width, @aspect, @layout) }
 
-fn Stage.place_of(self, point: Vec2) -> Vec2 { @view().top_left + point * @view().size }
+pub fn Stage.view(self) -> Camera2d { @lens.view(@framing()) }
+
+fn Stage.place_of(self, point: Vec2, lens: Lens) -> Vec2 {
+  view = lens.view(@framing())
+  view.top_left + point * view.size
+}
 
 // The length of a move, as a share of the window's longer side.
 fn Stage.share_of_window(self, move: Vec2) -> F32 {
@@ -72,15 +73,17 @@ fn Stage.share_of_window(self, move: Vec2) -> F32 {
 }
 
 // What the viewer is holding, or else would take hold of by pressing.
-pub fn Stage.grip(self) -> Grip? { @held else hand.grip_at(@place_of(try @pointer), @world) }
+pub fn Stage.grip(self) -> Grip? {
+  @held else hand.grip_at(@place_of(try @pointer, @lens), @world)
+}
 
 pub fn Stage.is_holding(self) -> Bool { @held is not none }
 
 pub fn Stage.handle(edit self, input: Input) {
   match input {
     :press(point) => {
-      place = @place_of(point)
-      (@pointer, @held) = (point, hand.grip_at(place, @world))
+      place = @place_of(point, @lens)
+      (@pointer, @held, @lens_at_press) = (point, hand.grip_at(place, @world), @lens)
       @tap = Tap { point, bird: hand.bird_at(place, @world) }
     }
     :move(point) => {
@@ -90,7 +93,7 @@ pub fn Stage.handle(edit self, input: Input) {
     }
     :release => {
       @held = none
-      if @tap.take() is some(tap) { @followed = tap.bird }
+      if @tap.take() is some(tap) { @follow(tap.bird) }
     }
     :leave => (@pointer, @tap, @held) = (none, none, none)
     :command(command) => @obey(command)
@@ -102,7 +105,7 @@ fn Stage.obey(edit self, command: Command) {
     :pause => @is_paused = not @is_paused
     :hurry => @is_fast = not @is_fast
     :plans => @shows_plans = not @shows_plans
-    :follow => @followed = if @followed is none { @next_to_dive() } else { none }
+    :follow => @follow(if @followed is none { @next_to_dive() } else { none })
     :add_ice => _ = @world.pack.freeze(@world.pack.roomiest_place() else return, 2400)
     :melt_ice => {
       // The hand may be holding one of the floes.
@@ -116,6 +119,11 @@ fn Stage.obey(edit self, command: Command) {
   }
 }
 
+fn Stage.follow(edit self, bird: Int?) {
+  if bird != @followed { @lens.change_subject() }
+  @followed = bird
+}
+
 // The resting bird that has the most air, so that the viewer sees a dive from its start.
 fn Stage.next_to_dive(self) -> Int? {
   divers = @world.colony.sea.divers
@@ -124,9 +132,10 @@ fn Stage.next_to_dive(self) -> Int? {
     .max_by(bird => (not divers[bird].is_under(), divers[bird].air))
 }
 
+// A drag goes by the view in which it began, so that the camera can't carry the held thing along.
 fn Stage.drag(edit self) {
   if @tap is not none { return }
-  place = @place_of(@pointer else return)
+  place = @place_of(@pointer else return, @lens_at_press)
   if edit @held is some(grip) { grip.drag_to(place, edit @world) }
 }
 
@@ -141,8 +150,8 @@ pub fn Stage.advance(edit self, seconds: F64) {
     @ticks_due -= 1.0
   }
 
-  // The camera holds still during a drag, or it would carry the held thing along with it.
-  if @held is none {
-    @lens.track(@followed.map(bird => @world.colony.place(bird)), F32(seconds * pace))
-  }
+  // During a drag the camera holds still, for as long as that leaves the followed bird in sight.
+  (subject, framing) = (@followed.map(bird => @world.colony.place(bird)), @framing())
+  if @held is none { @lens.track(subject, framing, F32(seconds * pace)) }
+  if subject is some(place) { @lens.keep_in_sight(place, framing, F32(seconds)) }
 }

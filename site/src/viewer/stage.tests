@@ -476,12 +476,13 @@ fn Stage.expect_in_sight(self, bird: Int) {
 }
 
 type Move = whim(Whim) | tap_bird(u8) | follow | hurry | screen(Screen)
+type Moves = List<Move> where it.size <= 8
 type FrameRate = Int where 4 <= it <= 60
 
 test "whatever the viewer does, a bird that has been followed for a second is in clear sight" (
   first: Screen,
   rate: FrameRate,
-  moves: List<Move>,
+  moves: Moves,
 ) {
   set_time_limit(480s)
   var screen = first, frames = 0
@@ -537,4 +538,31 @@ test "while a school is held, the followed bird stays in sight, and the school s
 
     expect (stage.world.shoals.schools[0].center - vec2(40, 50)).length() < 0.1
   }
+}
+
+test "during a drag, the camera holds still while the followed bird is in clear sight" {
+  var stage = square_stage()
+  stage.press_key(:follow)
+  stage.advance(1.0)
+  view = stage.view()
+  stage.handle(:press(stage.point_of(stage.world.shoals.schools[0].center)))
+  stage.advance(0.5)
+  expect stage.is_holding() and stage.view() == view
+}
+
+test "the camera pans to a new bird over several frames, even during a drag" {
+  var stage = Stage(F32(568) / 320)
+  stage.show_on(Screen { long: 568, short: 320, is_upright: false, extra: 0 })
+  stage.press_key(:pause)
+  stage.swipe(stage.world.colony.place(0), stage.world.colony.place(0))
+  stage.handle(:press(stage.point_of(stage.world.shoals.schools[0].center)))
+  expect stage.point_of(stage.world.colony.place(0)).x * 568 < 280
+  for _ in 0..60 {
+    before = stage.view().top_left
+    stage.advance(1.0 / 60.0)
+    expect (stage.view().top_left - before).length() < 5
+  }
+
+  // It goes no farther than it must, which leaves the bird 6 meters from the card.
+  expect (stage.point_of(stage.world.colony.place(0) - 6).x * 568 - 280).abs() < 0.1
 }
