@@ -12,23 +12,6 @@ It's written in Stet, and needs a browser that has WebGPU.
     stet prove   # proves the claims
     stet test    # runs the tests, some of them in Chromium
 
-## Questions for the owner
-
-- **Should rest go by a dive's time, or by its air?** The spec says that longer dives demand longer
-  rests. Here rest goes by the air spent, so a dive of 6.4 seconds with a hard chase can need 12.8
-  seconds of rest, while one of 9.7 seconds needs 9.4. In about one pair of dives in five, the
-  longer has the shorter rest.
-- **Should a bird that has turned back have to head straight for open water?** Here it pays the
-  price of coming back whichever way it swims. That lets it turn in a curve, on which birds go up to
-  4 meters deeper. The rules would allow far more.
-- **Should a new window shape keep what the viewer has arranged?** Here a large change starts a new
-  sea, and the viewer's floes and schools are lost with the old one.
-- **Should the keyboard do all that a pointer does?** Here it moves all the schools or all the floes
-  at once. It can't move just one, move a school sideways, stretch a floe, choose where ice goes, or
-  choose which bird to follow.
-- **Should fish be kept inside the sea?** Here a school that's dragged to the side spills up to 3
-  meters past it, and a bird may press against the side for 5 seconds after those fish.
-
 ## What you can do
 
 - **Drag a school** deeper, or anywhere else, and watch the birds lose it and find it again. It
@@ -46,14 +29,29 @@ It's written in Stet, and needs a browser that has WebGPU.
 
 The toolbar also pauses, hurries, adds ice and melts it, and its help lists the keys. Only the arrow
 keys repeat when they're held. A day lasts four minutes. The page starts paused if your device asks
-for less motion, and schools and floes can still be moved in a pause. Turning a phone, or any other
-large change in the window's shape, starts a new sea.
+for less motion, and schools and floes can still be moved in a pause.
+
+These are its limits:
+
+- Turning a phone, or any other large change in the window's shape, starts a new sea. The viewer's
+  floes and schools are lost with the old one.
+- The keyboard moves all the schools, or all the floes, at once. It takes a pointer to move just
+  one, move a school sideways, stretch a floe, choose where ice goes, or pick a bird to follow.
+- A school at the side may spill up to 3 meters past it, and a bird may press against the side for a
+  few seconds after those fish.
+- The followed bird and the deepest schools are kept clear in windows from 320x568 or 568x320 up.
+  The warning about the ice, and on a phone the key to the plans, may lie over the deepest fish.
 
 ## The rules
 
 Air is in whole units, and a breath is 24,000 of them. A centimeter costs 2 going down, 3 chasing
 and 1 coming back, where distance across and distance down are added together. There are 60 ticks in
 a second, and a stroke of legal length is 1 to 40 centimeters in one tick.
+
+- Rest goes by the air that a dive spent, and not by its time. So a short dive with a hard chase can
+  need more rest than a long and easy one.
+- A bird that has turned back may curve a few meters deeper, at the price of coming back.
+- A bird may copy any neighbor whose beak is fuller than its own.
 
 These are **proved**, whatever the birds wish for and wherever the viewer asks for ice:
 
@@ -116,6 +114,8 @@ These are **only tested**:
 - That an arrow key asks for 6 meters. That a floe only waits for a bird that its next step would
   strand or hit, or for the floe just ahead of it, and that the bird gets out of the way in the end.
   That the sea has just the floes that the viewer has placed.
+- That the followed bird stays in sight, and that the deepest fish are above the hint and the
+  toolbar. The page measures its own card and footer for this, and is tested in 42 sizes of window.
 - Dragging, the controls, the words on the page and the picture. The page tests look for the water,
   birds, fish, tracks, bubbles, glints, spray, ice and overlays where a twin of the world says that
   they should be.
