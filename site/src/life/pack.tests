@@ -59,6 +59,26 @@ test "a floe that's dragged while its row is on its way doesn't undo the press" 
   expect colony.sea.ice.floes.map(floe => floe.left) == [4000, 2400, 5600]
 }
 
+test "a floe that's dragged at a neighbor stops where that one is, even if it's about to leave" {
+  var colony = floating_colony(), pack = tight_row(edit colony)
+  pack.slide(1, 600)
+  pack.slide(0, 0)
+  for _ in 0..100 { pack.step(edit colony) }
+  expect colony.sea.ice.floes.map(floe => floe.left) == [4600, 600, 6200]
+}
+
+test "the longest row that fits in the widest sea goes from side to side" {
+  var world = World.under_way(236)
+  world.melt_ice()
+  for k in 0..16 { _ = world.pack.freeze(1000 + (k * 7 % 16) * 1400, 800) }
+  for (distance, first) in [(600, 1200), (-600, 600)] {
+    for _ in 0..5 { world.pack.slide_all(distance) }
+    for _ in 0..15 * 60 { _ = step_and_watch(edit world, false) }
+    expect world.colony.sea.ice.floes.map(floe => floe.left).sorted()
+      == List.filled_by(16, k => first + k * 1400)
+  }
+}
+
 test "a new floe that's sent past where another still is waits for that one to go by" {
   var pack = Pack(10_000), colony = floating_colony()
   _ = pack.freeze(7000, 800)
@@ -198,8 +218,17 @@ test "however the ice is handled, it stays in the sea and ends up as wanted" (
   expect colony.sea.ice.floes.all(floe => 600 <= floe.left and floe.right <= 9400)
 }
 
+// Whether a floe has less than a step to spare before another, at an end that's moving outward.
+fn is_close_behind(floe: Floe, wanted: Floe, floes: [Floe]) -> Bool {
+  floes.any(
+    other => (wanted.left < floe.left and 600 <= floe.left - other.right < 655)
+      or (wanted.right > floe.right and 600 <= other.left - floe.right < 655)
+  )
+}
+
 // Moves the world on by a tick, or in a pause just the ice, and returns how many floes had to wait.
 fn step_and_watch(edit world: World, is_paused: Bool) -> Int {
+  before = world.pack.slabs.map(slab => slab.placed)
   if is_paused { world.step_in_pause() } else { world.step() }
   for number, slab in world.pack.slabs {
     if slab.waits_for is some(bird) {
@@ -207,6 +236,8 @@ fn step_and_watch(edit world: World, is_paused: Bool) -> Int {
       slabs[number].placed = toward(slab.placed else slab.wanted, slab.wanted)
       refused = Ice.from_floes(slabs.filter_map(each => each.placed)) else panic("floes collided")
       expect not world.colony.sea.divers[bird].is_safe(refused)
+    } else if slab.placed is some(floe) and floe == before[number] and floe != slab.wanted {
+      expect is_close_behind(floe, slab.wanted, world.colony.sea.ice.floes)
     }
   }
 
