@@ -4,7 +4,8 @@ Puffins float on a cold sea and dive for sand eels. Each has one breath for goin
 coming back, and then rests until it has got that breath back. No bird knows where the schools are.
 It dives where it last caught something, copies a neighbor whose beak is fuller, or guesses. The
 dives leave silver tracks and the catches leave golden glints, so the water fills with a picture of
-where the food has been. Hunted schools thin out and sink, and all of them climb at night.
+where the food has been. Hunted schools thin out and sink, and all of them climb at night. One bird
+in four carries fish home to a chick on the cliff, so a drag or a floe can leave the chicks hungry.
 
 It's written in Stet, and needs a browser that has WebGPU.
 
@@ -16,7 +17,8 @@ It's written in Stet, and needs a browser that has WebGPU.
 
 - **Drag a school** deeper, or anywhere else, and watch the birds lose it and find it again. It
   goes down to 75 meters. The whole sea is shown from far enough back that those fish are above the
-  hint and the toolbar, so most windows also show a strip of water beyond each side.
+  hint and the toolbar, so most windows also show a strip of water beyond each side. A marker pole
+  stands at each side.
 - **Drag a floe** to slide it, or one of its ends to stretch it. Drag along open water to freeze it,
   as far as the next floe. If the ice would strand a bird, it waits, and the bird is ringed in red.
 - **Press the left or right arrow** to slide every floe 6 meters, and quick presses add up. If one
@@ -25,6 +27,7 @@ It's written in Stet, and needs a browser that has WebGPU.
 - **Tap a bird** to follow it, and see where its breath goes. From a second later, all of it is in
   the window, and clear of its card and the toolbar. The card stays in one place. During a drag the
   camera only moves if it must to keep the bird in sight, and doesn't carry the held thing along.
+- **Tap a chick** to follow its parent, in the air too. The card also says how the chick is doing.
 - **Turn on Plans** to see where every bird means to dive, and why.
 
 The toolbar also pauses, hurries, adds ice and melts it, and its help lists the keys. Only the arrow
@@ -34,13 +37,14 @@ for less motion, and schools and floes can still be moved in a pause.
 These are its limits:
 
 - Turning a phone, or any other large change in the window's shape, starts a new sea. The viewer's
-  floes and schools are lost with the old one.
+  floes and schools are lost with the old one, and so are its chicks.
 - The keyboard moves all the schools, or all the floes, at once. It takes a pointer to move just
   one, move a school sideways, stretch a floe, choose where ice goes, or pick a bird to follow.
 - A school at the side may spill up to 3 meters past it, and a bird may press against the side for a
   few seconds after those fish.
-- The followed bird and the deepest schools are kept clear in windows from 320x568 or 568x320 up.
-  The warning about the ice, and on a phone the key to the plans, may lie over the deepest fish.
+- The followed bird, the chicks and the deepest schools are kept clear in windows from 320x568 or
+  568x320 up. The warning about the ice, and on a phone the key to the plans, may lie over the
+  deepest fish.
 
 ## The rules
 
@@ -52,6 +56,27 @@ a second, and a stroke of legal length is 1 to 40 centimeters in one tick.
   need more rest than a long and easy one.
 - A bird that has turned back may curve a few meters deeper, at the price of coming back.
 - A bird may copy any neighbor whose beak is fuller than its own.
+
+Every fourth bird is a parent, and has one chick in its own burrow. The cliff is behind the sea, and
+takes no room from it.
+
+- A chick's belly holds 4 fish, counting the one that it's digesting. Each takes 20 seconds, and the
+  chick grows only then. With an empty belly it's hungry, but it never dies. It takes 9 fish in all,
+  and fledges when the last is digested. A new, empty chick then has the burrow.
+- A sea starts with new chicks. It has run for 35 seconds when it's first shown, so by then most of
+  them have had a meal.
+- After each dive a parent floats for 3 seconds, and then decides, once. If it has fish and its
+  chick has room, it flies home. If its beak is empty, its chick is hungry and it hasn't copied
+  anyone since the dive, it scouts. Otherwise it carries on as any bird does.
+- At the burrow it gives as many fish as the chick can take, and stays for a second. It then flies
+  back to the open water nearest to its plan, and swallows any fish left over as it dives. After
+  every third feeding it scouts instead, and that count runs on from one chick to the next.
+- A scout flies to open water that's picked evenly from the whole sea, and dives there on a guess,
+  copying nobody.
+- A bird flies at most 40 centimeters in a tick, across and up added together, and gets its breath
+  back as if it were resting. In the air or at the burrow it neither copies nor is copied. It may
+  take off from a floe. Ice never waits for it, so if its landing place is covered, it takes the
+  nearest open water.
 
 These are **proved**, whatever the birds wish for and wherever the viewer asks for ice:
 
