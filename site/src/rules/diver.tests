@@ -87,3 +87,40 @@ test "a stroke is 1 to 40 centimeters long, and any other wish turns a diver bac
     expect diver.effort == if is_granted { Effort.chasing } else { :returning }
   }
 }
+
+fn Diver.flap(edit self, across: Int, up: Int, ice: Ice) {
+  @act(:fly(Aloft { x: @spot.x + across, height: @height + up }), ice)
+}
+
+test "a bird flies at most 40 centimeters in a tick, and breathes as if it were resting" {
+  var diver = Diver.afloat(1000, 6000)
+  diver.flap(15, 25, Ice())
+  diver.flap(16, 25, Ice())
+  diver.flap(-40, 0, Ice())
+  expect (diver.spot.x, diver.height, diver.air) == (975, 25, 6090)
+}
+
+test "a bird takes off from a floe, but only lands in open water" {
+  var diver = Diver.afloat(5030, full_lungs)
+  diver.flap(0, 10, one_floe())
+  diver.flap(-29, -10, one_floe())
+  expect (diver.spot.x, diver.height) == (5030, 10)
+  diver.flap(-30, -10, one_floe())
+  expect diver.is_resting() and diver.spot.x == 5000
+}
+
+test "a flying bird can't dive or paddle, and a floating one can't skim along as if it flew" {
+  var flying = Diver.afloat(1000, full_lungs), floating = Diver.afloat(1000, full_lungs)
+  flying.flap(0, 1, Ice())
+  flying.push(0, 20, :descending, Ice())
+  flying.act(:rest(2000), Ice())
+  floating.flap(40, 0, Ice())
+  expect flying.is_flying() and flying.spot == floating.spot and floating.spot.x == 1000
+}
+
+test "a diver that wishes to fly is only turned back" {
+  var diver = Diver.afloat(1000, full_lungs)
+  diver.push(0, 20, :descending, Ice())
+  diver.flap(0, 10, Ice())
+  expect diver.is_under() and diver.effort == :returning and diver.height == 0
+}

@@ -1,4 +1,4 @@
-import ./diver { Effort, Spot, full_lungs }
+import ./diver { Aloft, Effort, Spot, full_lungs }
 import ./ice { Floe }
 
 fn ice_from(left: Across, right: Across) -> Ice {
@@ -32,6 +32,12 @@ test "ice can't be put on a bird that is just below the surface" {
 
   shallow.step([:rest(10_000), :swim(Spot { x: 10_000, depth: 339 }, :descending)])
   expect shallow.place_ice(ice_from(9000, 11_000)) == 1
+}
+
+test "ice may be put under a bird that is flying, however low" {
+  var sea = sea_with_bird_at(0)
+  sea.step([:rest(10_000), :fly(Aloft { x: 10_000, height: 1 })])
+  expect sea.divers[1].is_flying() and sea.place_ice(ice_from(600, 20_000)) is none
 }
 
 type Nudge = Int where -20 <= it <= 20
