@@ -79,6 +79,8 @@ pub fn Shoals.seize(edit self, prey: Prey, bird: Int) -> Bool { @stock.seize(pre
 
 pub fn Shoals.swallow(edit self, bird: Int) { @stock.swallow(bird) }
 
+pub fn Shoals.hand_over(edit self, bird: Int, count: Size) { @stock.hand_over(bird, count) }
+
 pub fn Shoals.move_school(edit self, school: Int, to: Vec2) {
   @schools[school].move_to(to, @sea_width)
 }

@@ -73,6 +73,23 @@ pub fn Stock.swallow(edit self, bird: Int) {
   @beaks[bird] = 0
 }
 
+// The bird's chick eats this many of the fish that the bird holds.
+pub fn Stock.hand_over(edit self, bird: Int, count: Size) {
+  require count <= @beaks[bird]
+  claim @eaten == old @eaten + count and @hatched == old @hatched
+  claim @beaks[bird] == old @beaks[bird] - count and is_same_but(bird, old @beaks, @beaks)
+  claim every fish, fate in old @fates {
+    @fates[fish] == fate or (fate == :held(bird) and @fates[fish] == :eaten)
+  }
+
+  for _ in 0..count {
+    fish = @fates.find(:held(bird)) else panic("a beak has the fish that it counts")
+    @fates[fish] = :eaten
+    @beaks[bird] -= 1
+    @eaten += 1
+  }
+}
+
 // Gives the number of a fish that has been eaten to a new one.
 pub fn Stock.hatch(edit self, fish: Int) {
   require @fates[fish] == :eaten
