@@ -1,7 +1,9 @@
 // Where a bird means to dive next, and why. A bird never knows where the schools are. It knows
 // where it last caught a fish, and how full the beaks of the birds around it are.
 import shading { Vec2, clamp, vec2 }
+import ../rules/ice { Ice }
 import ./dice { Dice }
+import ./units { margin, meters }
 
 // A bird can make out a beak from this many meters away.
 const neighborhood = 34
@@ -14,8 +16,23 @@ pub data Success { bird: Int, x: F32, fish: Int, caught_at: Vec2 }
 
 // A guess, at any depth, and not far from the bird.
 pub fn Plan.probe(x: F32, sea_width: F32, edit dice: Dice) -> Plan {
-  place = vec2(clamp(x + dice.between(-26, 26), 10, sea_width - 10), dice.between(14, 66))
-  Plan { place, source: :probe }
+  Plan.guess_below(clamp(x + dice.between(-26, 26), 10, sea_width - 10), edit dice)
+}
+
+// A scout's guess, for which any open water is as likely as any other. The place is picked in a sea
+// that has had its ice cut out, and the floes are then put back.
+pub fn Plan.scouted(ice: Ice, sea_width: F32, edit dice: Dice) -> Plan {
+  frozen = meters(ice.floes.sum(floe => floe.right - floe.left))
+  var x = dice.between(margin, sea_width - margin - frozen)
+  for floe in ice.floes.sorted_by(floe => floe.left) {
+    if x > meters(floe.left) { x += meters(floe.right - floe.left) }
+  }
+
+  Plan.guess_below(x, edit dice)
+}
+
+fn Plan.guess_below(x: F32, edit dice: Dice) -> Plan {
+  Plan { place: vec2(x, dice.between(14, 66)), source: :probe }
 }
 
 // A bird goes back to where it has just caught something, and otherwise tries somewhere new.

@@ -1,3 +1,5 @@
+import ../rules/ice { Floe }
+
 test "a bird goes back to its last catch" {
   var dice = Dice(1)
   plan = Plan.after_dive(vec2(40, 33), 70, 100, edit dice)
@@ -25,4 +27,19 @@ test "a bird copies the fullest beak that it can see, if that beats its own" (se
   expect Plan.copied(45, 2, successes, 100, edit dice) is none
   expect Plan.copied(90, 0, successes, 100, edit dice) is none
   expect Plan.copied(45, 0, [], 100, edit dice) is none
+}
+
+test "a scout picks evenly from all the open water, and guesses at the depth" {
+  floes = [Floe { left: 12_000, right: 18_800 }, Floe { left: 2200, right: 8000 }]
+  ice = Ice.from_floes(floes) else panic("they're far apart")
+  var dice = Dice(1), plans = List<Plan>()
+  for _ in 0..700 { plans.push(Plan.scouted(ice, 200, edit dice)) }
+  expect plans.all(plan => plan.source == :probe and 14 <= plan.place.y <= 66)
+
+  // The stretches of open water are 20, 40 and 10 meters long.
+  counts = [(F32(2), F32(22)), (80, 120), (188, 198)].map(
+    ((from, to)) => plans.count(plan => from <= plan.place.x <= to)
+  )
+  expect counts.sum() == 700
+  expect 160 < counts[0] < 240 and 350 < counts[1] < 450 and 70 < counts[2] < 130
 }
