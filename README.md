@@ -63,7 +63,7 @@ takes no room from it.
 - A chick's belly holds 4 fish, counting the one that it's digesting. Each takes 20 seconds, and the
   chick grows only then. With an empty belly it's hungry, but it never dies. It takes 9 fish in all,
   and fledges when the last is digested. A new, empty chick then has the burrow.
-- A sea starts with new chicks. It has run for 35 seconds when it's first shown, so by then most of
+- A sea starts with new chicks. It has run for 35 seconds when it's first shown, so by then some of
   them have had a meal.
 - After each dive a parent floats for 3 seconds, and then decides, once. If it has fish and its
   chick has room, it flies home. If its beak is empty, its chick is hungry and it hasn't copied

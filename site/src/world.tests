@@ -1,5 +1,5 @@
 import shading { Vec2, vec2 }
-import ./life/plan { Plan }
+import ./life/bird { Bird }
 import ./rules/diver { Diver }
 import ./rules/stock { Stock }
 
@@ -123,9 +123,9 @@ test "in every sea, a bird only stays up to rest and to get somewhere, and all o
     world.run_for(1)
     for number, bird in world.colony.birds {
       (from, to) = (places[number], world.colony.place(number))
-      paddled[number] = if from.y > 0 { 0 } else { paddled[number] + (to.x - from.x).abs() }
+      paddled[number] = if from.y != 0 { 0 } else { paddled[number] + (to.x - from.x).abs() }
       if to.y == 0 { expect bird.afloat_for < 16 + paddled[number] / 3 }
-      if from.y == 0 and to.y > 0 { dives[number] += 1 }
+      if from.y <= 0 and to.y > 0 { dives[number] += 1 }
       if world.shoals.stock.beaks[number] > 0 { has_eaten[number] = true }
     }
   }
@@ -135,7 +135,7 @@ test "in every sea, a bird only stays up to rest and to get somewhere, and all o
 }
 
 // What the birds had and meant to do at the start of a tick.
-data Before { stock: Stock, divers: List<Diver>, plans: List<Plan> }
+data Before { stock: Stock, divers: List<Diver>, birds: List<Bird> }
 
 // How often each rule had something to say.
 data Seen { copies: Int = 0, catches: Int = 0, full_beaks: Int = 0 }
@@ -144,11 +144,7 @@ data Seen { copies: Int = 0, catches: Int = 0, full_beaks: Int = 0 }
 fn World.watch_for(edit self, seconds: Int) -> Seen {
   var seen = Seen {}
   for _ in 0..seconds * 60 {
-    before = Before {
-      stock: @shoals.stock,
-      divers: @colony.sea.divers,
-      plans: @colony.birds.map(bird => bird.plan),
-    }
+    before = Before { stock: @shoals.stock, divers: @colony.sea.divers, birds: @colony.birds }
 
     @step()
     seen.copies += @check_copies(before)
@@ -161,13 +157,15 @@ fn World.watch_for(edit self, seconds: Int) -> Seen {
   seen
 }
 
-// Birds only copy a neighbor that is afloat, and whose beak is fuller than their own.
+// Birds only copy while they're afloat, from a neighbor that is too, and whose beak is fuller than
+// their own.
 fn World.check_copies(self, before: Before) -> Int {
   var copies = 0
   for number, bird in @colony.birds {
-    if bird.plan != before.plans[number] and bird.plan.source is :neighbor(other) {
+    if bird.plan != before.birds[number].plan and bird.plan.source is :neighbor(other) {
       expect before.stock.beaks[other] > before.stock.beaks[number]
-      expect not before.divers[other].is_under()
+      expect before.divers[other].is_resting() and not @colony.sea.divers[other].is_flying()
+      expect before.divers[number].is_resting() and not @colony.sea.divers[number].is_flying()
       expect (@colony.place(other) - @colony.place(number)).length() < 35
       copies += 1
     }
@@ -192,13 +190,20 @@ fn World.check_catches(self, before: Before) -> Int {
   catches
 }
 
-// A bird turns back as soon as its beak is full, and shows its catch until it dives again.
+// A bird turns back as soon as its beak is full, and shows its catch until it dives again or
+// gives it to its own chick.
 fn World.check_beaks(self, before: Before) -> Int {
   var full_beaks = 0
   for number, diver in @colony.sea.divers {
     (had, has) = (before.stock.beaks[number], @shoals.stock.beaks[number])
     is_plunging = diver.is_under() and not before.divers[number].is_under()
-    expect if is_plunging { has == 0 } else { had <= has <= had + 1 }
+    given = brought_home(@colony.birds[number]) - brought_home(before.birds[number])
+    if given == 0 {
+      expect if is_plunging { has == 0 } else { had <= has <= had + 1 }
+    } else {
+      expect has == had - given and @colony.birds[number].parent?.errand == :feeding
+    }
+
     if diver.is_under() and had == 3 and has == 3 {
       expect diver.effort == :returning
       full_beaks += 1
@@ -206,6 +211,11 @@ fn World.check_beaks(self, before: Before) -> Int {
   }
 
   full_beaks
+}
+
+// All the fish that a bird's chicks have had.
+fn brought_home(bird: Bird) -> Int {
+  bird.parent.map(parent => parent.burrow.fledged * 9 + parent.burrow.had) else 0
 }
 
 // There's a splash wherever a bird goes under or comes up, and nowhere else.

@@ -1,11 +1,14 @@
 // One bird's mind, and what it does between dives: it paddles into place and watches its neighbors.
+// A parent also flies its errands.
 import math { tau }
 import shading { Vec2, clamp, mix, modulo, sign }
-import ../rules/diver { Diver, Wish }
+import ../rules/diver { Aloft, Diver, Wish }
 import ../rules/ice { Ice }
 import ../rules/stock { Beakful }
 import ./dice { Dice }
 import ./dive { Dive }
+import ./flight
+import ./parent { Parent }
 import ./plan { Plan, Success }
 import ./units { across_at, margin, meters, tick_seconds }
 
@@ -14,7 +17,8 @@ const paddling_speed = 3.4
 
 // `dive` is the one that's under way, or else the latest that it tried to start. `last_catch` is
 // where it got the newest fish in its beak. `plan_age` and `afloat_for` are in seconds. `facing`
-// runs from -1 for left to 1 for right, and `wingbeat` is an angle.
+// runs from -1 for left to 1 for right, and `wingbeat` is an angle. `parent` is none for a bird
+// that has no chick.
 pub type Bird {
   pub readonly plan: Plan,
   pub readonly plan_age: F32 = 0,
@@ -23,6 +27,7 @@ pub type Bird {
   pub readonly afloat_for: F32 = 0,
   pub readonly facing: F32 = 1,
   pub readonly wingbeat: F32,
+  pub parent: Parent? = none,
   glide: F32 = 0,
   is_curious: Bool = false,
 }
@@ -46,6 +51,48 @@ pub fn Bird.come_up(edit self, x: F32, fish: Beakful, sea_width: F32, edit dice:
   worth_repeating = if is_restless { none } else { @last_catch }
   (@plan, @plan_age) = (Plan.after_dive(worth_repeating, x, sea_width, edit dice), 0)
   (@afloat_for, @glide, @is_curious) = (0, 0, dice.chance(curiosity(fish)))
+  if edit @parent is some(parent) { parent.come_up() }
+}
+
+// Whether the bird is in the air or at its burrow, or is taking off on this tick.
+pub fn Bird.is_away(self) -> Bool { @parent is some(parent) and parent.errand.is_away }
+
+pub fn Bird.mind_chick(edit self, fish: Beakful, ice: Ice, sea_width: F32, edit dice: Dice) {
+  edit parent = @parent else return
+  parent.start_tick(fish, @plan.source is :neighbor(_))
+  if parent.errand == :scouting and parent.ticks == 0 {
+    (@plan, @plan_age, @is_curious) = (Plan.scouted(ice, sea_width, edit dice), 0, false)
+  }
+}
+
+// This is none unless the bird is away. Its landing place is found again on every tick, since the
+// ice doesn't wait for it.
+pub fn Bird.fly(edit self, diver: Diver, ice: Ice, sea_width: F32) -> Wish? {
+  parent = try @parent
+  goal = match parent.errand {
+    :fishing | :deciding => return none
+    :flying_home | :feeding => parent.perch()
+    :flying_back | :scouting => Aloft {
+      x: ice.nearest_opening(across_at(clamp(@plan.place.x, margin, sea_width - margin))),
+      height: 0,
+    }
+  }
+
+  wish = flight.toward(goal, diver, parent.ticks)
+
+  // At the burrow it turns to its chick, which is on its right.
+  is_straight_on = goal.x == diver.spot.x and parent.errand != :feeding
+  @face(if is_straight_on { @facing } else { F32(goal.x - diver.spot.x) })
+  wish
+}
+
+// Follows a tick of flight, and returns how many of its fish the bird has just given to its chick.
+pub fn Bird.end_flap(edit self, diver: Diver, fish: Beakful) -> Size {
+  edit parent = @parent else return 0
+  if not diver.is_flying() { parent.land() }
+  given = parent.feed_on_arrival(diver, fish)
+  if given == fish { @last_catch = none }
+  given
 }
 
 // A curious bird looks around about every two seconds, until it has found someone to copy.
@@ -71,7 +118,8 @@ fn Bird.way_to_go(self, x: F32, ice: Ice) -> F32 {
 }
 
 pub fn Bird.is_ready(self, diver: Diver, ice: Ice) -> Bool {
-  diver.can_dive(ice) and @plan_age > 1.5 and @way_to_go(meters(diver.spot.x), ice) == 0
+  is_free = @parent is not some(parent) or parent.errand == :fishing
+  is_free and diver.can_dive(ice) and @plan_age > 1.5 and @way_to_go(meters(diver.spot.x), ice) == 0
 }
 
 pub fn Bird.plunge(edit self, x: F32, edit dice: Dice) { @dive = Dive(x, @plan.place, edit dice) }
@@ -108,6 +156,7 @@ fn Bird.face(edit self, way: F32) {
 pub fn Bird.pass_time(edit self, diver: Diver) {
   @plan_age += tick_seconds
   beats: F32 = match diver.effort {
+    _ if diver.is_flying() => 5
     :descending => 2.4
     :chasing => 3.6
     :returning => 0.9

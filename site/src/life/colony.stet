@@ -1,13 +1,15 @@
 // All the birds. On each tick they make their wishes, the sea grants what it can, and those that
 // are near enough to a fish strike at it.
-import shading { Vec2, mix, sign, smoothstep }
-import ../rules/diver { Wish, full_lungs, is_heeded }
+import shading { Vec2, mix, sign, smoothstep, vec2 }
+import ../rules/diver { Diver, Wish, full_lungs, is_heeded }
 import ../rules/ice { Floe, Ice }
 import ../rules/sea { Sea }
 import ../rules/stock { Stock, full_beak }
 import ./bird { Bird }
+import ./cliff
 import ./day
 import ./dice { Dice }
+import ./parent { Parent }
 import ./plan { Success }
 import ./shoals { Shoals }
 import ./units { across_at, meters, place_of }
@@ -15,6 +17,8 @@ import ./units { across_at, meters, place_of }
 // How near a fish has to be for a bird to seize it, and how far apart birds like to float.
 const reach = 0.8
 const elbow_room = 4.2
+
+const birds_per_chick = 4
 
 // Something that leaves a trace in the water.
 pub type Event = caught(at: Vec2) | splashed(at: Vec2)
@@ -42,13 +46,23 @@ pub fn Colony.new(sea_width: F32, count: Size, edit dice: Dice) -> Colony {
   for k in 0..count {
     x = sea_width * (F32(k) + 0.5) / F32(count)
     sea.add_bird(across_at(x), dice.between(0, F32(full_lungs)).to_int_clamped(0, full_lungs))
-    birds.push(Bird(x, sea_width, edit dice))
+    var bird = Bird(x, sea_width, edit dice)
+    if (k + 1) % birds_per_chick == 0 {
+      bird.parent = Parent(cliff.chick_place(k / birds_per_chick, sea_width))
+    }
+
+    birds.push(bird)
   }
 
   Colony { sea, birds, sea_width }
 }
 
-pub fn Colony.place(self, bird: Int) -> Vec2 { place_of(@sea.divers[bird].spot) }
+pub fn Colony.place(self, bird: Int) -> Vec2 {
+  diver = @sea.divers[bird]
+  place_of(diver.spot) - vec2(0, meters(diver.height))
+}
+
+pub fn Colony.parents(self) -> List<Parent> { @birds.filter_map(bird => bird.parent) }
 
 pub fn Colony.places_under_water(self) -> List<Vec2> {
   @sea.divers.filter(diver => diver.is_under()).map(diver => place_of(diver.spot))
@@ -67,6 +81,10 @@ pub fn Colony.step(edit self, edit shoals: Shoals, time: F32, edit dice: Dice) -
 fn Colony.wishes(edit self, shoals: Shoals, time: F32, edit dice: Dice) -> List<Wish> {
   proved require @agrees_with(shoals.stock)
   claim @agrees_with(shoals.stock)
+
+  for number, edit bird in @birds {
+    bird.mind_chick(shoals.stock.beaks[number], @sea.ice, @sea_width, edit dice)
+  }
 
   successes = @successes(shoals.stock)
   var wishes = List<Wish>()
@@ -87,11 +105,11 @@ fn Colony.carry_out(
     is_heeded(wishes[bird], (old @sea.divers)[bird], after, @sea.ice)
   }
 
-  were_under = @sea.divers.map(diver => diver.is_under())
+  before = copy @sea.divers
   @sea.step(wishes)
   var events = List<Event>()
   for bird in 0..@birds.size {
-    if @follow_through(bird, were_under[bird], edit shoals, edit dice) is some(event) {
+    if @follow_through(bird, before[bird], edit shoals, edit dice) is some(event) {
       events.push(event)
     }
   }
@@ -106,7 +124,7 @@ fn Colony.successes(self, stock: Stock) -> List<Success> {
   var successes = List<Success>()
   for bird, diver in @sea.divers {
     fish = stock.beaks[bird]
-    if diver.is_under() or fish == 0 { continue }
+    if diver.is_under() or @birds[bird].is_away() or fish == 0 { continue }
     caught_at = @birds[bird].last_catch else panic("the fish came from somewhere")
     successes.push(Success { bird, x: meters(diver.spot.x), fish, caught_at })
   }
@@ -128,6 +146,8 @@ fn Colony.wish(
     return @birds[number].dive.wish(diver, @sea.ice, prey, fish == full_beak, @sea_width)
   }
 
+  if @birds[number].fly(diver, @sea.ice, @sea_width) is some(flap) { return flap }
+
   @birds[number].watch(at.x, fish, successes, @sea_width, edit dice)
   is_ice_coming = @closing.any(floe => floe.covers(diver.spot.x))
   if is_ice_coming or not @birds[number].is_ready(diver, @sea.ice) {
@@ -148,7 +168,7 @@ fn sight(depth: F32, time: F32) -> F32 {
 fn Colony.jostle(self, number: Int) -> F32 {
   var push: F32 = 0
   for other, diver in @sea.divers {
-    if other == number or diver.is_under() { continue }
+    if other == number or not diver.is_resting() { continue }
     gap = @place(number).x - meters(diver.spot.x)
     push += sign(if gap == 0 { F32(number - other) } else { gap })
       * smoothstep(elbow_room, 0, gap.abs())
@@ -157,19 +177,25 @@ fn Colony.jostle(self, number: Int) -> F32 {
   push * 2.4
 }
 
-// A bird shows off its catch for the whole of its rest, and swallows it as it dives again.
+// A bird shows off its catch for the whole of its rest, and as it dives again it swallows whatever
+// it hasn't given to its chick.
 fn Colony.follow_through(
   edit self,
   number: Int,
-  was_under: Bool,
+  before: Diver,
   edit shoals: Shoals,
   edit dice: Dice,
 ) -> Event? {
   (diver, at) = (@sea.divers[number], @place(number))
   edit bird = @birds[number]
   bird.pass_time(diver)
-  if diver.is_under() != was_under {
-    if was_under {
+  if before.is_flying() {
+    shoals.hand_over(number, bird.end_flap(diver, shoals.stock.beaks[number]))
+    return none
+  }
+
+  if diver.is_under() != before.is_under() {
+    if before.is_under() {
       bird.come_up(at.x, shoals.stock.beaks[number], @sea_width, edit dice)
     } else {
       shoals.swallow(number)
