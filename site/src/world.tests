@@ -1,6 +1,8 @@
 import shading { Vec2, vec2 }
 import ./life/bird { Bird }
+import ./life/plan { Plan }
 import ./rules/diver { Diver }
+import ./rules/ice { Floe }
 import ./rules/stock { Stock }
 
 // The widths that a window can give a sea, in meters. A laptop's is about 185.
@@ -137,6 +139,10 @@ test "in every sea, a bird only stays up to rest and to get somewhere, and all o
 // What the birds had and meant to do at the start of a tick.
 data Before { stock: Stock, divers: List<Diver>, birds: List<Bird> }
 
+fn World.before_tick(self) -> Before {
+  Before { stock: @shoals.stock, divers: @colony.sea.divers, birds: @colony.birds }
+}
+
 // How often each rule had something to say.
 data Seen { copies: Int = 0, catches: Int = 0, full_beaks: Int = 0 }
 
@@ -144,7 +150,7 @@ data Seen { copies: Int = 0, catches: Int = 0, full_beaks: Int = 0 }
 fn World.watch_for(edit self, seconds: Int) -> Seen {
   var seen = Seen {}
   for _ in 0..seconds * 60 {
-    before = Before { stock: @shoals.stock, divers: @colony.sea.divers, birds: @colony.birds }
+    before = @before_tick()
 
     @step()
     seen.copies += @check_copies(before)
@@ -244,4 +250,82 @@ test "the birds keep to that in a sea of any width, with any luck, around a floe
   var world = World(F32(width), seed: seed)
   _ = world.pack.freeze(width * 60, width * 15)
   expect world.watch_for(25).catches > 0
+}
+
+// Checks each parent's conduct over one tick, and returns how many landed. `afloat` has the ticks
+// since each bird last came up, and `scouted` the place where each has yet to dive as a scout.
+fn World.check_parents(
+  self,
+  before: Before,
+  edit afloat: List<Int>,
+  edit scouted: List<Plan?>,
+) -> Int {
+  var landings = 0
+  for number, bird in @colony.birds {
+    (was, now) = (before.divers[number], @colony.sea.divers[number])
+    parent = bird.parent else {
+      expect not now.is_flying()
+      continue
+    }
+
+    afloat[number] = if was.is_under() { 0 } else { afloat[number] + 1 }
+    if was.is_resting() and now.is_under() { expect afloat[number] >= 180 }
+    if was.is_resting() and now.is_flying() { expect afloat[number] == 180 }
+    if was.is_flying() and not now.is_flying() { landings += 1 }
+    expect now.is_flying() == parent.errand.is_away
+
+    if parent.errand == :scouting { scouted[number] = bird.plan }
+    if scouted[number] is some(plan) { expect plan == bird.plan and plan.source == :probe }
+    if now.is_under() { scouted[number] = none }
+  }
+
+  landings
+}
+
+type Shift = Int where -3000 <= it <= 3000
+
+test "parents keep to their rules in a sea of any width, with any luck, while the ice moves" (
+  width: Width,
+  seed: u32,
+  shifts: [Shift; 6],
+) {
+  set_time_limit(240s)
+  var world = World(F32(width), seed: seed), landings = 0
+  _ = world.pack.freeze(width * 50, width * 40)
+  birds = world.colony.birds.size
+  var afloat = List.filled(birds, 180), scouted: List<Plan?> = List.filled(birds, none)
+  for shift in shifts {
+    world.pack.slide_all(shift)
+    for _ in 0..10 * 60 {
+      before = world.before_tick()
+      world.step()
+      landings += world.check_parents(before, edit afloat, edit scouted)
+      _ = world.check_copies(before) + world.check_beaks(before)
+      expect world.colony.sea.divers.all(diver => 200 <= diver.spot.x <= width * 100 - 200)
+    }
+  }
+
+  expect landings > 0
+}
+
+test "with one floe over all but 6 meters at each side, parents still land, dive and feed" {
+  set_time_limit(120s)
+  (width, seed) = each((60, 1), (104, 2), (185, 1))
+  var world = World(F32(width), seed: u32(seed))
+  _ = world.pack.freeze(width * 50, width * 100)
+  world.move_ice()
+  expect world.colony.sea.ice.floes == [Floe { left: 600, right: width * 100 - 600 }]
+
+  // A parent only flies after a dive, so a second landing shows that it dived after the first.
+  var landings = List.filled(world.colony.birds.size, 0)
+  for _ in 0..240 * 60 {
+    before = copy world.colony.sea.divers
+    world.step()
+    for number, diver in world.colony.sea.divers {
+      if before[number].is_flying() and not diver.is_flying() { landings[number] += 1 }
+    }
+  }
+
+  expect landings.count(count => count >= 2) == world.colony.parents().size
+  expect world.colony.birds.count(bird => brought_home(bird) > 0) * 2 > world.colony.parents().size
 }
