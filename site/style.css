@@ -9,7 +9,8 @@ canvas { position: fixed; inset: 0; width: 100%; height: 100%; touch-action: non
 
 .masthead { top: 0.9rem; left: 1.25rem; text-shadow: 0 1px 10px rgb(5 15 45 / 0.75); }
 .masthead h1 { margin: 0; font: italic 400 clamp(1.3rem, 4.2vh, 2.2rem) / 1.15 Georgia, serif; letter-spacing: 0.01em; }
-.masthead p { margin: 0; font-size: 0.85rem; font-variant-numeric: tabular-nums; }
+/* The counts shrink rather than wrap, which would bring them down over the chicks. */
+.masthead p { width: fit-content; margin: 0; font-size: min(0.85rem, 3.7vw); line-height: 1.3; white-space: nowrap; font-variant-numeric: tabular-nums; }
 
 .gauge { inset: 0 0 0 auto; width: 4rem; }
 .gauge span { position: absolute; right: 0; translate: 0 -50%; font-size: 0.72rem; white-space: nowrap; color: #8fb4cc; }
@@ -43,10 +44,11 @@ canvas { position: fixed; inset: 0; width: 100%; height: 100%; touch-action: non
 .toolbar button[aria-pressed="true"] { background: rgb(110 200 240 / 0.25); }
 
 /* The camera keeps the followed bird out of the slot, which has room for the card at its tallest. */
-.card-slot { position: fixed; left: 1rem; bottom: 6.5rem; width: 22.5em; height: 15.8em; font-size: 0.85rem; pointer-events: none; }
+.card-slot { position: fixed; left: 1rem; bottom: 6.5rem; width: 22.5em; height: 17.3em; font-size: 0.85rem; pointer-events: none; }
 .portrait { padding: 0.8em 1em; color: white; pointer-events: none; }
 .portrait h2 { margin: 0; font: italic 400 1.6em Georgia, serif; }
 .portrait p { margin: 0; }
+.portrait .chick { color: #f3dfb4; }
 .portrait .key { display: block; font-size: inherit; }
 .portrait li { display: flex; align-items: center; }
 .portrait b { margin-left: auto; font-weight: 400; font-variant-numeric: tabular-nums; }
@@ -63,12 +65,15 @@ dialog h2 { outline: none; }
 }
 
 @media (max-width: 600px), (max-height: 480px) {
-  .card-slot { bottom: 9.25rem; height: 13.9em; font-size: 0.8rem; line-height: 1.25; }
-  .portrait { padding-block: 0.6em; }
+  .masthead { top: 0.4rem; }
+  .card-slot { bottom: 9.25rem; height: 13.9em; font-size: 0.8rem; line-height: 1.2; }
+  .portrait { padding-block: 0.4em; }
+  .breath { margin-block: 0.3rem; }
   .portrait h2 { font-size: 1.4em; }
 }
 
 @media (max-height: 480px) {
   .footer .hint, .toolbar .wide-only { display: none; }
+  .masthead p { font-size: 0.8rem; line-height: 1.2; }
   .card-slot { bottom: 5rem; }
 }

@@ -17,6 +17,7 @@ view Page() {
     <header class="masthead">
       <h1>"One Breath Down"</h1>
       <p>{session.report.tally}</p>
+      <p>{session.report.chicks}</p>
     </header>
     if session.has_gpu == false {
       <p class="no-gpu">"This page needs WebGPU."</p>

@@ -7,6 +7,7 @@ pub view Card(bird: Portrait) {
     <h2>{bird.name}</h2>
     <p>{bird.doing}</p>
     <p class="hint">{bird.plan}</p>
+    if bird.chick is some(news) { <p class="chick">{news}</p> }
     <div class="breath" aria-hidden="true">
       for share in bird.shares {
         <span class={share.class} style.width="{F64(share.air) / F64(full_lungs) * 100.0}%"></span>

@@ -64,6 +64,12 @@ pub view Help() {
       "fuller, or else tries its luck. Silver tracks show its dives, and golden glints its catches. "
       "A golden arc above the water is one bird copying another."
     </p>
+    <p>
+      "One bird in four has a chick on the cliff, and flies its catch home. A chick's belly holds 4 "
+      "fish, and each takes 20 seconds to digest. It grows only while it digests, begs when it's "
+      "empty, and fledges after 9 fish. A parent scouts for a new place to dive after every third "
+      "feeding, or when its chick is hungry and it has no fish and nobody to copy."
+    </p>
     <ul>
       <li>"Drag a school anywhere. At the very bottom, hardly a bird can afford to reach it."</li>
       <li>"Drag a floe to slide it, or one of its ends to stretch it."</li>

@@ -9,8 +9,11 @@ test "the page counts the birds and their catch, and marks the depths where they
   set_time_limit(480s)
   sea = open_sea()
   (diving, caught) = (sea.twin.colony.places_under_water().size, sea.twin.curtain.catches.size)
-  tally = "{diving} diving · {36 - diving} resting · {caught} fish caught"
-  expect sea.tab.texts(css(".masthead p")) == [tally]
+  flying = sea.twin.colony.sea.divers.count(diver => diver.height > 0)
+  hungry = sea.twin.colony.parents().count(parent => parent.burrow.is_hungry())
+  tally =
+    "{diving} diving · {36 - diving - flying} resting · {flying} flying · {caught} fish caught"
+  expect sea.tab.texts(css(".masthead p")) == [tally, "{hungry} of 9 chicks hungry · 0 fledged"]
 
   // The surface is 120 pixels down, and 82 meters reach the hint, which is 522 down.
   mark = sea.tab.bounding_box(css(".gauge span", text: "40 m"))
@@ -18,7 +21,7 @@ test "the page counts the birds and their catch, and marks the depths where they
 
   sea.tab.press("p")
   sea.let_pass(3s)
-  expect sea.tab.texts(css(".masthead p")) != [tally]
+  expect sea.tab.texts(css(".masthead p"))[0] != tally
   expect sea.tab.attribute("Pause", "aria-pressed") == "false"
 }
 
@@ -83,7 +86,7 @@ test "on a phone the controls fit, the world runs by itself, and the help opens 
   expect tab.attribute("Pause", "aria-pressed") == "false"
 
   tab.click("Help")
-  expect tab.is_visible("Send the fish down")
+  expect tab.is_visible("Send the fish down") and tab.has_text(css("dialog"), "has a chick")
   tab.click("Close")
   expect not tab.is_visible("Send the fish down")
 }

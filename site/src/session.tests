@@ -174,7 +174,8 @@ fn Visit.expect_whole_card(self) {
   bird = Portrait.about(followed_bird(@twin), @twin.world)
   shares = bird.shares.map(share => "{share.label} {share.air.with_commas()}")
   expect shares.size == 5
-  expect @tab.texts(css(".portrait :is(h2, p, li)")) == [bird.name, bird.doing, bird.plan] + shares
+  lines = [some(bird.name), bird.doing, bird.plan, bird.chick].filter_map(line => line)
+  expect @tab.texts(css(".portrait :is(h2, p, li)")) == lines + shares
 }
 
 // Checks every frame until the bird has come up this many times, and returns the places it went.

@@ -1,7 +1,9 @@
 // The story of the one bird that the viewer is following.
 import ../life/dive { spare_air }
+import ../life/parent { Errand }
 import ../life/plan { Plan }
 import ../life/units { ticks_per_second }
+import ../rules/burrow { Burrow, fish_to_fledge, full_belly }
 import ../rules/diver { Diver, breath, full_lungs }
 import ../rules/ice { Ice }
 import ../world { World }
@@ -18,20 +20,35 @@ const names: List<Text> = """
 // A part of one breath. Under water, a bird's shares add up to its full lungs.
 pub data Share { key label: Text, class: Literal, air: Int }
 
-pub data Portrait { name: Text, doing: Text, plan: Text, shares: List<Share> }
+// `chick` is none for a bird that isn't a parent.
+pub data Portrait { name: Text, doing: Text, plan: Text, chick: Text?, shares: List<Share> }
 
 pub fn Portrait.about(number: Int, world: World) -> Portrait {
   (diver, ice) = (world.colony.sea.divers[number], world.colony.sea.ice)
+  bird = world.colony.birds[number]
   Portrait {
     name: names[number],
-    doing: doing(diver, world.shoals.stock.beaks[number]),
-    plan: reason(world.colony.birds[number].plan),
+    doing: doing(
+      diver,
+      world.shoals.stock.beaks[number],
+      errand: bird.parent?.errand else :fishing,
+    ),
+    plan: reason(bird.plan),
+    chick: bird.parent.map(parent => news_of_chick(parent.burrow)),
     shares: shares(diver, ice),
   }
 }
 
-fn doing(diver: Diver, fish: Int) -> Text {
+fn doing(diver: Diver, fish: Int, errand: Errand = :fishing) -> Text {
   beak = if fish == 0 { "an empty beak" } else { "{fish} fish" }
+  match errand {
+    :flying_home => return "Flying home, with {beak}"
+    :feeding => return "At the burrow, feeding its chick"
+    :flying_back => return "Flying back, with {beak}"
+    :scouting => return "Scouting, with {beak}"
+    :fishing | :deciding => {}
+  }
+
   if not diver.is_under() {
     seconds = (full_lungs - diver.air).ceil_div(breath * ticks_per_second)
     return if seconds > 0 { "Resting for {seconds} s more, with {beak}" } else { "Ready to dive" }
@@ -53,6 +70,10 @@ fn reason(plan: Plan) -> Text {
   }
 
   "Plan: {plan.place.y.to_fixed(0)} m, {why}"
+}
+
+fn news_of_chick(burrow: Burrow) -> Text {
+  "Chick: {burrow.belly()} of {full_belly} in its belly · has had {burrow.had} of {fish_to_fledge}"
 }
 
 fn shares(diver: Diver, ice: Ice) -> List<Share> {

@@ -1,4 +1,5 @@
 import shading { vec2 }
+import ../rules/burrow { chick_that_has }
 import ../rules/diver { Spot }
 import ../rules/ice { Floe }
 import ./camera
@@ -33,7 +34,34 @@ test "each bird's card has its own fish, and under water its shares add up to on
   expect world.colony.sea.divers.any(diver => diver.is_under() and diver.spending.returning > 0)
   for number, diver in world.colony.sea.divers {
     (card, fish) = (Portrait.about(number, world), world.shoals.stock.beaks[number])
-    expect card.doing == doing(diver, fish)
+    parent = world.colony.birds[number].parent
+    expect card.doing == doing(diver, fish, errand: parent?.errand else :fishing)
+    expect card.chick == parent.map(its => news_of_chick(its.burrow))
     expect card.shares.sum(share => share.air) == if diver.is_under() { 24_000 } else { diver.air }
   }
+}
+
+test "a parent's card gives its errand, and how its chick is doing" {
+  diver = Diver.afloat(100, 6000)
+  expect doing(diver, 3, errand: :deciding) == "Resting for 10 s more, with 3 fish"
+  expect doing(diver, 3, errand: :flying_home) == "Flying home, with 3 fish"
+  expect doing(diver, 1, errand: :feeding) == "At the burrow, feeding its chick"
+  expect doing(diver, 1, errand: :flying_back) == "Flying back, with 1 fish"
+  expect doing(diver, 0, errand: :scouting) == "Scouting, with an empty beak"
+  expect news_of_chick(chick_that_has(5, 2)) == "Chick: 2 of 4 in its belly · has had 5 of 9"
+}
+
+test "a scout's card says that its plan is a guess" {
+  var world = World.under_way(104), scouts = 0
+  for _ in 0..60 * 60 {
+    world.step()
+    for number in 0..world.colony.birds.size {
+      card = Portrait.about(number, world)
+      if not card.doing.starts_with("Scouting") { continue }
+      expect card.plan.ends_with("on a guess")
+      scouts += 1
+    }
+  }
+
+  expect scouts > 0
 }

@@ -7,6 +7,7 @@ pub data DepthMark { key meters: Int, top: F64 }
 
 pub data Report {
   tally: Text = "",
+  chicks: Text = "",
   warning: Text = "",
   marks: List<DepthMark> = [],
   followed: Portrait? = none,
@@ -19,6 +20,7 @@ pub data Report {
 pub fn Report.about(stage: Stage) -> Report {
   Report {
     tally: tally(stage),
+    chicks: chicks(stage),
     warning: warning(stage),
     marks: depth_marks(stage),
     followed: stage.followed.map(bird => Portrait.about(bird, stage.world)),
@@ -32,8 +34,17 @@ pub fn Report.about(stage: Stage) -> Report {
 fn tally(stage: Stage) -> Text {
   (divers, stock) = (stage.world.colony.sea.divers, stage.world.shoals.stock)
   diving = divers.count(diver => diver.is_under())
+  (resting, flying) =
+    (divers.count(diver => diver.is_resting()), divers.count(diver => diver.is_flying()))
   caught = stock.eaten + stock.beaks.sum()
-  "{diving} diving · {divers.size - diving} resting · {caught.with_commas()} fish caught"
+  "{diving} diving · {resting} resting · {flying} flying · {caught.with_commas()} fish caught"
+}
+
+fn chicks(stage: Stage) -> Text {
+  burrows = stage.world.colony.parents().map(parent => parent.burrow)
+  hungry = burrows.count(burrow => burrow.is_hungry())
+  fledged = burrows.sum(burrow => burrow.fledged)
+  "{hungry} of {burrows.size} chicks hungry · {fledged.with_commas()} fledged"
 }
 
 fn warning(stage: Stage) -> Text {

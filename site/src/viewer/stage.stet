@@ -129,7 +129,7 @@ fn Stage.next_to_dive(self) -> Int? {
   divers = @world.colony.sea.divers
   List
     .filled_by(divers.size, bird => bird)
-    .max_by(bird => (not divers[bird].is_under(), divers[bird].air))
+    .max_by(bird => (divers[bird].is_resting(), divers[bird].air))
 }
 
 // A drag goes by the view in which it began, so that the camera can't carry the held thing along.

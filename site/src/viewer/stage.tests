@@ -167,10 +167,15 @@ test "a tap on a bird brings the camera in after it, and a tap on the water take
 
 test "Follow picks the resting bird that has the most air" {
   var stage = square_stage()
+  while not stage.world.colony.sea.divers.any(diver => diver.is_flying() and diver.air == 24_000) {
+    stage.advance(0.1)
+  }
+
   stage.handle(:command(:follow))
   divers = stage.world.colony.sea.divers
   chosen = divers[stage.followed else panic("there are birds to follow")]
-  expect not chosen.is_under() and divers.all(diver => diver.is_under() or diver.air <= chosen.air)
+  expect chosen.is_resting()
+    and divers.all(diver => not diver.is_resting() or diver.air <= chosen.air)
 }
 
 test "a drag that starts on a bird doesn't follow it" {
