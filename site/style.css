@@ -7,7 +7,7 @@ canvas { position: fixed; inset: 0; width: 100%; height: 100%; touch-action: non
 /* Words lie over the sea without getting in the way of a drag. */
 .masthead, .gauge, .footer { position: fixed; color: white; pointer-events: none; user-select: none; }
 
-.masthead { top: 0.9rem; left: 1.25rem; text-shadow: 0 1px 10px rgb(5 15 45 / 0.75); }
+.masthead { top: 0.9rem; left: 1.25rem; text-shadow: 0 0 3px rgb(5 15 45 / 0.5), 0 1px 10px rgb(5 15 45 / 0.75); }
 .masthead h1 { margin: 0; font: italic 400 clamp(1.3rem, 4.2vh, 2.2rem) / 1.15 Georgia, serif; letter-spacing: 0.01em; }
 /* The counts shrink rather than wrap, which would bring them down over the chicks. */
 .masthead p { width: fit-content; margin: 0; font-size: min(0.85rem, 3.7vw); line-height: 1.3; white-space: nowrap; font-variant-numeric: tabular-nums; }

@@ -106,6 +106,8 @@ pub fn is_black(color: TestColor) -> Bool { brightness(color) < 170 }
 
 pub fn is_white(color: TestColor) -> Bool { min(color.r, min(color.g, color.b)) > 140 }
 
+pub fn is_orange(color: TestColor) -> Bool { color.r > 200 and color.b < 90 }
+
 pub fn is_red(color: TestColor) -> Bool { color.r > 180 and color.g < 140 and color.b < 140 }
 
 // Whether a color is close to this one.

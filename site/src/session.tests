@@ -1,8 +1,9 @@
 // Tests of where the sea is shown, among the page's own words and controls.
 import shading { Vec2, vec2 }
 import test_tabs { BoundingBox, BrowserTab, TestColor, css, wait }
-import ./looking { is_golden, is_white, layout_of, open_page }
+import ./looking { brightness, is_black, is_golden, is_orange, is_white, layout_of, open_page }
 import ./picture/birds { drawn_place }
+import ./picture/chick { Chick }
 import ./picture/scene { Scene }
 import ./viewer/portrait { Portrait }
 import ./viewer/command { Command }
@@ -66,13 +67,33 @@ fn Visit.shows(
   radius: F32,
   is_wanted: fn(TestColor) -> Bool,
 ) -> Bool {
+  @draw_frame()
+  places(@twin).all(place => @has_near(place, radius, is_wanted))
+}
+
+fn Visit.draw_frame(edit self) {
   @tab.set_gpu_drawing(true)
   @run_frames(1)
   @tab.set_gpu_drawing(false)
-  places(@twin).all(place => any step in 0..25 {
-    pixel = @pixel_of(place + vec2(F32(step % 5 - 2), F32(step / 5 - 2)) * (radius / 2))
-    is_wanted(@tab.color_at(css("canvas"), F64(pixel.x), F64(pixel.y)))
-  })
+}
+
+fn Visit.color(self, place: Vec2) -> TestColor {
+  pixel = @pixel_of(place)
+  @tab.color_at(css("canvas"), F64(pixel.x), F64(pixel.y))
+}
+
+fn Visit.has_near(self, place: Vec2, radius: F32, is_wanted: fn(TestColor) -> Bool) -> Bool {
+  any step in 0..25 {
+    is_wanted(@color(place + vec2(F32(step % 5 - 2), F32(step / 5 - 2)) * (radius / 2)))
+  }
+}
+
+fn Visit.resize(edit self, width: Int, height: Int) {
+  @tab.resize(width, height)
+  @window = vec2(F32(width), F32(height))
+  @twin.resize(@window.x / @window.y)
+  @twin.layout = layout_of(@tab)
+  @run_frames(1)
 }
 
 fn middles_of_schools(stage: Stage) -> List<Vec2> {
@@ -248,11 +269,7 @@ test "in any window, the whole card fits, and a second after it comes the bird i
   set_time_limit(480s)
   var page = visit(320, 2160)
   for (width, height) in windows() {
-    page.tab.resize(width, height)
-    page.window = vec2(F32(width), F32(height))
-    page.twin.resize(page.window.x / page.window.y)
-    page.twin.layout = layout_of(page.tab)
-    page.run_frames(1)
+    page.resize(width, height)
 
     // The diver that's farthest to the left has the tallest card, and is the nearest to it.
     diver = page.twin.world.colony.places_under_water().min_by(place => place.x)
@@ -266,4 +283,85 @@ test "in any window, the whole card fits, and a second after it comes the bird i
     page.press(:follow)
     page.run_frames(15)
   }
+}
+
+fn places_of_chicks(stage: Stage) -> List<Vec2> {
+  stage.world.colony.parents().map(parent => parent.chick_place)
+}
+
+// A chick and its burrow are drawn within 2.3 meters of their middle.
+fn Visit.expect_chicks_clear(self) {
+  words = @tab.bounding_boxes(css(".masthead > *, .gauge span, .footer > *"))
+  for place in places_of_chicks(@twin) {
+    chick = @box_around(place, 2.3)
+    expect @holds(chick) and not words.any(word => word.overlaps(chick))
+  }
+}
+
+test "every chick shows its white front in a dark burrow, clear of the page's words" {
+  set_time_limit(480s)
+  (width, height, chicks) = each((1280, 720, 10), (390, 700, 3), (320, 568, 3), (568, 320, 10))
+  var page = visit(width, height)
+  page.draw_frame()
+  page.expect_chicks_clear()
+  expect places_of_chicks(page.twin).size == chicks
+  for place in places_of_chicks(page.twin) {
+    expect page.has_near(place + vec2(-0.3, 0.7), 0.6, is_white)
+    expect is_black(page.color(place + vec2(0.6, -1.2)))
+  }
+}
+
+// The windows are taken in both orders, since a sea is kept through a small change of shape.
+test "in any window, every chick is clear of the page's words" {
+  set_time_limit(480s)
+  sizes = each(windows(), windows().reversed())
+  var page = visit(sizes[0].0, sizes[0].1)
+  for (width, height) in sizes {
+    page.resize(width, height)
+    page.expect_chicks_clear()
+  }
+}
+
+// Lets the world run until something has happened, and draws it in a pause.
+fn Visit.run_until(edit self, is_done: fn(Stage) -> Bool) {
+  @press(:pause)
+  var frames = 0
+  while not is_done(@twin) {
+    @twin.advance(0.2)
+    frames += 1
+    expect frames < 2000
+  }
+
+  wait(200ms * frames)
+  @press(:pause)
+  @draw_frame()
+}
+
+fn fledglings(stage: Stage) -> List<Chick> {
+  stage.world.colony.parents().filter_map(Chick.flying_off)
+}
+
+test "a chick begs just when it's hungry, grows to fill its burrow, and flies off" {
+  set_time_limit(480s)
+  var page = visit(1280, 720)
+  page.draw_frame()
+  young = page.twin.world.colony.parents()
+  expect young.any(parent => parent.burrow.is_hungry())
+  expect young.any(parent => not parent.burrow.is_hungry())
+  for parent in young {
+    expect page.has_near(parent.chick_place - vec2(0.7, 0.6), 0.5, is_orange)
+      == parent.burrow.is_hungry()
+    expect is_black(page.color(parent.chick_place + vec2(0, -1.2)))
+  }
+
+  page.press(:hurry)
+  cliff = page.twin.world.width - 36
+  page.run_until(stage => fledglings(stage).any(chick => chick.at.x < cliff))
+  grown = page.twin.world.colony.parents().filter(parent => parent.burrow.growth > 9000)
+  expect grown.size > 1
+  expect grown.all(parent => not is_black(page.color(parent.chick_place + vec2(-0.1, -0.8))))
+
+  fledgling = fledglings(page.twin).min_by(chick => chick.at.x) else panic("one is flying off")
+  expect page.has_near(fledgling.at + vec2(-0.3, 0.7), 0.5, color => brightness(color) > 400)
+  expect not page.has_near(fledgling.at + vec2(-4, 0.7), 0.5, color => brightness(color) > 400)
 }

@@ -7,8 +7,8 @@ import ./units { across_at }
 // The burrows are in rows, which fill from the bottom right. A narrow sea has just one row, which
 // is low enough to be under the page's words.
 const burrows_per_row = 4
-const spacing = vec2(6.5, 4.8)
-const lowest_row = 6.5
+pub const spacing = vec2(6.5, 4.8)
+pub const lowest_row = 6.5
 
 // A parent stands this far to the left of its chick.
 pub const perch_offset = 2.9

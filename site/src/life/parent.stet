@@ -22,12 +22,14 @@ pub table Errand | is_away: Bool {
   scouting       | true
 }
 
-// `ticks` is how long ago the errand began. `feedings` runs on from one chick to the next.
+// `ticks` is how long ago the errand began. `since_fledging` is how many ticks ago the last chick
+// left. `feedings` runs on from one chick to the next.
 pub type Parent {
   pub readonly burrow: Burrow = Burrow(),
   pub readonly chick_place: Vec2,
   pub readonly errand: Errand = :fishing,
   pub readonly ticks: Int = 0,
+  pub readonly since_fledging: Int? = none,
   feedings: Int = 0,
 }
 
@@ -43,7 +45,14 @@ pub fn Parent.land(edit self) { @begin(:fishing) }
 
 // This comes first in a tick, so a parent that decides to fly is in the air by the end of it.
 pub fn Parent.start_tick(edit self, fish: Beakful, is_copying: Bool) {
+  fledged = @burrow.fledged
   @burrow.digest()
+  @since_fledging = if @burrow.fledged > fledged {
+    0
+  } else {
+    @since_fledging.map(ticks => ticks + 1)
+  }
+
   @ticks += 1
   if @errand == :deciding and @ticks == ticks_to_decide {
     @begin(@decision(fish, is_copying))

@@ -36,6 +36,7 @@ fn sketch_glance(edit ink: Ink, world: World, number: Int, scene: Scene) {
   :neighbor(teacher) = bird.plan.source else return
   (from, to) = (drawn_place(world, teacher, scene), drawn_place(world, number, scene))
   if bird.plan_age > 2.2 or max(from.y, to.y) > 1 { return }
+  if bird.is_away() or world.colony.birds[teacher].is_away() { return }
 
   height = 2 + (to - from).length() * 0.16
   ink.curve(

@@ -5,6 +5,7 @@ import shading { Rgb, black, sqrt, vec2 }
 import ../viewer/stage { Stage }
 import ./birds
 import ./bubbles
+import ./burrows
 import ./fish
 import ./floes
 import ./guides
@@ -24,6 +25,7 @@ pub fn draw(canvas: HTMLCanvasElement, stage: Stage) {
   frame.render_to_screen(black, (edit pass) => {
     pass.camera = view
     pass.fill(pixel => dithered(water.backdrop(pixel.position_2d(), scene), pixel))
+    burrows.draw(edit pass, world.colony.parents(), scene)
     floes.draw_shadows(edit pass, world.colony.sea.ice, scene)
     bubbles.draw(edit pass, world.curtain, scene)
     fish.draw(edit pass, world.shoals.swimming(), scene)

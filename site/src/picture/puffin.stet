@@ -17,8 +17,16 @@ const orange = rgb(1, 0.2, 0.02)
 
 // `forward` and `down` are the bird's own axes, and one of them shrinks as it turns or rolls.
 // `stretch` runs from 0 for a bird that sits with its head up, to 1 for one that is flying through
-// the water.
-pub data Puffin { at: Vec2, forward: Vec2, down: Vec2, stretch: F32, wingbeat: F32, fish: F32 }
+// the water or the air. `flying` is the part of that which is for the air.
+pub data Puffin {
+  at: Vec2,
+  forward: Vec2,
+  down: Vec2,
+  stretch: F32,
+  flying: F32,
+  wingbeat: F32,
+  fish: F32,
+}
 
 pub fn Puffin.quad(self) -> Quad {
   Quad {
@@ -51,9 +59,9 @@ fn Puffin.light_on(self, place: Vec2, scene: Scene) -> Rgb {
 }
 
 // Lays one shape over another, with smooth edges.
-type Brush { softness: F32, color: Rgba = transparent }
+pub data Brush { softness: F32, color: Rgba = transparent }
 
-fn Brush.paint(edit self, color: Rgb, outside: F32) {
+pub fn Brush.paint(edit self, color: Rgb, outside: F32) {
   @color = @color.mix(color.opaque(), smoothstep(@softness, -@softness, outside))
 }
 
@@ -68,22 +76,24 @@ fn Puffin.body(self, at: Vec2, head: Vec2) -> F32 {
 fn Puffin.plumage(self, at: Vec2, head: Vec2, body: F32, softness: F32) -> Rgb {
   bib = max(ellipse(at, vec2(0.12, 0.24), vec2(0.78, 0.36)), 0.37 - (at - head).length())
   cheek = ellipse(at, head + vec2(0.06, 0.03), vec2(0.22, 0.19))
-  silver = smoothstep(-0.11, 0, body) * @stretch
+  silver = smoothstep(-0.11, 0, body) * (@stretch - @flying * 0.7)
   black_back
     .mix(rgb(0.3, 0.45, 0.6), silver * 0.8)
     .mix(white_front, smoothstep(softness, -softness, min(bib, cheek)))
 }
 
+// A diver's wings are half folded, and a flier's are spread.
 fn Puffin.wing(self, at: Vec2) -> F32 {
   shoulder = vec2(0.16, -0.12)
-  wrist = shoulder + vec2(-0.25, 0.02).mix(vec2(-0.05, sin(@wingbeat) * 0.55), @stretch)
-  tip = wrist + vec2(-0.55, -0.1).mix(vec2(-0.55, sin(@wingbeat - 0.7) * 0.55), @stretch)
+  (span, sweep) = (mix(0.55, 0.75, @flying), mix(-0.55, -0.35, @flying))
+  wrist = shoulder + vec2(-0.25, 0.02).mix(vec2(-0.05, sin(@wingbeat) * span), @stretch)
+  tip = wrist + vec2(-0.55, -0.1).mix(vec2(sweep, sin(@wingbeat - 0.7) * span), @stretch)
   min(taper(at, shoulder, wrist, 0.18, 0.16), taper(at, wrist, tip, 0.16, 0.02))
 }
 
 fn Puffin.wing_color(self, at: Vec2) -> Rgb {
   edge = smoothstep(-0.1, 0, @wing(at))
-  (black_back * 1.8).mix(rgb(0.3, 0.45, 0.6), (0.1 + edge * 0.7) * @stretch)
+  (black_back * 1.8).mix(rgb(0.3, 0.45, 0.6), (0.1 + edge * 0.7) * (@stretch - @flying * 0.7))
 }
 
 fn Puffin.feet(self, at: Vec2) -> F32 {
