@@ -77,6 +77,7 @@ pub view Help() {
         "Drag along open water to freeze it. Ice always waits for a bird that it would strand."
       </li>
       <li>"Tap a bird to follow it and watch its air. Tap the water to stop."</li>
+      <li>"Tap a chick to follow its parent."</li>
     </ul>
     <shortcuts.Sheet commands={@bindings}/>
     <button class="primary" on.click={@shows_help = false}>"Close"</button>

@@ -1,6 +1,7 @@
 // Tests of where the sea is shown, among the page's own words and controls.
 import shading { Vec2, vec2 }
 import test_tabs { BoundingBox, BrowserTab, TestColor, css, wait }
+import ./life/parent { Errand }
 import ./looking { brightness, is_black, is_golden, is_orange, is_white, layout_of, open_page }
 import ./picture/birds { drawn_place }
 import ./picture/chick { Chick }
@@ -364,4 +365,53 @@ test "a chick begs just when it's hungry, grows to fill its burrow, and flies of
   fledgling = fledglings(page.twin).min_by(chick => chick.at.x) else panic("one is flying off")
   expect page.has_near(fledgling.at + vec2(-0.3, 0.7), 0.5, color => brightness(color) > 400)
   expect not page.has_near(fledgling.at + vec2(-4, 0.7), 0.5, color => brightness(color) > 400)
+}
+
+fn followed_errand(stage: Stage) -> Errand {
+  stage.world.colony.birds[followed_bird(stage)].parent?.errand else panic("it's a parent")
+}
+
+// Checks that the whole card is there, in its slot and clear of the lines at the top.
+fn Visit.expect_parent_in_sight(self) {
+  card = @expect_bird_in_sight()
+  expect card.height <= @tab.bounding_box(css(".card-slot")).height
+  expect not @tab.bounding_box(css(".masthead")).overlaps(card)
+  bird = Portrait.about(followed_bird(@twin), @twin.world)
+  expect @tab.texts(css(".portrait p")).map(line => some(line))
+    == [some(bird.doing), bird.plan, bird.chick]
+}
+
+test "in a hurry, a tapped chick's parent is in sight as it dives, flies home, feeds and lands" {
+  set_time_limit(480s)
+  (width, height) = each((320, 568), (568, 320), (390, 700), (1280, 720))
+  var page = visit(width, height)
+  for command in [Command.hurry, :pause] { page.press(command) }
+  chick = places_of_chicks(page.twin)[1]
+  page.drag(chick, chick)
+  page.run_frames(5)
+  expect page.twin.followed == 7
+
+  for errand in [Errand.fishing, :deciding, :flying_home, :feeding, :fishing] {
+    while followed_errand(page.twin) != errand {
+      page.expect_parent_in_sight()
+      page.run_frames(1)
+    }
+  }
+
+  page.expect_parent_in_sight()
+}
+
+test "a parent that's paused in the air holds still, and so does its chick's belly" {
+  set_time_limit(480s)
+  (width, height) = each((320, 568), (568, 320))
+  var page = visit(width, height)
+  chick = places_of_chicks(page.twin)[1]
+  page.drag(chick, chick)
+  page.press(:hurry)
+  page.run_until(stage => followed_errand(stage) == :flying_back)
+  (words, place) = (page.tab.screen(), drawn_bird(page.twin))
+  expect words.contains("Flying back") and not words.contains("Chick: 0 of 4")
+
+  page.run_frames(25 * 5)
+  expect page.tab.screen() == words and page.shows(_ => [place], 1, is_white)
 }

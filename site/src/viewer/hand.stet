@@ -49,10 +49,13 @@ fn grip_on_school(place: Vec2, world: World) -> Grip? {
   best
 }
 
-// The nearest bird, if there's one close enough to have been meant.
+// The nearest bird, if there's one close enough to have been meant. A chick stands for its parent.
 pub fn bird_at(place: Vec2, world: World) -> Int? {
-  distances =
-    List.filled_by(world.colony.birds.size, bird => (world.colony.place(bird) - place).length())
+  distances = List.filled_by(world.colony.birds.size, bird => {
+    own = (world.colony.place(bird) - place).length()
+    parent = world.colony.birds[bird].parent else return own
+    min(own, (parent.chick_place - place).length())
+  })
   nearest = try distances.min_by(distance => distance)
   if nearest < 3.5 { distances.find(nearest) } else { none }
 }

@@ -165,6 +165,17 @@ test "a tap on a bird brings the camera in after it, and a tap on the water take
   expect stage.followed is none and stage.view().size.y > 103
 }
 
+test "a tap on a chick follows its own parent, in the narrowest sea and the widest" {
+  var stage = Stage { world: World(each(60, 236)), aspect: 1 }
+  for number, bird in copy stage.world.colony.birds {
+    parent = bird.parent else continue
+    for miss in [vec2(0, 0), vec2(-2, 0), vec2(2, 0), vec2(0, -2), vec2(0, 2)] {
+      stage.swipe(parent.chick_place + miss, parent.chick_place + miss)
+      expect stage.followed == number
+    }
+  }
+}
+
 test "Follow picks the resting bird that has the most air" {
   var stage = square_stage()
   while not stage.world.colony.sea.divers.any(diver => diver.is_flying() and diver.air == 24_000) {
@@ -480,7 +491,7 @@ fn Stage.expect_in_sight(self, bird: Int) {
   expect low.x >= @layout.card_corner.x or high.y <= @layout.card_corner.y
 }
 
-type Move = whim(Whim) | tap_bird(u8) | follow | hurry | screen(Screen)
+type Move = whim(Whim) | tap_bird(u8) | tap_chick(u8) | follow | hurry | screen(Screen)
 type Moves = List<Move> where it.size <= 8
 type FrameRate = Int where 4 <= it <= 60
 
@@ -505,6 +516,11 @@ test "whatever the viewer does, a bird that has been followed for a second is in
       :whim(whim) => stage.indulge(whim)
       :tap_bird(pick) => {
         place = stage.world.colony.place(Int(pick) % stage.world.colony.birds.size)
+        stage.swipe(place, place)
+      }
+      :tap_chick(pick) => {
+        parents = stage.world.colony.parents()
+        place = parents[Int(pick) % parents.size].chick_place
         stage.swipe(place, place)
       }
       :follow => stage.press_key(:follow)
@@ -660,4 +676,28 @@ test "turning a phone starts a sea with new chicks" {
   stage.advance(60.0)
   stage.resize(2)
   expect stage.world.colony.parents() == Stage(2).world.colony.parents()
+}
+
+test "a followed parent stays in clear sight through all its errands, at any pace" (
+  screen: Screen,
+  rate: FrameRate,
+  is_fast: Bool,
+  pick: u8,
+) {
+  set_time_limit(480s)
+  aspect = screen.size().x / screen.size().y
+  var stage = Stage { world: World(camera.sea_width_for(aspect)), aspect, is_fast }
+  stage.show_on(screen)
+  parents = stage.world.colony.parents()
+  chick = parents[Int(pick) % parents.size].chick_place
+  stage.swipe(chick, chick)
+  bird = stage.followed else panic("a chick was tapped")
+  var frames = 0, has_flown = false
+  while not has_flown or stage.world.colony.birds[bird].is_away() {
+    stage.advance(1.0 / F64(rate))
+    frames += 1
+    if frames >= rate { stage.expect_in_sight(bird) }
+    if stage.world.colony.birds[bird].is_away() { has_flown = true }
+    expect frames < rate * 300
+  }
 }
