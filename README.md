@@ -17,8 +17,8 @@ It's written in Stet, and needs a browser that has WebGPU.
 
 - **Drag a school** deeper, or anywhere else, and watch the birds lose it and find it again. It
   goes down to 75 meters. The whole sea is shown from far enough back that those fish are above the
-  hint and the toolbar, so most windows also show a strip of water beyond each side. A marker pole
-  stands at each side.
+  hint and the toolbar, so most windows also show a strip of water beyond each side. A pale pole and
+  its mooring line mark each side.
 - **Drag a floe** to slide it, or one of its ends to stretch it. Drag along open water to freeze it,
   as far as the next floe. If the ice would strand a bird, it waits, and the bird is ringed in red.
 - **Press the left or right arrow** to slide every floe 6 meters, and quick presses add up. If one

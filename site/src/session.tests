@@ -5,6 +5,7 @@ import ./life/parent { Errand }
 import ./looking { brightness, is_black, is_golden, is_orange, is_white, layout_of, open_page }
 import ./picture/birds { drawn_place }
 import ./picture/chick { Chick }
+import ./picture/guides { side_inset }
 import ./picture/scene { Scene }
 import ./viewer/portrait { Portrait }
 import ./viewer/command { Command }
@@ -414,4 +415,21 @@ test "a parent that's paused in the air holds still, and so does its chick's bel
 
   page.run_frames(25 * 5)
   expect page.tab.screen() == words and page.shows(_ => [place], 1, is_white)
+}
+
+// The last of these windows is so narrow that the sea fills it from side to side.
+test "each side of the sea has a mark, which is paler than the water beside it" {
+  set_time_limit(480s)
+  (width, height) = each((1280, 720), (390, 700), (320, 568), (568, 320), (360, 800))
+  var page = visit(width, height)
+  page.draw_frame()
+  for (x, inward) in [
+    (F32(side_inset), F32(1.5)),
+    (page.twin.world.width - side_inset, F32(-1.5)),
+  ] {
+    for depth in [F32(3), 15] {
+      water = brightness(page.color(vec2(x + inward, depth)))
+      expect page.has_near(vec2(x, depth), 0.3, color => brightness(color) > water + 50)
+    }
+  }
 }

@@ -1,5 +1,5 @@
-// Shows the viewer what they are holding, and why the ice won't go where they put it.
-import shading { rgb, vec2, white }
+// Shows the viewer where the sea ends, what they are holding, and why the ice won't go where they put it.
+import shading { rgb, smoothstep, vec2, white }
 import ../life/pack { Slab }
 import ../life/units { meters }
 import ../rules/ice { draft }
@@ -11,12 +11,27 @@ import ./ink { Ink }
 
 const alarm = rgb(1, 0.12, 0.08)
 
+// A side is marked this many meters inside it, so that it shows even if the sea fills the window.
+pub const side_inset = 0.6
+const marker_color = rgb(0.8, 0.88, 0.95)
+
 pub fn sketch(edit ink: Ink, stage: Stage) {
+  for x in [side_inset, stage.world.width - side_inset] { sketch_side(edit ink, x) }
   for slab in stage.world.pack.slabs {
     if not slab.is_settled() { sketch_wanted_ice(edit ink, slab, stage.world) }
   }
 
   sketch_grip(edit ink, stage)
+}
+
+// A pale pole, whose mooring line fades away into the deep.
+fn sketch_side(edit ink: Ink, x: F32) {
+  ink.line(vec2(x, -3), vec2(x, 1), marker_color.with_alpha(0.85), weight: 3)
+  for k in 0..11 {
+    top = 1.8 + F32(k) * 4
+    color = marker_color.with_alpha(smoothstep(52, -20, top) * 0.25)
+    ink.line(vec2(x, top), vec2(x, top + 2.4), color, weight: 2)
+  }
 }
 
 fn sketch_wanted_ice(edit ink: Ink, slab: Slab, world: World) {
