@@ -1,6 +1,7 @@
 // Everything that lives in the sea, and the order in which it moves.
 import shading { Vec2 }
 import ./life/colony { Colony }
+import ./life/ledger { has_digested, is_accounted_for }
 import ./life/curtain { Curtain }
 import ./life/dice { Dice }
 import ./life/pack { Pack, has_advanced }
@@ -21,9 +22,11 @@ pub type World {
   dice: Dice,
 }
   claim @colony.agrees_with(@shoals.stock)
-  // Nothing but a tick moves a bird, or changes who has which fish.
+  // Nothing but a tick moves a bird, changes who has which fish, or changes a chick.
   claim every method except [step] {
-    @colony.sea.divers == old @colony.sea.divers and @shoals.stock == old @shoals.stock
+    @colony.sea.divers == old @colony.sea.divers
+      and @shoals.stock == old @shoals.stock
+      and identical(@colony.birds, old @colony.birds)
   }
 
 pub fn World.new(width: F32, seed: u32 = 1) -> World {
@@ -55,6 +58,11 @@ pub fn World.step(edit self) {
   claim @shoals.stock.hatched >= stock.hatched and @shoals.stock.eaten >= stock.eaten
   claim every fish, after in @shoals.stock.fates {
     if stock.fates[fish] is :held(_) { after == stock.fates[fish] or after == :eaten }
+  }
+
+  claim every bird, after in @colony.birds { has_digested((old @colony.birds)[bird], after) }
+  claim every bird in 0..@colony.birds.size {
+    is_accounted_for((old @colony).account(bird, stock), @colony.account(bird, @shoals.stock))
   }
 
   claim @pack.slabs.size == old @pack.slabs.size

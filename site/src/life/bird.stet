@@ -8,6 +8,7 @@ import ../rules/stock { Beakful }
 import ./dice { Dice }
 import ./dive { Dive }
 import ./flight
+import ./ledger { brought_home, has_digested }
 import ./parent { Parent }
 import ./plan { Plan, Success }
 import ./units { across_at, margin, meters, tick_seconds }
@@ -58,6 +59,9 @@ pub fn Bird.come_up(edit self, x: F32, fish: Beakful, sea_width: F32, edit dice:
 pub fn Bird.is_away(self) -> Bool { @parent is some(parent) and parent.errand.is_away }
 
 pub fn Bird.mind_chick(edit self, fish: Beakful, ice: Ice, sea_width: F32, edit dice: Dice) {
+  claim has_digested(old self, self) and brought_home(self) == brought_home(old self)
+  claim identical(@last_catch, old @last_catch)
+
   edit parent = @parent else return
   parent.start_tick(fish, @plan.source is :neighbor(_))
   if parent.errand == :scouting and parent.ticks == 0 {

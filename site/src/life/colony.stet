@@ -9,6 +9,7 @@ import ./bird { Bird }
 import ./cliff
 import ./day
 import ./dice { Dice }
+import ./ledger { Account, account_of, brought_home, has_digested, has_not_grown, is_accounted_for }
 import ./parent { Parent }
 import ./plan { Success }
 import ./shoals { Shoals }
@@ -37,6 +38,10 @@ pub type Colony {
 pub spec fn Colony.agrees_with(self, stock: Stock) -> Bool {
   stock.beaks.size == @birds.size
     and every number, bird in @birds { (bird.last_catch is none) == (stock.beaks[number] == 0) }
+}
+
+pub spec fn Colony.account(self, bird: Int, stock: Stock) -> Account {
+  account_of(@birds[bird], @sea.divers[bird], stock.beaks[bird])
 }
 
 pub fn Colony.new(sea_width: F32, count: Size, edit dice: Dice) -> Colony {
@@ -73,6 +78,10 @@ pub fn Colony.place_ice(edit self, take ice: Ice) -> Int? { @sea.place_ice(ice) 
 pub fn Colony.step(edit self, edit shoals: Shoals, time: F32, edit dice: Dice) -> List<Event> {
   proved require @agrees_with(shoals.stock)
   claim @agrees_with(shoals.stock)
+  claim every bird, after in @birds { has_digested((old @birds)[bird], after) }
+  claim every bird in 0..@birds.size {
+    is_accounted_for((old self).account(bird, old shoals.stock), @account(bird, shoals.stock))
+  }
 
   wishes = @wishes(shoals, time, edit dice)
   @carry_out(wishes, edit shoals, edit dice)
@@ -81,6 +90,10 @@ pub fn Colony.step(edit self, edit shoals: Shoals, time: F32, edit dice: Dice) -
 fn Colony.wishes(edit self, shoals: Shoals, time: F32, edit dice: Dice) -> List<Wish> {
   proved require @agrees_with(shoals.stock)
   claim @agrees_with(shoals.stock)
+  claim every bird, after in @birds {
+    before = (old @birds)[bird]
+    has_digested(before, after) and brought_home(after) == brought_home(before)
+  }
 
   for number, edit bird in @birds {
     bird.mind_chick(shoals.stock.beaks[number], @sea.ice, @sea_width, edit dice)
@@ -105,10 +118,24 @@ fn Colony.carry_out(
     is_heeded(wishes[bird], (old @sea.divers)[bird], after, @sea.ice)
   }
 
+  claim every bird, after in @birds { has_not_grown((old @birds)[bird], after) }
+  claim every bird in 0..@birds.size {
+    is_accounted_for((old self).account(bird, old shoals.stock), @account(bird, shoals.stock))
+  }
+
   before = copy @sea.divers
   @sea.step(wishes)
   var events = List<Event>()
   for bird in 0..@birds.size {
+    invariant every done in 0..bird {
+      is_accounted_for((old self).account(done, old shoals.stock), @account(done, shoals.stock))
+    }
+
+    invariant every later in bird..@birds.size {
+      identical(@birds[later], (old @birds)[later])
+        and shoals.stock.beaks[later] == (old shoals.stock.beaks)[later]
+    }
+
     if @follow_through(bird, before[bird], edit shoals, edit dice) is some(event) {
       events.push(event)
     }
@@ -140,6 +167,8 @@ fn Colony.wish(
   time: F32,
   edit dice: Dice,
 ) -> Wish {
+  claim every bird, after in @birds { identical(after.parent, (old @birds)[bird].parent) }
+
   (diver, at, fish) = (@sea.divers[number], @place(number), shoals.stock.beaks[number])
   if diver.is_under() {
     prey = shoals.nearest(at, sight(at.y, time))
@@ -186,6 +215,19 @@ fn Colony.follow_through(
   edit shoals: Shoals,
   edit dice: Dice,
 ) -> Event? {
+  proved require 0 <= number < @birds.size and shoals.stock.beaks.size == @birds.size
+  proved require not (before.is_flying() and @sea.divers[number].is_under())
+  claim has_not_grown((old @birds)[number], @birds[number])
+  claim is_accounted_for(
+    account_of((old @birds)[number], before, (old shoals.stock.beaks)[number]),
+    @account(number, shoals.stock),
+  )
+  claim every other, bird in @birds {
+    other == number
+      or (identical(bird, (old @birds)[other])
+        and shoals.stock.beaks[other] == (old shoals.stock.beaks)[other])
+  }
+
   (diver, at) = (@sea.divers[number], @place(number))
   edit bird = @birds[number]
   bird.pass_time(diver)

@@ -1,4 +1,5 @@
-// Shows the viewer where the sea ends, what they are holding, and why the ice won't go where they put it.
+// Shows the viewer where the sea ends, what they are holding, and why the ice won't go where they
+// put it.
 import shading { rgb, smoothstep, vec2, white }
 import ../life/pack { Slab }
 import ../life/units { meters }

@@ -56,6 +56,7 @@ pub fn bird_at(place: Vec2, world: World) -> Int? {
     parent = world.colony.birds[bird].parent else return own
     min(own, (parent.chick_place - place).length())
   })
+
   nearest = try distances.min_by(distance => distance)
   if nearest < 3.5 { distances.find(nearest) } else { none }
 }
