@@ -91,10 +91,10 @@ test "a bird that dives throws spray into the air" {
 test "night comes, and the tracks still show in it" {
   set_time_limit(480s)
   sea = open_sea()
-  by_day = brightness(sea.color(vec2(150, -19)))
+  by_day = brightness(sea.color(vec2(110, -19)))
   for key in ["h", "p"] { sea.tab.press(key) }
   sea.let_pass(45s)
-  expect brightness(sea.color(vec2(150, -19))) < by_day * 2 / 3
+  expect brightness(sea.color(vec2(110, -19))) < by_day * 2 / 3
 
   // The picture is of the frame after the wait, and the world has been going four times as fast.
   var twin = copy sea.twin
@@ -105,7 +105,10 @@ test "night comes, and the tracks still show in it" {
       and is_in_clear_water(strand.to, twin)
   )
   places = List.filled_by(12, k => recent[k * recent.size / 12].to)
-  expect places.count(place => sea.shows(place, 0.3, color => color.g > 110)) >= 10
+  expect places.all(place => sea.shows(place, 0.3, color => color.g > 85))
+
+  // No bird goes beyond the side, so this is the brightest water with no track in it.
+  expect not sea.shows(vec2(-5, 5), 0.3, color => color.g > 70)
 }
 
 test "a floe is white above the water and turquoise below, and shades the sea under it" {

@@ -66,7 +66,10 @@ test "holding any key down leaves the page's words and switches as one press doe
 test "holding an arrow key down goes on moving the fish" {
   set_time_limit(480s)
   sea = open_sea()
-  below = sea.twin.shoals.schools[0].center + vec2(0, 4 * 6)
+  middle = sea.twin.shoals.schools[0].center
+  fish =
+    sea.twin.shoals.nearest(middle + vec2(0, 10), 10) else panic("the school has a lowest fish")
+  below = fish.at + vec2(0, 4 * 6)
   expect not sea.shows(below, 2, is_golden)
   hold(sea.tab, "down")
   sea.let_pass(0s)
@@ -134,12 +137,15 @@ test "Plans marks where each resting bird means to dive, and rings each diver wi
   expect sea.tab.is_visible("air to get back")
 }
 
-// The top of an arc that has just been drawn in full, if there is one.
+// The top of an arc that has just been drawn in full between two floating birds, if there is one.
 fn top_of_arc(colony: Colony) -> Vec2? {
   for number, bird in colony.birds {
     :neighbor(teacher) = bird.plan.source else continue
     (from, to) = (colony.place(teacher), colony.place(number))
-    if 0.7 < bird.plan_age < 1 and from.y + to.y == 0 and (to - from).length() > 8 {
+    are_afloat = [colony.sea.divers[teacher], colony.sea.divers[number]].all(
+      diver => diver.is_resting() and colony.sea.ice.is_open(diver.spot.x)
+    )
+    if 0.7 < bird.plan_age < 1 and are_afloat and (to - from).length() > 8 {
       return (from + to) / 2 - vec2(0, 4 + (to - from).length() * 0.16)
     }
   }
