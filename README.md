@@ -90,9 +90,13 @@ These are **proved**, whatever the birds wish for and wherever the viewer asks f
   What's left and what's been spent on each kind of swimming always add up to one breath.
 - **A dive that spends more air needs more rest.** A resting bird gets back 30 units a tick, and
   can't dive until its lungs are full.
-- **A floating bird moves at most 10 centimeters in a tick,** toward where it wishes to be.
+- **A floating bird moves at most 10 centimeters in a tick,** toward where it wishes to be, unless
+  it takes off.
+- **A bird lands only in open water, and dives only from there, on a full breath.** It never dives
+  from the air. It flies at most 40 centimeters in a tick, and gets back 30 units as it does. The
+  sea gives it any such move that it asks for, from a floe too, if that doesn't end on the ice.
 - **Ice can't be placed where it would strand a bird or hit a diver.** The sea refuses a layout of
-  floes for no other reason, and a refusal changes nothing.
+  floes for no other reason, so never for a flying bird, and a refusal changes nothing.
 - **Floes never run into each other,** or come within 6 meters of each other or of the sides.
   Melting always clears the ice.
 - **Sliding all the ice sends every floe the whole way, at its own width.** A floe is only sent less
@@ -103,7 +107,14 @@ These are **proved**, whatever the birds wish for and wherever the viewer asks f
   may also wait for one that's still sliding by, and then appears.
 - **Each fish is caught by at most one bird.** Only a swimming fish can be caught, and it stays with
   that bird until it's eaten. Every fish that has hatched is counted once, as swimming, held or
-  eaten. A catch, a meal or a hatching leaves all the other fish and beaks as they were.
+  eaten. A catch, a meal, a feeding or a hatching leaves all the other fish and beaks as they were.
+- **A caught fish is eaten by the bird that caught it, or by that bird's chick.** A beak is emptied
+  as its bird dives. On any other tick, the bird's own chick gains just as many fish as the beak
+  loses, and it gets no others.
+- **No belly holds more than 4 fish, and every chick that fledges has digested exactly 9.** A chick
+  takes as many of the fish that it's offered as those two limits allow. It digests and grows on
+  just the ticks that it starts with a fish in its belly, 1,200 for each fish. The one that takes
+  its place is empty.
 - **A bird that has fish in its beak knows where it caught one,** even if it's refused a dive. So
   the panic "the fish came from somewhere" is never reached. Nor is "floes are kept apart", or any
   other in `Sea.step`, `Sea.place_ice` or `Pack.step`.
@@ -111,7 +122,8 @@ These are **proved**, whatever the birds wish for and wherever the viewer asks f
 
 **Where the proofs stop.** They reach up to `World`: a tick moves each bird by just one legal step,
 moves the floes on, and takes no fish out of one beak for another, and no other method of it moves a
-bird or changes who has a fish. They don't say that a bird's wishes are sensible, so its own mind
+bird, changes who has a fish or changes a chick. They don't say that a parent ever flies home, or is
+at the burrow when it feeds. They don't say that a bird's wishes are sensible, so its own mind
 may still turn it back early. A bird says which kind of swimming a stroke is, and they don't say
 that one which is coming back by its own wish heads for the surface. They know a fish by its number,
 and not by where it swims. They look at where each stroke ends, and not at the water in between. A
@@ -122,6 +134,7 @@ These are **checked at run time**, and a failure would stop the world. No test h
 
 - That the number of a bird, a fish, a school or a floe is in range, wherever that isn't proved.
 - That the sea gets one wish for each bird, and that only an eaten fish's number is hatched again.
+- That a parent hands over no more fish than it holds, and that no flight is aimed above 24 meters.
 - That a floe which is frozen, slid or stretched fits in the room that's found for it, and that the
   search for the roomiest place has a stretch of water to look at.
 
@@ -131,19 +144,24 @@ These are **only tested**:
   meters that a floe reaches down. The proofs take those numbers from the code.
 - All that the birds decide: probing, going back to a catch, copying, paddling, steering around ice,
   turning back with a margin or a full beak, and finding a school again after it's moved.
-- That a bird only catches a fish that is beside it, keeps it until its next dive, and stays inside
-  the sea, and that every bird goes on diving and eating through a day and a night. The tests run
-  seas from the narrowest, 60 meters, to the widest, 236, with many seeds.
+- Which birds are parents, and all that they decide: the 3 seconds, flying home, feeding at the
+  burrow, where they land, scouting, and that nobody copies in the air or from a bird that's there.
+- That a laptop's sea fledges at least 12 chicks in 8 minutes, and at most 3 if the schools are sent
+  to the bottom.
+- That a bird only catches a fish that is beside it and stays inside the sea, and that every bird
+  goes on diving and catching fish through a day and a night. The tests run seas from the narrowest,
+  60 meters, to the widest, 236, with many seeds.
 - That a bird sees the nearest fish in range, and less far at night.
 - That schools flee, sink, climb and grow back.
 - That an arrow key asks for 6 meters. That a floe only waits for a bird that its next step would
   strand or hit, or for the floe just ahead of it, and that the bird gets out of the way in the end.
   That the sea has just the floes that the viewer has placed.
-- That the followed bird stays in sight, and that the deepest fish are above the hint and the
-  toolbar. The page measures its own card and footer for this, and is tested in 42 sizes of window.
+- That the followed bird stays in sight, that the chicks are clear of the page's words, and that the
+  deepest fish are above the hint and the toolbar. The page measures its own card and footer for
+  this, and is tested in 42 sizes of window.
 - Dragging, the controls, the words on the page and the picture. The page tests look for the water,
-  birds, fish, tracks, bubbles, glints, spray, ice and overlays where a twin of the world says that
-  they should be.
+  birds, chicks, fish, tracks, bubbles, glints, spray, ice and overlays where a twin of the world
+  says that they should be.
 
 It has only been run on Chromium's software GPU, so its frame rate on a real one is unknown. The
 birds are drawn larger than life, and the waves are only drawn: the rules know each bird as a point
@@ -153,14 +171,14 @@ in a flat sea.
 
 It's all in site/src. Start with rules/diver.stet, and then world.stet.
 
-- **rules/** has the rules of air, ice and fish, in whole centimeters, units of air and ticks. The
-  other claims are in life/colony.stet, life/pack.stet, life/progress.stet and world.stet.
-- **life/** has the birds' minds, the schools, the moving ice and the tracks. It makes wishes, and
-  the rules decide.
+- **rules/** has the rules of air, ice, fish and chicks, in whole centimeters, units of air and
+  ticks. The other claims are in world.stet, and in life/'s bird, colony, ledger, pack and progress.
+- **life/** has the birds' minds, the parents' errands, the schools, the moving ice and the tracks.
+  It makes wishes, and the rules decide.
 - **viewer/** has the hand, the camera and what the page says, with no browser in it.
 - **picture/** has the shaders. There are no images or meshes.
 - **app.stet, controls.stet, card.stet and session.stet** are the page.
 
-The page uses Stet's look, icons, dialog, tooltips and shortcuts. It leaves out toasts, since its one
-warning has to show for just as long as the ice is waiting. It also leaves out extra/zoomable and
-extra/gestures, since a drag moves things in the sea, and the camera follows a bird by itself.
+The page uses Stet's look, icons, dialog, tooltips and shortcuts. It leaves out toasts, since its
+one warning has to show for just as long as the ice is waiting. It also leaves out extra/zoomable
+and extra/gestures, since a drag moves things in the sea, and the camera follows a bird by itself.
