@@ -24,6 +24,7 @@ It's written in Stet, and needs a browser that has WebGPU.
 - **Press the left or right arrow** to slide every floe 6 meters, and quick presses add up. If one
   floe has to wait for a bird, those behind it wait too, and then they all finish the move. A floe
   that's dragged stops at its neighbor, and doesn't push it.
+- **Press Melt ice, or M,** to clear the sea, and press it again to bring the same floes back.
 - **Tap a bird** to follow it, and see where its breath goes. From a second later, all of it is in
   the window, and clear of its card and the toolbar. The card stays in one place. During a drag the
   camera only moves if it must to keep the bird in sight, and doesn't carry the held thing along.
@@ -37,7 +38,7 @@ for less motion, and schools and floes can still be moved in a pause.
 These are its limits:
 
 - Turning a phone, or any other large change in the window's shape, starts a new sea. The viewer's
-  floes and schools are lost with the old one, and so are its chicks.
+  floes, melted or not, and schools are lost with the old one, and so are its chicks.
 - The keyboard moves all the schools, or all the floes, at once. It takes a pointer to move just
   one, move a school sideways, stretch a floe, choose where ice goes, or pick a bird to follow.
 - A school at the side may spill up to 3 meters past it, and a bird may press against the side for a
@@ -56,6 +57,18 @@ a second, and a stroke of legal length is 1 to 40 centimeters in one tick.
   need more rest than a long and easy one.
 - A bird that has turned back may curve a few meters deeper, at the price of coming back.
 - A bird may copy any neighbor whose beak is fuller than its own.
+
+After a melt the button reads "Bring ice back", and no button moves when its words change.
+
+- Each floe comes back at once, in a pause too, at the place and the width that it was last given.
+  That goes for one that melted on its way there, or while it was waiting for a bird. Floating birds
+  are left standing on it.
+- **The one exception is a floe that would strand or hit a diver.** It waits for that bird, outlined
+  in red as any new floe is, and then appears in its place. The others don't wait with it. In a
+  pause the bird holds still, so the floe waits until the sea runs again.
+- The sea remembers only the latest melt, for any length of time, and the arrow keys don't move it.
+  New ice or a new sea forgets it.
+- Either press lets go of any ice or open water that the pointer is holding, but not of a school.
 
 Every fourth bird is a parent, and has one chick in its own burrow. The cliff is behind the sea, and
 takes no room from it.
