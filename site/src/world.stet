@@ -100,6 +100,16 @@ pub fn World.melt_ice(edit self) {
   @pack.melt(edit @colony)
 }
 
+// The ice is put back before the birds' next tick, in which one could dive and so hold it up.
+pub fn World.melt_or_bring_back(edit self) {
+  if @pack.melted.is_empty() {
+    @melt_ice()
+  } else {
+    @pack.bring_back()
+    @move_ice()
+  }
+}
+
 pub fn World.move_school(edit self, school: Int, to: Vec2) { @shoals.move_school(school, to) }
 
 pub fn World.move_schools(edit self, offset: Vec2) { @shoals.move_all(offset) }

@@ -30,8 +30,13 @@ fn Slab.is_blocked_by(self, other: Slab) -> Bool {
     or (other.wanted.left > @wanted.left and @next().right + lead > there.left)
 }
 
-// `sea_width` is in centimeters, like all lengths in this module.
-pub type Pack { pub readonly slabs: List<Slab> = [], sea_width: Across }
+// `melted` has the floes of the latest melt, each where it was wanted, for as long as they can be
+// brought back. `sea_width` is in centimeters, like all lengths in this module.
+pub type Pack {
+  pub readonly slabs: List<Slab> = [],
+  pub readonly melted: List<Floe> = [],
+  sea_width: Across,
+}
   // The floes are a lead apart, from each other and from the sides of the sea, both where they are
   // and where they're wanted. They're in the same order in both, so that they can all get there.
   claim every slab in @slabs {
@@ -123,13 +128,15 @@ fn Pack.room_beside(self, number: Int, taken: fn(Slab) -> Floe) -> (Int, Int) {
   (from, to)
 }
 
-// Starts a floe around `x`, as wide as there's room for, and returns its number.
+// Starts a floe around `x`, as wide as there's room for, and returns its number. Any melted ice is
+// then forgotten.
 pub fn Pack.freeze(edit self, x: Int, width: Int) -> Int? {
   (from, to) = @room_at(x)
   if to - from < narrowest_floe { return none }
   size = width.clamp(narrowest_floe, to - from)
   left = (x - size / 2).clamp(from, to - size)
   @slabs.push(Slab { wanted: Floe { left, right: left + size } })
+  @melted.clear()
   @slabs.size - 1
 }
 
@@ -226,7 +233,17 @@ pub fn Pack.stretch(edit self, slab: Int, anchor: Int, x: Int) {
 pub fn Pack.melt(edit self, edit colony: Colony) {
   claim @slabs.is_empty() and colony.sea.ice.floes.is_empty()
 
-  if colony.place_ice(Ice()) is none { @slabs.clear() }
+  if colony.place_ice(Ice()) is not none { return }
+  @melted = @slabs.map(slab => slab.wanted)
+  @slabs.clear()
+}
+
+// The floes come back as new ones, which the next step puts straight in their places.
+pub fn Pack.bring_back(edit self) {
+  require @slabs.is_empty()
+
+  @slabs = @melted.map(floe => Slab { wanted: floe })
+  @melted.clear()
 }
 
 // The stretches where birds shouldn't start a dive, since ice is on its way.

@@ -161,6 +161,64 @@ test "birds walk off a wide floe, and go on feeding from its edges" {
   expect world.colony.birds.all(bird => bird.afloat_for < 35)
 }
 
+test "floes come back at once where they were going, even one that had yet to appear" {
+  var world = World(100)
+  _ = world.pack.freeze(2000, 2000)
+  world.move_ice()
+  world.pack.slide(0, 3000)
+  world.move_ice()
+  _ = world.pack.freeze(8000, 1000)
+  world.melt_or_bring_back()
+  expect world.colony.sea.ice.floes.is_empty() and world.pack.slabs.is_empty()
+
+  world.melt_or_bring_back()
+  expect world.colony.sea.ice.floes
+    == [Floe { left: 3000, right: 5000 }, Floe { left: 7500, right: 8500 }]
+  expect world.pack.melted.is_empty() and world.colony.closing.is_empty()
+}
+
+test "a bird that was just about to dive is left standing on the floe that comes back" {
+  var world = World(100), divers = 0
+  _ = world.pack.freeze(5000, 8000)
+  world.melt_or_bring_back()
+  while divers == 0 {
+    var with_ice = copy world
+    with_ice.melt_or_bring_back()
+    with_ice.step()
+    world.step()
+    expect with_ice.colony.sea.ice.floes == [Floe { left: 1000, right: 9000 }]
+    for number, diver in world.colony.sea.divers {
+      if diver.is_under() and 1100 < diver.spot.x < 8900 {
+        expect with_ice.colony.sea.divers[number].is_resting()
+        divers += 1
+      }
+    }
+  }
+}
+
+test "a floe that would strand a bird comes back once it's safe, and the others don't wait for it" {
+  var world = world_with_bird_in_the_way(each(1, 2, 3, 4))
+  (wide, narrow) = (Floe { left: 1000, right: 9000 }, Floe { left: 11_000, right: 11_800 })
+
+  // No bird goes beyond 100 meters, so none can be in the narrow floe's way.
+  world.pack = Pack { melted: [wide, narrow], sea_width: 13_000 }
+  for _ in 0..3 {
+    world.melt_or_bring_back()
+    world.step_in_pause()
+    expect world.colony.sea.ice.floes == [narrow] and world.pack.slabs[0].waits_for is not none
+    world.melt_or_bring_back()
+    expect world.pack.melted == [wide, narrow]
+  }
+
+  world.melt_or_bring_back()
+  for _ in 0..20 * 60 {
+    _ = step_and_watch(edit world, false)
+    expect world.colony.sea.ice.floes.all(floe => floe == wide or floe == narrow)
+  }
+
+  expect world.colony.sea.ice.floes == [wide, narrow]
+}
+
 type Reach = Int where -2000 <= it <= 12_000
 
 type Change =
@@ -169,6 +227,7 @@ type Change =
   | stretch(slab: u8, anchor: Reach, x: Reach)
   | arrow(is_left: Bool)
   | melt
+  | melt_or_bring_back
   | pause(ticks: u8)
 
 // Where a press sends the floes, worked out a centimeter at a time. They all go on together, apart
@@ -209,6 +268,7 @@ test "however the ice is handled, it stays in the sea and ends up as wanted" (
       :stretch(slab, anchor, x) => if count > 0 { pack.stretch(slab % count, anchor, x) }
       :arrow(is_left) => pack.press_arrow(is_left)
       :melt => pack.melt(edit colony)
+      :melt_or_bring_back => if count > 0 { pack.melt(edit colony) } else { pack.bring_back() }
       :pause(ticks) => for _ in 0..ticks { pack.step(edit colony) }
     }
   }
@@ -257,6 +317,7 @@ fn handle_ice_over_divers(seed: u32, changes: [(Change, Bool)]) -> Int {
       :stretch(slab, anchor, x) => if count > 0 { world.pack.stretch(slab % count, anchor, x) }
       :arrow(is_left) => world.pack.press_arrow(is_left)
       :melt => world.melt_ice()
+      :melt_or_bring_back => world.melt_or_bring_back()
       :pause(ticks) => for _ in 0..ticks { waits += step_and_watch(edit world, is_paused) }
     }
 
