@@ -15,6 +15,7 @@ pub data Report {
   is_fast: Bool = false,
   shows_plans: Bool = false,
   has_room_for_ice: Bool = true,
+  has_melted_ice: Bool = false,
 }
 
 pub fn Report.about(stage: Stage) -> Report {
@@ -28,6 +29,7 @@ pub fn Report.about(stage: Stage) -> Report {
     is_fast: stage.is_fast,
     shows_plans: stage.shows_plans,
     has_room_for_ice: stage.world.pack.roomiest_place() is not none,
+    has_melted_ice: not stage.world.pack.melted.is_empty(),
   }
 }
 

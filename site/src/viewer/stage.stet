@@ -108,9 +108,9 @@ fn Stage.obey(edit self, command: Command) {
     :follow => @follow(if @followed is none { @next_to_dive() } else { none })
     :add_ice => _ = @world.pack.freeze(@world.pack.roomiest_place() else return, 2400)
     :melt_ice => {
-      // The hand may be holding one of the floes.
+      // The hand may be holding one of the floes, or the water where one comes back.
       if @held is not some(:school(_, _)) { @held = none }
-      @world.melt_ice()
+      @world.melt_or_bring_back()
     }
     :ice_left => @world.pack.slide_all(-600)
     :ice_right => @world.pack.slide_all(600)

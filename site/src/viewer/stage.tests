@@ -464,6 +464,169 @@ test "a floe that's dragged stops at its neighbor, and doesn't push it" {
   expect stage.floes() == [(40, 60), (66, 86), (92, 112)]
 }
 
+fn paused_laptop_stage() -> Stage { Stage { ..laptop_stage(), is_paused: true } }
+
+fn Stage.tick(edit self) { @advance(1.0 / 60.0) }
+
+fn Stage.offers_ice_back(self) -> Bool { Report.about(self).has_melted_ice }
+
+fn Stage.has_same_life_as(self, other: Stage) -> Bool {
+  @world.colony.sea.divers == other.world.colony.sea.divers
+    and @world.colony.birds == other.world.colony.birds
+    and @world.shoals == other.world.shoals
+}
+
+test "a second press of M brings the floe back, and leaves every bird, fish and chick as it was" {
+  before = paused_laptop_stage()
+  var stage = copy before
+  expect stage.floes().size == 1 and not stage.offers_ice_back()
+  stage.press_key(:melt_ice)
+  stage.tick()
+  expect stage.floes().is_empty() and stage.offers_ice_back() and stage.has_same_life_as(before)
+
+  stage.press_key(:melt_ice)
+  stage.tick()
+  expect stage.world.colony.sea.ice.floes == before.world.colony.sea.ice.floes
+  expect not stage.offers_ice_back() and stage.has_same_life_as(before)
+}
+
+test "three floes go and come back through twenty presses, and can then be handled as before" {
+  var stage = laptop_stage()
+  stage.swipe(vec2(20, 0), vec2(35, 0))
+  stage.swipe(vec2(150, 0), vec2(170, 0))
+  stage.let_ice_settle()
+  stage.swipe(vec2(35, 0), vec2(50, 0))
+  stage.let_ice_settle()
+  floes = stage.floes()
+  expect floes.size == 3 and floes[0] == (20, 50) and floes[2] == (150, 170)
+
+  stage.press_key(:pause)
+  for press in 1..=20 {
+    stage.press_key(:melt_ice)
+    for _ in 0..60 {
+      stage.tick()
+      expect if press % 2 == 1 { stage.floes().is_empty() } else { stage.floes() == floes }
+    }
+  }
+
+  stage.press_key(:pause)
+  stage.swipe(vec2(30, 0), vec2(40, 0))
+  stage.swipe(vec2(150, 0), vec2(160, 0))
+  stage.press_key(:ice_left)
+  stage.let_ice_settle()
+  expect stage.floes()[0] == (24, 54) and stage.floes()[2] == (154, 164)
+}
+
+test "a floe that melts on its way comes back where it was going" {
+  var stage = paused_laptop_stage()
+  start = stage.floes()
+  stage.press_key(:ice_right)
+  stage.advance(1.0)
+  stage.press_key(:ice_left)
+  stage.tick()
+  expect stage.floes()[0].0 > start[0].0
+
+  for _ in 0..2 { stage.press_key(:melt_ice) }
+  stage.tick()
+  expect stage.floes() == start
+}
+
+test "the arrow keys don't move melted ice" {
+  var stage = paused_laptop_stage()
+  start = stage.floes()
+  for command in [Command.melt_ice, :ice_right, :ice_right, :ice_right, :melt_ice] {
+    stage.press_key(command)
+    stage.advance(1.0)
+  }
+
+  expect stage.floes() == start
+}
+
+test "a floe that's frozen after a melt takes the place of the melted ones" {
+  var stage = paused_laptop_stage()
+  expect stage.floes()[0].0 < 106 and 116 < stage.floes()[0].1
+  stage.press_key(:melt_ice)
+  stage.swipe(vec2(106, 0), vec2(116, 0))
+  stage.tick()
+  expect not stage.offers_ice_back()
+
+  for _ in 0..2 { stage.press_key(:melt_ice) }
+  stage.tick()
+  expect stage.floes() == [(106, 116)] and stage.wanted_floes().size == 1
+}
+
+test "Add ice forgets the melted floes, but a tap on the water and a small resize don't" {
+  var stage = paused_laptop_stage()
+  stage.press_key(:melt_ice)
+  stage.swipe(vec2(110, 0), vec2(110.5, 0))
+  stage.resize(1.5)
+  expect stage.offers_ice_back()
+
+  stage.press_key(:add_ice)
+  added = stage.wanted_floes()
+  expect added.size == 1 and not stage.offers_ice_back()
+  for _ in 0..2 { stage.press_key(:melt_ice) }
+  expect stage.wanted_floes() == added
+}
+
+test "melted ice stays away for five minutes and can still come back, but not in a new sea" {
+  set_time_limit(120s)
+  var stage = laptop_stage()
+  start = stage.floes()
+  stage.press_key(:melt_ice)
+  stage.advance(300.0)
+  expect stage.floes().is_empty() and stage.offers_ice_back()
+
+  var turned = copy stage
+  turned.resize(F32(390) / 700)
+  expect turned.floes().size == 1 and not turned.offers_ice_back()
+
+  stage.press_key(:melt_ice)
+  stage.let_ice_settle()
+  expect stage.floes() == start
+}
+
+test "a floe that melts in the hand comes back where it was dragged to, and not in the hand" {
+  var stage = square_stage()
+  stage.handle(:press(stage.point_of(vec2(60, 0))))
+  stage.handle(:move(stage.point_of(vec2(40, 0))))
+  for _ in 0..2 { stage.press_key(:melt_ice) }
+  stage.handle(:move(stage.point_of(vec2(20, 0))))
+  expect stage.wanted_floes() == [Floe { left: 3460, right: 5020 }]
+}
+
+// None stands for a press of M, which would be rare among the whims.
+test "whatever the viewer does between presses, M brings back just what it melted" (
+  seed: u32,
+  whims: List<Whim?>,
+) {
+  set_time_limit(240s)
+  var stage = Stage { world: World(104, seed: seed), aspect: 1 }, melted = List<Floe>()
+  stage.press_key(:add_ice)
+  stage.advance(8.0)
+  press = Whim.act(:obey(:melt_ice))
+  for whim in whims.map(whim => whim else press) {
+    before = copy stage
+    stage.indulge(whim)
+    if whim == press {
+      expect stage.wanted_floes() == melted and stage.has_same_life_as(before)
+      melted = before.wanted_floes()
+
+      // A floe is only missing if it would put a bird in peril all by itself.
+      sea = stage.world.colony.sea
+      expect sea.ice.floes == stage.wanted_floes().filter(floe => {
+        alone = Ice.from_floes([floe]) else panic("one floe is never crowded")
+        sea.divers.all(diver => diver.is_safe(alone))
+      })
+    } else if not stage.wanted_floes().is_empty() {
+      melted.clear()
+    }
+
+    expect stage.offers_ice_back() == (melted.size > 0)
+    stage.advance(0.25)
+  }
+}
+
 // A window's longer and shorter sides, and the size of the page's parts in it, all in pixels.
 type LongSide = Int where 568 <= it <= 3840
 type ShortSide = Int where 320 <= it <= 2160
