@@ -42,6 +42,9 @@ canvas { position: fixed; inset: 0; width: 100%; height: 100%; touch-action: non
 .panel { pointer-events: auto; border: 1px solid rgb(150 200 255 / 0.14); border-radius: 0.8rem; background: rgb(5 14 32 / 0.72); }
 .toolbar { grid-row: 3; display: flex; gap: 0.1rem; padding: 0.2rem; }
 .toolbar button[aria-pressed="true"] { background: rgb(110 200 240 / 0.25); }
+/* Words that change are held open by an unseen copy of the longest, so that no button moves. */
+.toolbar [data-room-for] { text-align: start; }
+.toolbar [data-room-for]::after { content: attr(data-room-for); display: block; height: 0; visibility: hidden; }
 
 /* The camera keeps the followed bird out of the slot, which has room for the card at its tallest. */
 .card-slot { position: fixed; left: 1rem; bottom: 6.5rem; width: 22.5em; height: 17.3em; font-size: 0.85rem; pointer-events: none; }

@@ -30,26 +30,44 @@ pub view Toolbar() {
     <Tool command={:add_ice} disabled={not session.report.has_room_for_ice}>
       <Icon name={icons.snowflake}/>
     </Tool>
-    <Tool command={:melt_ice}><Icon name={icons.sun}/></Tool>
+    <MeltTool is_melted={session.report.has_melted_ice}/>
     <button class="ghost" aria-label="Help" data-tip="Help" on.click={@shows_help = true}>
       <Icon name={icons.info}/>
     </button>
   </div>
 }
 
-// `is_on` is none for a button that isn't a switch.
-view Tool(command: Command, children: view(), is_on: Bool? = none, ...button) {
+// It's one button in both uses, so that it keeps the focus, and always has room for the longer
+// words.
+view MeltTool(is_melted: Bool) {
+  longer = "Bring ice back"
+
+  <Tool command={:melt_ice} label={if is_melted { longer } else { "Melt ice" }} room_for={longer}>
+    <Icon name={if is_melted { icons.undo_2 } else { icons.sun }}/>
+  </Tool>
+}
+
+// `is_on` is none for a button that isn't a switch. `label` is none for one that has its command's.
+view Tool(
+  command: Command,
+  children: view(),
+  is_on: Bool? = none,
+  label: Str? = none,
+  room_for: Str? = none,
+  ...button,
+) {
+  words = label else command.label
   <button
     class="ghost"
-    aria-label={command.label}
+    aria-label={words}
     aria-pressed={is_on}
-    data-tip={command.label}
+    data-tip={words}
     data-tip-keys={command.keys.upper_ascii()}
     on.click={session.send(:command(command))}
     ...
   >
     children()
-    <span class="wide-only">{command.label}</span>
+    <span class="wide-only" data-room-for={room_for}>{words}</span>
   </button>
 }
 
@@ -75,6 +93,10 @@ pub view Help() {
       <li>"Drag a floe to slide it, or one of its ends to stretch it."</li>
       <li>
         "Drag along open water to freeze it. Ice always waits for a bird that it would strand."
+      </li>
+      <li>
+        "Melt ice clears the sea, and then reads Bring ice back. Press it again, and the same floes "
+        "return, unless you've made new ice since. One that would strand a bird waits for it."
       </li>
       <li>"Tap a bird to follow it and watch its air. Tap the water to stop."</li>
       <li>"Tap a chick to follow its parent."</li>

@@ -1,6 +1,7 @@
 import shading { Vec2, vec2 }
-import test_tabs { BrowserTab, css, open_blank_tab, wait }
+import test_tabs { BoundingBox, BrowserTab, css, open_blank_tab, role, wait }
 import ./life/colony { Colony }
+import ./life/units { meters }
 import ./looking { is_golden, is_ice, is_like, is_white, open_page, open_sea }
 
 with test_tabs
@@ -37,6 +38,19 @@ test "the buttons melt the ice and add more" {
   expect is_ice(sea.color(vec2(83, 1))) and not is_ice(sea.color(vec2(100, 1)))
 }
 
+test "the floe is drawn in its old place on the frame after it's brought back" {
+  set_time_limit(480s)
+  sea = open_sea()
+  floe = sea.twin.colony.sea.ice.floes[0]
+  (left, right) = (meters(floe.left), meters(floe.right))
+  for (button, is_there) in [("Melt ice", false), ("Bring ice back", true)] {
+    sea.tab.click(button)
+    sea.let_pass(0s)
+    for x in [left + 2, right - 2] { expect is_ice(sea.color(vec2(x, 1))) == is_there }
+    for x in [left - 1, right + 1] { expect not is_ice(sea.color(vec2(x, 1))) }
+  }
+}
+
 // Holds a key down until the keyboard has repeated it three times.
 fn hold(tab: BrowserTab, key: Str) {
   tab.key_down(key)
@@ -52,7 +66,85 @@ test "holding P down switches the pause once" {
   expect tab.attribute("Pause", "aria-pressed") == "false"
 }
 
-// P is left to the test above, since the two pages only stay alike while they're paused.
+// Checks the melting button's name and tip, and returns the boxes of all the buttons.
+fn expect_ice_button(tab: BrowserTab, words: Str) -> List<BoundingBox> {
+  expect tab.count(role(:button, "Melt ice")) + tab.count(role(:button, "Bring ice back")) == 1
+  expect tab.attribute(role(:button, words), "data-tip") == words
+  tab.bounding_boxes(css(".toolbar button"))
+}
+
+test "two clicks in one place melt the ice and bring it back, and no button moves" {
+  set_time_limit(480s)
+  (width, height) = each((1280, 720), (320, 568), (800, 600))
+  tab = open_page(width, height)
+  boxes = expect_ice_button(tab, "Melt ice")
+  expect boxes.all(box => 0.0 <= box.x and box.x + box.width <= F64(width))
+  tab.hover("Melt ice")
+  for words in ["Bring ice back", "Melt ice"] {
+    tab.pointer_down()
+    tab.pointer_up()
+    wait(200ms)
+    expect expect_ice_button(tab, words) == boxes and tab.is_focused(words)
+    expect tab.texts(css(".toolbar button"))[5] == if width > 760 { words } else { "" }
+  }
+}
+
+test "a second click counts even if the icon changes under the pointer in the middle of it" {
+  set_time_limit(480s)
+  tab = open_page(320, 568)
+
+  // The pointer is on the sun's rim, which is a part of the icon that goes away.
+  tab.point_at(css(`.toolbar [data-tip-keys="M"] svg`), 16.0, 12.0)
+  tab.pointer_down()
+  tab.pointer_up()
+  tab.pointer_down()
+  wait(200ms)
+  _ = expect_ice_button(tab, "Bring ice back")
+  tab.pointer_up()
+  wait(200ms)
+  _ = expect_ice_button(tab, "Melt ice")
+}
+
+test "the melting button has an icon and a tooltip for each of its uses" {
+  set_time_limit(480s)
+  (width, height) = each((1280, 720), (320, 568))
+  tab = open_page(width, height)
+  var icons = Set<Text>()
+  for words in ["Melt ice", "Bring ice back", "Melt ice"] {
+    tab.hover(css("canvas"))
+    tab.hover(words)
+    wait(600ms)
+    expect tab.has_text(role(:tooltip), words)
+    icons.add(tab.attribute(css(`.toolbar [data-tip-keys="M"] path:last-child`), "d") else "")
+    tab.press("m")
+    wait(200ms)
+    expect not tab.is_visible(role(:tooltip))
+  }
+
+  expect icons.size == 2
+}
+
+test "M held for three seconds melts the ice once, and a new sea has nothing to bring back" {
+  set_time_limit(480s)
+  (width, height) = each((1280, 720), (320, 568))
+  tab = open_page(width, height)
+  tab.key_down("m")
+  for _ in 0..15 {
+    wait(200ms)
+    _ = expect_ice_button(tab, "Bring ice back")
+    tab.key_repeat("m")
+  }
+
+  tab.key_up("m")
+  wait(200ms)
+  _ = expect_ice_button(tab, "Bring ice back")
+
+  if width > height { tab.resize(390, 700) } else { tab.resize(568, 320) }
+  wait(400ms)
+  _ = expect_ice_button(tab, "Melt ice")
+}
+
+// P is left to a test above, since the two pages only stay alike while they're paused.
 test "holding any key down leaves the page's words and switches as one press does" {
   set_time_limit(480s)
   (pressed, held) = (open_page(960, 600), open_page(960, 600))
@@ -90,6 +182,8 @@ test "on a phone the controls fit, the world runs by itself, and the help opens 
 
   tab.click("Help")
   expect tab.is_visible("Send the fish down") and tab.has_text(css("dialog"), "has a chick")
+  expect tab.is_visible("Melt ice, or bring it back")
+  expect tab.has_text(css("dialog ul"), "Melt ice clears the sea, and then reads Bring ice back.")
   tab.click("Close")
   expect not tab.is_visible("Send the fish down")
 }
