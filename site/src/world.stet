@@ -66,6 +66,7 @@ pub fn World.step(edit self) {
   }
 
   claim @pack.slabs.size == old @pack.slabs.size
+  claim @pack.melted == old @pack.melted
   claim every number, slab in @pack.slabs {
     has_advanced((old @pack.slabs)[number], slab, @pack.slabs, @colony)
   }
@@ -81,6 +82,7 @@ pub fn World.step(edit self) {
 // In a pause nothing swims, but the ice and the fish still go where the viewer puts them.
 pub fn World.step_in_pause(edit self) {
   claim @pack.slabs.size == old @pack.slabs.size
+  claim @pack.melted == old @pack.melted
   claim every number, slab in @pack.slabs {
     has_advanced((old @pack.slabs)[number], slab, @pack.slabs, @colony)
   }
@@ -102,6 +104,25 @@ pub fn World.melt_ice(edit self) {
 
 // The ice is put back before the birds' next tick, in which one could dive and so hold it up.
 pub fn World.melt_or_bring_back(edit self) {
+  // The floes on the sea and the melted ones change places.
+  claim @pack.melted == (old @pack.slabs).map(slab => slab.wanted)
+  claim @pack.slabs.map(slab => slab.wanted) == old @pack.melted
+
+  // Each is in its place at once, or else is off the sea and waiting for a bird under water.
+  claim every slab in @pack.slabs {
+    match slab.waits_for {
+      none => slab.placed == slab.wanted
+      some(bird) => slab.placed is none and @colony.sea.divers[bird].spot.depth > 0
+    }
+  }
+
+  claim if old @colony.sea.ice.floes == (old @pack.slabs).filter_map(slab => slab.placed) {
+    @colony.sea.ice.floes == @pack.slabs.filter_map(slab => slab.placed)
+  }
+
+  // No fish moves and no time passes. World's own claim covers the birds and the chicks.
+  claim identical(self, World { ..old self, pack: @pack, colony: @colony })
+
   if @pack.melted.is_empty() {
     @melt_ice()
   } else {

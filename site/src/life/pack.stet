@@ -43,6 +43,14 @@ pub type Pack {
     lead <= slab.sweep().left and slab.sweep().right + lead <= @sea_width
   }
   claim are_kept_apart(@slabs)
+  // Melted floes have the sea to themselves, and are still a lead apart, so they all fit back in.
+  claim @slabs.is_empty() or @melted.is_empty()
+  claim every floe in @melted { lead <= floe.left and floe.right + lead <= @sea_width }
+  claim every i, one in @melted {
+    every j, other in @melted { i == j or is_clear_of(one, other) }
+  }
+  // Neither time nor an arrow key does anything to them.
+  claim every method except [freeze, melt, bring_back] { @melted == old @melted }
 
 spec fn is_clear_of(a: Floe, b: Floe) -> Bool {
   a.right + lead <= b.left or b.right + lead <= a.left
@@ -131,6 +139,8 @@ fn Pack.room_beside(self, number: Int, taken: fn(Slab) -> Floe) -> (Int, Int) {
 // Starts a floe around `x`, as wide as there's room for, and returns its number. Any melted ice is
 // then forgotten.
 pub fn Pack.freeze(edit self, x: Int, width: Int) -> Int? {
+  claim if result is none { identical(self, old self) } else { @melted.is_empty() }
+
   (from, to) = @room_at(x)
   if to - from < narrowest_floe { return none }
   size = width.clamp(narrowest_floe, to - from)
@@ -240,7 +250,7 @@ pub fn Pack.melt(edit self, edit colony: Colony) {
 
 // The floes come back as new ones, which the next step puts straight in their places.
 pub fn Pack.bring_back(edit self) {
-  require @slabs.is_empty()
+  proved require @slabs.is_empty()
 
   @slabs = @melted.map(floe => Slab { wanted: floe })
   @melted.clear()
