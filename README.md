@@ -118,6 +118,12 @@ These are **proved**, whatever the birds wish for and wherever the viewer asks f
 - **Once no bird is in the way, every floe gets to where it was sent.** On each tick when no floe is
   waiting for a bird under water, every floe on the sea that's on its way gets nearer. A new floe
   may also wait for one that's still sliding by, and then appears.
+- **The ice that comes back is the ice that melted.** A melt remembers every floe at the place and
+  the width that it was last given, and the next press brings back those and no others. Each is in
+  its place at once, or else is waiting for a bird under water. No tick, slide or stretch changes
+  what's remembered, and a new floe clears it.
+- **Melting the ice or bringing it back moves no bird or fish,** and changes no bird's air, catch or
+  chick.
 - **Each fish is caught by at most one bird.** Only a swimming fish can be caught, and it stays with
   that bird until it's eaten. Every fish that has hatched is counted once, as swimming, held or
   eaten. A catch, a meal, a feeding or a hatching leaves all the other fish and beaks as they were.
@@ -169,6 +175,8 @@ These are **only tested**:
 - That an arrow key asks for 6 meters. That a floe only waits for a bird that its next step would
   strand or hit, or for the floe just ahead of it, and that the bird gets out of the way in the end.
   That the sea has just the floes that the viewer has placed.
+- That a floe which is brought back only waits for a bird that it would itself strand or hit. That
+  the button and M make one press each, and that a new sea forgets the melted ice.
 - That the followed bird stays in sight, that the chicks are clear of the page's words, and that the
   deepest fish are above the hint and the toolbar. The page measures its own card and footer for
   this, and is tested in 42 sizes of window.

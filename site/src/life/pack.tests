@@ -219,6 +219,21 @@ test "a floe that would strand a bird comes back once it's safe, and the others 
   expect world.colony.sea.ice.floes == [wide, narrow]
 }
 
+test "the longest row that fits in the widest sea comes back whole, over diving birds" {
+  var world = World.under_way(236)
+  world.melt_ice()
+  for k in 0..16 { _ = world.pack.freeze(1000 + (k * 7 % 16) * 1400, 800) }
+  row = world.pack.slabs.map(slab => slab.wanted)
+  expect row.size == 16
+  for _ in 0..3 {
+    world.melt_or_bring_back()
+    for _ in 0..10 * 60 { world.step() }
+    world.melt_or_bring_back()
+    for _ in 0..15 * 60 { _ = step_and_watch(edit world, false) }
+    expect world.colony.sea.ice.floes == row
+  }
+}
+
 type Reach = Int where -2000 <= it <= 12_000
 
 type Change =
