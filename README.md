@@ -113,15 +113,16 @@ These are **proved**, whatever the birds wish for and wherever the viewer asks f
 - **Floes never run into each other,** or come within 6 meters of each other or of the sides.
   Melting always clears the ice.
 - **Sliding all the ice sends every floe the whole way, at its own width.** A floe is only sent less
-  far to stop 6 meters from the side, or from where the floe ahead of it stops. Dragging or
-  stretching one floe changes no other.
-- **Once no bird is in the way, every floe gets to where it was sent.** On each tick when no floe is
-  waiting for a bird under water, every floe on the sea that's on its way gets nearer. A new floe
-  may also wait for one that's still sliding by, and then appears.
+  far to stop 6 meters from the side, or from where the floe ahead of it stops.
+- **Dragging or stretching one floe changes no other.** Where that floe goes, and how wide it ends
+  up, is only tested.
+- **Unless the ice is waiting for a diver, every floe gets to where it was sent.** On each tick when
+  no floe is waiting for one, every sliding floe gets nearer. A new floe may also wait for one
+  that's still sliding by, and then appears.
 - **The ice that comes back is the ice that melted.** A melt remembers every floe at the place and
   the width that it was last given, and the next press brings back those and no others. Each is in
-  its place at once, or else is waiting for a bird under water. No tick, slide or stretch changes
-  what's remembered, and a new floe clears it.
+  its place at once, or else is waiting for a diver. No tick, slide or stretch changes what's
+  remembered, and a new floe clears it.
 - **Melting the ice or bringing it back moves no bird or fish,** and changes no bird's air, catch or
   chick.
 - **Each fish is caught by at most one bird.** Only a swimming fish can be caught, and it stays with
@@ -134,20 +135,24 @@ These are **proved**, whatever the birds wish for and wherever the viewer asks f
   takes as many of the fish that it's offered as those two limits allow. It digests and grows on
   just the ticks that it starts with a fish in its belly, 1,200 for each fish. The one that takes
   its place is empty.
-- **A bird that has fish in its beak knows where it caught one,** even if it's refused a dive. So
-  the panic "the fish came from somewhere" is never reached. Nor is "floes are kept apart", or any
-  other in `Sea.step`, `Sea.place_ice` or `Pack.step`.
+- **A bird that has fish in its beak knows where it caught one,** even if it's refused a dive.
+- **Moving a bird or a floe on by one tick never stops the world with an error.** The rest of a tick
+  has the run-time checks that are listed below.
 - **A new window shape leaves Pause, Hurry and Plans as they were.**
 
-**Where the proofs stop.** They reach up to `World`: a tick moves each bird by just one legal step,
-moves the floes on, and takes no fish out of one beak for another, and no other method of it moves a
-bird, changes who has a fish or changes a chick. They don't say that a parent ever flies home, or is
-at the burrow when it feeds. They don't say that a bird's wishes are sensible, so its own mind
-may still turn it back early. A bird says which kind of swimming a stroke is, and they don't say
-that one which is coming back by its own wish heads for the surface. They know a fish by its number,
-and not by where it swims. They look at where each stroke ends, and not at the water in between. A
-claim about a fish's number starts again when it's given to a hatchling. Apart from the last rule,
-nothing is proved of viewer/, picture/ or the page.
+**Where the proofs stop.** They cover each tick of the whole world, and nothing but a tick moves a
+bird, changes who has a fish or changes a chick. They leave these out:
+
+- **Which diver the ice waits for, and for how long.** The proofs would let a floe wait for any
+  bird under water. That it only waits for one that it would itself strand or hit, and that the bird
+  gets out of the way in the end, is only tested.
+- **What the birds choose.** A bird's own mind may still turn it back early. It also says which kind
+  of swimming a stroke is, so one that says it's coming back needn't be heading up. Nor is it proved
+  that a parent ever flies home, or is at the burrow when it feeds.
+- **Where the fish are.** The proofs know a fish only by its number, which passes to a hatchling
+  once the fish is eaten. So they say nothing of where a school swims or is dragged.
+- **The water along a stroke.** The proofs only look at where each stroke ends.
+- **The pointer, the keys, the camera, the words and the picture,** apart from the last rule above.
 
 These are **checked at run time**, and a failure would stop the world. No test has made one fail.
 
@@ -172,11 +177,9 @@ These are **only tested**:
   60 meters, to the widest, 236, with many seeds.
 - That a bird sees the nearest fish in range, and less far at night.
 - That schools flee, sink, climb and grow back.
-- That an arrow key asks for 6 meters. That a floe only waits for a bird that its next step would
-  strand or hit, or for the floe just ahead of it, and that the bird gets out of the way in the end.
-  That the sea has just the floes that the viewer has placed.
-- That a floe which is brought back only waits for a bird that it would itself strand or hit. That
-  the button and M make one press each, and that a new sea forgets the melted ice.
+- That an arrow key asks for 6 meters, that a floe waits for no floe but the one just ahead of it,
+  and that the sea has just the floes that the viewer has placed.
+- That the button and M make one press each, and that a new sea forgets the melted ice.
 - That the followed bird stays in sight, that the chicks are clear of the page's words, and that the
   deepest fish are above the hint and the toolbar. The page measures its own card and footer for
   this, and is tested in 42 sizes of window.
