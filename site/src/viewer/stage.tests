@@ -864,3 +864,62 @@ test "a followed parent stays in clear sight through all its errands, at any pac
     expect frames < rate * 300
   }
 }
+
+const laptop_window = vec2(1280, 720)
+
+// The page as it opens in that window, where the hint is 642 pixels down.
+fn opened_page() -> Stage {
+  Stage { ..laptop_stage(), layout: Layout { footer_top: 0.8914 } }
+}
+
+// Places are in pixels. The pointer moves in four steps, and then there's a frame.
+fn Stage.drag_pixels(edit self, from: (F32, F32), to: (F32, F32)) {
+  (start, end) = (vec2(from.0, from.1) / laptop_window, vec2(to.0, to.1) / laptop_window)
+  @handle(:press(start))
+  for step in 1..=4 { @handle(:move(start.mix(end, F32(step) / 4))) }
+  @handle(:release)
+  @tick()
+}
+
+// Whether the sea has just these floes, with each end within a meter of its place.
+fn Stage.has_floes(self, expected: [(F32, F32)]) -> Bool {
+  floes = @floes()
+  floes.size == expected.size and every k, floe in floes {
+    (floe.0 - expected[k].0).abs() < 1 and (floe.1 - expected[k].1).abs() < 1
+  }
+}
+
+fn Stage.rough_widths(self) -> List<F32> { @floes().map(((left, right)) => (right - left).round()) }
+
+test "a drag along water that a waiting floe has still to cross makes no ice" {
+  var stage = opened_page()
+  stage.drag_pixels((750, 146), (250, 146))
+  stage.advance(1.0)
+  expect stage.has_floes([(89, 117)]) and stage.world.pack.slabs[0].waits_for is not none
+
+  stage.drag_pixels((490, 146), (570, 146))
+  stage.advance(25.0)
+  expect stage.has_floes([(15, 43)])
+}
+
+test "a drag that starts on a red outline makes no new floe" {
+  var stage = opened_page()
+  stage.drag_pixels((750, 146), (400, 146))
+  stage.advance(1.0)
+  expect stage.world.pack.slabs[0].waits_for is not none
+
+  stage.drag_pixels((400, 146), (each(460, 100), 146))
+  stage.advance(25.0)
+  expect stage.rough_widths() == [28]
+}
+
+test "a drag beyond the pole makes no ice and forgets none, but one that comes into the sea does" {
+  var stage = opened_page()
+  for command in [Command.pause, :melt_ice] { stage.press_key(command) }
+  stage.drag_pixels((20, 146), (55, 146))
+  expect stage.wanted_floes().is_empty() and stage.offers_ice_back()
+
+  stage.drag_pixels((20, 146), (264, 146))
+  expect stage.wanted_floes().map(floe => (floe.left, floe.right / 100)) == [(600, 30)]
+  expect not stage.offers_ice_back()
+}
