@@ -923,3 +923,60 @@ test "a drag beyond the pole makes no ice and forgets none, but one that comes i
   expect stage.wanted_floes().map(floe => (floe.left, floe.right / 100)) == [(600, 30)]
   expect not stage.offers_ice_back()
 }
+
+// A place along the surface of a sea that's 104 meters wide, or a little way beyond its sides.
+type Along = Int where -15 <= it <= 119
+
+// What has been done to the ice before a drag. It's in a pause, so that a diver can hold a floe up.
+type Stir = freeze(Along) | slide(slab: u8, Along) | arrows(i8) | melt | ticks(u8)
+
+fn stirred_stage(stirs: [Stir]) -> Stage {
+  var stage = Stage { world: World(104), aspect: 1 }
+  _ = stage.world.pack.freeze(5000, 1400)
+  stage.advance(5.0)
+  stage.press_key(:pause)
+  for stir in stirs {
+    count = stage.world.pack.slabs.size
+    match stir {
+      :freeze(x) => _ = stage.world.pack.freeze(x * 100, 1400)
+      :slide(slab, x) => if count > 0 { stage.world.pack.slide(slab % count, x * 100) }
+      :arrows(presses) => stage.world.pack.slide_all(Int(presses) % 10 * 600)
+      :melt => stage.press_key(:melt_ice)
+      :ticks(ticks) => for _ in 0..ticks { stage.tick() }
+    }
+
+    stage.tick()
+  }
+
+  stage
+}
+
+fn overlaps(floe: Floe, low: Int, high: Int) -> Bool { floe.left < high and low < floe.right }
+
+test "whatever the ice is doing, a drag freezes free water that it went along, and no other" (
+  stirs: List<Stir>,
+  drags: [(Along, Along); 20],
+) {
+  set_time_limit(120s)
+  before = stirred_stage(stirs)
+  slabs = before.world.pack.slabs
+  for (from, to) in drags {
+    var stage = copy before
+    stage.swipe(vec2(F32(from), 0), vec2(F32(to), 0))
+    (low, high) = (min(from, to) * 100, max(from, to) * 100)
+    if stage.wanted_floes()[slabs.size..] is [floe] {
+      expect overlaps(floe, low, high)
+      expect not slabs.any(slab => overlaps(slab.sweep(), floe.left, floe.right))
+      expect not slabs.any(slab => slab.wanted.left <= from * 100 <= slab.wanted.right)
+    } else {
+      expect stage.wanted_floes().size == slabs.size
+      expect stage.world.pack.melted == before.world.pack.melted
+
+      // It didn't begin with 8 meters of water that are 6 from the sides and from any ice.
+      start = if from < to { low } else { high - 800 }
+      expect high - low < 800
+        or not 600 <= start <= 9000
+        or slabs.any(slab => overlaps(slab.sweep(), start - 600, start + 1400))
+    }
+  }
+}
