@@ -21,6 +21,7 @@ It's written in Stet, and needs a browser that has WebGPU.
   its mooring line mark each side.
 - **Drag a floe** to slide it, or one of its ends to stretch it. Drag along open water to freeze it,
   as far as the next floe. If the ice would strand a bird, it waits, and the bird is ringed in red.
+  A floe that's on its way can also be dragged by its outline.
 - **Press the left or right arrow** to slide every floe 6 meters, and quick presses add up. If one
   floe has to wait for a bird, those behind it wait too, and then they all finish the move. A floe
   that's dragged stops at its neighbor, and doesn't push it.
@@ -57,6 +58,13 @@ a second, and a stroke of legal length is 1 to 40 centimeters in one tick.
   need more rest than a long and easy one.
 - A bird that has turned back may curve a few meters deeper, at the price of coming back.
 - A bird may copy any neighbor whose beak is fuller than its own.
+
+A new floe always overlaps the stretch that was dragged along, and is at least 8 meters wide.
+
+- A drag makes no ice, and forgets no melted ice, unless it reaches water with room for a floe. That
+  rules out the 6 meters beside a floe or a side, and all that's beyond the poles.
+- Water that a moving floe has still to cross can't be frozen until it has gone by. A drag that's
+  still held then freezes it.
 
 After a melt the button reads "Bring ice back", and no button moves when its words change.
 
@@ -114,6 +122,10 @@ These are **proved**, whatever the birds wish for and wherever the viewer asks f
   Melting always clears the ice.
 - **Sliding all the ice sends every floe the whole way, at its own width.** A floe is only sent less
   far to stop 6 meters from the side, or from where the floe ahead of it stops.
+- **A new floe starts out overlapping the drag that froze it,** and 6 meters clear of all the water
+  that any other has still to cross. A drag that freezes nothing changes nothing, so the melted ice
+  is kept. That a drag makes ice where there's room, and where the floe goes as the drag goes on,
+  is only tested.
 - **Dragging or stretching one floe changes no other.** Where that floe goes, and how wide it ends
   up, is only tested.
 - **Unless the ice is waiting for a diver, every floe gets to where it was sent.** On each tick when

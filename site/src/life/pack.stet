@@ -50,7 +50,7 @@ pub type Pack {
     every j, other in @melted { i == j or is_clear_of(one, other) }
   }
   // Neither time nor an arrow key does anything to them.
-  claim every method except [freeze, melt, bring_back] { @melted == old @melted }
+  claim every method except [freeze, freeze_along, melt, bring_back] { @melted == old @melted }
 
 spec fn is_clear_of(a: Floe, b: Floe) -> Bool {
   a.right + lead <= b.left or b.right + lead <= a.left
@@ -120,6 +120,13 @@ fn Pack.room_to_drag(self, number: Int) -> (Int, Int) {
     slab.wanted.left <= own.left or result.1 + lead <= slab.wanted.left
   }
 
+  claim every slab in @slabs {
+    path = slab.sweep()
+    if is_clear_of(own, path) {
+      path.right + lead <= result.0 or result.1 + lead <= path.left
+    }
+  }
+
   (from, to) = @room_beside(number, slab => slab.sweep())
   (min(from, @slabs[number].wanted.left), max(to, @slabs[number].wanted.right))
 }
@@ -148,6 +155,30 @@ pub fn Pack.freeze(edit self, x: Int, width: Int) -> Int? {
   @slabs.push(Slab { wanted: Floe { left, right: left + size } })
   @melted.clear()
   @slabs.size - 1
+}
+
+// Freezes the water that a drag went along, as far as the next floe. Returns the new floe's number.
+pub fn Pack.freeze_along(edit self, start: Across, end: Across) -> Int? {
+  claim match result {
+    none => identical(self, old self)
+    some(number) => {
+      floe = @slabs[number].wanted
+      @slabs == old @slabs + [Slab { wanted: floe }]
+        and floe.left < max(start, end)
+        and min(start, end) < floe.right
+        and every slab in old @slabs { is_clear_of(floe, slab.sweep()) }
+    }
+  }
+
+  // A drag that starts in the path of a floe counts from where it leaves that path.
+  path = @closing().first_where(sweep => sweep.covers(start))
+  x = path.map(sweep => if end < start { sweep.left } else { sweep.right }) else start
+  (from, to) = @room_at(x)
+  (low, high) = (min(start, end), max(start, end))
+  if min(high, to) <= max(low, from) { return none }
+  number = try @freeze(x, narrowest_floe)
+  @stretch(number, start, end)
+  number
 }
 
 // The middle of the longest stretch that a new floe could fill, if there's room for one.

@@ -1,7 +1,7 @@
 // What the viewer can take hold of, and what dragging it does. Places are in meters.
 import shading { Vec2, vec2 }
 import ../life/units { across_at, meters }
-import ../rules/ice { narrowest_floe }
+import ../rules/ice { Floe }
 import ../world { World }
 
 // A school is picked up anywhere within this ellipse around its center.
@@ -26,16 +26,24 @@ pub fn grip_at(place: Vec2, world: World) -> Grip? {
   }
 }
 
+// A floe that's on its way can also be held by its outline, wherever no ice lies over that.
 fn grip_on_surface(x: F32, world: World) -> Grip {
   for slab, each in world.pack.slabs {
-    floe = each.placed else each.wanted
-    (left, right) = (meters(floe.left), meters(floe.right))
-    if (x - left).abs() < 2.5 { return :edge(slab, floe.right, x - left) }
-    if (x - right).abs() < 2.5 { return :edge(slab, floe.left, x - right) }
-    if left < x < right { return :floe(slab, x - left) }
+    if each.placed is some(floe) and grip_on_floe(x, slab, floe) is some(grip) { return grip }
+  }
+
+  for slab, each in world.pack.slabs {
+    if grip_on_floe(x, slab, each.wanted) is some(grip) { return grip }
   }
 
   :open_water(x)
+}
+
+fn grip_on_floe(x: F32, slab: Int, floe: Floe) -> Grip? {
+  (left, right) = (meters(floe.left), meters(floe.right))
+  if (x - left).abs() < 2.5 { return :edge(slab, floe.right, x - left) }
+  if (x - right).abs() < 2.5 { return :edge(slab, floe.left, x - right) }
+  if left < x < right { :floe(slab, x - left) } else { none }
 }
 
 fn grip_on_school(place: Vec2, world: World) -> Grip? {
@@ -69,9 +77,8 @@ pub fn Grip.drag_to(edit self, place: Vec2, edit world: World) {
     :edge(slab, anchor, offset) => world.pack.stretch(slab, anchor, across_at(place.x - offset))
     :open_water(x) => {
       if (place.x - x).abs() < 3 { return }
-      slab = world.pack.freeze(across_at(x), narrowest_floe) else return
+      slab = world.pack.freeze_along(across_at(x), across_at(place.x)) else return
       self = :edge(slab, across_at(x), 0)
-      @drag_to(place, edit world)
     }
   }
 }
