@@ -998,3 +998,30 @@ test "a floe's path is frozen by a drag that's held until it has gone by, and so
   for _ in 0..250 { stage.advance(0.1) }
   expect stage.has_floes(floes.map(((left, right)) => (F32(left), F32(right))))
 }
+
+// The schools have been brought up, the sea is paused, and its floe has been melted.
+fn page_with_shallow_schools() -> Stage {
+  var stage = opened_page()
+  for _ in 0..7 { stage.press_key(:fish_up) }
+  stage.advance(6.0)
+  for command in [Command.pause, :melt_ice] { stage.press_key(command) }
+  stage
+}
+
+fn Stage.middle(self, school: Int) -> Vec2 { middle_of(@world.shoals.schools[school]) }
+
+test "a shallow school is dragged down by its top fish, and the melted ice is kept" {
+  var stage = page_with_shallow_schools()
+  depth = stage.middle(1).y
+  stage.drag_pixels((557, 177), (590, 400))
+  expect (stage.middle(1).y - depth - 37).abs() < 1
+  expect stage.wanted_floes().is_empty() and stage.offers_ice_back()
+}
+
+test "a drag along the surface above a shallow school freezes it, and leaves the school" {
+  before = page_with_shallow_schools()
+  var stage = copy before
+  stage.drag_pixels((495, 146), (615, 146))
+  expect stage.wanted_floes().map(floe => meters(floe.right - floe.left).round()) == [20]
+  expect stage.has_same_life_as(before)
+}
