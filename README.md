@@ -59,6 +59,9 @@ a second, and a stroke of legal length is 1 to 40 centimeters in one tick.
 - A bird that has turned back may curve a few meters deeper, at the price of coming back.
 - A bird may copy any neighbor whose beak is fuller than its own.
 
+A press within 2 meters of a fish picks up its school, unless it's on a floe or less than 3 meters
+down. Any other press within 6 meters of the surface works the ice.
+
 A new floe always overlaps the stretch that was dragged along, and is at least 8 meters wide.
 
 - A drag makes no ice, and forgets no melted ice, unless it reaches water with room for a floe. That

@@ -11,6 +11,8 @@ pub const fish_per_school = 190
 const shallowest = 8
 pub const deepest = 75
 
+pub const shallowest_fish = 3
+
 // Schools climb at night, as the plankton that they eat does. These are in meters.
 const nightly_climb = 14
 const sinking_when_hunted = 14
@@ -124,7 +126,7 @@ pub fn School.carry_fish(edit self) {
 
 fn Fish.shift(edit self, offset: Vec2) {
   @at += offset
-  @at.y = max(@at.y, 3)
+  @at.y = max(@at.y, shallowest_fish)
 }
 
 fn Fish.swim(edit self, goal: Vec2, threats: [Vec2]) {

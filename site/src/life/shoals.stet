@@ -17,6 +17,8 @@ pub type Shoals { pub readonly schools: List<School>, pub readonly stock: Stock,
 
 pub data Prey { number: Int, at: Vec2, velocity: Vec2 }
 
+pub fn Prey.school(self) -> Int { @number / fish_per_school }
+
 pub fn Shoals.new(sea_width: F32, birds: Size, edit dice: Dice) -> Shoals {
   count = (sea_width / 41).to_int_clamped(2, starting_depths.size)
   var schools = List<School>()

@@ -1,7 +1,8 @@
 // What the viewer can take hold of, and what dragging it does. Places are in meters.
 import shading { Vec2, vec2 }
+import ../life/school { shallowest_fish }
 import ../life/units { across_at, meters }
-import ../rules/ice { Floe }
+import ../rules/ice { Floe, Ice, draft }
 import ../world { World }
 
 // A school is picked up anywhere within this ellipse around its center.
@@ -9,6 +10,9 @@ pub const school_radii = vec2(12, 8)
 
 // Ice is handled from this far above the surface to this far below it.
 const surface_reach = 6
+
+// A press that's this near to a fish is on it.
+const fish_reach = 2
 
 // `offset` is where the thing was held, so that it doesn't jump to the pointer. `anchor` is the
 // end of a floe that stays where it is.
@@ -19,11 +23,18 @@ pub type Grip =
   | open_water(x: F32)
 
 pub fn grip_at(place: Vec2, world: World) -> Grip? {
-  if place.y.abs() < surface_reach {
+  if is_among_fish(place, world.colony.sea.ice) and grip_on_fish(place, world) is some(grip) {
+    grip
+  } else if place.y.abs() < surface_reach {
     grip_on_surface(place.x, world)
   } else {
     grip_on_school(place, world)
   }
+}
+
+// Whether this is a place that fish come to, and where no floe is drawn over them.
+fn is_among_fish(place: Vec2, ice: Ice) -> Bool {
+  place.y >= shallowest_fish and (place.y >= meters(draft) or ice.is_open(across_at(place.x)))
 }
 
 // A floe that's on its way can also be held by its outline, wherever no ice lies over that.
@@ -44,6 +55,11 @@ fn grip_on_floe(x: F32, slab: Int, floe: Floe) -> Grip? {
   if (x - left).abs() < 2.5 { return :edge(slab, floe.right, x - left) }
   if (x - right).abs() < 2.5 { return :edge(slab, floe.left, x - right) }
   if left < x < right { :floe(slab, x - left) } else { none }
+}
+
+fn grip_on_fish(place: Vec2, world: World) -> Grip? {
+  number = (try world.shoals.nearest(place, fish_reach)).school()
+  :school(number, place - world.shoals.schools[number].center)
 }
 
 fn grip_on_school(place: Vec2, world: World) -> Grip? {
