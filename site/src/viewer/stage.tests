@@ -1025,3 +1025,33 @@ test "a drag along the surface above a shallow school freezes it, and leaves the
   expect stage.wanted_floes().map(floe => meters(floe.right - floe.left).round()) == [20]
   expect stage.has_same_life_as(before)
 }
+
+test "birds feed on a school that's against a side, and none stays there for over 5 seconds" {
+  set_time_limit(240s)
+  var stage = opened_page(), catches = 0
+  (school, x) = each((3, stage.world.width), (0, F32(0)))
+  stage.swipe(
+    stage.world.shoals.schools[school].center,
+    vec2(x, each(8, 10, 12, 14, 16, 18, 20, 22)),
+  )
+  var ticks_at_side = List.filled(stage.world.colony.birds.size, 0)
+  for _ in 0..600 {
+    before = copy stage.world.shoals.stock
+    for _ in 0..60 {
+      stage.world.step()
+      for bird, diver in stage.world.colony.sea.divers {
+        is_there = diver.is_under() and (meters(diver.spot.x) - x).abs() <= 2.1
+        ticks_at_side[bird] = if is_there { ticks_at_side[bird] + 1 } else { 0 }
+        expect ticks_at_side[bird] <= 5 * 60
+      }
+    }
+
+    for fish in school * 190..(school + 1) * 190 {
+      if before.is_swimming(fish) and not stage.world.shoals.stock.is_swimming(fish) {
+        catches += 1
+      }
+    }
+  }
+
+  expect catches >= 500
+}
