@@ -329,3 +329,34 @@ test "with one floe over all but 6 meters at each side, parents still land, dive
   expect landings.count(count => count >= 2) == world.colony.parents().size
   expect world.colony.birds.count(bird => brought_home(bird) > 0) * 2 > world.colony.parents().size
 }
+
+// How far from a side a school is put, and how deep, in meters.
+type Inset = Int where 0 <= it <= 14
+type Depth = Int where 0 <= it <= 75
+
+test "wherever the schools and the ice are, no diver stays at a side for over 5 seconds" (
+  seed: u32,
+  places: [(Bool, Inset, Depth); 2],
+  floe: (u8, u8),
+) {
+  set_time_limit(240s)
+  var world = World(60, seed: seed)
+  _ = world.pack.freeze(Int(floe.0) * 25, Int(floe.1) * 25)
+  for school, (is_right, inset, depth) in places {
+    world.move_school(school, vec2(F32(if is_right { 60 - inset } else { inset }), F32(depth)))
+  }
+
+  var at_side = List.filled(world.colony.birds.size, 0)
+  for _ in 0..60 * 60 {
+    world.step()
+    for bird, diver in world.colony.sea.divers {
+      at_side[bird] = if diver.is_under() and not 210 < diver.spot.x < 5790 {
+        at_side[bird] + 1
+      } else {
+        0
+      }
+
+      expect at_side[bird] <= 5 * 60
+    }
+  }
+}

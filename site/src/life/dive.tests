@@ -109,3 +109,37 @@ test "a bird that dives beside either side of the sea steers away from it" (seed
     expect 500 < diver.spot.x < 19_500
   }
 }
+
+// In meters. A place is this far in from one side of a sea that's 60 wide, and may be beyond it.
+type Inset = Int where -3 <= it <= 12
+type Meters = Int where 3 <= it <= 81
+
+// The bird sees each of the fish for `seconds`, however far off it is, and never catches one.
+test "whatever it's after, a diver doesn't stay at a side for over 5 seconds" (
+  seed: u32,
+  is_right: Bool,
+  has_floe: Bool,
+  start: Inset,
+  goal: (Inset, Meters),
+  fish: [(Inset, Meters)?; 3],
+  seconds: u8,
+) {
+  (side, inward) = if is_right { (F32(60), F32(-1)) } else { (F32(0), F32(1)) }
+  ice = Ice.from_floes(if has_floe { [Floe { left: 600, right: 5400 }] } else { [] })
+    else panic("one floe is never crowded")
+  x = side + inward * F32(start.clamp(2, if has_floe { 6 } else { 12 }))
+  var dice = Dice(seed), diver = Diver.afloat(across_at(x), full_lungs), ticks = 0, at_side = 0
+  var dive = Dive(x, vec2(side + inward * F32(goal.0), F32(goal.1)), edit dice)
+  while ticks == 0 or diver.is_under() {
+    prey = fish[ticks / (60 * Int(seconds) + 30) % 3].map(((inset, depth)) => Prey {
+      number: 0,
+      at: vec2(side + inward * F32(inset), F32(depth)),
+      velocity: Vec2.zero(),
+    })
+
+    diver.act(dive.wish(diver, ice, prey, false, 60), ice)
+    ticks += 1
+    at_side = if 210 < diver.spot.x < 5790 { 0 } else { at_side + 1 }
+    expect at_side <= 5 * 60
+  }
+}
