@@ -42,8 +42,7 @@ These are its limits:
   floes, melted or not, and schools are lost with the old one, and so are its chicks.
 - The keyboard moves all the schools, or all the floes, at once. It takes a pointer to move just
   one, move a school sideways, stretch a floe, choose where ice goes, or pick a bird to follow.
-- A school at the side may spill up to 3 meters past it, and a bird may press against the side for a
-  few seconds after those fish.
+- A school at the side may spill up to 3 meters past it, where the birds can't follow.
 - The followed bird, the chicks and the deepest schools are kept clear in windows from 320x568 or
   568x320 up. The warning about the ice, and on a phone the key to the plans, may lie over the
   deepest fish.
@@ -57,6 +56,8 @@ a second, and a stroke of legal length is 1 to 40 centimeters in one tick.
 - Rest goes by the air that a dive spent, and not by its time. So a short dive with a hard chase can
   need more rest than a long and easy one.
 - A bird that has turned back may curve a few meters deeper, at the price of coming back.
+- A diver that has been against a side for 1.5 seconds of one dive gives up and turns back. One
+  that's running out of spare air edges away from the side. So none stays there for more than 5.
 - A bird may copy any neighbor whose beak is fuller than its own.
 
 A press within 2 meters of a fish picks up its school, unless it's on a floe or less than 3 meters
@@ -190,6 +191,7 @@ These are **only tested**:
 - That a bird only catches a fish that is beside it and stays inside the sea, and that every bird
   goes on diving and catching fish through a day and a night. The tests run seas from the narrowest,
   60 meters, to the widest, 236, with many seeds.
+- That no diver stays against a side for more than 5 seconds, and that birds still feed there.
 - That a bird sees the nearest fish in range, and less far at night.
 - That schools flee, sink, climb and grow back.
 - That an arrow key asks for 6 meters, that a floe waits for no floe but the one just ahead of it,

@@ -11,6 +11,11 @@ import ./units { across_at, margin, meters, place_of, spot_at, tick_seconds }
 // A bird takes this many seconds to get a grip on one fish before it can strike at another.
 const handling_seconds = 0.6
 
+// A bird that's pressed against a side spends almost no air, so that wouldn't turn it back. It
+// gives up once it has been within `beside` meters of one for this many seconds of a dive.
+const seconds_at_side = 1.5
+const beside = 2.5
+
 // `heading` is in radians. `caution` is the air that the bird likes to have in hand when it turns,
 // which pays for a graceful curve and for a little ice that it didn't expect. `lean` is the slope
 // of its way back, and `patience` the seconds that it will search without seeing a fish.
@@ -21,6 +26,7 @@ pub type Dive {
   lean: F32,
   patience: F32,
   handling: F32 = 0,
+  time_at_side: F32 = 0,
 }
 
 pub fn Dive.new(from_x: F32, goal: Vec2, edit dice: Dice) -> Dive {
@@ -58,10 +64,16 @@ pub fn Dive.wish(
 
   @handling -= tick_seconds
   if effort == :chasing and prey is none { @patience -= tick_seconds }
+  from_side = min(at.x, sea_width - at.x)
+  if from_side < beside { @time_at_side += tick_seconds }
   inward = smoothstep(9, margin, at.x) - smoothstep(9, margin, sea_width - at.x)
   @turn_toward(course.normalize_or_zero() + vec2(inward * 0.7, 0), turning_rate(effort))
   next = at + direction(@heading) * (speed(effort) * tick_seconds)
-  ahead = spot_at(vec2(clamp(next.x, margin, sea_width - margin), next.y))
+
+  // With no air to spare, a bird can only go straight up. So it edges away from a side before
+  // then, or it would spend the whole climb against it.
+  limit = if spare_air(diver, ice) < 150 { min(from_side + 0.1, beside) } else { margin }
+  ahead = spot_at(vec2(clamp(next.x, limit, sea_width - limit), next.y))
   to = around_ice(diver.spot, ahead, ice)
 
   // A bird that is pressed square against a floe or a side dips a little, since the rules would
@@ -88,7 +100,8 @@ table turning_rate(effort: Effort) -> F32 {
 
 fn Dive.choose_effort(self, diver: Diver, ice: Ice, prey: Prey?) -> Effort {
   if not diver.is_under() { return :descending }
-  if diver.effort == :returning or spare_air(diver, ice) < @caution or @patience <= 0 {
+  has_given_up = @patience <= 0 or @time_at_side >= seconds_at_side
+  if diver.effort == :returning or spare_air(diver, ice) < @caution or has_given_up {
     return :returning
   }
 

@@ -114,8 +114,8 @@ test "a bird that dives beside either side of the sea steers away from it" (seed
 type Inset = Int where -3 <= it <= 12
 type Meters = Int where 3 <= it <= 81
 
-// The bird sees each of the fish for `seconds`, however far off it is, and never catches one.
-test "whatever it's after, a diver doesn't stay at a side for over 5 seconds" (
+// The bird sees each of the fish in turn, however far off it is, and never catches one.
+fn dive_near_side(
   seed: u32,
   is_right: Bool,
   has_floe: Bool,
@@ -142,4 +142,20 @@ test "whatever it's after, a diver doesn't stay at a side for over 5 seconds" (
     at_side = if 210 < diver.spot.x < 5790 { 0 } else { at_side + 1 }
     expect at_side <= 5 * 60
   }
+}
+
+test "whatever it's after, a diver doesn't stay at a side for over 5 seconds" (
+  seed: u32,
+  is_right: Bool,
+  has_floe: Bool,
+  start: Inset,
+  goal: (Inset, Meters),
+  fish: [(Inset, Meters)?; 3],
+  seconds: u8,
+) {
+  dive_near_side(seed, is_right, has_floe, start, goal, fish, seconds)
+}
+
+test "a deep diver that spends the last of its spare air on turning back doesn't come up a side" {
+  dive_near_side(1_309_262, false, false, 10, (0, 3), [(4, 79), (4, 74), (4, 75)], 0)
 }
