@@ -1055,3 +1055,26 @@ test "birds feed on a school that's against a side, and none stays there for ove
 
   expect catches >= 500
 }
+
+// Two floes are paused on their way to the right, and each is waiting for a bird.
+fn page_with_waiting_row() -> Stage {
+  var stage = opened_page()
+  stage.advance(1.2)
+  for command in [Command.pause, :add_ice] { stage.press_key(command) }
+  stage.tick()
+  for _ in 0..10 { stage.press_key(:ice_right) }
+  stage.advance(2.0)
+  stage
+}
+
+test "a floe that's pulled wider while its row is waiting ends up wider, and the other goes on" {
+  var stage = page_with_waiting_row()
+  expect stage.world.pack.slabs.all(slab => slab.waits_for is not none)
+  expect (stage.floes()[1].0 - 101).abs() < 1 and (stage.floes()[1].1 - 129).abs() < 1
+
+  stage.drag_pixels((858, 146), (882, 146))
+  stage.press_key(:pause)
+  stage.let_ice_settle()
+  expect stage.rough_widths() == [24, 32]
+  expect stage.has_floes([(96.5, 120.5), (126.5, 158.5)])
+}
