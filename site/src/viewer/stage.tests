@@ -1078,3 +1078,51 @@ test "a floe that's pulled wider while its row is waiting ends up wider, and the
   expect stage.rough_widths() == [24, 32]
   expect stage.has_floes([(96.5, 120.5), (126.5, 158.5)])
 }
+
+// In meters. The pointer first goes `wobble` the wrong way, and an arrow may be pressed on the way.
+type Distance = Int where 2 <= it <= 40
+data Pull { slab: u8, is_right: Bool, distance: Distance, wobble: Distance?, arrow: Bool? }
+
+test "whatever the ice is doing, a floe that's pulled outward is no narrower, and grows if it can" (
+  row: [Along; 2],
+  stirs: List<Stir>,
+  arrows: i8,
+  pulls: [Pull; 20],
+) {
+  set_time_limit(120s)
+  before = stirred_stage(row.map(x => Stir.freeze(x)) + stirs + [Stir.arrows(arrows)])
+  slabs = before.world.pack.slabs
+  for pull in pulls.filter(_ => not slabs.is_empty()) {
+    number = pull.slab % slabs.size
+    seen = slabs[number].placed else continue
+    (end, way) = if pull.is_right { (seen.right, 1) } else { (seen.left, -1) }
+    point_at = [0, -(pull.wobble else 0), pull.distance].map(
+      outward => before.point_of(vec2(meters(end + way * outward * 100), 0))
+    )
+
+    var stage = copy before
+    for input in [Input.press(point_at[0]), :move(point_at[1]), :move(point_at[2])] {
+      stage.handle(input)
+    }
+
+    if pull.arrow is some(is_left) {
+      stage.press_key(if is_left { :ice_left } else { :ice_right })
+    }
+
+    stage.tick()
+    floe = stage.wanted_floes()[number]
+    growth = (floe.right - floe.left) - (seen.right - seen.left)
+    expect 0 <= growth <= pull.distance * 100
+
+    // There's room beyond that end, both where the floe is and where it was going.
+    has_room = [seen, slabs[number].wanted].all(place => {
+      from = if pull.is_right { place.right } else { place.left - pull.distance * 100 - 600 }
+      to = from + pull.distance * 100 + 600
+      0 <= from
+        and to <= 10_400
+        and every k, other in slabs { k == number or not overlaps(other.sweep(), from, to) }
+    })
+
+    if has_room and pull.arrow is none { expect growth == pull.distance * 100 }
+  }
+}
