@@ -70,6 +70,15 @@ A new floe always overlaps the stretch that was dragged along, and is at least 8
 - Water that a moving floe has still to cross can't be frozen until it has gone by. A drag that's
   still held then freezes it.
 
+Pulling a floe's end outward makes it that much wider than it was when it was picked up, or as much
+as there's room for. With no room, it keeps its width.
+
+- **A floe that's pulled partway through a slide stops early,** where it's held. It only slides on
+  to make way for floes that were sent after it, or to have room at the end that's pulled, and then
+  no farther than it must. The other floes finish their slide.
+- A waiting floe that has been pushed narrower is still drawn at its old width. If others have since
+  been sent into that water, a pull only gets back what they've left.
+
 After a melt the button reads "Bring ice back", and no button moves when its words change.
 
 - Each floe comes back at once, in a pause too, at the place and the width that it was last given.
@@ -130,8 +139,10 @@ These are **proved**, whatever the birds wish for and wherever the viewer asks f
   that any other has still to cross. A drag that freezes nothing changes nothing, so the melted ice
   is kept. That a drag makes ice where there's room, and where the floe goes as the drag goes on,
   is only tested.
-- **Dragging or stretching one floe changes no other.** Where that floe goes, and how wide it ends
-  up, is only tested.
+- **Dragging or stretching one floe changes no other.**
+- **Pulling a floe's end outward never narrows it.** It's left as wide as when it was picked up, or
+  at least as wide as it was last given, if that's less. That it grows when there's room, and where
+  a dragged or pulled floe goes, is only tested.
 - **Unless the ice is waiting for a diver, every floe gets to where it was sent.** On each tick when
   no floe is waiting for one, every sliding floe gets nearer. A new floe may also wait for one
   that's still sliding by, and then appears.

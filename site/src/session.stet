@@ -80,7 +80,7 @@ fn measure_layout() -> Layout? {
 fn cursor_for(stage: Stage) -> Literal {
   match stage.grip() {
     none => "default"
-    some(:edge(_, _, _)) => "ew-resize"
+    some(:edge(..)) | some(:new_floe(..)) => "ew-resize"
     some(:open_water(_)) => "crosshair"
     some(_) => if stage.is_holding() { "grabbing" } else { "grab" }
   }

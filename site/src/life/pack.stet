@@ -271,6 +271,36 @@ pub fn Pack.stretch(edit self, slab: Int, anchor: Int, x: Int) {
   }
 }
 
+// One end of a floe. `floe` and `sweep` are as they were when it was picked up.
+pub data End { floe: Floe, sweep: Floe, is_right: Bool }
+
+// Moves that end toward `x`. A floe that was on its way stops early. It only slides on to make way
+// for one that was sent after it, or to have room at the end that's pulled.
+pub fn Pack.pull(edit self, slab: Int, end: End, x: Int) {
+  claim @slabs.size == old @slabs.size
+  claim every number, other in @slabs { number == slab or other == (old @slabs)[number] }
+  claim if (if end.is_right { x >= end.floe.right } else { x <= end.floe.left }) {
+    @slabs[slab].wanted.width() >= min(end.floe.width(), (old @slabs)[slab].wanted.width())
+  }
+
+  (from, to) = @room_for(slab)
+  size = min(end.floe.width(), to - from)
+  growth = if end.is_right { x - end.floe.right } else { end.floe.left - x }
+  stop = if end.is_right {
+    min(end.floe.left, max(to - size - growth, end.sweep.left))
+  } else {
+    max(end.floe.left, min(from + growth, end.sweep.right - size))
+  }
+
+  left = stop.clamp(from, to - size)
+  @slabs[slab].wanted = Floe { left, right: left + size }
+  if end.is_right {
+    @stretch(slab, left, left + size + growth)
+  } else {
+    @stretch(slab, left + size, left - growth)
+  }
+}
+
 pub fn Pack.melt(edit self, edit colony: Colony) {
   claim @slabs.is_empty() and colony.sea.ice.floes.is_empty()
 

@@ -240,6 +240,7 @@ type Change =
   | freeze(x: Reach, width: Reach)
   | slide(slab: u8, left: Reach)
   | stretch(slab: u8, anchor: Reach, x: Reach)
+  | pull(slab: u8, is_right: Bool, x: Reach)
   | arrow(is_left: Bool)
   | melt
   | melt_or_bring_back
@@ -265,6 +266,11 @@ fn after_arrow(floes: [Floe], is_left: Bool) -> List<Floe> {
   row
 }
 
+fn Pack.pull_as_seen(edit self, slab: Int, is_right: Bool, x: Int) {
+  floe = @slabs[slab].placed else @slabs[slab].wanted
+  @pull(slab, End { floe, sweep: @slabs[slab].sweep(), is_right }, x)
+}
+
 fn Pack.press_arrow(edit self, is_left: Bool) {
   expected = after_arrow(@slabs.map(slab => slab.wanted), is_left)
   @slide_all(if is_left { -600 } else { 600 })
@@ -281,6 +287,7 @@ test "however the ice is handled, it stays in the sea and ends up as wanted" (
       :freeze(x, width) => _ = pack.freeze(x, width)
       :slide(slab, left) => if count > 0 { pack.slide(slab % count, left) }
       :stretch(slab, anchor, x) => if count > 0 { pack.stretch(slab % count, anchor, x) }
+      :pull(slab, is_right, x) => if count > 0 { pack.pull_as_seen(slab % count, is_right, x) }
       :arrow(is_left) => pack.press_arrow(is_left)
       :melt => pack.melt(edit colony)
       :melt_or_bring_back => if count > 0 { pack.melt(edit colony) } else { pack.bring_back() }
@@ -330,6 +337,9 @@ fn handle_ice_over_divers(seed: u32, changes: [(Change, Bool)]) -> Int {
       :freeze(x, width) => _ = world.pack.freeze(x, width)
       :slide(slab, left) => if count > 0 { world.pack.slide(slab % count, left) }
       :stretch(slab, anchor, x) => if count > 0 { world.pack.stretch(slab % count, anchor, x) }
+      :pull(slab, is_right, x) => if count > 0 {
+        world.pack.pull_as_seen(slab % count, is_right, x)
+      }
       :arrow(is_left) => world.pack.press_arrow(is_left)
       :melt => world.melt_ice()
       :melt_or_bring_back => world.melt_or_bring_back()

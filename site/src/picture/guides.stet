@@ -56,7 +56,7 @@ fn sketch_grip(edit ink: Ink, stage: Stage) {
   match stage.grip() {
     some(:school(number, _)) =>
       ink.ring(stage.world.shoals.schools[number].center, school_radii, color)
-    some(:floe(slab, _)) | some(:edge(slab, _, _)) => {
+    some(:floe(slab, _)) | some(:edge(slab, ..)) | some(:new_floe(slab, _)) => {
       floe = stage.world.pack.slabs[slab].placed else return
       for x in [meters(floe.left), meters(floe.right)] {
         ink.line(vec2(x, -3.5), vec2(x, 5), white.with_alpha(0.85), weight: 3)

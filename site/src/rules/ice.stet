@@ -15,6 +15,8 @@ pub type Across = Int where 0 <= it <= widest_sea
 
 pub data Floe { left: Across, right: Across } where left + narrowest_floe <= right
 
+pub fn Floe.width(self) -> Int { @right - @left }
+
 // A floe's two edges count as open water.
 pub fn Floe.covers(self, x: Across) -> Bool { @left < x < @right }
 

@@ -1,5 +1,6 @@
 // What the viewer can take hold of, and what dragging it does. Places are in meters.
 import shading { Vec2, vec2 }
+import ../life/pack { End }
 import ../life/school { shallowest_fish }
 import ../life/units { across_at, meters }
 import ../rules/ice { Floe, Ice, draft }
@@ -14,12 +15,13 @@ const surface_reach = 6
 // A press that's this near to a fish is on it.
 const fish_reach = 2
 
-// `offset` is where the thing was held, so that it doesn't jump to the pointer. `anchor` is the
-// end of a floe that stays where it is.
+// `offset` is where the thing was held, so that it doesn't jump to the pointer. `anchor` is where
+// the drag that froze a new floe began.
 pub type Grip =
   | school(number: Int, offset: Vec2)
   | floe(slab: Int, offset: F32)
-  | edge(slab: Int, anchor: Int, offset: F32)
+  | edge(slab: Int, end: End, offset: F32)
+  | new_floe(slab: Int, anchor: Int)
   | open_water(x: F32)
 
 pub fn grip_at(place: Vec2, world: World) -> Grip? {
@@ -40,20 +42,21 @@ fn is_among_fish(place: Vec2, ice: Ice) -> Bool {
 // A floe that's on its way can also be held by its outline, wherever no ice lies over that.
 fn grip_on_surface(x: F32, world: World) -> Grip {
   for slab, each in world.pack.slabs {
-    if each.placed is some(floe) and grip_on_floe(x, slab, floe) is some(grip) { return grip }
+    floe = each.placed else continue
+    if grip_on_floe(x, slab, floe, each.sweep()) is some(grip) { return grip }
   }
 
   for slab, each in world.pack.slabs {
-    if grip_on_floe(x, slab, each.wanted) is some(grip) { return grip }
+    if grip_on_floe(x, slab, each.wanted, each.sweep()) is some(grip) { return grip }
   }
 
   :open_water(x)
 }
 
-fn grip_on_floe(x: F32, slab: Int, floe: Floe) -> Grip? {
+fn grip_on_floe(x: F32, slab: Int, floe: Floe, sweep: Floe) -> Grip? {
   (left, right) = (meters(floe.left), meters(floe.right))
-  if (x - left).abs() < 2.5 { return :edge(slab, floe.right, x - left) }
-  if (x - right).abs() < 2.5 { return :edge(slab, floe.left, x - right) }
+  if (x - left).abs() < 2.5 { return :edge(slab, End { floe, sweep, is_right: false }, x - left) }
+  if (x - right).abs() < 2.5 { return :edge(slab, End { floe, sweep, is_right: true }, x - right) }
   if left < x < right { :floe(slab, x - left) } else { none }
 }
 
@@ -90,11 +93,12 @@ pub fn Grip.drag_to(edit self, place: Vec2, edit world: World) {
   match copy self {
     :school(number, offset) => world.move_school(number, place - offset)
     :floe(slab, offset) => world.pack.slide(slab, across_at(place.x - offset))
-    :edge(slab, anchor, offset) => world.pack.stretch(slab, anchor, across_at(place.x - offset))
+    :edge(slab, end, offset) => world.pack.pull(slab, end, across_at(place.x - offset))
+    :new_floe(slab, anchor) => world.pack.stretch(slab, anchor, across_at(place.x))
     :open_water(x) => {
       if (place.x - x).abs() < 3 { return }
       slab = world.pack.freeze_along(across_at(x), across_at(place.x)) else return
-      self = :edge(slab, across_at(x), 0)
+      self = :new_floe(slab, across_at(x))
     }
   }
 }

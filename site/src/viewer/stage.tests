@@ -1126,3 +1126,31 @@ test "whatever the ice is doing, a floe that's pulled outward is no narrower, an
     if has_room and pull.arrow is none { expect growth == pull.distance * 100 }
   }
 }
+
+test "a floe in a waiting row slides on to make room at its back end" {
+  var stage = page_with_waiting_row()
+  stage.swipe(vec2(101, 0), vec2(97, 0))
+  stage.press_key(:pause)
+  stage.let_ice_settle()
+  expect stage.has_floes([(96.5, 120.5), (126.5, 158.5)])
+}
+
+test "a floe in the middle of a waiting row has no room to grow, and keeps its width" {
+  var stage = row_beside_diver().0
+  stage.press_key(:ice_left)
+  stage.advance(2.0)
+  (end, way) = each((stage.floes()[1].0, F32(-1)), (stage.floes()[1].1, F32(1)))
+  stage.swipe(vec2(end, 0), vec2(end + way * 4, 0))
+  stage.press_key(:pause)
+  stage.let_ice_settle()
+  expect stage.floes() == [(34, 54), (60, 80), (86, 106)]
+}
+
+test "a floe that's pulled on its way stops there, if no other has been sent after it" {
+  var stage = opened_page()
+  stage.drag_pixels((750, 146), (250, 146))
+  stage.advance(1.0)
+  stage.swipe(vec2(117, 0), vec2(121, 0))
+  stage.let_ice_settle()
+  expect stage.has_floes([(89, 121)])
+}
