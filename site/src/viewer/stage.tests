@@ -1154,3 +1154,66 @@ test "a floe that's pulled on its way stops there, if no other has been sent aft
   stage.let_ice_settle()
   expect stage.has_floes([(89, 121)])
 }
+
+// The left school has been sent far to the right, and is paused on its way.
+fn page_with_school_on_its_way() -> Stage {
+  var stage = opened_page()
+  stage.drag_pixels((270, 248), (1000, 510))
+  stage.advance(1.0)
+  stage.press_key(:pause)
+  stage.tick()
+  stage
+}
+
+test "the empty water that a paused school is heading for picks up nothing" {
+  before = page_with_school_on_its_way()
+  var stage = copy before
+  stage.drag_pixels((1000, 510), (270, 500))
+  expect stage.has_same_life_as(before)
+}
+
+test "a school that's paused on its way is picked up by its fish, and gathers where it's left" {
+  var stage = page_with_school_on_its_way()
+  before = copy stage.world.shoals.schools[0]
+  stage.drag_pixels((420, 300), (420, 450))
+  for k, fish in stage.world.shoals.schools[0].fish {
+    expect (fish.at - before.fish[k].at - vec2(0, 25)).length() < 1
+  }
+
+  left_at = stage.middle(0)
+  stage.press_key(:pause)
+  stage.advance(10.0)
+  expect (stage.middle(0) - left_at).length() < 5
+}
+
+fn Stage.press_keys(edit self, command: Command, times: Int) {
+  for _ in 0..times {
+    @press_key(command)
+    @tick()
+  }
+}
+
+test "schools that are paused on their way up and then sent down stay above the hint" {
+  var stage = opened_page()
+  stage.press_keys(:fish_up, 7)
+  stage.advance(0.4)
+  stage.press_keys(:pause, 1)
+  stage.press_keys(:fish_down, 12)
+  for fish in stage.world.shoals.swimming() {
+    expect 60 < fish.at.y <= 81 and stage.point_of(fish.at).y < stage.layout.footer_top
+  }
+}
+
+fn height_of(school: School) -> F32 {
+  depths = school.fish.map(fish => fish.at.y).sorted_by(depth => depth)
+  depths[depths.size - 1] - depths[0]
+}
+
+test "schools that are paused on their way down and then brought up aren't squashed" {
+  var stage = opened_page()
+  for (command, times) in [(Command.fish_down, 10), (:pause, 1), (:fish_up, 10), (:fish_down, 4)] {
+    stage.press_keys(command, times)
+  }
+
+  expect stage.world.shoals.schools.all(school => height_of(school) >= 4)
+}
