@@ -1217,3 +1217,99 @@ test "schools that are paused on their way down and then brought up aren't squas
 
   expect stage.world.shoals.schools.all(school => height_of(school) >= 4)
 }
+
+// A school is dragged by one of its fish, or an arrow is pressed several times.
+type Presses = Int where 1 <= it <= 12
+
+type Herding =
+  | drag(fish: u16, to: (Percent, Percent))
+  | arrow(is_down: Bool, Presses)
+  | wait(ticks: u8)
+
+fn Stage.expect_fish_in_the_sea(self) {
+  for school in @world.shoals.schools {
+    expect school.fish.all(fish => -3 <= fish.at.x <= @world.width + 3 and 3 <= fish.at.y <= 81)
+  }
+}
+
+fn Stage.herd(edit self, herding: Herding) {
+  match herding {
+    :drag(pick, (x, y)) => {
+      fish = @world.shoals.swimming()
+      @swipe(
+        fish[Int(pick) % fish.size].at + vec2(0, 0.01),
+        @place_of(vec2(F32(x), F32(y)) / 100, @lens),
+      )
+    }
+    :arrow(is_down, presses) => @press_keys(if is_down { :fish_down } else { :fish_up }, presses)
+    :wait(ticks) => for _ in 0..ticks {
+      @tick()
+      @expect_fish_in_the_sea()
+    }
+  }
+
+  @tick()
+  @expect_fish_in_the_sea()
+}
+
+// Makes each move in a pause or not, as its Bool says, and ends in a pause.
+fn herded_stage(moves: [(Herding, Bool)]) -> Stage {
+  var stage = Stage { world: World(104), aspect: 1 }
+  for (herding, is_paused) in moves {
+    if stage.is_paused != is_paused { stage.press_key(:pause) }
+    heights = stage.world.shoals.schools.map(height_of)
+    stage.herd(herding)
+    for k, school in stage.world.shoals.schools {
+      if is_paused { expect height_of(school) >= min(heights[k], 4) - 0.01 }
+    }
+  }
+
+  Stage { ..stage, is_paused: true }
+}
+
+test "however they're moved, paused or not, schools stay whole and are held just by their fish" (
+  moves: List<(Herding, Bool)>,
+) {
+  set_time_limit(240s)
+  world = herded_stage(moves).world
+  fish = world.shoals.swimming()
+  for one in fish { expect hand.grip_at(one.at, world) is some(:school(_, _)) }
+  for x in -8..=112 by 4 {
+    for depth in 6..=90 by 4 {
+      place = vec2(F32(x), F32(depth))
+      if fish.all(one => (one.at - place).length() > 8.01) {
+        expect hand.grip_at(place, world) is none
+      }
+    }
+  }
+}
+
+type Inland = Int where 20 <= it <= 65
+
+test "wherever its fish have got to, a school that's dragged gathers where it's put" (
+  moves: [(Herding, Bool); 3],
+  is_paused: Bool,
+  pick: u8,
+  to: (Inland, Inland),
+) {
+  set_time_limit(240s)
+  var stage = Stage { ..herded_stage(moves), is_paused }
+  from = stage.world.shoals.schools[0].fish[Int(pick) % 190].at + vec2(0, 0.01)
+  some(:school(school, _)) = hand.grip_at(from, stage.world) else return
+  (start, place) = (stage.middle(school), vec2(F32(to.0), F32(to.1)))
+  if (place - from).length() < 2 { return }
+  stage.swipe(from, place)
+  stage.tick()
+
+  // In a pause the fish move as far as the pointer did, unless a limit is near.
+  (left_at, carried) = (stage.middle(school), start + place - from)
+  if is_paused {
+    is_clear = 30 < carried.x < 74 and 30 < carried.y < 55
+    if is_clear { expect (left_at - carried).length() < 1 }
+    stage.press_key(:pause)
+  }
+
+  stage.advance(6.0)
+  miss = stage.middle(school) - (if is_paused { left_at } else { place })
+  expect if is_paused { miss.length() < 5 } else { miss.x.abs() < 15 and miss.y.abs() < 11 }
+}
