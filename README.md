@@ -63,6 +63,13 @@ a second, and a stroke of legal length is 1 to 40 centimeters in one tick.
 A press within 2 meters of a fish picks up its school, unless it's on a floe or less than 3 meters
 down. Any other press within 6 meters of the surface works the ice.
 
+A school is held where its fish are seen, even if they're still on their way, and then goes where
+it's put. Water that's more than 8 meters from any fish picks up no school.
+
+- In a pause, a drag or an arrow key carries the fish from where they are, and the school gathers
+  there when the pause ends. If it's drawn out, any fish that would leave the sea rejoin the rest.
+- Paused or not, no fish is less than 3 meters down, below 81, or more than 3 past a side.
+
 A new floe always overlaps the stretch that was dragged along, and is at least 8 meters wide.
 
 - A drag makes no ice, and forgets no melted ice, unless it reaches water with room for a floe. That
@@ -204,7 +211,9 @@ These are **only tested**:
   60 meters, to the widest, 236, with many seeds.
 - That no diver stays against a side for more than 5 seconds, and that birds still feed there.
 - That a bird sees the nearest fish in range, and less far at night.
-- That schools flee, sink, climb and grow back.
+- That schools flee, sink, climb and grow back, and that however they're moved, paused or not, they
+  stay whole and within their limits, and go where they're put.
+- What a press picks up: a school, a floe, an outline or open water.
 - That an arrow key asks for 6 meters, that a floe waits for no floe but the one just ahead of it,
   and that the sea has just the floes that the viewer has placed.
 - That the button and M make one press each, and that a new sea forgets the melted ice.

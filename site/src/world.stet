@@ -79,7 +79,7 @@ pub fn World.step(edit self) {
   @curtain.record(@colony, events, @ticks)
 }
 
-// In a pause nothing swims, but the ice and the fish still go where the viewer puts them.
+// In a pause nothing swims, but the ice still goes where the viewer puts it.
 pub fn World.step_in_pause(edit self) {
   claim @pack.slabs.size == old @pack.slabs.size
   claim @pack.melted == old @pack.melted
@@ -87,7 +87,6 @@ pub fn World.step_in_pause(edit self) {
     has_advanced((old @pack.slabs)[number], slab, @pack.slabs, @colony)
   }
 
-  @shoals.carry_fish()
   @move_ice()
 }
 
@@ -134,3 +133,8 @@ pub fn World.melt_or_bring_back(edit self) {
 pub fn World.move_school(edit self, school: Int, to: Vec2) { @shoals.move_school(school, to) }
 
 pub fn World.move_schools(edit self, offset: Vec2) { @shoals.move_all(offset) }
+
+// These two are for a pause, when the fish can't swim to where they're sent.
+pub fn World.carry_school(edit self, school: Int, to: Vec2) { @shoals.carry_school(school, to) }
+
+pub fn World.carry_schools(edit self, offset: Vec2) { @shoals.carry_all(offset) }

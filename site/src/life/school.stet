@@ -11,7 +11,10 @@ pub const fish_per_school = 190
 const shallowest = 8
 pub const deepest = 75
 
+// No fish goes outside these depths, or farther than `spill` past a side.
 pub const shallowest_fish = 3
+const deepest_fish = 81
+const spill = 3
 
 // Schools climb at night, as the plankton that they eat does. These are in meters.
 const nightly_climb = 14
@@ -35,7 +38,7 @@ pub data Fish {
 // The school's center is `straying` away from its `home`, which only the viewer can move. `drift`
 // is the direction in which it's wandering, in radians. `alarm` runs from 0 to 1, and is how much
 // it has been hunted lately. `corners` are those of a box around its fish, which may be far from
-// its center. `last_center` is where that was when they last moved.
+// its center.
 pub type School {
   pub readonly center: Vec2,
   pub readonly fish: List<Fish>,
@@ -45,7 +48,6 @@ pub type School {
   sway: F32,
   alarm: F32 = 0,
   corners: (Vec2, Vec2) = (Vec2.zero(), Vec2.zero()),
-  last_center: Vec2 = Vec2.zero(),
 }
 
 pub fn School.new(center: Vec2, edit dice: Dice) -> School {
@@ -73,12 +75,18 @@ pub fn School.new(center: Vec2, edit dice: Dice) -> School {
 fn School.measure(edit self) {
   var low = @fish[0].at, high = @fish[0].at
   for fish in @fish { (low, high) = (low.min(fish.at), high.max(fish.at)) }
-  (@corners, @last_center) = ((low, high), @center)
+  @corners = (low, high)
 }
 
 // If this is false, none of the school's fish is within `range` of the place.
 pub fn School.is_near(self, place: Vec2, range: F32) -> Bool {
   (place.max(@corners.0).min(@corners.1) - place).length_squared() < range * range
+}
+
+// The center, if the fish have gathered around it, and otherwise the middle of the fish.
+pub fn School.seen_at(self) -> Vec2 {
+  middle = vec2(@fish.sum(fish => fish.at.x), @fish.sum(fish => fish.at.y)) / F32(@fish.size)
+  if (middle - @center).length() < 1 { @center } else { middle }
 }
 
 // The school is a flattened whirl, seen from the side, which slowly tilts and stretches.
@@ -91,6 +99,25 @@ fn Fish.place_in_school(self, sway: F32) -> Vec2 {
 pub fn School.move_to(edit self, place: Vec2, sea_width: F32) {
   @center = within_bounds(place, sea_width)
   @home = @center - @straying
+}
+
+// The fish can't swim in a pause, so they're carried from where they're seen. One that would be
+// carried out of bounds takes its own place in the school, so that they don't pile up in a line.
+pub fn School.carry_to(edit self, place: Vec2, sea_width: F32) {
+  from = @seen_at()
+  @move_to(place, sea_width)
+  for edit fish in @fish {
+    fish.at += @center - from
+    if fish.at != within_fish_bounds(fish.at, sea_width) {
+      fish.at = within_fish_bounds(@center + fish.place_in_school(@sway), sea_width)
+    }
+  }
+
+  @measure()
+}
+
+fn within_fish_bounds(place: Vec2, sea_width: F32) -> Vec2 {
+  vec2(clamp(place.x, -spill, sea_width + spill), clamp(place.y, shallowest_fish, deepest_fish))
 }
 
 fn within_bounds(place: Vec2, sea_width: F32) -> Vec2 {
@@ -109,27 +136,19 @@ pub fn School.wander(edit self, time: F32, sea_width: F32, edit dice: Dice) {
 }
 
 // `birds` has the places of the birds that are under water.
-pub fn School.swim(edit self, birds: [Vec2]) {
+pub fn School.swim(edit self, birds: [Vec2], sea_width: F32) {
   @sway = modulo(@sway + tick_seconds * 0.09, tau)
   hunters = birds.count(bird => (bird - @center).length() < 16)
   @alarm = mix(@alarm, saturate(F32(hunters) / 4), tick_seconds / 20)
   threats = birds.filter(bird => @is_near(bird, wariness))
-  for edit fish in @fish { fish.swim(@center + fish.place_in_school(@sway), threats) }
+  for edit fish in @fish {
+    fish.swim(@center + fish.place_in_school(@sway), threats, sea_width)
+  }
+
   @measure()
 }
 
-// The fish can't swim in a pause, so they're carried as far as the center has been moved.
-pub fn School.carry_fish(edit self) {
-  for edit fish in @fish { fish.shift(@center - @last_center) }
-  @measure()
-}
-
-fn Fish.shift(edit self, offset: Vec2) {
-  @at += offset
-  @at.y = max(@at.y, shallowest_fish)
-}
-
-fn Fish.swim(edit self, goal: Vec2, threats: [Vec2]) {
+fn Fish.swim(edit self, goal: Vec2, threats: [Vec2], sea_width: F32) {
   var escape = Vec2.zero()
   for threat in threats {
     away = @at - threat
@@ -142,7 +161,7 @@ fn Fish.swim(edit self, goal: Vec2, threats: [Vec2]) {
   to_goal = goal - @at
   wanted = to_goal * (mix(2.6, 1.1, @radius) / (1 + to_goal.length() * 0.05))
   @velocity += ((wanted - @velocity) * 5 + escape * 62) * tick_seconds
-  @shift(@velocity * tick_seconds)
+  @at = within_fish_bounds(@at + @velocity * tick_seconds, sea_width)
   @lap = modulo(@lap + mix(0.62, 0.36, @radius) * tick_seconds, tau)
   @fright = max(@fright - tick_seconds * 1.5, saturate(escape.length() * 1.6))
   @growth = min(@growth + tick_seconds * 0.3, 1)

@@ -10,7 +10,7 @@ fn School.count_near(self, place: Vec2, radius: F32) -> Int {
 test "the fish follow their school when it is moved" {
   var school = school_at(vec2(30, 20))
   school.move_to(vec2(80, 60), 100)
-  for _ in 0..400 { school.swim([]) }
+  for _ in 0..400 { school.swim([], 100) }
   expect school.count_near(vec2(80, 60), 12) == fish_per_school
 }
 
@@ -26,8 +26,8 @@ test "the fish make room around a bird" {
   bird = vec2(30, 20)
   var calm = school_at(bird), hunted = school_at(bird)
   for _ in 0..120 {
-    calm.swim([])
-    hunted.swim([bird])
+    calm.swim([], 100)
+    hunted.swim([bird], 100)
   }
 
   expect calm.count_near(bird, 1.5) > 5 and hunted.count_near(bird, 1.5) == 0
@@ -41,7 +41,7 @@ test "a fish flees a bird that is beside it, however far its school has been dra
   var school = school_at(vec2(30, 20))
   school.move_to(vec2(F32(x), F32(y)), 236)
   number = Int(pick) % fish_per_school
-  school.swim([school.fish[number].at + vec2(1, 0)])
+  school.swim([school.fish[number].at + vec2(1, 0)], 236)
   expect school.fish[number].fright > 0.9
 }
 
@@ -54,8 +54,8 @@ test "a school climbs as night falls" {
 test "a hunted school sinks, and one that is left alone keeps near its depth" {
   var hunted = school_at(vec2(50, 35)), calm = school_at(vec2(50, 35)), dice = Dice(1)
   for _ in 0..60 * 60 {
-    hunted.swim(List.filled(4, hunted.center))
-    calm.swim([])
+    hunted.swim(List.filled(4, hunted.center), 100)
+    calm.swim([], 100)
     hunted.wander(80, 100, edit dice)
     calm.wander(80, 100, edit dice)
   }
@@ -66,7 +66,7 @@ test "a hunted school sinks, and one that is left alone keeps near its depth" {
 test "fish that are hunted from below don't leave the water" {
   var school = school_at(vec2(50, 8))
   for _ in 0..10 * 60 {
-    school.swim([vec2(46, 6), vec2(50, 5), vec2(54, 6)])
+    school.swim([vec2(46, 6), vec2(50, 5), vec2(54, 6)], 100)
     expect school.fish.all(fish => fish.at.y >= 3)
   }
 }

@@ -34,7 +34,7 @@ pub fn Shoals.new(sea_width: F32, birds: Size, edit dice: Dice) -> Shoals {
 pub fn Shoals.step(edit self, time: F32, birds: [Vec2], edit dice: Dice) {
   for edit school in @schools {
     school.wander(time, @sea_width, edit dice)
-    school.swim(birds)
+    school.swim(birds, @sea_width)
   }
 
   @hatch_some(edit dice)
@@ -91,6 +91,10 @@ pub fn Shoals.move_all(edit self, offset: Vec2) {
   for edit school in @schools { school.move_to(school.center + offset, @sea_width) }
 }
 
-pub fn Shoals.carry_fish(edit self) {
-  for edit school in @schools { school.carry_fish() }
+pub fn Shoals.carry_school(edit self, school: Int, to: Vec2) {
+  @schools[school].carry_to(to, @sea_width)
+}
+
+pub fn Shoals.carry_all(edit self, offset: Vec2) {
+  for edit school in @schools { school.carry_to(school.seen_at() + offset, @sea_width) }
 }

@@ -54,8 +54,10 @@ fn sketch_wanted_ice(edit ink: Ink, slab: Slab, world: World) {
 fn sketch_grip(edit ink: Ink, stage: Stage) {
   color = white.with_alpha(if stage.is_holding() { 0.6 } else { 0.25 })
   match stage.grip() {
-    some(:school(number, _)) =>
-      ink.ring(stage.world.shoals.schools[number].center, school_radii, color)
+    some(:school(number, _)) => {
+      school = stage.world.shoals.schools[number]
+      ink.ring(if stage.is_holding() { school.center } else { school.seen_at() }, school_radii, color)
+    }
     some(:floe(slab, _)) | some(:edge(slab, ..)) | some(:new_floe(slab, _)) => {
       floe = stage.world.pack.slabs[slab].placed else return
       for x in [meters(floe.left), meters(floe.right)] {

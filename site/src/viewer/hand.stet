@@ -6,8 +6,10 @@ import ../life/units { across_at, meters }
 import ../rules/ice { Floe, Ice, draft }
 import ../world { World }
 
-// A school is picked up anywhere within this ellipse around its center.
+// A school is picked up by a fish, or within this ellipse around where it's seen, unless that's
+// more than `far_from_fish` meters from any.
 pub const school_radii = vec2(12, 8)
+const far_from_fish = 8
 
 // Ice is handled from this far above the surface to this far below it.
 const surface_reach = 6
@@ -55,20 +57,27 @@ fn grip_on_surface(x: F32, world: World) -> Grip {
 
 fn grip_on_floe(x: F32, slab: Int, floe: Floe, sweep: Floe) -> Grip? {
   (left, right) = (meters(floe.left), meters(floe.right))
-  if (x - left).abs() < 2.5 { return :edge(slab, End { floe, sweep, is_right: false }, x - left) }
-  if (x - right).abs() < 2.5 { return :edge(slab, End { floe, sweep, is_right: true }, x - right) }
+  if (x - left).abs() < 2.5 {
+    return :edge(slab, End { floe, sweep, is_right: false }, x - left)
+  }
+
+  if (x - right).abs() < 2.5 {
+    return :edge(slab, End { floe, sweep, is_right: true }, x - right)
+  }
+
   if left < x < right { :floe(slab, x - left) } else { none }
 }
 
 fn grip_on_fish(place: Vec2, world: World) -> Grip? {
   number = (try world.shoals.nearest(place, fish_reach)).school()
-  :school(number, place - world.shoals.schools[number].center)
+  :school(number, place - world.shoals.schools[number].seen_at())
 }
 
 fn grip_on_school(place: Vec2, world: World) -> Grip? {
+  if world.shoals.nearest(place, far_from_fish) is none { return none }
   var best: Grip? = none, least: F32 = 1
   for number, school in world.shoals.schools {
-    offset = place - school.center
+    offset = place - school.seen_at()
     away = (offset / school_radii).length()
     if away < least { (best, least) = (:school(number, offset), away) }
   }
@@ -88,10 +97,13 @@ pub fn bird_at(place: Vec2, world: World) -> Int? {
   if nearest < 3.5 { distances.find(nearest) } else { none }
 }
 
-// Dragging along open water starts a new floe, and from then on the hand is holding its edge.
-pub fn Grip.drag_to(edit self, place: Vec2, edit world: World) {
+// Dragging along open water starts a new floe, and from then on the hand is stretching it.
+pub fn Grip.drag_to(edit self, place: Vec2, is_paused: Bool, edit world: World) {
   match copy self {
-    :school(number, offset) => world.move_school(number, place - offset)
+    :school(number, offset) if is_paused => world.carry_school(number, place - offset)
+    // A school that's caught by a straggler still gathers around the hand.
+    :school(number, offset) =>
+      world.move_school(number, place - offset.max(-school_radii).min(school_radii))
     :floe(slab, offset) => world.pack.slide(slab, across_at(place.x - offset))
     :edge(slab, end, offset) => world.pack.pull(slab, end, across_at(place.x - offset))
     :new_floe(slab, anchor) => world.pack.stretch(slab, anchor, across_at(place.x))

@@ -114,9 +114,13 @@ fn Stage.obey(edit self, command: Command) {
     }
     :ice_left => @world.pack.slide_all(-600)
     :ice_right => @world.pack.slide_all(600)
-    :fish_down => @world.move_schools(vec2(0, 6))
-    :fish_up => @world.move_schools(vec2(0, -6))
+    :fish_down => @move_schools(vec2(0, 6))
+    :fish_up => @move_schools(vec2(0, -6))
   }
+}
+
+fn Stage.move_schools(edit self, offset: Vec2) {
+  if @is_paused { @world.carry_schools(offset) } else { @world.move_schools(offset) }
 }
 
 fn Stage.follow(edit self, bird: Int?) {
@@ -136,7 +140,7 @@ fn Stage.next_to_dive(self) -> Int? {
 fn Stage.drag(edit self) {
   if @tap is not none { return }
   place = @place_of(@pointer else return, @lens_at_press)
-  if edit @held is some(grip) { grip.drag_to(place, edit @world) }
+  if edit @held is some(grip) { grip.drag_to(place, @is_paused, edit @world) }
 }
 
 // Dragging goes on while the pointer is still, so that a school can't wander out of the hand. The
