@@ -433,3 +433,22 @@ test "each side of the sea has a mark, which is paler than the water beside it" 
     }
   }
 }
+
+test "a shallow school that's paused on its way is drawn where it's dragged, and no ice is lost" {
+  set_time_limit(480s)
+  var page = visit(1280, 720)
+  page.drag(middles_of_schools(page.twin)[0], vec2(30, 0))
+  page.press(:pause)
+  page.drag(middles_of_schools(page.twin)[0], vec2(150, 0))
+  page.run_frames(12)
+  for command in [Command.pause, :melt_ice] { page.press(command) }
+  page.run_frames(1)
+
+  school = copy page.twin.world.shoals.schools[0]
+  top = school.fish.min_by(fish => fish.at.y) else panic("a school has fish")
+  expect school.seen_at().x < 125 and top.at.y < 5.5
+  page.drag(vec2(-10, 0), vec2(-4, 0))
+  page.drag(top.at + vec2(0, 0.3), top.at + vec2(5, 60.3))
+  expect page.shows(_ => [school.seen_at() + vec2(5, 60)], 3, is_golden)
+  expect page.tab.is_visible("Bring ice back")
+}
