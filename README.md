@@ -147,9 +147,9 @@ These are **proved**, whatever the birds wish for and wherever the viewer asks f
   is kept. That a drag makes ice where there's room, and where the floe goes as the drag goes on,
   is only tested.
 - **Dragging or stretching one floe changes no other.**
-- **Pulling a floe's end outward never narrows it.** It's left as wide as when it was picked up, or
-  at least as wide as it was last given, if that's less. That it grows when there's room, and where
-  a dragged or pulled floe goes, is only tested.
+- **Pulling a floe's end outward doesn't narrow it,** below the width at which it was picked up or
+  the width that it was last given, whichever is less. That it grows when there's room, and where a
+  dragged or pulled floe goes, is only tested.
 - **Unless the ice is waiting for a diver, every floe gets to where it was sent.** On each tick when
   no floe is waiting for one, every sliding floe gets nearer. A new floe may also wait for one
   that's still sliding by, and then appears.
@@ -205,7 +205,7 @@ These are **only tested**:
 - Which birds are parents, and all that they decide: the 3 seconds, flying home, feeding at the
   burrow, where they land, scouting, and that nobody copies in the air or from a bird that's there.
 - That a laptop's sea fledges at least 12 chicks in 8 minutes, and at most 3 if the schools are sent
-  to the bottom.
+  to the bottom as the page opens. Sent down later, they may climb back within reach at night.
 - That a bird only catches a fish that is beside it and stays inside the sea, and that every bird
   goes on diving and catching fish through a day and a night. The tests run seas from the narrowest,
   60 meters, to the widest, 236, with many seeds.
