@@ -56,7 +56,11 @@ fn sketch_grip(edit ink: Ink, stage: Stage) {
   match stage.grip() {
     some(:school(number, _)) => {
       school = stage.world.shoals.schools[number]
-      ink.ring(if stage.is_holding() { school.center } else { school.seen_at() }, school_radii, color)
+      ink.ring(
+        if stage.is_holding() { school.center } else { school.seen_at() },
+        school_radii,
+        color,
+      )
     }
     some(:floe(slab, _)) | some(:edge(slab, ..)) | some(:new_floe(slab, _)) => {
       floe = stage.world.pack.slabs[slab].placed else return
