@@ -46,6 +46,8 @@ These are its limits:
 - The followed bird, the chicks and the deepest schools are kept clear in windows from 320x568 or
   568x320 up. The warning about the ice, and on a phone the key to the plans, may lie over the
   deepest fish.
+- On a touch screen 320 pixels wide, the toolbar runs 14 pixels off the right side.
+- With Plans on, nothing marks the followed bird.
 
 ## The rules
 
