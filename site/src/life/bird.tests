@@ -1,6 +1,6 @@
 import shading { vec2 }
 import ../rules/diver { full_lungs }
-import ../rules/ice { Floe }
+import ../rules/ice { ice_from }
 
 fn bird_with_goal(goal: Vec2) -> Bird {
   var dice = Dice(1)
@@ -40,7 +40,7 @@ test "a bird that copies a catch from the top corner of the sea still gets to di
 }
 
 test "a bird whose goal is under a floe walks to the nearer edge, and dives from open water" {
-  ice = Ice.from_floes([Floe { left: 4000, right: 12_000 }]) else panic("one floe is never crowded")
+  ice = ice_from(4000, 12_000)
   var bird = bird_with_goal(vec2(90, 60))
   track = bird.paddle_from(70, ice)
   expect 120 <= track[track.size - 1] < 121
@@ -84,7 +84,7 @@ test "most birds that come up empty copy a neighbor, and then keep to that plan"
 }
 
 test "a bird that's waiting beside a floe keeps off it" {
-  ice = Ice.from_floes([Floe { left: 4000, right: 12_000 }]) else panic("one floe is never crowded")
+  ice = ice_from(4000, 12_000)
   expect push_of_ice(39, ice) < 0 and push_of_ice(121, ice) > 0 and push_of_ice(30, ice) == 0
 }
 

@@ -1,5 +1,6 @@
 import ../rules/burrow { Burrow, chick_that_has }
 import ../rules/diver { Spot }
+import ../rules/ice { ice_from }
 import ./parent { Errand, with_chick }
 import ./shoals { Prey }
 
@@ -212,7 +213,7 @@ test "a parent whose landing place is frozen over lands at the floe's nearer end
   trial.run_until(now => now.parent().errand == :flying_back)
   x = each(9000, 5600, 5510)
   trial.run_until(now => now.diver().spot.x <= x)
-  ice = Ice.from_floes([Floe { left: 4000, right: 8000 }]) else panic("one floe is never crowded")
+  ice = ice_from(4000, 8000)
   expect trial.diver().is_flying() and trial.colony.place_ice(ice) is none
   trial.run_until(now => not now.diver().is_flying())
   expect trial.diver().is_resting() and trial.diver().spot.x == 4000
@@ -222,7 +223,7 @@ test "a parent takes off from a floe that has slid under it" {
   var trial = family()
   trial.dive(6000, 3)
   trial.run(179)
-  ice = Ice.from_floes([Floe { left: 600, right: 9400 }]) else panic("one floe is never crowded")
+  ice = ice_from(600, 9400)
   expect trial.colony.place_ice(ice) is none and not ice.is_open(trial.diver().spot.x)
   trial.run(1)
   expect trial.diver().is_flying()

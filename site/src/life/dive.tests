@@ -1,5 +1,5 @@
 import ../rules/diver { full_lungs }
-import ../rules/ice { Floe }
+import ../rules/ice { ice_from }
 
 // Follows one dive from x = 50 m, and returns the bird as it was after each tick.
 fn dive_to(goal: Vec2, ice: Ice, prey: Prey? = none) -> List<Diver> {
@@ -38,7 +38,7 @@ test "a bird leaves its course for a fish, and chases it until the air runs low"
 }
 
 test "a bird reaches a goal under a floe, and comes out at the edge" {
-  ice = Ice.from_floes([Floe { left: 5000, right: 15_000 }]) else panic("one floe is never crowded")
+  ice = ice_from(5000, 15_000)
   track = dive_to(vec2(75, 30), ice)
   expect passes(track, vec2(75, 30), 5)
   expect 4000 < track[track.size - 1].spot.x <= 5000
@@ -66,8 +66,7 @@ fn chase_in_vain(fish: Vec2, ice: Ice, seed: u32) -> (Int, Int) {
 test "a bird turns back by itself, with a margin, and finds its own way around the ice" (
   seed: u32,
 ) {
-  floe =
-    Ice.from_floes([Floe { left: 5000, right: 15_000 }]) else panic("one floe is never crowded")
+  floe = ice_from(5000, 15_000)
   for (fish, ice) in [(vec2(56, 30), Ice()), (vec2(70, 30), floe), (vec2(62, 4), floe)] {
     (overruled, spare) = chase_in_vain(fish, ice, seed)
     expect overruled == 0 and 1000 < spare < 2200
@@ -88,7 +87,7 @@ test "a bird needs 0.6 seconds to get a grip on one fish before it strikes at th
 }
 
 test "a bird that swims square into a floe isn't turned back by that" {
-  ice = Ice.from_floes([Floe { left: 5000, right: 15_000 }]) else panic("one floe is never crowded")
+  ice = ice_from(5000, 15_000)
   expect chase_in_vain(vec2(62, 4), ice, 3_920_361_003).0 == 0
 
   // This fish is straight above a bird that's already up against the floe.
@@ -125,8 +124,7 @@ fn dive_near_side(
   seconds: u8,
 ) {
   (side, inward) = if is_right { (F32(60), F32(-1)) } else { (F32(0), F32(1)) }
-  ice = Ice.from_floes(if has_floe { [Floe { left: 600, right: 5400 }] } else { [] })
-    else panic("one floe is never crowded")
+  ice = if has_floe { ice_from(600, 5400) } else { Ice() }
   x = side + inward * F32(start.clamp(2, if has_floe { 6 } else { 12 }))
   var dice = Dice(seed), diver = Diver.afloat(across_at(x), full_lungs), ticks = 0, at_side = 0
   var dive = Dive(x, vec2(side + inward * F32(goal.0), F32(goal.1)), edit dice)

@@ -1,3 +1,4 @@
+import ../rules/ice { ice_from }
 import ../world { World }
 import ./dice { Dice }
 
@@ -109,7 +110,7 @@ test "all the water that a floe has still to pass over counts as closing" {
 
 // A sea with no ice, in which a floe from 10 to 90 meters would strand a bird that is deep down.
 fn world_with_bird_in_the_way(seed: u32) -> World {
-  ice = Ice.from_floes([Floe { left: 1000, right: 9000 }]) else panic("one floe is never crowded")
+  ice = ice_from(1000, 9000)
   var world = World(100, seed: seed)
   while world.colony.sea.divers.all(diver => diver.spot.depth < 2000 or diver.is_safe(ice)) {
     world.step()

@@ -1,13 +1,11 @@
-import ./ice { Floe }
+import ./ice { ice_from }
 
 fn Diver.push(edit self, across: Int, down: Int, effort: Effort, ice: Ice) {
   to = Spot { x: @spot.x + across, depth: @spot.depth + down }
   @act(:swim(to, effort), ice)
 }
 
-fn one_floe() -> Ice {
-  Ice.from_floes([Floe { left: 5000, right: 23_000 }]) else panic("one floe is never crowded")
-}
+fn one_floe() -> Ice { ice_from(5000, 23_000) }
 
 fn ticks_of_rest(take diver: Diver) -> Int {
   var ticks = 0

@@ -1,3 +1,8 @@
+// A sea that has just one floe.
+pub fn ice_from(left: Across, right: Across) -> Ice {
+  Ice.from_floes([Floe { left, right }]) else panic("one floe is never crowded")
+}
+
 fn two_floes() -> Ice {
   floes = [Floe { left: 5000, right: 9000 }, Floe { left: 1000, right: 3000 }]
   Ice.from_floes(floes) else panic("these floes are well apart")

@@ -1,9 +1,5 @@
 import ./diver { Aloft, Effort, Spot, full_lungs }
-import ./ice { Floe }
-
-fn ice_from(left: Across, right: Across) -> Ice {
-  Ice.from_floes([Floe { left, right }]) else panic("one floe is never crowded")
-}
+import ./ice { Floe, ice_from }
 
 // The first bird floats, and the second is straight below x = 10,000.
 fn sea_with_bird_at(depth: Int) -> Sea {

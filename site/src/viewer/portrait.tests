@@ -1,7 +1,7 @@
 import shading { vec2 }
 import ../rules/burrow { chick_that_has }
 import ../rules/diver { Spot }
-import ../rules/ice { Floe }
+import ../rules/ice { ice_from }
 import ./camera
 
 test "every bird of the widest sea has a name of its own" {
@@ -9,7 +9,7 @@ test "every bird of the widest sea has a name of its own" {
 }
 
 test "a diver's shares are what it has spent, what it needs and what is left" {
-  ice = Ice.from_floes([Floe { left: 5000, right: 9000 }]) else panic("one floe is never crowded")
+  ice = ice_from(5000, 9000)
   var diver = Diver.afloat(5000, full_lungs)
   for k in 1..=50 {
     diver.act(:swim(Spot { x: 5000, depth: k * 20 }, :descending), ice)

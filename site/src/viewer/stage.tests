@@ -1,7 +1,7 @@
 import shading { vec2 }
 import ../life/school { School }
 import ../life/units { meters }
-import ../rules/ice { Floe, Ice }
+import ../rules/ice { Floe, ice_from }
 import ./report { Report }
 
 fn Stage.point_of(self, place: Vec2) -> Vec2 { (place - @view().top_left) / @view().size }
@@ -622,7 +622,7 @@ test "whatever the viewer does between presses, M brings back just what it melte
       // A floe is only missing if it would put a bird in peril all by itself.
       sea = stage.world.colony.sea
       expect sea.ice.floes == stage.wanted_floes().filter(floe => {
-        alone = Ice.from_floes([floe]) else panic("one floe is never crowded")
+        alone = ice_from(floe.left, floe.right)
         sea.divers.all(diver => diver.is_safe(alone))
       })
     } else if not stage.wanted_floes().is_empty() {
@@ -804,7 +804,7 @@ test "a floe that's frozen in a pause doesn't wait for a parent, which lands at 
   var stage = laptop_stage()
   stage.press_key(:melt_ice)
   stage.world.move_school(0, vec2(55, 20))
-  ice = Ice.from_floes([Floe { left: 4000, right: 8000 }]) else panic("one floe is never crowded")
+  ice = ice_from(4000, 8000)
   for _ in 0..480 * 60 {
     stage.advance(1.0 / 60.0)
     if not stage.world.colony.sea.divers.all(diver => diver.is_safe(ice)) { continue }
