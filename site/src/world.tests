@@ -1,6 +1,7 @@
 import shading { Vec2, vec2 }
 import ./life/bird { Bird }
 import ./life/plan { Plan }
+import ./life/sides { SideWatch }
 import ./rules/diver { Diver }
 import ./rules/ice { Floe }
 import ./rules/stock { Stock }
@@ -346,17 +347,9 @@ test "wherever the schools and the ice are, no diver stays at a side for over 5 
     world.move_school(school, vec2(F32(if is_right { 60 - inset } else { inset }), F32(depth)))
   }
 
-  var at_side = List.filled(world.colony.birds.size, 0)
+  var watch = SideWatch(60, world.colony.birds.size)
   for _ in 0..60 * 60 {
     world.step()
-    for bird, diver in world.colony.sea.divers {
-      at_side[bird] = if diver.is_under() and not 210 < diver.spot.x < 5790 {
-        at_side[bird] + 1
-      } else {
-        0
-      }
-
-      expect at_side[bird] <= 5 * 60
-    }
+    watch.check(world.colony.sea.divers)
   }
 }

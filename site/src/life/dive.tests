@@ -1,5 +1,6 @@
 import ../rules/diver { full_lungs }
 import ../rules/ice { ice_from }
+import ./sides { SideWatch }
 
 // Follows one dive from x = 50 m, and returns the bird as it was after each tick.
 fn dive_to(goal: Vec2, ice: Ice, prey: Prey? = none) -> List<Diver> {
@@ -126,8 +127,9 @@ fn dive_near_side(
   (side, inward) = if is_right { (F32(60), F32(-1)) } else { (F32(0), F32(1)) }
   ice = if has_floe { ice_from(600, 5400) } else { Ice() }
   x = side + inward * F32(start.clamp(2, if has_floe { 6 } else { 12 }))
-  var dice = Dice(seed), diver = Diver.afloat(across_at(x), full_lungs), ticks = 0, at_side = 0
+  var dice = Dice(seed), diver = Diver.afloat(across_at(x), full_lungs), ticks = 0
   var dive = Dive(x, vec2(side + inward * F32(goal.0), F32(goal.1)), edit dice)
+  var watch = SideWatch(60, 1)
   while ticks == 0 or diver.is_under() {
     prey = fish[ticks / (60 * Int(seconds) + 30) % 3].map(((inset, depth)) => Prey {
       number: 0,
@@ -137,8 +139,7 @@ fn dive_near_side(
 
     diver.act(dive.wish(diver, ice, prey, false, 60), ice)
     ticks += 1
-    at_side = if 210 < diver.spot.x < 5790 { 0 } else { at_side + 1 }
-    expect at_side <= 5 * 60
+    watch.check([diver])
   }
 }
 

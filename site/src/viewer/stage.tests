@@ -1,5 +1,6 @@
 import shading { vec2 }
 import ../life/school { School }
+import ../life/sides { SideWatch }
 import ../life/units { meters }
 import ../rules/ice { Floe, ice_from }
 import ./report { Report }
@@ -1034,16 +1035,12 @@ test "birds feed on a school that's against a side, and none stays there for ove
     stage.world.shoals.schools[school].center,
     vec2(x, each(8, 10, 12, 14, 16, 18, 20, 22)),
   )
-  var ticks_at_side = List.filled(stage.world.colony.birds.size, 0)
+  var watch = SideWatch(stage.world.width, stage.world.colony.birds.size)
   for _ in 0..600 {
     before = copy stage.world.shoals.stock
     for _ in 0..60 {
       stage.world.step()
-      for bird, diver in stage.world.colony.sea.divers {
-        is_there = diver.is_under() and (meters(diver.spot.x) - x).abs() <= 2.1
-        ticks_at_side[bird] = if is_there { ticks_at_side[bird] + 1 } else { 0 }
-        expect ticks_at_side[bird] <= 5 * 60
-      }
+      watch.check(stage.world.colony.sea.divers)
     }
 
     for fish in school * 190..(school + 1) * 190 {
