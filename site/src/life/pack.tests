@@ -245,7 +245,7 @@ type Change =
   | arrow(is_left: Bool)
   | melt
   | melt_or_bring_back
-  | pause(ticks: u8)
+  | wait(ticks: u8)
 
 // Where a press sends the floes, worked out a centimeter at a time. They all go on together, apart
 // from those that are jammed against the side, or against one that is.
@@ -278,29 +278,6 @@ fn Pack.press_arrow(edit self, is_left: Bool) {
   expect @slabs.map(slab => slab.wanted) == expected
 }
 
-test "however the ice is handled, it stays in the sea and ends up as wanted" (
-  changes: List<Change>,
-) {
-  var pack = Pack(10_000), colony = floating_colony()
-  for change in changes {
-    count = pack.slabs.size
-    match change {
-      :freeze(x, width) => _ = pack.freeze(x, width)
-      :slide(slab, left) => if count > 0 { pack.slide(slab % count, left) }
-      :stretch(slab, anchor, x) => if count > 0 { pack.stretch(slab % count, anchor, x) }
-      :pull(slab, is_right, x) => if count > 0 { pack.pull_as_seen(slab % count, is_right, x) }
-      :arrow(is_left) => pack.press_arrow(is_left)
-      :melt => pack.melt(edit colony)
-      :melt_or_bring_back => if count > 0 { pack.melt(edit colony) } else { pack.bring_back() }
-      :pause(ticks) => for _ in 0..ticks { pack.step(edit colony) }
-    }
-  }
-
-  for _ in 0..200 { pack.step(edit colony) }
-  expect colony.sea.ice.floes == pack.slabs.map(slab => slab.wanted)
-  expect colony.sea.ice.floes.all(floe => 600 <= floe.left and floe.right <= 9400)
-}
-
 // Whether a floe has less than a step to spare before another, at an end that's moving outward.
 fn is_close_behind(floe: Floe, wanted: Floe, floes: [Floe]) -> Bool {
   floes.any(
@@ -328,25 +305,44 @@ fn step_and_watch(edit world: World, is_paused: Bool) -> Int {
   world.pack.slabs.count(slab => slab.waits_for is not none)
 }
 
+// Returns how often a floe waited for a bird, which is never unless the change takes time.
+fn make_change(edit world: World, change: Change, is_paused: Bool) -> Int {
+  var waits = 0
+  count = world.pack.slabs.size
+  match change {
+    :freeze(x, width) => _ = world.pack.freeze(x, width)
+    :slide(slab, left) => if count > 0 { world.pack.slide(slab % count, left) }
+    :stretch(slab, anchor, x) => if count > 0 { world.pack.stretch(slab % count, anchor, x) }
+    :pull(slab, is_right, x) => if count > 0 { world.pack.pull_as_seen(slab % count, is_right, x) }
+    :arrow(is_left) => world.pack.press_arrow(is_left)
+    :melt => world.melt_ice()
+    :melt_or_bring_back => world.melt_or_bring_back()
+    :wait(ticks) => for _ in 0..ticks { waits += step_and_watch(edit world, is_paused) }
+  }
+
+  waits
+}
+
+test "however the ice is handled, it stays in the sea and ends up as wanted" (
+  changes: List<Change>,
+) {
+  // A new sea is paused before any bird has dived, so there's none for the ice to wait for.
+  var world = World(100)
+  for change in changes + [Change.wait(200)] {
+    expect make_change(edit world, change, is_paused: true) == 0
+  }
+
+  floes = world.colony.sea.ice.floes
+  expect floes == world.pack.slabs.map(slab => slab.wanted)
+  expect floes.all(floe => 600 <= floe.left and floe.right <= 9400)
+}
+
 // Makes the changes over a busy sea, and lets the ice settle. Returns how often a floe waited.
 fn handle_ice_over_divers(seed: u32, changes: [(Change, Bool)]) -> Int {
   var world = World(100, seed: seed), waits = 0
   for _ in 0..15 * 60 { world.step() }
   for (change, is_paused) in changes {
-    count = world.pack.slabs.size
-    match change {
-      :freeze(x, width) => _ = world.pack.freeze(x, width)
-      :slide(slab, left) => if count > 0 { world.pack.slide(slab % count, left) }
-      :stretch(slab, anchor, x) => if count > 0 { world.pack.stretch(slab % count, anchor, x) }
-      :pull(slab, is_right, x) => if count > 0 {
-        world.pack.pull_as_seen(slab % count, is_right, x)
-      }
-      :arrow(is_left) => world.pack.press_arrow(is_left)
-      :melt => world.melt_ice()
-      :melt_or_bring_back => world.melt_or_bring_back()
-      :pause(ticks) => for _ in 0..ticks { waits += step_and_watch(edit world, is_paused) }
-    }
-
+    waits += make_change(edit world, change, is_paused)
     waits += step_and_watch(edit world, is_paused)
   }
 
@@ -364,15 +360,15 @@ test "floes that are sent at each other while they wait for birds stay apart, an
   changes: List<(Change, Bool)> = [
     (:freeze(1500, 1800), false),
     (:freeze(8500, 1800), false),
-    (:pause(255), false),
+    (:wait(255), false),
     (:stretch(0, 600, 5000), true),
     (:stretch(1, 9400, 0), true),
-    (:pause(255), true),
-    (:pause(60), false),
+    (:wait(255), true),
+    (:wait(60), false),
     (:slide(0, 9000), false),
     (:stretch(1, 9400, 8000), false),
     (:stretch(0, 600, 9000), false),
-    (:pause(255), true),
+    (:wait(255), true),
   ]
 
   expect [u32(1), 2, 3, 4].sum(seed => handle_ice_over_divers(seed, changes)) > 400
