@@ -2,52 +2,55 @@ import shading { Vec2, vec2 }
 import test_tabs { BoundingBox, BrowserTab, css, open_blank_tab, role, wait }
 import ./life/colony { Colony }
 import ./life/units { meters }
-import ./looking { is_golden, is_ice, is_like, is_white, open_page, open_sea }
+import ./looking { first_picture, is_golden, is_ice, is_like, is_white, open_page, visit }
 
 with test_tabs
 
 test "the page counts the birds and their catch, and marks the depths where they are" {
   set_time_limit(480s)
-  sea = open_sea()
-  (diving, caught) = (sea.twin.colony.places_under_water().size, sea.twin.curtain.catches.size)
-  flying = sea.twin.colony.sea.divers.count(diver => diver.height > 0)
-  hungry = sea.twin.colony.parents().count(parent => parent.burrow.is_hungry())
+  var page = first_picture()
+  world = page.twin.world
+  (diving, caught) = (world.colony.places_under_water().size, world.curtain.catches.size)
+  flying = world.colony.sea.divers.count(diver => diver.height > 0)
+  hungry = world.colony.parents().count(parent => parent.burrow.is_hungry())
   tally =
     "{diving} diving · {36 - diving - flying} resting · {flying} flying · {caught} fish caught"
-  expect sea.tab.texts(css(".masthead p")) == [tally, "{hungry} of 9 chicks hungry · 0 fledged"]
+  expect page.tab.texts(css(".masthead p")) == [tally, "{hungry} of 9 chicks hungry · 0 fledged"]
 
   // The surface is 120 pixels down, and 82 meters reach the hint, which is 522 down.
-  mark = sea.tab.bounding_box(css(".gauge span", text: "40 m"))
+  mark = page.tab.bounding_box(css(".gauge span", text: "40 m"))
   expect (mark.y + mark.height / 2.0 - 316.0).abs() < 2.0
 
-  sea.tab.press("p")
-  sea.let_pass(3s)
-  expect sea.tab.texts(css(".masthead p"))[0] != tally
-  expect sea.tab.attribute("Pause", "aria-pressed") == "false"
+  page.press(:pause)
+  page.draw_frame(after: 3 * 5)
+  expect page.tab.texts(css(".masthead p"))[0] != tally
+  expect page.tab.attribute("Pause", "aria-pressed") == "false"
 }
 
 test "the buttons melt the ice and add more" {
   set_time_limit(480s)
-  sea = open_sea()
-  sea.tab.click("Melt ice")
-  sea.let_pass(0s)
-  expect not is_ice(sea.color(vec2(100, 1)))
+  var page = first_picture()
+  page.click("Melt ice", :melt_ice)
+  page.draw_frame()
+  expect not is_ice(page.color(vec2(100, 1)))
 
-  for button in ["Add ice", "Hurry", "Pause"] { sea.tab.click(button) }
-  sea.let_pass(3s)
-  expect is_ice(sea.color(vec2(83, 1))) and not is_ice(sea.color(vec2(100, 1)))
+  page.click("Add ice", :add_ice)
+  page.click("Hurry", :hurry)
+  page.click("Pause", :pause)
+  page.draw_frame(after: 3 * 5)
+  expect is_ice(page.color(vec2(83, 1))) and not is_ice(page.color(vec2(100, 1)))
 }
 
 test "the floe is drawn in its old place on the frame after it's brought back" {
   set_time_limit(480s)
-  sea = open_sea()
-  floe = sea.twin.colony.sea.ice.floes[0]
+  var page = first_picture()
+  floe = page.twin.world.colony.sea.ice.floes[0]
   (left, right) = (meters(floe.left), meters(floe.right))
   for (button, is_there) in [("Melt ice", false), ("Bring ice back", true)] {
-    sea.tab.click(button)
-    sea.let_pass(0s)
-    for x in [left + 2, right - 2] { expect is_ice(sea.color(vec2(x, 1))) == is_there }
-    for x in [left - 1, right + 1] { expect not is_ice(sea.color(vec2(x, 1))) }
+    page.click(button, :melt_ice)
+    page.draw_frame()
+    for x in [left + 2, right - 2] { expect is_ice(page.color(vec2(x, 1))) == is_there }
+    for x in [left - 1, right + 1] { expect not is_ice(page.color(vec2(x, 1))) }
   }
 }
 
@@ -157,15 +160,15 @@ test "holding any key down leaves the page's words and switches as one press doe
 
 test "holding an arrow key down goes on moving the fish" {
   set_time_limit(480s)
-  sea = open_sea()
-  middle = sea.twin.shoals.schools[0].center
-  fish =
-    sea.twin.shoals.nearest(middle + vec2(0, 10), 10) else panic("the school has a lowest fish")
+  var page = first_picture()
+  world = page.twin.world
+  middle = world.shoals.schools[0].center
+  fish = world.shoals.nearest(middle + vec2(0, 10), 10) else panic("the school has a lowest fish")
   below = fish.at + vec2(0, 4 * 6)
-  expect not sea.shows(below, 2, is_golden)
-  hold(sea.tab, "down")
-  sea.let_pass(0s)
-  expect sea.shows(below, 2, is_golden)
+  expect not page.shows(below, 2, is_golden)
+  hold(page.tab, "down")
+  page.draw_frame()
+  expect page.shows(below, 2, is_golden)
 }
 
 test "on a phone the controls fit, the world runs by itself, and the help opens and closes" {
@@ -213,22 +216,22 @@ test "in a window of any shape, the help's title is in sight when it opens, and 
 
 test "Plans marks where each resting bird means to dive, and rings each diver with its air" {
   set_time_limit(480s)
-  sea = open_sea()
-  flock = sea.twin.colony
+  var page = first_picture()
+  flock = page.twin.world.colony
   returning = flock.birds.filter(
     bird => bird.afloat_for < 2 and bird.plan_age < 2 and bird.plan.source == :own_catch
   )
   goal = returning[0].plan.place + vec2(0.7, 0)
   deepest = flock.places_under_water().max_by(place => place.y) else panic("some are diving")
   top_of_ring = deepest + vec2(0.5, -2.45)
-  expect not sea.shows(goal, 0.3, color => is_like(color, 108, 243, 188))
-  expect not sea.shows(top_of_ring, 0.3, color => is_like(color, 255, 137, 124))
+  expect not page.shows(goal, 0.3, color => is_like(color, 108, 243, 188))
+  expect not page.shows(top_of_ring, 0.3, color => is_like(color, 255, 137, 124))
 
-  sea.tab.click("Plans")
-  sea.let_pass(0s)
-  expect sea.shows(goal, 0.3, color => is_like(color, 108, 243, 188))
-  expect sea.shows(top_of_ring, 0.3, color => is_like(color, 255, 137, 124))
-  expect sea.tab.is_visible("air to get back")
+  page.click("Plans", :plans)
+  page.draw_frame()
+  expect page.shows(goal, 0.3, color => is_like(color, 108, 243, 188))
+  expect page.shows(top_of_ring, 0.3, color => is_like(color, 255, 137, 124))
+  expect page.tab.is_visible("air to get back")
 }
 
 // The top of an arc that has just been drawn in full between two floating birds, if there is one.
@@ -249,35 +252,30 @@ fn top_of_arc(colony: Colony) -> Vec2? {
 
 test "a golden arc joins a bird to the neighbor that it has just copied" {
   set_time_limit(480s)
-  sea = open_sea()
-  var twin = copy sea.twin, frames = 0
-  while frames == 0 or top_of_arc(twin.colony) is none {
-    for _ in 0..12 { twin.step() }
-    frames += 1
-  }
-
-  sea.tab.press("p")
-  sea.let_pass(200ms * (frames - 1))
-  top = top_of_arc(twin.colony) else panic("the loop ended at an arc")
-  expect sea.shows(top, 0.5, color => is_like(color, 255, 206, 80))
+  var page = visit(960, 600)
+  page.run_until(stage => top_of_arc(stage.world.colony) is not none)
+  top = top_of_arc(page.twin.world.colony) else panic("it stopped at an arc")
+  expect page.shows(top, 0.5, color => is_like(color, 255, 206, 80))
 }
 
 test "tapping a bird shows its card, and fills the middle of the window with it" {
   set_time_limit(480s)
-  sea = open_sea()
-  divers = sea.twin.colony.sea.divers
+  var page = visit(960, 600)
+  world = page.twin.world
+  divers = world.colony.sea.divers
   number = divers.find_where(diver => diver.spot.depth > 1000 and 5000 < diver.spot.x < 11_000)
     else panic("some are diving")
-  sea.drag(sea.twin.colony.place(number), sea.twin.colony.place(number))
-  sea.let_pass(3s)
+  page.drag(world.colony.place(number), world.colony.place(number))
+  page.draw_frame(after: 3 * 5)
 
   diver = divers[number]
-  rows = sea.tab.texts(css(".portrait li"))
+  rows = page.tab.texts(css(".portrait li"))
   expect rows.size == 5 and rows[4] == "Spent going down {diver.spending.descending.with_commas()}"
-  expect sea.tab.has_text(css(".portrait"), " {diver.spot.depth / 100} m")
-  expect sea.shows(sea.view.top_left + sea.view.size / 2, 1, is_white)
+  expect page.tab.has_text(css(".portrait"), " {diver.spot.depth / 100} m")
+  view = page.twin.view()
+  expect page.shows(view.top_left + view.size / 2, 0.35, is_white)
 
-  sea.tab.click("Follow a bird")
-  sea.let_pass(0s)
-  expect sea.tab.count(css(".portrait")) == 0
+  page.click("Follow a bird", :follow)
+  page.draw_frame()
+  expect page.tab.count(css(".portrait")) == 0
 }

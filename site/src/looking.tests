@@ -1,40 +1,10 @@
-// Helpers for the tests that look at the picture.
-import shading { Camera2d, Vec2, vec2 }
+// Helpers for the tests that open the page and look at the picture.
+import shading { Vec2, vec2 }
 import test_tabs { BrowserTab, TestColor, css, open_blank_tab, wait }
 import ./viewer/camera { Layout }
+import ./viewer/command { Command }
+import ./viewer/stage { Input, Stage }
 import ./world { World }
-
-const window = vec2(960, 600)
-
-// The same steps always give the same world, so `twin` tells a test where things ought to be.
-pub data Sighting { tab: BrowserTab, twin: World, view: Camera2d }
-
-// The page starts paused for someone who wants less motion, so it stays the same as its twin.
-pub fn open_sea() -> Sighting {
-  tab = open_blank_tab()
-  tab.add_gpu()
-  tab.set_reduced_motion(true)
-  tab.set_frame_rate(5)
-  tab.set_gpu_drawing(false)
-  tab.resize(960, 600)
-  tab.visit("/")
-  twin = World.under_way(camera.sea_width_for(window.x / window.y))
-  wait(200ms)
-  view = camera.overview(twin.width, window.x / window.y, layout_of(tab))
-  sea = Sighting { tab, twin, view }
-  sea.let_pass(0s)
-  sea
-}
-
-pub fn layout_of(tab: BrowserTab) -> Layout {
-  covers = tab.bounding_boxes(css(".toolbar, .footer .hint")).filter(box => box.height > 0.0)
-  top = covers.min_by(box => box.y) else panic("there's always a toolbar")
-  (canvas, card) = (tab.bounding_box(css("canvas")), tab.bounding_box(css(".card-slot")))
-  Layout {
-    footer_top: F32(top.y / canvas.height),
-    card_corner: vec2(F32((card.x + card.width) / canvas.width), F32(card.y / canvas.height)),
-  }
-}
 
 // A page that draws nothing, and starts paused so that its words hold still.
 pub fn open_page(width: Int, height: Int) -> BrowserTab {
@@ -49,35 +19,107 @@ pub fn open_page(width: Int, height: Int) -> BrowserTab {
   tab
 }
 
-fn Sighting.pixel_of(self, place: Vec2) -> Vec2 { (place - @view.top_left) / @view.size * window }
+// A page, and a stage that is given the same input. The same steps always give the same world, so
+// `twin` tells a test where things ought to be shown.
+pub data Visit { tab: BrowserTab, twin: Stage, window: Vec2 }
 
-pub fn Sighting.point_at(self, place: Vec2) {
-  pixel = @pixel_of(place)
-  @tab.point_at(css("canvas"), F64(pixel.x), F64(pixel.y))
+// Both start paused.
+pub fn visit(width: Int, height: Int) -> Visit {
+  window = vec2(F32(width), F32(height))
+  var twin = Stage(window.x / window.y)
+  twin.handle(:command(:pause))
+  tab = open_page(width, height)
+  twin.layout = layout_of(tab)
+  Visit { tab, twin, window }
 }
 
-pub fn Sighting.drag(self, from: Vec2, to: Vec2) {
-  @point_at(from)
+// A visit whose first picture has been drawn, in a window that's small enough to draw quickly.
+pub fn first_picture() -> Visit {
+  var page = visit(960, 600)
+  page.draw_frame()
+  page
+}
+
+fn layout_of(tab: BrowserTab) -> Layout {
+  covers = tab.bounding_boxes(css(".toolbar, .footer .hint")).filter(box => box.height > 0.0)
+  top = covers.min_by(box => box.y) else panic("there's always a toolbar")
+  (canvas, card) = (tab.bounding_box(css("canvas")), tab.bounding_box(css(".card-slot")))
+  Layout {
+    footer_top: F32(top.y / canvas.height),
+    card_corner: vec2(F32((card.x + card.width) / canvas.width), F32(card.y / canvas.height)),
+  }
+}
+
+pub fn Visit.resize(edit self, width: Int, height: Int) {
+  @tab.resize(width, height)
+  @window = vec2(F32(width), F32(height))
+  @twin.resize(@window.x / @window.y)
+  @twin.layout = layout_of(@tab)
+  @run_frames(1)
+}
+
+pub fn Visit.press(edit self, command: Command) {
+  @tab.press(command.keys)
+  @twin.handle(:command(command))
+}
+
+// `command` is what the button ought to do.
+pub fn Visit.click(edit self, button: Str, command: Command) {
+  @tab.click(button)
+  @twin.handle(:command(command))
+}
+
+pub fn Visit.pixel_of(self, place: Vec2) -> Vec2 {
+  (place - @twin.view().top_left) / @twin.view().size * @window
+}
+
+pub fn Visit.drag(edit self, from: Vec2, to: Vec2) {
+  (start, end) = (@pixel_of(from).map(it => it.round()), @pixel_of(to).map(it => it.round()))
+  @tab.point_at(css("canvas"), F64(start.x), F64(start.y))
   @tab.pointer_down()
-  @point_at(to)
+  @tab.point_at(css("canvas"), F64(end.x), F64(end.y))
   @tab.pointer_up()
+  for input in [Input.press(start / @window), :move(end / @window), :release] {
+    @twin.handle(input)
+  }
 }
 
-// Drawing in software is slow, so only the end of a wait is drawn.
-pub fn Sighting.let_pass(self, time: Duration) {
-  wait(time)
+// There are five frames in a second. Drawing in software is slow, so these aren't drawn.
+pub fn Visit.run_frames(edit self, count: Int) {
+  wait(200ms * count)
+  for _ in 0..count { @twin.advance(0.2) }
+}
+
+// Runs this many frames, and then one more that's drawn.
+pub fn Visit.draw_frame(edit self, after: Int = 0) {
+  @run_frames(after)
   @tab.set_gpu_drawing(true)
-  wait(200ms)
+  @run_frames(1)
   @tab.set_gpu_drawing(false)
 }
 
-pub fn Sighting.color(self, place: Vec2) -> TestColor {
+// Ends a pause until something has happened, and draws that moment.
+pub fn Visit.run_until(edit self, is_done: fn(Stage) -> Bool) {
+  @press(:pause)
+  var frames = 0
+  while not is_done(@twin) {
+    @twin.advance(0.2)
+    frames += 1
+    expect frames < 2000
+  }
+
+  wait(200ms * frames)
+  @press(:pause)
+  @draw_frame()
+}
+
+pub fn Visit.color(self, place: Vec2) -> TestColor {
   pixel = @pixel_of(place)
   @tab.color_at(css("canvas"), F64(pixel.x), F64(pixel.y))
 }
 
 // Whether any pixel within `radius` meters of a place, across or down, has a color that's wanted.
-pub fn Sighting.shows(self, place: Vec2, radius: F32, is_wanted: fn(TestColor) -> Bool) -> Bool {
+pub fn Visit.shows(self, place: Vec2, radius: F32, is_wanted: fn(TestColor) -> Bool) -> Bool {
   any step in -3..=3 {
     offset = F32(step) / 3 * radius
     is_wanted(@color(place + vec2(offset, 0))) or is_wanted(@color(place + vec2(0, offset)))

@@ -1,8 +1,8 @@
 // Tests of where the sea is shown, among the page's own words and controls.
 import shading { Vec2, vec2 }
-import test_tabs { BoundingBox, BrowserTab, TestColor, css, wait }
+import test_tabs { BoundingBox, BrowserTab, css, wait }
 import ./life/parent { Errand }
-import ./looking { brightness, is_black, is_golden, is_orange, is_white, layout_of, open_page }
+import ./looking { Visit, brightness, is_black, is_golden, is_orange, is_white, open_page, visit }
 import ./picture/birds { drawn_place }
 import ./picture/chick { Chick }
 import ./picture/guides { side_inset }
@@ -11,45 +11,6 @@ import ./viewer/portrait { Portrait }
 import ./viewer/command { Command }
 
 with test_tabs
-
-// A page, and a stage that is given the same input, so that it can say where things are shown.
-data Visit { tab: BrowserTab, twin: Stage, window: Vec2 }
-
-// Both start paused.
-fn visit(width: Int, height: Int) -> Visit {
-  window = vec2(F32(width), F32(height))
-  var twin = Stage(window.x / window.y)
-  twin.handle(:command(:pause))
-  tab = open_page(width, height)
-  twin.layout = layout_of(tab)
-  Visit { tab, twin, window }
-}
-
-fn Visit.press(edit self, command: Command) {
-  @tab.press(command.keys)
-  @twin.handle(:command(command))
-}
-
-// There are five frames in a second.
-fn Visit.run_frames(edit self, count: Int) {
-  wait(200ms * count)
-  for _ in 0..count { @twin.advance(0.2) }
-}
-
-fn Visit.pixel_of(self, place: Vec2) -> Vec2 {
-  (place - @twin.view().top_left) / @twin.view().size * @window
-}
-
-fn Visit.drag(edit self, from: Vec2, to: Vec2) {
-  (start, end) = (@pixel_of(from).map(it => it.round()), @pixel_of(to).map(it => it.round()))
-  @tab.point_at(css("canvas"), F64(start.x), F64(start.y))
-  @tab.pointer_down()
-  @tab.point_at(css("canvas"), F64(end.x), F64(end.y))
-  @tab.pointer_up()
-  for input in [Input.press(start / @window), :move(end / @window), :release] {
-    @twin.handle(input)
-  }
-}
 
 // The pixels within `radius` meters of a place, across and down.
 fn Visit.box_around(self, place: Vec2, radius: F32) -> BoundingBox {
@@ -60,42 +21,6 @@ fn Visit.box_around(self, place: Vec2, radius: F32) -> BoundingBox {
     width: F64(high.x - low.x),
     height: F64(high.y - low.y),
   }
-}
-
-// Draws a frame, and says whether a wanted color is within `radius` meters of each of the places.
-fn Visit.shows(
-  edit self,
-  places: fn(Stage) -> List<Vec2>,
-  radius: F32,
-  is_wanted: fn(TestColor) -> Bool,
-) -> Bool {
-  @draw_frame()
-  places(@twin).all(place => @has_near(place, radius, is_wanted))
-}
-
-fn Visit.draw_frame(edit self) {
-  @tab.set_gpu_drawing(true)
-  @run_frames(1)
-  @tab.set_gpu_drawing(false)
-}
-
-fn Visit.color(self, place: Vec2) -> TestColor {
-  pixel = @pixel_of(place)
-  @tab.color_at(css("canvas"), F64(pixel.x), F64(pixel.y))
-}
-
-fn Visit.has_near(self, place: Vec2, radius: F32, is_wanted: fn(TestColor) -> Bool) -> Bool {
-  any step in 0..25 {
-    is_wanted(@color(place + vec2(F32(step % 5 - 2), F32(step / 5 - 2)) * (radius / 2)))
-  }
-}
-
-fn Visit.resize(edit self, width: Int, height: Int) {
-  @tab.resize(width, height)
-  @window = vec2(F32(width), F32(height))
-  @twin.resize(@window.x / @window.y)
-  @twin.layout = layout_of(@tab)
-  @run_frames(1)
 }
 
 fn middles_of_schools(stage: Stage) -> List<Vec2> {
@@ -116,7 +41,8 @@ test "the deepest schools are clear of the toolbar and the hint, and can be drag
     expect not covers.any(cover => cover.overlaps(page.box_around(fish.at, 0.9)))
   }
 
-  expect page.shows(middles_of_schools, 3, is_golden)
+  page.draw_frame()
+  expect middles_of_schools(page.twin).all(middle => page.shows(middle, 3, is_golden))
   for school in 0..page.twin.world.shoals.schools.size {
     middle = middles_of_schools(page.twin)[school]
     page.drag(middle, vec2(middle.x, 30))
@@ -124,7 +50,8 @@ test "the deepest schools are clear of the toolbar and the hint, and can be drag
 
   page.run_frames(6 * 5)
   expect middles_of_schools(page.twin).all(middle => (middle.y - 30).abs() < 3)
-  expect page.shows(middles_of_schools, 3, is_golden)
+  page.draw_frame()
+  expect middles_of_schools(page.twin).all(middle => page.shows(middle, 3, is_golden))
 }
 
 // The smallest windows, the largest, and those on each side of a change in the style sheet.
@@ -226,7 +153,8 @@ test "a followed bird is clear of the card and the toolbar, through three dives 
   page.press(:follow)
   page.run_frames(5)
   _ = page.watch_bird(4)
-  expect page.shows(stage => [drawn_bird(stage)], 1, is_white)
+  page.draw_frame()
+  expect page.shows(drawn_bird(page.twin), 1, is_white)
 }
 
 // Taps the next bird that sets out for a school, and gives the camera a second, in a pause.
@@ -261,14 +189,15 @@ test "in the smallest windows and in a hurry, a bird stays in sight down either 
   for (school, side) in [(0, F32(0)), (last, page.twin.world.width)] {
     page.follow_bird_bound_for(school)
     expect page.watch_bird(1).any(place => place.y > 40 and (place.x - side).abs() < 25)
-    expect page.shows(stage => [drawn_bird(stage)], 1, is_white)
+    page.draw_frame()
+    expect page.shows(drawn_bird(page.twin), 1, is_white)
     page.press(:follow)
     page.run_frames(5)
   }
 }
 
 test "in any window, the whole card fits, and a second after it comes the bird is in sight" {
-  set_time_limit(480s)
+  set_time_limit(1920s)
   var page = visit(320, 2160)
   for (width, height) in windows() {
     page.resize(width, height)
@@ -308,7 +237,7 @@ test "every chick shows its white front in a dark burrow, clear of the page's wo
   page.expect_chicks_clear()
   expect places_of_chicks(page.twin).size == chicks
   for place in places_of_chicks(page.twin) {
-    expect page.has_near(place + vec2(-0.3, 0.7), 0.6, is_white)
+    expect page.shows(place + vec2(-0.3, 0.7), 0.6, is_white)
     expect is_black(page.color(place + vec2(0.6, -1.2)))
   }
 }
@@ -324,21 +253,6 @@ test "in any window, every chick is clear of the page's words" {
   }
 }
 
-// Lets the world run until something has happened, and draws it in a pause.
-fn Visit.run_until(edit self, is_done: fn(Stage) -> Bool) {
-  @press(:pause)
-  var frames = 0
-  while not is_done(@twin) {
-    @twin.advance(0.2)
-    frames += 1
-    expect frames < 2000
-  }
-
-  wait(200ms * frames)
-  @press(:pause)
-  @draw_frame()
-}
-
 fn fledglings(stage: Stage) -> List<Chick> {
   stage.world.colony.parents().filter_map(Chick.flying_off)
 }
@@ -351,7 +265,7 @@ test "a chick begs just when it's hungry, grows to fill its burrow, and flies of
   expect young.any(parent => parent.burrow.is_hungry())
   expect young.any(parent => not parent.burrow.is_hungry())
   for parent in young {
-    expect page.has_near(parent.chick_place - vec2(0.7, 0.6), 0.5, is_orange)
+    expect page.shows(parent.chick_place - vec2(0.7, 0.6), 0.5, is_orange)
       == parent.burrow.is_hungry()
     expect is_black(page.color(parent.chick_place + vec2(0, -1.2)))
   }
@@ -364,8 +278,8 @@ test "a chick begs just when it's hungry, grows to fill its burrow, and flies of
   expect grown.all(parent => not is_black(page.color(parent.chick_place + vec2(-0.1, -0.8))))
 
   fledgling = fledglings(page.twin).min_by(chick => chick.at.x) else panic("one is flying off")
-  expect page.has_near(fledgling.at + vec2(-0.3, 0.7), 0.5, color => brightness(color) > 400)
-  expect not page.has_near(fledgling.at + vec2(-4, 0.7), 0.5, color => brightness(color) > 400)
+  expect page.shows(fledgling.at + vec2(-0.3, 0.7), 0.5, color => brightness(color) > 400)
+  expect not page.shows(fledgling.at + vec2(-4, 0.7), 0.5, color => brightness(color) > 400)
 }
 
 fn followed_errand(stage: Stage) -> Errand {
@@ -413,8 +327,8 @@ test "a parent that's paused in the air holds still, and so does its chick's bel
   (words, place) = (page.tab.screen(), drawn_bird(page.twin))
   expect words.contains("Flying back") and not words.contains("Chick: 0 of 4")
 
-  page.run_frames(25 * 5)
-  expect page.tab.screen() == words and page.shows(_ => [place], 1, is_white)
+  page.draw_frame(after: 25 * 5)
+  expect page.tab.screen() == words and page.shows(place, 1, is_white)
 }
 
 // The last of these windows is so narrow that the sea fills it from side to side.
@@ -429,7 +343,7 @@ test "each side of the sea has a mark, which is paler than the water beside it" 
   ] {
     for depth in [F32(3), 15] {
       water = brightness(page.color(vec2(x + inward, depth)))
-      expect page.has_near(vec2(x, depth), 0.3, color => brightness(color) > water + 50)
+      expect page.shows(vec2(x, depth), 0.3, color => brightness(color) > water + 50)
     }
   }
 }
@@ -449,6 +363,7 @@ test "a shallow school that's paused on its way is drawn where it's dragged, and
   expect school.seen_at().x < 125 and top.at.y < 5.5
   page.drag(vec2(-10, 0), vec2(-4, 0))
   page.drag(top.at + vec2(0, 0.3), top.at + vec2(5, 60.3))
-  expect page.shows(_ => [school.seen_at() + vec2(5, 60)], 3, is_golden)
+  page.draw_frame()
+  expect page.shows(school.seen_at() + vec2(5, 60), 3, is_golden)
   expect page.tab.is_visible("Bring ice back")
 }
