@@ -1,11 +1,14 @@
 import shading { vec2 }
 import test_tabs { open_tab, wait }
-import ./life/units { meters }
+import ./life/curtain { Mark, Strand }
+import ./life/day
+import ./life/units { across_at, meters }
 import ./looking {
   brightness, first_picture, is_black, is_clear_of_birds, is_golden, is_ice, is_in_clear_water,
   is_red, is_silver, is_spray, is_white, is_yellow, visit,
 }
-import ./viewer/command { Command }
+import ./picture/scene { Scene }
+import ./world { World }
 
 with test_tabs
 
@@ -81,33 +84,56 @@ test "a catch leaves a golden glint, and shows in the bird's beak when it's up" 
   panic("no full beak was drawn")
 }
 
+// A splash whose drops are near the top of their flight, and have no white bird or ice beside them.
+fn lone_splash(world: World) -> Mark? {
+  birds = List.filled_by(world.colony.birds.size, bird => world.colony.place(bird))
+  world.curtain.splashes.first_where(
+    mark => 0.3 < world.time() - mark.born < 0.5
+      and birds.all(bird => bird.y > 2.2 or (bird - mark.at).length() > 4)
+      and [mark.at.x - 2, mark.at.x + 2].all(x => world.colony.sea.ice.is_open(across_at(x)))
+  )
+}
+
 test "a bird that dives throws spray into the air" {
   set_time_limit(480s)
-  page = first_picture()
-  (world, now) = (page.twin.world, page.twin.world.time())
-  birds = List.filled_by(world.colony.birds.size, bird => world.colony.place(bird))
-  splashes = world.curtain.splashes.filter(
-    mark => 0.15 < now - mark.born < 0.8 and birds.all(bird => (bird - mark.at).length() > 2.2)
+  var page = visit(960, 600)
+  page.run_until(stage => lone_splash(stage.world) is not none)
+  world = page.twin.world
+  splash = lone_splash(world) else panic("it stopped at a splash")
+
+  // Each drop is thrown to a height of its own. This looks for any, above the foam on the wave.
+  wave = Scene(world.time(), page.twin.view(), 1, world.width).wave(splash.at.x)
+  expect any step in -5..=5 {
+    page.shows(vec2(splash.at.x + F32(step) / 5, wave - 1), 0.45, is_spray)
+  }
+}
+
+// The places that birds passed between one and two seconds ago, where nothing else is drawn.
+fn recent_tracks(world: World) -> List<Strand> {
+  world.curtain.strands.filter(
+    strand => 1 < world.time() - strand.born < 2
+      and strand.to.y > 5
+      and is_in_clear_water(strand.to, world)
   )
-  expect splashes.any(mark => page.shows(vec2(mark.at.x, -0.9), 0.5, is_spray))
+}
+
+fn is_busy_night(world: World) -> Bool {
+  day.daylight(world.time()) == 0 and recent_tracks(world).size >= 100
 }
 
 test "night comes, and the tracks still show in it" {
   set_time_limit(480s)
   var page = first_picture()
   by_day = brightness(page.color(vec2(110, -19)))
-  for command in [Command.hurry, :pause] { page.press(command) }
-  page.draw_frame(after: 45 * 5)
+  page.press(:hurry)
+  page.run_until(stage => is_busy_night(stage.world))
   expect brightness(page.color(vec2(110, -19))) < by_day * 2 / 3
 
-  twin = page.twin.world
-  recent = twin.curtain.strands.filter(
-    strand => 1 < twin.time() - strand.born < 2
-      and strand.to.y > 5
-      and is_in_clear_water(strand.to, twin)
-  )
-  places = List.filled_by(12, k => recent[k * recent.size / 12].to)
-  expect places.all(place => page.shows(place, 0.3, color => color.g > 85))
+  // A track shimmers, and is fainter in the deep, so at any moment a few stretches are dull.
+  places = recent_tracks(page.twin.world).map(strand => strand.to)
+  expect places.count(place => page.shows(place, 0.3, color => color.g > 85)) * 12
+    > places.size * 11
+  expect places.all(place => place.y > 30 or page.shows(place, 0.3, color => color.g > 70))
 
   // No bird goes beyond the side, so this is the brightest water with no track in it.
   expect not page.shows(vec2(-5, 5), 0.3, color => color.g > 70)
