@@ -5,22 +5,121 @@ import ../life/units { meters }
 import ../rules/ice { Floe, ice_from }
 import ./report { Report }
 
-fn Stage.point_of(self, place: Vec2) -> Vec2 { (place - @view().top_left) / @view().size }
+// Stages to start from
 
-fn Stage.swipe(edit self, from: Vec2, to: Vec2) {
-  @handle(:press(@point_of(from)))
-  @handle(:move(@point_of(to)))
-  @handle(:release)
+// A sea that has yet to run, and has no ice. `width` is in meters.
+pub fn new_stage(width: F32, aspect: F32, seed: u32 = 1) -> Stage {
+  Stage { world: World(width, seed: seed), aspect }
 }
 
 // This sea is 104 meters wide, and its floe reaches from 54.6 to 70.2.
-fn square_stage() -> Stage { Stage(1) }
+pub fn square_stage() -> Stage { Stage(1) }
 
-fn Stage.wanted_floes(self) -> List<Floe> { @world.pack.slabs.map(slab => slab.wanted) }
+const laptop_window = vec2(1280, 720)
+
+pub fn laptop_stage() -> Stage { Stage(laptop_window.x / laptop_window.y) }
+
+fn paused_laptop_stage() -> Stage {
+  var stage = laptop_stage()
+  press_key(edit stage, :pause)
+  stage
+}
+
+// The page as it opens in that window, where the hint is 642 pixels down.
+pub fn opened_page() -> Stage {
+  Stage { ..laptop_stage(), layout: Layout { footer_top: 0.8914 } }
+}
+
+// What the viewer does. Places are in meters.
+
+pub fn point_of(stage: Stage, place: Vec2) -> Vec2 {
+  (place - stage.view().top_left) / stage.view().size
+}
+
+pub fn press_at(edit stage: Stage, place: Vec2) { stage.handle(:press(point_of(stage, place))) }
+
+pub fn move_to(edit stage: Stage, place: Vec2) { stage.handle(:move(point_of(stage, place))) }
+
+pub fn swipe(edit stage: Stage, from: Vec2, to: Vec2) {
+  press_at(edit stage, from)
+  move_to(edit stage, to)
+  stage.handle(:release)
+}
+
+pub fn tap_at(edit stage: Stage, place: Vec2) { swipe(edit stage, place, place) }
+
+// These places are pixels in a laptop's window. The pointer moves in four steps, and then there's a
+// frame.
+pub fn drag_pixels(edit stage: Stage, from: (F32, F32), to: (F32, F32)) {
+  (start, end) = (vec2(from.0, from.1) / laptop_window, vec2(to.0, to.1) / laptop_window)
+  stage.handle(:press(start))
+  for step in 1..=4 { stage.handle(:move(start.mix(end, F32(step) / 4))) }
+  stage.handle(:release)
+  tick(edit stage)
+}
+
+// No time passes between these presses.
+pub fn press_key(edit stage: Stage, command: Command, times: Int = 1) {
+  for _ in 0..times { stage.handle(:command(command)) }
+}
+
+// A tick follows each of these.
+pub fn repeat_key(edit stage: Stage, command: Command, times: Int) {
+  for _ in 0..times {
+    press_key(edit stage, command)
+    tick(edit stage)
+  }
+}
+
+fn set_paused(edit stage: Stage, is_paused: Bool) {
+  if stage.is_paused != is_paused { press_key(edit stage, :pause) }
+}
+
+pub fn tick(edit stage: Stage) { stage.advance(1.0 / 60.0) }
+
+// Gives any bird that's in the way the time to come up.
+pub fn let_ice_settle(edit stage: Stage) {
+  for _ in 0..30 * 60 {
+    tick(edit stage)
+    if stage.world.pack.slabs.all(slab => slab.is_settled()) { return }
+  }
+}
+
+// What a test looks at
+
+pub fn wanted_floes(stage: Stage) -> List<Floe> { stage.world.pack.slabs.map(slab => slab.wanted) }
+
+// The floes that are on the sea, from left to right, each by its two ends in meters.
+pub fn placed_floes(stage: Stage) -> List<(F32, F32)> {
+  stage.world.colony.sea.ice.floes
+    .sorted_by(floe => floe.left)
+    .map(floe => (meters(floe.left), meters(floe.right)))
+}
+
+// Whether the sea has just these floes, with each end within a meter of its place.
+pub fn has_floes(stage: Stage, expected: [(F32, F32)]) -> Bool {
+  floes = placed_floes(stage)
+  floes.size == expected.size and every k, floe in floes {
+    (floe.0 - expected[k].0).abs() < 1 and (floe.1 - expected[k].1).abs() < 1
+  }
+}
+
+pub fn offers_ice_back(stage: Stage) -> Bool { Report.about(stage).has_melted_ice }
+
+pub fn middle_of(school: School) -> Vec2 {
+  vec2(school.fish.sum(fish => fish.at.x), school.fish.sum(fish => fish.at.y))
+    / F32(school.fish.size)
+}
+
+pub fn have_same_life(one: Stage, other: Stage) -> Bool {
+  one.world.colony.sea.divers == other.world.colony.sea.divers
+    and one.world.colony.birds == other.world.colony.birds
+    and one.world.shoals == other.world.shoals
+}
 
 test "a school is dragged by the point where it was picked up, and stays near where it's left" {
   var stage = square_stage()
-  stage.swipe(stage.world.shoals.schools[0].center + vec2(3, 2), vec2(43, 62))
+  swipe(edit stage, stage.world.shoals.schools[0].center + vec2(3, 2), vec2(43, 62))
   expect (stage.world.shoals.schools[0].center - vec2(40, 60)).length() < 0.01
 
   stage.handle(:move(vec2(0.9, 0.3)))
@@ -30,64 +129,59 @@ test "a school is dragged by the point where it was picked up, and stays near wh
 
 test "a school stays in a hand that holds still, and is let go when the pointer is lost" {
   var stage = square_stage()
-  stage.handle(:press(stage.point_of(stage.world.shoals.schools[0].center)))
-  stage.handle(:move(stage.point_of(vec2(40, 20))))
+  press_at(edit stage, stage.world.shoals.schools[0].center)
+  move_to(edit stage, vec2(40, 20))
   for _ in 0..200 { stage.advance(0.1) }
   expect (stage.world.shoals.schools[0].center - vec2(40, 20)).length() < 0.1
 
   stage.handle(:leave)
-  stage.handle(:move(stage.point_of(vec2(80, 60))))
+  move_to(edit stage, vec2(80, 60))
   expect not stage.is_holding() and stage.world.shoals.schools[0].center.y < 21
-}
-
-fn middle_of(school: School) -> Vec2 {
-  vec2(school.fish.sum(fish => fish.at.x), school.fish.sum(fish => fish.at.y))
-    / F32(school.fish.size)
 }
 
 test "a school that is dragged in a pause goes there, fish and all" {
   var stage = square_stage()
-  stage.handle(:command(:pause))
-  stage.swipe(middle_of(stage.world.shoals.schools[0]), vec2(40, 60))
+  press_key(edit stage, :pause)
+  swipe(edit stage, middle_of(stage.world.shoals.schools[0]), vec2(40, 60))
   stage.advance(0.1)
   expect (middle_of(stage.world.shoals.schools[0]) - vec2(40, 60)).length() < 0.1
 }
 
 test "a floe slides by its middle, and stretches by either end" {
   var stage = square_stage()
-  stage.swipe(vec2(60, 0), vec2(40, 20))
-  expect stage.wanted_floes() == [Floe { left: 3460, right: 5020 }]
+  swipe(edit stage, vec2(60, 0), vec2(40, 20))
+  expect wanted_floes(stage) == [Floe { left: 3460, right: 5020 }]
 
   stage.advance(15.0)
-  stage.swipe(vec2(51, 1), vec2(61, 1))
-  expect stage.wanted_floes() == [Floe { left: 3460, right: 6020 }]
+  swipe(edit stage, vec2(51, 1), vec2(61, 1))
+  expect wanted_floes(stage) == [Floe { left: 3460, right: 6020 }]
 
   stage.advance(15.0)
-  stage.swipe(vec2(34, -1), vec2(24, -1))
-  expect stage.wanted_floes() == [Floe { left: 2460, right: 6020 }]
+  swipe(edit stage, vec2(34, -1), vec2(24, -1))
+  expect wanted_floes(stage) == [Floe { left: 2460, right: 6020 }]
 }
 
 test "dragging along open water freezes it, but a tap or a drag in the deep does nothing" {
   var stage = square_stage()
-  stage.swipe(vec2(20, 0), vec2(20.5, 0))
-  stage.swipe(vec2(20, 80), vec2(40, 80))
-  expect stage.wanted_floes().size == 1
+  swipe(edit stage, vec2(20, 0), vec2(20.5, 0))
+  swipe(edit stage, vec2(20, 80), vec2(40, 80))
+  expect wanted_floes(stage).size == 1
 
-  stage.swipe(vec2(40, 0), vec2(15, 0))
-  expect stage.wanted_floes()[1] == Floe { left: 1500, right: 4000 }
+  swipe(edit stage, vec2(40, 0), vec2(15, 0))
+  expect wanted_floes(stage)[1] == Floe { left: 1500, right: 4000 }
 }
 
 test "a quick drag from open water across a floe freezes the water where it began" {
   var stage = square_stage()
-  stage.swipe(vec2(40, 0), vec2(100, 0))
-  expect stage.wanted_floes()[1] == Floe { left: 4000, right: 4860 }
+  swipe(edit stage, vec2(40, 0), vec2(100, 0))
+  expect wanted_floes(stage)[1] == Floe { left: 4000, right: 4860 }
 }
 
 test "a small change to the window keeps the sea, and turning a phone makes a new one" {
   var stage = square_stage()
   stage.resize(1.3)
   expect stage.world.width == 104
-  stage.handle(:command(:pause))
+  press_key(edit stage, :pause)
   stage.resize(2)
   expect stage.world.width == 208 and stage.is_paused
   stage.resize(0.1)
@@ -98,7 +192,7 @@ test "a small change to the window keeps the sea, and turning a phone makes a ne
 
 test "turning a phone leaves Hurry and Plans on" {
   var stage = Stage(0.5)
-  for command in [Command.hurry, :plans] { stage.handle(:command(command)) }
+  for command in [Command.hurry, :plans] { press_key(edit stage, command) }
   stage.resize(2)
   expect stage.world.width == 208 and stage.is_fast and stage.shows_plans
 }
@@ -106,16 +200,16 @@ test "turning a phone leaves Hurry and Plans on" {
 test "a pause stops the birds but not the ice, and hurrying runs four times as fast" {
   var stage = square_stage()
   (start, birds) = (stage.world.ticks, copy stage.world.colony.sea.divers)
-  stage.handle(:command(:pause))
-  stage.handle(:command(:melt_ice))
-  stage.handle(:command(:add_ice))
+  press_key(edit stage, :pause)
+  press_key(edit stage, :melt_ice)
+  press_key(edit stage, :add_ice)
   stage.advance(1.0)
   expect stage.world.ticks == start and stage.world.colony.sea.divers == birds
   expect stage.world.pack.slabs[0].is_settled() or stage.world.pack.slabs[0].waits_for is not none
 
-  stage.handle(:command(:pause))
+  press_key(edit stage, :pause)
   stage.advance(1.0)
-  stage.handle(:command(:hurry))
+  press_key(edit stage, :hurry)
   stage.advance(1.0)
   expect stage.world.ticks == start + 60 + 240
 }
@@ -124,54 +218,54 @@ test "the arrow keys move all the fish and all the ice" {
   var stage = square_stage()
   depths = stage.world.shoals.schools.map(school => school.center.y)
   for command in [Command.fish_down, :fish_down, :fish_up, :ice_left, :ice_left, :ice_right] {
-    stage.handle(:command(command))
+    press_key(edit stage, command)
   }
 
   for k, school in stage.world.shoals.schools {
     expect (school.center.y - depths[k] - 6).abs() < 0.01
   }
 
-  expect stage.wanted_floes() == [Floe { left: 4860, right: 6420 }]
+  expect wanted_floes(stage) == [Floe { left: 4860, right: 6420 }]
 }
 
 test "ice can be melted while it's being dragged" {
   var stage = square_stage()
-  stage.handle(:press(stage.point_of(vec2(60, 0))))
-  stage.handle(:command(:melt_ice))
+  press_at(edit stage, vec2(60, 0))
+  press_key(edit stage, :melt_ice)
   stage.handle(:move(vec2(0.1, 0.2)))
-  expect stage.wanted_floes().is_empty()
+  expect wanted_floes(stage).is_empty()
 }
 
 test "a school stays in the hand whichever key is pressed, Melt ice included" {
   var stage = square_stage()
-  stage.handle(:press(stage.point_of(stage.world.shoals.schools[0].center)))
-  stage.handle(:move(stage.point_of(vec2(40, 20))))
-  stage.handle(:command(each(Command.all)))
-  stage.handle(:move(stage.point_of(vec2(60, 50))))
+  press_at(edit stage, stage.world.shoals.schools[0].center)
+  move_to(edit stage, vec2(40, 20))
+  press_key(edit stage, each(Command.all))
+  move_to(edit stage, vec2(60, 50))
   expect (stage.world.shoals.schools[0].center - vec2(60, 50)).length() < 0.01
 }
 
 test "a tap on a bird brings the camera in after it, and a tap on the water takes it out again" {
   var stage = square_stage()
   at = stage.world.colony.place(3)
-  stage.swipe(at, at)
+  tap_at(edit stage, at)
   expect stage.followed == 3
 
   for _ in 0..200 { stage.advance(0.1) }
-  point = stage.point_of(stage.world.colony.place(3))
+  point = point_of(stage, stage.world.colony.place(3))
   expect stage.view().size.y < 45 and 0 < point.x < 1 and 0.3 < point.y < 0.7
 
-  stage.swipe(vec2(-20, 90), vec2(-20, 90))
+  tap_at(edit stage, vec2(-20, 90))
   stage.advance(5.0)
   expect stage.followed is none and stage.view().size.y > 103
 }
 
 test "a tap on a chick follows its own parent, in the narrowest sea and the widest" {
-  var stage = Stage { world: World(each(60, 236)), aspect: 1 }
+  var stage = new_stage(each(60, 236), 1)
   for number, bird in copy stage.world.colony.birds {
     parent = bird.parent else continue
     for miss in [vec2(0, 0), vec2(-2, 0), vec2(2, 0), vec2(0, -2), vec2(0, 2)] {
-      stage.swipe(parent.chick_place + miss, parent.chick_place + miss)
+      tap_at(edit stage, parent.chick_place + miss)
       expect stage.followed == number
     }
   }
@@ -183,7 +277,7 @@ test "Follow picks the resting bird that has the most air" {
     stage.advance(0.1)
   }
 
-  stage.handle(:command(:follow))
+  press_key(edit stage, :follow)
   divers = stage.world.colony.sea.divers
   chosen = divers[stage.followed else panic("there are birds to follow")]
   expect chosen.is_resting()
@@ -193,7 +287,7 @@ test "Follow picks the resting bird that has the most air" {
 test "a drag that starts on a bird doesn't follow it" {
   var stage = square_stage()
   at = stage.world.colony.place(3)
-  stage.swipe(at, at + vec2(2, 2))
+  swipe(edit stage, at, at + vec2(2, 2))
   expect stage.followed is none
 }
 
@@ -201,8 +295,8 @@ test "a tap follows a diver that has swum on by the time the finger lifts" {
   var stage = square_stage()
   bird = stage.world.colony.sea.divers.find_where(diver => diver.spot.depth > 3000)
     else panic("some are diving")
-  stage.handle(:command(:hurry))
-  stage.handle(:press(stage.point_of(stage.world.colony.place(bird))))
+  press_key(edit stage, :hurry)
+  press_at(edit stage, stage.world.colony.place(bird))
   stage.advance(0.15)
   stage.handle(:release)
   expect stage.followed == bird
@@ -210,7 +304,7 @@ test "a tap follows a diver that has swum on by the time the finger lifts" {
 
 test "on a phone, a finger that rolls sideways by 6 pixels still taps" {
   var stage = Stage(F32(360) / 740)
-  point = stage.point_of(stage.world.colony.place(3))
+  point = point_of(stage, stage.world.colony.place(3))
   for input in [Input.press(point), :move(point + vec2(6, 0) / 360), :release] {
     stage.handle(input)
   }
@@ -227,13 +321,13 @@ fn Stage.perform(edit self, act: Act) {
     :press(x, y) => @handle(:press(vec2(F32(x), F32(y)) / 100))
     :move(x, y) => @handle(:move(vec2(F32(x), F32(y)) / 100))
     :release => @handle(:release)
-    :obey(command) => @handle(:command(command))
+    :obey(command) => press_key(edit self, command)
     :wait => @advance(0.5)
   }
 }
 
 test "nothing that the viewer does loses a bird or a school out of the sea" (acts: List<Act>) {
-  var stage = Stage { world: World(60), aspect: 0.5 }
+  var stage = new_stage(60, 0.5)
   for act in acts { stage.perform(act) }
 
   expect stage.world.colony.sea.divers.all(diver => diver.spot.x <= 6000)
@@ -256,12 +350,12 @@ fn Stage.indulge(edit self, whim: Whim) {
   match whim {
     :act(act) => @perform(act)
     :pull_surface(from, to) => {
-      @handle(:press(@point_of(vec2(@world.width * F32(from.floor_mod(100)) / 100, 0))))
+      press_at(edit self, vec2(@world.width * F32(from.floor_mod(100)) / 100, 0))
       @perform(:move(to, 20))
     }
     :pull_school(school, x, y) => {
       schools = @world.shoals.schools
-      @handle(:press(@point_of(schools[Int(school) % schools.size].center)))
+      press_at(edit self, schools[Int(school) % schools.size].center)
       @perform(:move(x, y))
     }
     :resize(other) => @resize(F32(other) / 10)
@@ -275,7 +369,7 @@ test "in any window, whatever the viewer does, all stays in the sea and the page
 ) {
   set_time_limit(480s)
   aspect = F32(shape) / 10
-  var stage = Stage { world: World(camera.sea_width_for(aspect), seed: seed), aspect }
+  var stage = new_stage(camera.sea_width_for(aspect), aspect, seed: seed)
   stage.advance(8.0)
   for whim in whims {
     stage.indulge(whim)
@@ -303,19 +397,19 @@ test "a tap follows the bird that was under the finger, in any window and at any
 ) {
   set_time_limit(120s)
   aspect = F32(shape) / 10
-  var stage = Stage { world: World(60), aspect }
+  var stage = new_stage(60, aspect)
   stage.advance(8.0)
-  for command in commands { stage.handle(:command(command)) }
+  for command in commands { press_key(edit stage, command) }
   stage.advance(0.25)
 
   // The window is a phone's, whose longer side is 740 pixels.
   pixels = vec2(aspect, 1) * (740 / max(aspect, 1))
   places = List.filled_by(stage.world.colony.birds.size, bird => stage.world.colony.place(bird))
   place = places[Int(pick) % places.size]
-  point = stage.point_of(place)
+  point = point_of(stage, place)
   stage.handle(:press(point))
   stage.handle(:move(point + vec2(F32(roll.0), F32(roll.1)) / pixels))
-  for _ in 0..frames { stage.advance(1.0 / 60.0) }
+  for _ in 0..frames { tick(edit stage) }
   stage.handle(:release)
   expect stage.followed.map(bird => places[bird]) == place
 }
@@ -326,17 +420,17 @@ test "a drag along the surface leaves the same ice, whatever way the pointer too
   by_way_of: List<Percent>,
   to: Percent,
 ) {
-  var start = Stage { world: World(236), aspect: 2.3 }
+  var start = new_stage(236, 2.3)
   for x in floes { _ = start.world.pack.freeze(Int(x) * 100, 800) }
   start.world.move_ice()
 
   // Both drags first go far enough to be drags, one of them in a leap and the other by a step.
   var quick = copy start, slow = copy start
   place = vec2(F32(from), 0)
-  quick.handle(:press(quick.point_of(place)))
-  quick.handle(:move(quick.point_of(place + vec2(if from < 118 { 90 } else { -90 }, 0))))
-  slow.handle(:press(slow.point_of(place)))
-  slow.handle(:move(slow.point_of(place + vec2(4, 0))))
+  press_at(edit quick, place)
+  move_to(edit quick, place + vec2(if from < 118 { 90 } else { -90 }, 0))
+  press_at(edit slow, place)
+  move_to(edit slow, place + vec2(4, 0))
   for x in by_way_of { slow.perform(:move(x, 20)) }
 
   quick.perform(:move(to, 20))
@@ -345,9 +439,9 @@ test "a drag along the surface leaves the same ice, whatever way the pointer too
   // From within 6 meters of a side or a floe, just one of them may have reached water to freeze.
   x = Int(from) * 100
   is_free =
-    600 < x < 23_000 and not start.wanted_floes().any(floe => overlaps(floe, x - 601, x + 601))
-  if is_free or quick.wanted_floes().size == slow.wanted_floes().size {
-    expect quick.wanted_floes() == slow.wanted_floes()
+    600 < x < 23_000 and not wanted_floes(start).any(floe => overlaps(floe, x - 601, x + 601))
+  if is_free or wanted_floes(quick).size == wanted_floes(slow).size {
+    expect wanted_floes(quick) == wanted_floes(slow)
   }
 }
 
@@ -357,17 +451,18 @@ type Shove = drag(school: u8, Percent, Percent) | down | up
 test "in a pause, however the schools are moved, each can be picked up where its fish are seen" (
   shoves: List<Shove>,
 ) {
-  var stage = Stage { world: World(104), aspect: 1, is_paused: true }
+  var stage = new_stage(104, 1)
+  press_key(edit stage, :pause)
   for shove in shoves {
     match shove {
       :drag(school, x, y) => {
         schools = stage.world.shoals.schools
-        stage.handle(:press(stage.point_of(middle_of(schools[Int(school) % schools.size]))))
+        press_at(edit stage, middle_of(schools[Int(school) % schools.size]))
         stage.perform(:move(x, y))
         stage.handle(:release)
       }
-      :down => stage.handle(:command(:fish_down))
-      :up => stage.handle(:command(:fish_up))
+      :down => press_key(edit stage, :fish_down)
+      :up => press_key(edit stage, :fish_up)
     }
 
     stage.advance(0.02)
@@ -379,52 +474,35 @@ test "in a pause, however the schools are moved, each can be picked up where its
   }
 }
 
-// The floes that are on the sea, from left to right, each by its two ends in meters.
-fn Stage.floes(self) -> List<(F32, F32)> {
-  @world.colony.sea.ice.floes
-    .sorted_by(floe => floe.left)
-    .map(floe => (meters(floe.left), meters(floe.right)))
-}
-
-fn Stage.press_key(edit self, command: Command) { @handle(:command(command)) }
-
-// Gives any bird that's in the way the time to come up.
-fn Stage.let_ice_settle(edit self) {
-  for _ in 0..30 * 60 {
-    @advance(1.0 / 60.0)
-    if @world.pack.slabs.all(slab => slab.is_settled()) { return }
-  }
-}
-
 // A laptop's sea, with floes 20 meters wide that are frozen in this order, by their left ends.
 fn stage_with_floes(lefts: [Int]) -> Stage {
-  var stage = Stage(F32(1280) / 720)
-  stage.press_key(:melt_ice)
+  var stage = laptop_stage()
+  press_key(edit stage, :melt_ice)
   for left in lefts { _ = stage.world.pack.freeze(left * 100 + 1000, 2000) }
-  stage.let_ice_settle()
+  let_ice_settle(edit stage)
   stage
 }
 
 test "one press of an arrow moves a whole row of floes, whichever was frozen first" {
   var stage = stage_with_floes(each([40, 66, 92], [92, 66, 40], [66, 92, 40]))
-  stage.press_key(:ice_left)
-  stage.let_ice_settle()
-  expect stage.floes() == [(34, 54), (60, 80), (86, 106)]
+  press_key(edit stage, :ice_left)
+  let_ice_settle(edit stage)
+  expect placed_floes(stage) == [(34, 54), (60, 80), (86, 106)]
 }
 
 test "three presses within a tick add up" {
   var stage = stage_with_floes([40, 66, 92])
-  for _ in 0..3 { stage.press_key(:ice_right) }
-  stage.let_ice_settle()
-  expect stage.floes() == [(58, 78), (84, 104), (110, 130)]
+  press_key(edit stage, :ice_right, times: 3)
+  let_ice_settle(edit stage)
+  expect placed_floes(stage) == [(58, 78), (84, 104), (110, 130)]
 }
 
 test "a floe stops 6 meters from the side, or from where the floe ahead of it stops" {
   var stage = stage_with_floes([8, 36, 70])
   for last in [F32(64), 58, 58] {
-    stage.press_key(:ice_left)
-    stage.let_ice_settle()
-    expect stage.floes() == [(6, 26), (32, 52), (last, last + 20)]
+    press_key(edit stage, :ice_left)
+    let_ice_settle(edit stage)
+    expect placed_floes(stage) == [(6, 26), (32, 52), (last, last + 20)]
   }
 }
 
@@ -432,12 +510,12 @@ test "a floe stops 6 meters from the side, or from where the floe ahead of it st
 fn row_beside_diver() -> (Stage, Int) {
   var stage = stage_with_floes([40, 66, 92])
   for _ in 0..120 * 60 {
-    stage.advance(1.0 / 60.0)
+    tick(edit stage)
     near = stage.world.colony.sea.divers.find_where(
       diver => 0 < diver.spot.depth < 300 and 3500 < diver.spot.x < 3900
     )
     if near is some(bird) {
-      stage.press_key(:pause)
+      press_key(edit stage, :pause)
       return (stage, bird)
     }
   }
@@ -448,7 +526,7 @@ fn row_beside_diver() -> (Stage, Int) {
 test "a row waits behind a floe that waits for a bird, and then finishes with no further press" {
   (paused, bird) = row_beside_diver()
   var stage = paused
-  stage.press_key(:ice_left)
+  press_key(edit stage, :ice_left)
   stage.advance(2.0)
   floes = stage.world.colony.sea.ice.floes
   waits = stage.world.pack.slabs.map(slab => slab.waits_for)
@@ -460,147 +538,139 @@ test "a row waits behind a floe that waits for a bird, and then finishes with no
   gap = floes[2].left - floes[1].right
   expect if waits[2] is none { gap == 600 } else { gap >= 600 }
 
-  stage.press_key(:pause)
-  stage.let_ice_settle()
-  expect stage.floes() == [(34, 54), (60, 80), (86, 106)]
+  press_key(edit stage, :pause)
+  let_ice_settle(edit stage)
+  expect placed_floes(stage) == [(34, 54), (60, 80), (86, 106)]
 }
 
 test "a floe that's dragged stops at its neighbor, and doesn't push it" {
   var stage = stage_with_floes([40, 66, 92])
-  stage.swipe(vec2(76, 0), vec2(66, 0))
-  stage.let_ice_settle()
-  expect stage.floes() == [(40, 60), (66, 86), (92, 112)]
-}
-
-fn paused_laptop_stage() -> Stage { Stage { ..laptop_stage(), is_paused: true } }
-
-fn Stage.tick(edit self) { @advance(1.0 / 60.0) }
-
-fn Stage.offers_ice_back(self) -> Bool { Report.about(self).has_melted_ice }
-
-fn Stage.has_same_life_as(self, other: Stage) -> Bool {
-  @world.colony.sea.divers == other.world.colony.sea.divers
-    and @world.colony.birds == other.world.colony.birds
-    and @world.shoals == other.world.shoals
+  swipe(edit stage, vec2(76, 0), vec2(66, 0))
+  let_ice_settle(edit stage)
+  expect placed_floes(stage) == [(40, 60), (66, 86), (92, 112)]
 }
 
 test "a second press of M brings the floe back, and leaves every bird, fish and chick as it was" {
   before = paused_laptop_stage()
   var stage = copy before
-  expect stage.floes().size == 1 and not stage.offers_ice_back()
-  stage.press_key(:melt_ice)
-  stage.tick()
-  expect stage.floes().is_empty() and stage.offers_ice_back() and stage.has_same_life_as(before)
+  expect placed_floes(stage).size == 1 and not offers_ice_back(stage)
+  press_key(edit stage, :melt_ice)
+  tick(edit stage)
+  expect placed_floes(stage).is_empty() and offers_ice_back(stage) and have_same_life(stage, before)
 
-  stage.press_key(:melt_ice)
-  stage.tick()
+  press_key(edit stage, :melt_ice)
+  tick(edit stage)
   expect stage.world.colony.sea.ice.floes == before.world.colony.sea.ice.floes
-  expect not stage.offers_ice_back() and stage.has_same_life_as(before)
+  expect not offers_ice_back(stage) and have_same_life(stage, before)
 }
 
 test "three floes go and come back through twenty presses, and can then be handled as before" {
   var stage = laptop_stage()
-  stage.swipe(vec2(20, 0), vec2(35, 0))
-  stage.swipe(vec2(150, 0), vec2(170, 0))
-  stage.let_ice_settle()
-  stage.swipe(vec2(35, 0), vec2(50, 0))
-  stage.let_ice_settle()
-  floes = stage.floes()
+  swipe(edit stage, vec2(20, 0), vec2(35, 0))
+  swipe(edit stage, vec2(150, 0), vec2(170, 0))
+  let_ice_settle(edit stage)
+  swipe(edit stage, vec2(35, 0), vec2(50, 0))
+  let_ice_settle(edit stage)
+  floes = placed_floes(stage)
   expect floes.size == 3 and floes[0] == (20, 50) and floes[2] == (150, 170)
 
-  stage.press_key(:pause)
+  press_key(edit stage, :pause)
   for press in 1..=20 {
-    stage.press_key(:melt_ice)
+    press_key(edit stage, :melt_ice)
     for _ in 0..60 {
-      stage.tick()
-      expect if press % 2 == 1 { stage.floes().is_empty() } else { stage.floes() == floes }
+      tick(edit stage)
+      expect if press % 2 == 1 {
+        placed_floes(stage).is_empty()
+      } else {
+        placed_floes(stage) == floes
+      }
     }
   }
 
-  stage.press_key(:pause)
-  stage.swipe(vec2(30, 0), vec2(40, 0))
-  stage.swipe(vec2(150, 0), vec2(160, 0))
-  stage.press_key(:ice_left)
-  stage.let_ice_settle()
-  expect stage.floes()[0] == (24, 54) and stage.floes()[2] == (154, 164)
+  press_key(edit stage, :pause)
+  swipe(edit stage, vec2(30, 0), vec2(40, 0))
+  swipe(edit stage, vec2(150, 0), vec2(160, 0))
+  press_key(edit stage, :ice_left)
+  let_ice_settle(edit stage)
+  expect placed_floes(stage)[0] == (24, 54) and placed_floes(stage)[2] == (154, 164)
 }
 
 test "a floe that melts on its way comes back where it was going" {
   var stage = paused_laptop_stage()
-  start = stage.floes()
-  stage.press_key(:ice_right)
+  start = placed_floes(stage)
+  press_key(edit stage, :ice_right)
   stage.advance(1.0)
-  stage.press_key(:ice_left)
-  stage.tick()
-  expect stage.floes()[0].0 > start[0].0
+  press_key(edit stage, :ice_left)
+  tick(edit stage)
+  expect placed_floes(stage)[0].0 > start[0].0
 
-  for _ in 0..2 { stage.press_key(:melt_ice) }
-  stage.tick()
-  expect stage.floes() == start
+  press_key(edit stage, :melt_ice, times: 2)
+  tick(edit stage)
+  expect placed_floes(stage) == start
 }
 
 test "the arrow keys don't move melted ice" {
   var stage = paused_laptop_stage()
-  start = stage.floes()
+  start = placed_floes(stage)
   for command in [Command.melt_ice, :ice_right, :ice_right, :ice_right, :melt_ice] {
-    stage.press_key(command)
+    press_key(edit stage, command)
     stage.advance(1.0)
   }
 
-  expect stage.floes() == start
+  expect placed_floes(stage) == start
 }
 
 test "a floe that's frozen after a melt takes the place of the melted ones" {
   var stage = paused_laptop_stage()
-  expect stage.floes()[0].0 < 106 and 116 < stage.floes()[0].1
-  stage.press_key(:melt_ice)
-  stage.swipe(vec2(106, 0), vec2(116, 0))
-  stage.tick()
-  expect not stage.offers_ice_back()
+  expect placed_floes(stage)[0].0 < 106 and 116 < placed_floes(stage)[0].1
+  press_key(edit stage, :melt_ice)
+  swipe(edit stage, vec2(106, 0), vec2(116, 0))
+  tick(edit stage)
+  expect not offers_ice_back(stage)
 
-  for _ in 0..2 { stage.press_key(:melt_ice) }
-  stage.tick()
-  expect stage.floes() == [(106, 116)] and stage.wanted_floes().size == 1
+  press_key(edit stage, :melt_ice, times: 2)
+  tick(edit stage)
+  expect placed_floes(stage) == [(106, 116)] and wanted_floes(stage).size == 1
 }
 
 test "Add ice forgets the melted floes, but a tap on the water and a small resize don't" {
   var stage = paused_laptop_stage()
-  stage.press_key(:melt_ice)
-  stage.swipe(vec2(110, 0), vec2(110.5, 0))
+  press_key(edit stage, :melt_ice)
+  swipe(edit stage, vec2(110, 0), vec2(110.5, 0))
   stage.resize(1.5)
-  expect stage.offers_ice_back()
+  expect offers_ice_back(stage)
 
-  stage.press_key(:add_ice)
-  added = stage.wanted_floes()
-  expect added.size == 1 and not stage.offers_ice_back()
-  for _ in 0..2 { stage.press_key(:melt_ice) }
-  expect stage.wanted_floes() == added
+  press_key(edit stage, :add_ice)
+  added = wanted_floes(stage)
+  expect added.size == 1 and not offers_ice_back(stage)
+  press_key(edit stage, :melt_ice, times: 2)
+  expect wanted_floes(stage) == added
 }
 
 test "melted ice stays away for five minutes and can still come back, but not in a new sea" {
   set_time_limit(120s)
   var stage = laptop_stage()
-  start = stage.floes()
-  stage.press_key(:melt_ice)
+  start = placed_floes(stage)
+  press_key(edit stage, :melt_ice)
   stage.advance(300.0)
-  expect stage.floes().is_empty() and stage.offers_ice_back()
+  expect placed_floes(stage).is_empty() and offers_ice_back(stage)
 
   var turned = copy stage
   turned.resize(F32(390) / 700)
-  expect turned.floes().size == 1 and not turned.offers_ice_back()
+  expect placed_floes(turned).size == 1 and not offers_ice_back(turned)
 
-  stage.press_key(:melt_ice)
-  stage.let_ice_settle()
-  expect stage.floes() == start
+  press_key(edit stage, :melt_ice)
+  let_ice_settle(edit stage)
+  expect placed_floes(stage) == start
 }
 
 test "a floe that melts in the hand comes back where it was dragged to, and not in the hand" {
   var stage = square_stage()
-  stage.handle(:press(stage.point_of(vec2(60, 0))))
-  stage.handle(:move(stage.point_of(vec2(40, 0))))
-  for _ in 0..2 { stage.press_key(:melt_ice) }
-  stage.handle(:move(stage.point_of(vec2(20, 0))))
-  expect stage.wanted_floes() == [Floe { left: 3460, right: 5020 }]
+  press_at(edit stage, vec2(60, 0))
+  move_to(edit stage, vec2(40, 0))
+  press_key(edit stage, :melt_ice, times: 2)
+  move_to(edit stage, vec2(20, 0))
+  expect wanted_floes(stage) == [Floe { left: 3460, right: 5020 }]
 }
 
 // None stands for a press of M, which would be rare among the whims.
@@ -609,28 +679,28 @@ test "whatever the viewer does between presses, M brings back just what it melte
   whims: List<Whim?>,
 ) {
   set_time_limit(240s)
-  var stage = Stage { world: World(104, seed: seed), aspect: 1 }, melted = List<Floe>()
-  stage.press_key(:add_ice)
+  var stage = new_stage(104, 1, seed: seed), melted = List<Floe>()
+  press_key(edit stage, :add_ice)
   stage.advance(8.0)
   press = Whim.act(:obey(:melt_ice))
   for whim in whims.map(whim => whim else press) {
     before = copy stage
     stage.indulge(whim)
     if whim == press {
-      expect stage.wanted_floes() == melted and stage.has_same_life_as(before)
-      melted = before.wanted_floes()
+      expect wanted_floes(stage) == melted and have_same_life(stage, before)
+      melted = wanted_floes(before)
 
       // A floe is only missing if it would put a bird in peril all by itself.
       sea = stage.world.colony.sea
-      expect sea.ice.floes == stage.wanted_floes().filter(floe => {
+      expect sea.ice.floes == wanted_floes(stage).filter(floe => {
         alone = ice_from(floe.left, floe.right)
         sea.divers.all(diver => diver.is_safe(alone))
       })
-    } else if not stage.wanted_floes().is_empty() {
+    } else if not wanted_floes(stage).is_empty() {
       melted.clear()
     }
 
-    expect stage.offers_ice_back() == (melted.size > 0)
+    expect offers_ice_back(stage) == (melted.size > 0)
     stage.advance(0.25)
   }
 }
@@ -657,7 +727,7 @@ fn Stage.show_on(edit self, screen: Screen) {
 // A bird is drawn within 2.7 meters of its middle, which is 3.1 higher when it hops onto a floe.
 fn Stage.expect_in_sight(self, bird: Int) {
   place = @world.colony.place(bird)
-  (low, high) = (@point_of(place - vec2(2.7, 5.8)), @point_of(place + 2.7))
+  (low, high) = (point_of(self, place - vec2(2.7, 5.8)), point_of(self, place + 2.7))
   expect 0 <= low.x and high.x <= 1 and 0 <= low.y and high.y <= @layout.footer_top
   expect low.x >= @layout.card_corner.x or high.y <= @layout.card_corner.y
 }
@@ -673,11 +743,10 @@ test "whatever the viewer does, a bird that has been followed for a second is in
 ) {
   set_time_limit(480s)
   var screen = first, frames = 0
-  var stage = Stage {
-    world: World(camera.sea_width_for(first.size().x / first.size().y)),
-    aspect: first.size().x / first.size().y,
-  }
-
+  var stage = new_stage(
+    camera.sea_width_for(first.size().x / first.size().y),
+    first.size().x / first.size().y,
+  )
   stage.show_on(screen)
   stage.advance(6.0)
   for move in [Move.follow] + moves {
@@ -687,15 +756,15 @@ test "whatever the viewer does, a bird that has been followed for a second is in
       :whim(whim) => stage.indulge(whim)
       :tap_bird(pick) => {
         place = stage.world.colony.place(Int(pick) % stage.world.colony.birds.size)
-        stage.swipe(place, place)
+        tap_at(edit stage, place)
       }
       :tap_chick(pick) => {
         parents = stage.world.colony.parents()
         place = parents[Int(pick) % parents.size].chick_place
-        stage.swipe(place, place)
+        tap_at(edit stage, place)
       }
-      :follow => stage.press_key(:follow)
-      :hurry => stage.press_key(:hurry)
+      :follow => press_key(edit stage, :follow)
+      :hurry => press_key(edit stage, :hurry)
       :screen(other) => screen = other
     }
 
@@ -712,16 +781,16 @@ test "whatever the viewer does, a bird that has been followed for a second is in
 test "while a school is held, the followed bird stays in sight, and the school stays where it's put" {
   var stage = Stage(F32(568) / 320)
   stage.show_on(Screen { long: 568, short: 320, is_upright: false, extra: 0 })
-  stage.press_key(:hurry)
+  press_key(edit stage, :hurry)
   is_zoomed_in = each(false, true)
   if is_zoomed_in {
-    stage.press_key(:follow)
+    press_key(edit stage, :follow)
     stage.advance(1.0)
   }
 
-  stage.handle(:press(stage.point_of(stage.world.shoals.schools[0].center)))
-  stage.handle(:move(stage.point_of(vec2(40, 50))))
-  if not is_zoomed_in { stage.press_key(:follow) }
+  press_at(edit stage, stage.world.shoals.schools[0].center)
+  move_to(edit stage, vec2(40, 50))
+  if not is_zoomed_in { press_key(edit stage, :follow) }
   for frame in 1..=200 {
     stage.advance(0.05)
     if frame >= 20 {
@@ -734,10 +803,10 @@ test "while a school is held, the followed bird stays in sight, and the school s
 
 test "during a drag, the camera holds still while the followed bird is in clear sight" {
   var stage = square_stage()
-  stage.press_key(:follow)
+  press_key(edit stage, :follow)
   stage.advance(1.0)
   view = stage.view()
-  stage.handle(:press(stage.point_of(stage.world.shoals.schools[0].center)))
+  press_at(edit stage, stage.world.shoals.schools[0].center)
   stage.advance(0.5)
   expect stage.is_holding() and stage.view() == view
 }
@@ -745,21 +814,19 @@ test "during a drag, the camera holds still while the followed bird is in clear 
 test "the camera pans to a new bird over several frames, even during a drag" {
   var stage = Stage(F32(568) / 320)
   stage.show_on(Screen { long: 568, short: 320, is_upright: false, extra: 0 })
-  stage.press_key(:pause)
-  stage.swipe(stage.world.colony.place(0), stage.world.colony.place(0))
-  stage.handle(:press(stage.point_of(stage.world.shoals.schools[0].center)))
-  expect stage.point_of(stage.world.colony.place(0)).x * 568 < 280
+  press_key(edit stage, :pause)
+  tap_at(edit stage, stage.world.colony.place(0))
+  press_at(edit stage, stage.world.shoals.schools[0].center)
+  expect point_of(stage, stage.world.colony.place(0)).x * 568 < 280
   for _ in 0..60 {
     before = stage.view().top_left
-    stage.advance(1.0 / 60.0)
+    tick(edit stage)
     expect (stage.view().top_left - before).length() < 5
   }
 
   // It goes no farther than it must, which leaves the bird 6 meters from the card.
-  expect (stage.point_of(stage.world.colony.place(0) - 6).x * 568 - 280).abs() < 0.1
+  expect (point_of(stage, stage.world.colony.place(0) - 6).x * 568 - 280).abs() < 0.1
 }
-
-fn laptop_stage() -> Stage { Stage(F32(1280) / 720) }
 
 fn Stage.fledged(self) -> Int { @world.colony.parents().sum(parent => parent.burrow.fledged) }
 
@@ -777,7 +844,7 @@ test "left alone for 8 minutes, a laptop's sea fledges at least 12 chicks" {
 test "with the schools at the bottom the chicks go hungry, and they're fed when the fish come up" {
   set_time_limit(120s)
   var stage = laptop_stage(), most_hungry = 0, scouts = Set<Int>()
-  for _ in 0..12 { stage.press_key(:fish_down) }
+  press_key(edit stage, :fish_down, times: 12)
   for _ in 0..180 {
     stage.advance(1.0)
     most_hungry = max(most_hungry, stage.hungry())
@@ -790,7 +857,7 @@ test "with the schools at the bottom the chicks go hungry, and they're fed when 
   stage.advance(300.0)
   expect stage.fledged() <= 3
 
-  for _ in 0..8 { stage.press_key(:fish_up) }
+  press_key(edit stage, :fish_up, times: 8)
   var fewest_hungry = 10
   for _ in 0..180 {
     stage.advance(1.0)
@@ -803,22 +870,22 @@ test "with the schools at the bottom the chicks go hungry, and they're fed when 
 test "a floe that's frozen in a pause doesn't wait for a parent, which lands at its nearer end" {
   set_time_limit(120s)
   var stage = laptop_stage()
-  stage.press_key(:melt_ice)
+  press_key(edit stage, :melt_ice)
   stage.world.move_school(0, vec2(55, 20))
   ice = ice_from(4000, 8000)
   for _ in 0..480 * 60 {
-    stage.advance(1.0 / 60.0)
+    tick(edit stage)
     if not stage.world.colony.sea.divers.all(diver => diver.is_safe(ice)) { continue }
     number = stage.world.colony.birds.find_where(
       bird => bird.parent?.errand == :flying_back and 50 < bird.plan.place.x < 60
     ) else continue
 
-    stage.press_key(:pause)
-    stage.swipe(vec2(40, 0), vec2(80, 0))
+    press_key(edit stage, :pause)
+    swipe(edit stage, vec2(40, 0), vec2(80, 0))
     stage.advance(0.05)
-    expect stage.floes() == [(40, 80)] and stage.world.colony.sea.divers[number].is_flying()
+    expect placed_floes(stage) == [(40, 80)] and stage.world.colony.sea.divers[number].is_flying()
 
-    stage.press_key(:pause)
+    press_key(edit stage, :pause)
     while stage.world.colony.sea.divers[number].is_flying() { stage.world.step() }
     expect stage.world.colony.place(number) == vec2(40, 0)
     return
@@ -831,13 +898,13 @@ test "Hurry makes the chicks digest four times as fast, and Pause stops them and
   var stage = laptop_stage()
   before = stage.world.colony.parents()
   fed = before.find_where(parent => parent.burrow.belly() >= 2) else panic("some have had a meal")
-  stage.press_key(:hurry)
+  press_key(edit stage, :hurry)
   stage.advance(1.0)
   expect stage.world.colony.parents()[fed].burrow.growth == before[fed].burrow.growth + 240
 
   while not stage.world.colony.sea.divers.any(diver => diver.is_flying()) { stage.advance(0.1) }
   (parents, divers) = (stage.world.colony.parents(), copy stage.world.colony.sea.divers)
-  stage.press_key(:pause)
+  press_key(edit stage, :pause)
   stage.advance(5.0)
   expect stage.world.colony.parents() == parents and stage.world.colony.sea.divers == divers
 }
@@ -857,11 +924,12 @@ test "a followed parent stays in clear sight through all its errands, at any pac
 ) {
   set_time_limit(480s)
   aspect = screen.size().x / screen.size().y
-  var stage = Stage { world: World(camera.sea_width_for(aspect)), aspect, is_fast }
+  var stage = new_stage(camera.sea_width_for(aspect), aspect)
+  if is_fast { press_key(edit stage, :hurry) }
   stage.show_on(screen)
   parents = stage.world.colony.parents()
   chick = parents[Int(pick) % parents.size].chick_place
-  stage.swipe(chick, chick)
+  tap_at(edit stage, chick)
   bird = stage.followed else panic("a chick was tapped")
   var frames = 0, has_flown = false
   while not has_flown or stage.world.colony.birds[bird].is_away() {
@@ -873,63 +941,41 @@ test "a followed parent stays in clear sight through all its errands, at any pac
   }
 }
 
-const laptop_window = vec2(1280, 720)
-
-// The page as it opens in that window, where the hint is 642 pixels down.
-fn opened_page() -> Stage {
-  Stage { ..laptop_stage(), layout: Layout { footer_top: 0.8914 } }
+fn Stage.rough_widths(self) -> List<F32> {
+  placed_floes(self).map(((left, right)) => (right - left).round())
 }
-
-// Places are in pixels. The pointer moves in four steps, and then there's a frame.
-fn Stage.drag_pixels(edit self, from: (F32, F32), to: (F32, F32)) {
-  (start, end) = (vec2(from.0, from.1) / laptop_window, vec2(to.0, to.1) / laptop_window)
-  @handle(:press(start))
-  for step in 1..=4 { @handle(:move(start.mix(end, F32(step) / 4))) }
-  @handle(:release)
-  @tick()
-}
-
-// Whether the sea has just these floes, with each end within a meter of its place.
-fn Stage.has_floes(self, expected: [(F32, F32)]) -> Bool {
-  floes = @floes()
-  floes.size == expected.size and every k, floe in floes {
-    (floe.0 - expected[k].0).abs() < 1 and (floe.1 - expected[k].1).abs() < 1
-  }
-}
-
-fn Stage.rough_widths(self) -> List<F32> { @floes().map(((left, right)) => (right - left).round()) }
 
 test "a drag along water that a waiting floe has still to cross makes no ice" {
   var stage = opened_page()
-  stage.drag_pixels((750, 146), (250, 146))
+  drag_pixels(edit stage, (750, 146), (250, 146))
   stage.advance(1.0)
-  expect stage.has_floes([(89, 117)]) and stage.world.pack.slabs[0].waits_for is not none
+  expect has_floes(stage, [(89, 117)]) and stage.world.pack.slabs[0].waits_for is not none
 
-  stage.drag_pixels((490, 146), (570, 146))
+  drag_pixels(edit stage, (490, 146), (570, 146))
   stage.advance(25.0)
-  expect stage.has_floes([(15, 43)])
+  expect has_floes(stage, [(15, 43)])
 }
 
 test "a drag that starts on a red outline makes no new floe" {
   var stage = opened_page()
-  stage.drag_pixels((750, 146), (400, 146))
+  drag_pixels(edit stage, (750, 146), (400, 146))
   stage.advance(1.0)
   expect stage.world.pack.slabs[0].waits_for is not none
 
-  stage.drag_pixels((400, 146), (each(460, 100), 146))
+  drag_pixels(edit stage, (400, 146), (each(460, 100), 146))
   stage.advance(25.0)
   expect stage.rough_widths() == [28]
 }
 
 test "a drag beyond the pole makes no ice and forgets none, but one that comes into the sea does" {
   var stage = opened_page()
-  for command in [Command.pause, :melt_ice] { stage.press_key(command) }
-  stage.drag_pixels((20, 146), (55, 146))
-  expect stage.wanted_floes().is_empty() and stage.offers_ice_back()
+  for command in [Command.pause, :melt_ice] { press_key(edit stage, command) }
+  drag_pixels(edit stage, (20, 146), (55, 146))
+  expect wanted_floes(stage).is_empty() and offers_ice_back(stage)
 
-  stage.drag_pixels((20, 146), (264, 146))
-  expect stage.wanted_floes().map(floe => (floe.left, floe.right / 100)) == [(600, 30)]
-  expect not stage.offers_ice_back()
+  drag_pixels(edit stage, (20, 146), (264, 146))
+  expect wanted_floes(stage).map(floe => (floe.left, floe.right / 100)) == [(600, 30)]
+  expect not offers_ice_back(stage)
 }
 
 // A place along the surface of a sea that's 104 meters wide, or a little way beyond its sides.
@@ -939,21 +985,21 @@ type Along = Int where -15 <= it <= 119
 type Stir = freeze(Along) | slide(slab: u8, Along) | arrows(i8) | melt | ticks(u8)
 
 fn stirred_stage(stirs: [Stir]) -> Stage {
-  var stage = Stage { world: World(104), aspect: 1 }
+  var stage = new_stage(104, 1)
   _ = stage.world.pack.freeze(5000, 1400)
   stage.advance(5.0)
-  stage.press_key(:pause)
+  press_key(edit stage, :pause)
   for stir in stirs {
     count = stage.world.pack.slabs.size
     match stir {
       :freeze(x) => _ = stage.world.pack.freeze(x * 100, 1400)
       :slide(slab, x) => if count > 0 { stage.world.pack.slide(slab % count, x * 100) }
       :arrows(presses) => stage.world.pack.slide_all(Int(presses) % 10 * 600)
-      :melt => stage.press_key(:melt_ice)
-      :ticks(ticks) => for _ in 0..ticks { stage.tick() }
+      :melt => press_key(edit stage, :melt_ice)
+      :ticks(ticks) => for _ in 0..ticks { tick(edit stage) }
     }
 
-    stage.tick()
+    tick(edit stage)
   }
 
   stage
@@ -970,14 +1016,14 @@ test "whatever the ice is doing, a drag freezes free water that it went along, a
   slabs = before.world.pack.slabs
   for (from, to) in drags {
     var stage = copy before
-    stage.swipe(vec2(F32(from), 0), vec2(F32(to), 0))
+    swipe(edit stage, vec2(F32(from), 0), vec2(F32(to), 0))
     (low, high) = (min(from, to) * 100, max(from, to) * 100)
-    if stage.wanted_floes()[slabs.size..] is [floe] {
+    if wanted_floes(stage)[slabs.size..] is [floe] {
       expect overlaps(floe, low, high)
       expect not slabs.any(slab => overlaps(slab.sweep(), floe.left, floe.right))
       expect not slabs.any(slab => slab.wanted.left <= from * 100 <= slab.wanted.right)
     } else {
-      expect stage.wanted_floes().size == slabs.size
+      expect wanted_floes(stage).size == slabs.size
       expect stage.world.pack.melted == before.world.pack.melted
 
       // It didn't begin with 8 meters of water that are 6 from the sides and from any ice.
@@ -991,21 +1037,21 @@ test "whatever the ice is doing, a drag freezes free water that it went along, a
 
 test "a floe's path is frozen by a drag that's held until it has gone by, and so is water beyond it" {
   var stage = opened_page()
-  stage.drag_pixels((750, 146), (400, 146))
+  drag_pixels(edit stage, (750, 146), (400, 146))
   stage.advance(1.0)
   (from, to, floes) = each((85, 15, [(15, 33.5), (39.5, 67)]), (75, 85, [(39.5, 67), (75, 85)]))
-  stage.handle(:press(stage.point_of(vec2(F32(from), 0))))
-  stage.handle(:move(stage.point_of(vec2(F32(to), 0))))
+  press_at(edit stage, vec2(F32(from), 0))
+  move_to(edit stage, vec2(F32(to), 0))
   for _ in 0..250 { stage.advance(0.1) }
-  expect stage.has_floes(floes.map(((left, right)) => (F32(left), F32(right))))
+  expect has_floes(stage, floes.map(((left, right)) => (F32(left), F32(right))))
 }
 
 // The schools have been brought up, the sea is paused, and its floe has been melted.
 fn page_with_shallow_schools() -> Stage {
   var stage = opened_page()
-  for _ in 0..7 { stage.press_key(:fish_up) }
+  press_key(edit stage, :fish_up, times: 7)
   stage.advance(6.0)
-  for command in [Command.pause, :melt_ice] { stage.press_key(command) }
+  for command in [Command.pause, :melt_ice] { press_key(edit stage, command) }
   stage
 }
 
@@ -1014,24 +1060,25 @@ fn Stage.middle(self, school: Int) -> Vec2 { middle_of(@world.shoals.schools[sch
 test "a shallow school is dragged down by its top fish, and the melted ice is kept" {
   var stage = page_with_shallow_schools()
   depth = stage.middle(1).y
-  stage.drag_pixels((557, 177), (590, 400))
+  drag_pixels(edit stage, (557, 177), (590, 400))
   expect (stage.middle(1).y - depth - 37).abs() < 1
-  expect stage.wanted_floes().is_empty() and stage.offers_ice_back()
+  expect wanted_floes(stage).is_empty() and offers_ice_back(stage)
 }
 
 test "a drag along the surface above a shallow school freezes it, and leaves the school" {
   before = page_with_shallow_schools()
   var stage = copy before
-  stage.drag_pixels((495, 146), (615, 146))
-  expect stage.wanted_floes().map(floe => meters(floe.right - floe.left).round()) == [20]
-  expect stage.has_same_life_as(before)
+  drag_pixels(edit stage, (495, 146), (615, 146))
+  expect wanted_floes(stage).map(floe => meters(floe.width()).round()) == [20]
+  expect have_same_life(stage, before)
 }
 
 test "birds feed on a school that's against a side, and none stays there for over 5 seconds" {
   set_time_limit(240s)
   var stage = opened_page(), catches = 0
   (school, x) = each((3, stage.world.width), (0, F32(0)))
-  stage.swipe(
+  swipe(
+    edit stage,
     stage.world.shoals.schools[school].center,
     vec2(x, each(8, 10, 12, 14, 16, 18, 20, 22)),
   )
@@ -1057,9 +1104,9 @@ test "birds feed on a school that's against a side, and none stays there for ove
 fn page_with_waiting_row() -> Stage {
   var stage = opened_page()
   stage.advance(1.2)
-  for command in [Command.pause, :add_ice] { stage.press_key(command) }
-  stage.tick()
-  for _ in 0..10 { stage.press_key(:ice_right) }
+  for command in [Command.pause, :add_ice] { press_key(edit stage, command) }
+  tick(edit stage)
+  press_key(edit stage, :ice_right, times: 10)
   stage.advance(2.0)
   stage
 }
@@ -1067,13 +1114,13 @@ fn page_with_waiting_row() -> Stage {
 test "a floe that's pulled wider while its row is waiting ends up wider, and the other goes on" {
   var stage = page_with_waiting_row()
   expect stage.world.pack.slabs.all(slab => slab.waits_for is not none)
-  expect (stage.floes()[1].0 - 101).abs() < 1 and (stage.floes()[1].1 - 129).abs() < 1
+  expect (placed_floes(stage)[1].0 - 101).abs() < 1 and (placed_floes(stage)[1].1 - 129).abs() < 1
 
-  stage.drag_pixels((858, 146), (882, 146))
-  stage.press_key(:pause)
-  stage.let_ice_settle()
+  drag_pixels(edit stage, (858, 146), (882, 146))
+  press_key(edit stage, :pause)
+  let_ice_settle(edit stage)
   expect stage.rough_widths() == [24, 32]
-  expect stage.has_floes([(96.5, 120.5), (126.5, 158.5)])
+  expect has_floes(stage, [(96.5, 120.5), (126.5, 158.5)])
 }
 
 // In meters. The pointer first goes `wobble` the wrong way, and an arrow may be pressed on the way.
@@ -1094,7 +1141,7 @@ test "whatever the ice is doing, a floe that's pulled outward is no narrower, an
     seen = slabs[number].placed else continue
     (end, way) = if pull.is_right { (seen.right, 1) } else { (seen.left, -1) }
     point_at = [0, -(pull.wobble else 0), pull.distance].map(
-      outward => before.point_of(vec2(meters(end + way * outward * 100), 0))
+      outward => point_of(before, vec2(meters(end + way * outward * 100), 0))
     )
 
     var stage = copy before
@@ -1103,12 +1150,12 @@ test "whatever the ice is doing, a floe that's pulled outward is no narrower, an
     }
 
     if pull.arrow is some(is_left) {
-      stage.press_key(if is_left { :ice_left } else { :ice_right })
+      press_key(edit stage, if is_left { :ice_left } else { :ice_right })
     }
 
-    stage.tick()
-    floe = stage.wanted_floes()[number]
-    growth = (floe.right - floe.left) - (seen.right - seen.left)
+    tick(edit stage)
+    floe = wanted_floes(stage)[number]
+    growth = floe.width() - seen.width()
     expect 0 <= growth <= pull.distance * 100
 
     // There's room beyond that end, both where the floe is and where it was going.
@@ -1126,78 +1173,71 @@ test "whatever the ice is doing, a floe that's pulled outward is no narrower, an
 
 test "a floe in a waiting row slides on to make room at its back end" {
   var stage = page_with_waiting_row()
-  stage.swipe(vec2(101, 0), vec2(97, 0))
-  stage.press_key(:pause)
-  stage.let_ice_settle()
-  expect stage.has_floes([(96.5, 120.5), (126.5, 158.5)])
+  swipe(edit stage, vec2(101, 0), vec2(97, 0))
+  press_key(edit stage, :pause)
+  let_ice_settle(edit stage)
+  expect has_floes(stage, [(96.5, 120.5), (126.5, 158.5)])
 }
 
 test "a floe in the middle of a waiting row has no room to grow, and keeps its width" {
   var stage = row_beside_diver().0
-  stage.press_key(:ice_left)
+  press_key(edit stage, :ice_left)
   stage.advance(2.0)
-  (end, way) = each((stage.floes()[1].0, F32(-1)), (stage.floes()[1].1, F32(1)))
-  stage.swipe(vec2(end, 0), vec2(end + way * 4, 0))
-  stage.press_key(:pause)
-  stage.let_ice_settle()
-  expect stage.floes() == [(34, 54), (60, 80), (86, 106)]
+  (end, way) = each((placed_floes(stage)[1].0, F32(-1)), (placed_floes(stage)[1].1, F32(1)))
+  swipe(edit stage, vec2(end, 0), vec2(end + way * 4, 0))
+  press_key(edit stage, :pause)
+  let_ice_settle(edit stage)
+  expect placed_floes(stage) == [(34, 54), (60, 80), (86, 106)]
 }
 
 test "a floe that's pulled on its way stops there, if no other has been sent after it" {
   var stage = opened_page()
-  stage.drag_pixels((750, 146), (250, 146))
+  drag_pixels(edit stage, (750, 146), (250, 146))
   stage.advance(1.0)
-  stage.swipe(vec2(117, 0), vec2(121, 0))
-  stage.let_ice_settle()
-  expect stage.has_floes([(89, 121)])
+  swipe(edit stage, vec2(117, 0), vec2(121, 0))
+  let_ice_settle(edit stage)
+  expect has_floes(stage, [(89, 121)])
 }
 
 // The left school has been sent far to the right, and is paused on its way.
 fn page_with_school_on_its_way() -> Stage {
   var stage = opened_page()
-  stage.drag_pixels((270, 248), (1000, 510))
+  drag_pixels(edit stage, (270, 248), (1000, 510))
   stage.advance(1.0)
-  stage.press_key(:pause)
-  stage.tick()
+  press_key(edit stage, :pause)
+  tick(edit stage)
   stage
 }
 
 test "the empty water that a paused school is heading for picks up nothing" {
   before = page_with_school_on_its_way()
   var stage = copy before
-  stage.drag_pixels((1000, 510), (270, 500))
-  expect stage.has_same_life_as(before)
+  drag_pixels(edit stage, (1000, 510), (270, 500))
+  expect have_same_life(stage, before)
 }
 
 test "a school that's paused on its way is picked up by its fish, and gathers where it's left" {
   var stage = page_with_school_on_its_way()
   before = copy stage.world.shoals.schools[0]
-  stage.drag_pixels((420, 300), (420, 450))
+  drag_pixels(edit stage, (420, 300), (420, 450))
   for k, fish in stage.world.shoals.schools[0].fish {
     expect (fish.at - before.fish[k].at - vec2(0, 25)).length() < 1
   }
 
   left_at = stage.middle(0)
-  stage.press_key(:pause)
+  press_key(edit stage, :pause)
   stage.advance(10.0)
   expect (stage.middle(0) - left_at).length() < 5
 }
 
-fn Stage.press_keys(edit self, command: Command, times: Int) {
-  for _ in 0..times {
-    @press_key(command)
-    @tick()
-  }
-}
-
 test "schools that are paused on their way up and then sent down stay above the hint" {
   var stage = opened_page()
-  stage.press_keys(:fish_up, 7)
+  repeat_key(edit stage, :fish_up, 7)
   stage.advance(0.4)
-  stage.press_keys(:pause, 1)
-  stage.press_keys(:fish_down, 12)
+  repeat_key(edit stage, :pause, 1)
+  repeat_key(edit stage, :fish_down, 12)
   for fish in stage.world.shoals.swimming() {
-    expect 60 < fish.at.y <= 81 and stage.point_of(fish.at).y < stage.layout.footer_top
+    expect 60 < fish.at.y <= 81 and point_of(stage, fish.at).y < stage.layout.footer_top
   }
 }
 
@@ -1209,7 +1249,7 @@ fn height_of(school: School) -> F32 {
 test "schools that are paused on their way down and then brought up aren't squashed" {
   var stage = opened_page()
   for (command, times) in [(Command.fish_down, 10), (:pause, 1), (:fish_up, 10), (:fish_down, 4)] {
-    stage.press_keys(command, times)
+    repeat_key(edit stage, command, times)
   }
 
   expect stage.world.shoals.schools.all(school => height_of(school) >= 4)
@@ -1233,27 +1273,29 @@ fn Stage.herd(edit self, herding: Herding) {
   match herding {
     :drag(pick, (x, y)) => {
       fish = @world.shoals.swimming()
-      @swipe(
+      swipe(
+        edit self,
         fish[Int(pick) % fish.size].at + vec2(0, 0.01),
         @place_of(vec2(F32(x), F32(y)) / 100, @lens),
       )
     }
-    :arrow(is_down, presses) => @press_keys(if is_down { :fish_down } else { :fish_up }, presses)
+    :arrow(is_down, presses) =>
+      repeat_key(edit self, if is_down { :fish_down } else { :fish_up }, presses)
     :wait(ticks) => for _ in 0..ticks {
-      @tick()
+      tick(edit self)
       @expect_fish_in_the_sea()
     }
   }
 
-  @tick()
+  tick(edit self)
   @expect_fish_in_the_sea()
 }
 
 // Makes each move in a pause or not, as its Bool says, and ends in a pause.
 fn herded_stage(moves: [(Herding, Bool)]) -> Stage {
-  var stage = Stage { world: World(104), aspect: 1 }
+  var stage = new_stage(104, 1)
   for (herding, is_paused) in moves {
-    if stage.is_paused != is_paused { stage.press_key(:pause) }
+    set_paused(edit stage, is_paused)
     heights = stage.world.shoals.schools.map(height_of)
     stage.herd(herding)
     for k, school in stage.world.shoals.schools {
@@ -1261,7 +1303,8 @@ fn herded_stage(moves: [(Herding, Bool)]) -> Stage {
     }
   }
 
-  Stage { ..stage, is_paused: true }
+  set_paused(edit stage, true)
+  stage
 }
 
 test "however they're moved, paused or not, schools stay whole and are held just by their fish" (
@@ -1290,20 +1333,21 @@ test "wherever its fish have got to, a school that's dragged gathers where it's 
   to: (Inland, Inland),
 ) {
   set_time_limit(240s)
-  var stage = Stage { ..herded_stage(moves), is_paused }
+  var stage = herded_stage(moves)
+  set_paused(edit stage, is_paused)
   from = stage.world.shoals.schools[0].fish[Int(pick) % 190].at + vec2(0, 0.01)
   some(:school(school, _)) = hand.grip_at(from, stage.world) else return
   (start, place) = (stage.middle(school), vec2(F32(to.0), F32(to.1)))
   if (place - from).length() < 2 { return }
-  stage.swipe(from, place)
-  stage.tick()
+  swipe(edit stage, from, place)
+  tick(edit stage)
 
   // In a pause the fish move as far as the pointer did, unless a limit is near.
   (left_at, carried) = (stage.middle(school), start + place - from)
   if is_paused {
     is_clear = 30 < carried.x < 74 and 30 < carried.y < 55
     if is_clear { expect (left_at - carried).length() < 1 }
-    stage.press_key(:pause)
+    press_key(edit stage, :pause)
   }
 
   stage.advance(6.0)
