@@ -3,6 +3,7 @@ import ../life/school { School }
 import ../life/sides { SideWatch }
 import ../life/units { meters }
 import ../rules/ice { Floe, ice_from }
+import ./acts { Act, Along, Percent, Point, Screen, Shape, expect_all_in_the_sea, perform, show_on }
 import ./report { Report }
 
 // Stages to start from
@@ -29,6 +30,9 @@ fn paused_laptop_stage() -> Stage {
 pub fn opened_page() -> Stage {
   Stage { ..laptop_stage(), layout: Layout { footer_top: 0.8914 } }
 }
+
+// For a test that sets the world up by hand, which only this module could otherwise do.
+pub fn world_in(stage: Stage) -> edit World { stage.world }
 
 // What the viewer does. Places are in meters.
 
@@ -312,74 +316,24 @@ test "on a phone, a finger that rolls sideways by 6 pixels still taps" {
   expect stage.followed == 3
 }
 
-// A drag goes on outside the window, so a point may be well beyond it.
-type Percent = Int where -100 <= it <= 200
-type Act = press(Percent, Percent) | move(Percent, Percent) | release | obey(Command) | wait
-
-fn Stage.perform(edit self, act: Act) {
-  match act {
-    :press(x, y) => @handle(:press(vec2(F32(x), F32(y)) / 100))
-    :move(x, y) => @handle(:move(vec2(F32(x), F32(y)) / 100))
-    :release => @handle(:release)
-    :obey(command) => press_key(edit self, command)
-    :wait => @advance(0.5)
-  }
-}
-
-test "nothing that the viewer does loses a bird or a school out of the sea" (acts: List<Act>) {
-  var stage = new_stage(60, 0.5)
-  for act in acts { stage.perform(act) }
-
-  expect stage.world.colony.sea.divers.all(diver => diver.spot.x <= 6000)
-  expect stage.world.shoals.schools.all(
-    school => 0 < school.center.x < 60 and 0 < school.center.y < 80
-  )
-}
-
-// A window's width over its height, in tenths. These go past the narrowest sea and the widest.
-type Shape = Int where 3 <= it <= 30
-
-// Random points seldom land on anything, so a pull starts on the surface or on a school.
-type Whim =
-  | act(Act)
-  | pull_surface(from: Percent, to: Percent)
-  | pull_school(u8, Percent, Percent)
-  | resize(Shape)
-
-fn Stage.indulge(edit self, whim: Whim) {
-  match whim {
-    :act(act) => @perform(act)
-    :pull_surface(from, to) => {
-      press_at(edit self, vec2(@world.width * F32(from.floor_mod(100)) / 100, 0))
-      @perform(:move(to, 20))
-    }
-    :pull_school(school, x, y) => {
-      schools = @world.shoals.schools
-      press_at(edit self, schools[Int(school) % schools.size].center)
-      @perform(:move(x, y))
-    }
-    :resize(other) => @resize(F32(other) / 10)
-  }
-}
-
 test "in any window, whatever the viewer does, all stays in the sea and the page can report it" (
   shape: Shape,
   seed: u32,
-  whims: List<Whim>,
+  acts: List<Act>,
 ) {
   set_time_limit(480s)
   aspect = F32(shape) / 10
   var stage = new_stage(camera.sea_width_for(aspect), aspect, seed: seed)
+
+  // The acts are first done to a new sea with no frames between them, and then to a busy one.
+  var hasty = copy stage
+  for act in acts { perform(edit hasty, act) }
+
   stage.advance(8.0)
-  for whim in whims {
-    stage.indulge(whim)
+  for act in acts {
+    perform(edit stage, act)
     stage.advance(0.25)
-    (width, sea) = (stage.world.width, stage.world.colony.sea)
-    expect sea.divers.all(diver => 0 < meters(diver.spot.x) < width)
-    expect sea.ice.floes.all(floe => meters(floe.right) < width)
-    expect stage.world.shoals.schools.all(
-      school => 0 < school.center.x < width and 0 < school.center.y < 80
-    )
+    expect_all_in_the_sea(stage)
     expect (Report.about(stage).followed is none) == (stage.followed is none)
   }
 }
@@ -431,10 +385,10 @@ test "a drag along the surface leaves the same ice, whatever way the pointer too
   move_to(edit quick, place + vec2(if from < 118 { 90 } else { -90 }, 0))
   press_at(edit slow, place)
   move_to(edit slow, place + vec2(4, 0))
-  for x in by_way_of { slow.perform(:move(x, 20)) }
+  for x in by_way_of { perform(edit slow, :move(Point { x: x, y: 20 })) }
 
-  quick.perform(:move(to, 20))
-  slow.perform(:move(to, 20))
+  perform(edit quick, :move(Point { x: to, y: 20 }))
+  perform(edit slow, :move(Point { x: to, y: 20 }))
 
   // From within 6 meters of a side or a floe, just one of them may have reached water to freeze.
   x = Int(from) * 100
@@ -445,26 +399,16 @@ test "a drag along the surface leaves the same ice, whatever way the pointer too
   }
 }
 
-// A school goes to a point in the window, or all of them go down or up.
-type Shove = drag(school: u8, Percent, Percent) | down | up
+type SchoolAct = Act where it is :pull_school(..) | :pull_fish(..) | :send_schools(..) | :wait(_)
 
 test "in a pause, however the schools are moved, each can be picked up where its fish are seen" (
-  shoves: List<Shove>,
+  acts: List<SchoolAct>,
 ) {
   var stage = new_stage(104, 1)
   press_key(edit stage, :pause)
-  for shove in shoves {
-    match shove {
-      :drag(school, x, y) => {
-        schools = stage.world.shoals.schools
-        press_at(edit stage, middle_of(schools[Int(school) % schools.size]))
-        stage.perform(:move(x, y))
-        stage.handle(:release)
-      }
-      :down => press_key(edit stage, :fish_down)
-      :up => press_key(edit stage, :fish_up)
-    }
-
+  for act in acts {
+    perform(edit stage, act)
+    stage.handle(:release)
     stage.advance(0.02)
     for school in stage.world.shoals.schools {
       expect (middle_of(school) - school.center).length() < 1
@@ -673,20 +617,20 @@ test "a floe that melts in the hand comes back where it was dragged to, and not 
   expect wanted_floes(stage) == [Floe { left: 3460, right: 5020 }]
 }
 
-// None stands for a press of M, which would be rare among the whims.
+// None stands for a press of M, which would be rare among the acts.
 test "whatever the viewer does between presses, M brings back just what it melted" (
   seed: u32,
-  whims: List<Whim?>,
+  acts: List<Act?>,
 ) {
   set_time_limit(240s)
   var stage = new_stage(104, 1, seed: seed), melted = List<Floe>()
   press_key(edit stage, :add_ice)
   stage.advance(8.0)
-  press = Whim.act(:obey(:melt_ice))
-  for whim in whims.map(whim => whim else press) {
+  press = Act.key(:melt_ice)
+  for act in acts.map(act => act else press) {
     before = copy stage
-    stage.indulge(whim)
-    if whim == press {
+    perform(edit stage, act)
+    if act == press {
       expect wanted_floes(stage) == melted and have_same_life(stage, before)
       melted = wanted_floes(before)
 
@@ -705,23 +649,11 @@ test "whatever the viewer does between presses, M brings back just what it melte
   }
 }
 
-// A window's longer and shorter sides, and the size of the page's parts in it, all in pixels.
-type LongSide = Int where 568 <= it <= 3840
-type ShortSide = Int where 320 <= it <= 2160
-type Extra = Int where 0 <= it <= 50
-data Screen { long: LongSide, short: ShortSide, is_upright: Bool, extra: Extra }
-
-fn Screen.size(self) -> Vec2 {
-  if @is_upright { vec2(F32(@short), F32(@long)) } else { vec2(F32(@long), F32(@short)) }
-}
-
-fn Stage.show_on(edit self, screen: Screen) {
-  (size, extra) = (screen.size(), F32(screen.extra))
-  @resize(size.x / size.y)
-  @layout = Layout {
-    footer_top: (size.y - 52 - extra) / size.y,
-    card_corner: vec2(280 + extra, size.y - 280 - extra) / size,
-  }
+// A new sea, of the width that this screen gives.
+fn stage_on(screen: Screen) -> Stage {
+  var stage = new_stage(camera.sea_width_for(screen.aspect()), screen.aspect())
+  show_on(edit stage, screen)
+  stage
 }
 
 // A bird is drawn within 2.7 meters of its middle, which is 3.1 higher when it hops onto a floe.
@@ -732,45 +664,25 @@ fn Stage.expect_in_sight(self, bird: Int) {
   expect low.x >= @layout.card_corner.x or high.y <= @layout.card_corner.y
 }
 
-type Move = whim(Whim) | tap_bird(u8) | tap_chick(u8) | follow | hurry | screen(Screen)
-type Moves = List<Move> where it.size <= 8
+// Every other act is one that matters to the camera.
+type CameraAct = Act where it is :tap_bird(_) | :tap_chick(_) | :resize(_) | :key(:follow | :hurry)
 type FrameRate = Int where 4 <= it <= 60
 
 test "whatever the viewer does, a bird that has been followed for a second is in clear sight" (
-  first: Screen,
+  screen: Screen,
   rate: FrameRate,
-  moves: Moves,
+  is_fast: Bool,
+  pairs: [(CameraAct, Act); 4],
 ) {
   set_time_limit(480s)
-  var screen = first, frames = 0
-  var stage = new_stage(
-    camera.sea_width_for(first.size().x / first.size().y),
-    first.size().x / first.size().y,
-  )
-  stage.show_on(screen)
+  var stage = stage_on(screen), frames = 0
   stage.advance(6.0)
-  for move in [Move.follow] + moves {
+  if is_fast { press_key(edit stage, :hurry) }
+  for act in [Act.key(:follow)] + pairs.flat_map(((first, second)) => [first, second]) {
     before = stage.followed
-    match move {
-      :whim(:resize(_)) => continue
-      :whim(whim) => stage.indulge(whim)
-      :tap_bird(pick) => {
-        place = stage.world.colony.place(Int(pick) % stage.world.colony.birds.size)
-        tap_at(edit stage, place)
-      }
-      :tap_chick(pick) => {
-        parents = stage.world.colony.parents()
-        place = parents[Int(pick) % parents.size].chick_place
-        tap_at(edit stage, place)
-      }
-      :follow => press_key(edit stage, :follow)
-      :hurry => press_key(edit stage, :hurry)
-      :screen(other) => screen = other
-    }
-
+    perform(edit stage, act)
     if stage.followed != before { frames = 0 }
     for _ in 0..rate {
-      stage.show_on(screen)
       stage.advance(1.0 / F64(rate))
       frames += 1
       if stage.followed is some(bird) and frames >= rate { stage.expect_in_sight(bird) }
@@ -780,7 +692,7 @@ test "whatever the viewer does, a bird that has been followed for a second is in
 
 test "while a school is held, the followed bird stays in sight, and the school stays where it's put" {
   var stage = Stage(F32(568) / 320)
-  stage.show_on(Screen { long: 568, short: 320, is_upright: false, extra: 0 })
+  show_on(edit stage, Screen { long: 568, short: 320, is_upright: false, extra: 0 })
   press_key(edit stage, :hurry)
   is_zoomed_in = each(false, true)
   if is_zoomed_in {
@@ -813,7 +725,7 @@ test "during a drag, the camera holds still while the followed bird is in clear 
 
 test "the camera pans to a new bird over several frames, even during a drag" {
   var stage = Stage(F32(568) / 320)
-  stage.show_on(Screen { long: 568, short: 320, is_upright: false, extra: 0 })
+  show_on(edit stage, Screen { long: 568, short: 320, is_upright: false, extra: 0 })
   press_key(edit stage, :pause)
   tap_at(edit stage, stage.world.colony.place(0))
   press_at(edit stage, stage.world.shoals.schools[0].center)
@@ -923,10 +835,8 @@ test "a followed parent stays in clear sight through all its errands, at any pac
   pick: u8,
 ) {
   set_time_limit(480s)
-  aspect = screen.size().x / screen.size().y
-  var stage = new_stage(camera.sea_width_for(aspect), aspect)
+  var stage = stage_on(screen)
   if is_fast { press_key(edit stage, :hurry) }
-  stage.show_on(screen)
   parents = stage.world.colony.parents()
   chick = parents[Int(pick) % parents.size].chick_place
   tap_at(edit stage, chick)
@@ -978,27 +888,16 @@ test "a drag beyond the pole makes no ice and forgets none, but one that comes i
   expect not offers_ice_back(stage)
 }
 
-// A place along the surface of a sea that's 104 meters wide, or a little way beyond its sides.
-type Along = Int where -15 <= it <= 119
+type IceAct = Act where it is :freeze(_) | :slide(..) | :slide_all(_) | :wait(_)
 
-// What has been done to the ice before a drag. It's in a pause, so that a diver can hold a floe up.
-type Stir = freeze(Along) | slide(slab: u8, Along) | arrows(i8) | melt | ticks(u8)
-
-fn stirred_stage(stirs: [Stir]) -> Stage {
+// The acts are done in a pause, so that a diver can hold a floe up. None stands for a press of M.
+fn stage_after_ice_acts(acts: [IceAct?]) -> Stage {
   var stage = new_stage(104, 1)
   _ = stage.world.pack.freeze(5000, 1400)
   stage.advance(5.0)
   press_key(edit stage, :pause)
-  for stir in stirs {
-    count = stage.world.pack.slabs.size
-    match stir {
-      :freeze(x) => _ = stage.world.pack.freeze(x * 100, 1400)
-      :slide(slab, x) => if count > 0 { stage.world.pack.slide(slab % count, x * 100) }
-      :arrows(presses) => stage.world.pack.slide_all(Int(presses) % 10 * 600)
-      :melt => press_key(edit stage, :melt_ice)
-      :ticks(ticks) => for _ in 0..ticks { tick(edit stage) }
-    }
-
+  for act in acts {
+    if act is some(on_ice) { perform(edit stage, on_ice) } else { press_key(edit stage, :melt_ice) }
     tick(edit stage)
   }
 
@@ -1008,11 +907,11 @@ fn stirred_stage(stirs: [Stir]) -> Stage {
 fn overlaps(floe: Floe, low: Int, high: Int) -> Bool { floe.left < high and low < floe.right }
 
 test "whatever the ice is doing, a drag freezes free water that it went along, and no other" (
-  stirs: List<Stir>,
+  acts: List<IceAct?>,
   drags: [(Along, Along); 20],
 ) {
   set_time_limit(120s)
-  before = stirred_stage(stirs)
+  before = stage_after_ice_acts(acts)
   slabs = before.world.pack.slabs
   for (from, to) in drags {
     var stage = copy before
@@ -1129,12 +1028,14 @@ data Pull { slab: u8, is_right: Bool, distance: Distance, wobble: Distance?, arr
 
 test "whatever the ice is doing, a floe that's pulled outward is no narrower, and grows if it can" (
   row: [Along; 2],
-  stirs: List<Stir>,
+  acts: List<IceAct?>,
   arrows: i8,
   pulls: [Pull; 20],
 ) {
   set_time_limit(120s)
-  before = stirred_stage(row.map(x => Stir.freeze(x)) + stirs + [Stir.arrows(arrows)])
+  freezes: List<IceAct?> = [:freeze(row[0]), :freeze(row[1])]
+  slide: IceAct? = :slide_all(arrows)
+  before = stage_after_ice_acts(freezes + acts + [slide])
   slabs = before.world.pack.slabs
   for pull in pulls.filter(_ => not slabs.is_empty()) {
     number = pull.slab % slabs.size
@@ -1255,49 +1156,16 @@ test "schools that are paused on their way down and then brought up aren't squas
   expect stage.world.shoals.schools.all(school => height_of(school) >= 4)
 }
 
-// A school is dragged by one of its fish, or an arrow is pressed several times.
-type Presses = Int where 1 <= it <= 12
-
-type Herding =
-  | drag(fish: u16, to: (Percent, Percent))
-  | arrow(is_down: Bool, Presses)
-  | wait(ticks: u8)
-
-fn Stage.expect_fish_in_the_sea(self) {
-  for school in @world.shoals.schools {
-    expect school.fish.all(fish => -3 <= fish.at.x <= @world.width + 3 and 3 <= fish.at.y <= 81)
-  }
-}
-
-fn Stage.herd(edit self, herding: Herding) {
-  match herding {
-    :drag(pick, (x, y)) => {
-      fish = @world.shoals.swimming()
-      swipe(
-        edit self,
-        fish[Int(pick) % fish.size].at + vec2(0, 0.01),
-        @place_of(vec2(F32(x), F32(y)) / 100, @lens),
-      )
-    }
-    :arrow(is_down, presses) =>
-      repeat_key(edit self, if is_down { :fish_down } else { :fish_up }, presses)
-    :wait(ticks) => for _ in 0..ticks {
-      tick(edit self)
-      @expect_fish_in_the_sea()
-    }
-  }
-
-  tick(edit self)
-  @expect_fish_in_the_sea()
-}
-
-// Makes each move in a pause or not, as its Bool says, and ends in a pause.
-fn herded_stage(moves: [(Herding, Bool)]) -> Stage {
+// Does each act in a pause or not, as its Bool says, and ends in a pause.
+fn stage_after_school_acts(acts: [(SchoolAct, Bool)]) -> Stage {
   var stage = new_stage(104, 1)
-  for (herding, is_paused) in moves {
+  for (act, is_paused) in acts {
     set_paused(edit stage, is_paused)
     heights = stage.world.shoals.schools.map(height_of)
-    stage.herd(herding)
+    perform(edit stage, act)
+    stage.handle(:release)
+    tick(edit stage)
+    expect_all_in_the_sea(stage)
     for k, school in stage.world.shoals.schools {
       if is_paused { expect height_of(school) >= min(heights[k], 4) - 0.01 }
     }
@@ -1308,10 +1176,10 @@ fn herded_stage(moves: [(Herding, Bool)]) -> Stage {
 }
 
 test "however they're moved, paused or not, schools stay whole and are held just by their fish" (
-  moves: List<(Herding, Bool)>,
+  acts: List<(SchoolAct, Bool)>,
 ) {
   set_time_limit(240s)
-  world = herded_stage(moves).world
+  world = stage_after_school_acts(acts).world
   fish = world.shoals.swimming()
   for one in fish { expect hand.grip_at(one.at, world) is some(:school(_, _)) }
   for x in -8..=112 by 4 {
@@ -1327,13 +1195,13 @@ test "however they're moved, paused or not, schools stay whole and are held just
 type Inland = Int where 20 <= it <= 65
 
 test "wherever its fish have got to, a school that's dragged gathers where it's put" (
-  moves: [(Herding, Bool); 3],
+  acts: [(SchoolAct, Bool); 3],
   is_paused: Bool,
   pick: u8,
   to: (Inland, Inland),
 ) {
   set_time_limit(240s)
-  var stage = herded_stage(moves)
+  var stage = stage_after_school_acts(acts)
   set_paused(edit stage, is_paused)
   from = stage.world.shoals.schools[0].fish[Int(pick) % 190].at + vec2(0, 0.01)
   some(:school(school, _)) = hand.grip_at(from, stage.world) else return
