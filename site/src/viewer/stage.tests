@@ -1,3 +1,6 @@
+// The helpers that the viewer's tests share, and the tests of the stage as a whole. Each subject
+// has its own file: schools, floes, melting, following and chicks. acts.tests plays a random
+// viewer.
 import shading { vec2 }
 import ../life/school { School }
 import ../life/units { meters }
@@ -109,6 +112,8 @@ pub fn have_same_life(one: Stage, other: Stage) -> Bool {
     and one.world.colony.birds == other.world.colony.birds
     and one.world.shoals == other.world.shoals
 }
+
+// The window, the pace and the keys
 
 test "a small change to the window keeps the sea, and turning a phone makes a new one" {
   var stage = square_stage()
