@@ -108,6 +108,18 @@ test "a drag that starts on a red outline makes no new floe" {
   expect stage.rough_widths() == [28]
 }
 
+test "a waiting floe is slid by its outline, and stretched by the outline's end" {
+  var stage = opened_page()
+  drag_pixels(edit stage, (750, 146), (400, 146))
+  stage.advance(1.0)
+  expect stage.world.pack.slabs[0].waits_for is not none
+
+  (from, to, left, right) = each((400, 460, 49, 77), (318, 258, 29, 67))
+  drag_pixels(edit stage, (F32(from), 146), (F32(to), 146))
+  stage.advance(25.0)
+  expect has_floes(stage, [(F32(left), F32(right))])
+}
+
 test "one press of an arrow moves a whole row of floes, whichever was frozen first" {
   var stage = stage_with_floes(each([40, 66, 92], [92, 66, 40], [66, 92, 40]))
   press_key(edit stage, :ice_left)
@@ -152,6 +164,20 @@ test "a row waits behind a floe that waits for a bird, and then finishes with no
 }
 
 // Pulling an end
+
+test "an end that's pushed inward leaves 8 meters of floe" {
+  var stage = opened_page()
+  drag_pixels(edit stage, (836, 146), (700, 146))
+  stage.advance(25.0)
+  expect has_floes(stage, [(97, 105)]) and wanted_floes(stage)[0].width() == 800
+}
+
+test "an end that's pushed past the other puts the floe on that side" {
+  var stage = opened_page()
+  drag_pixels(edit stage, (836, 146), (564, 146))
+  stage.advance(25.0)
+  expect has_floes(stage, [(80, 97)])
+}
 
 test "a floe that's pulled on its way stops there, if no other has been sent after it" {
   var stage = opened_page()
@@ -259,6 +285,17 @@ test "a quick drag from open water across a floe freezes the water where it bega
   var stage = square_stage()
   swipe(edit stage, vec2(40, 0), vec2(100, 0))
   expect wanted_floes(stage)[1] == Floe { left: 4000, right: 4860 }
+}
+
+test "a drag that starts 4 meters from a floe makes ice if it heads away, but not across it" {
+  var stage = opened_page()
+  drag_pixels(edit stage, (644, 146), (960, 146))
+  stage.advance(25.0)
+  expect has_floes(stage, [(97, 125)])
+
+  drag_pixels(edit stage, (644, 146), (504, 146))
+  stage.advance(25.0)
+  expect has_floes(stage, [(70, 91), (97, 125)])
 }
 
 test "a drag beyond the pole makes no ice and forgets none, but one that comes into the sea does" {
