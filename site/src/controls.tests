@@ -41,6 +41,19 @@ test "the buttons melt the ice and add more" {
   expect is_ice(page.color(vec2(83, 1))) and not is_ice(page.color(vec2(100, 1)))
 }
 
+test "Add ice is disabled while there's no room for a floe" {
+  set_time_limit(480s)
+  tab = open_page(1280, 720)
+  expect tab.is_enabled("Add ice")
+  for (key, has_room) in [
+    ("i", true), ("i", true), ("i", true), ("i", false), ("m", true), ("m", false),
+  ] {
+    tab.press(key)
+    wait(200ms)
+    expect tab.is_enabled("Add ice") == has_room
+  }
+}
+
 test "the floe is drawn in its old place on the frame after it's brought back" {
   set_time_limit(480s)
   var page = first_picture()

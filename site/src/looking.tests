@@ -7,8 +7,9 @@ import ./viewer/stage { Input, Stage }
 import ./world { World }
 
 // A page that draws nothing, and starts paused so that its words hold still.
-pub fn open_page(width: Int, height: Int) -> BrowserTab {
+pub fn open_page(width: Int, height: Int, has_touch: Bool = false) -> BrowserTab {
   tab = open_blank_tab()
+  if has_touch { tab.add_touch_screen() }
   tab.add_gpu()
   tab.set_reduced_motion(true)
   tab.set_frame_rate(5)
@@ -24,11 +25,11 @@ pub fn open_page(width: Int, height: Int) -> BrowserTab {
 pub data Visit { tab: BrowserTab, twin: Stage, window: Vec2 }
 
 // Both start paused.
-pub fn visit(width: Int, height: Int) -> Visit {
+pub fn visit(width: Int, height: Int, has_touch: Bool = false) -> Visit {
   window = vec2(F32(width), F32(height))
   var twin = Stage(window.x / window.y)
   twin.handle(:command(:pause))
-  tab = open_page(width, height)
+  tab = open_page(width, height, has_touch: has_touch)
   twin.layout = layout_of(tab)
   Visit { tab, twin, window }
 }
@@ -71,6 +72,10 @@ pub fn Visit.click(edit self, button: Str, command: Command) {
 
 pub fn Visit.pixel_of(self, place: Vec2) -> Vec2 {
   (place - @twin.view().top_left) / @twin.view().size * @window
+}
+
+pub fn Visit.place_at(self, x: F32, y: F32) -> Vec2 {
+  @twin.view().top_left + vec2(x, y) / @window * @twin.view().size
 }
 
 pub fn Visit.drag(edit self, from: Vec2, to: Vec2) {
