@@ -42,7 +42,11 @@ pub view Toolbar() {
 view MeltTool(is_melted: Bool) {
   longer = "Bring ice back"
 
-  <Tool command={:melt_ice} label={if is_melted { longer } else { "Melt ice" }} room_for={longer}>
+  <Tool
+    command={:melt_or_bring_back}
+    label={if is_melted { longer } else { "Melt ice" }}
+    room_for={longer}
+  >
     <Icon name={if is_melted { icons.undo_2 } else { icons.sun }}/>
   </Tool>
 }

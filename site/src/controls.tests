@@ -30,7 +30,7 @@ test "the page counts the birds and their catch, and marks the depths where they
 test "the buttons melt the ice and add more" {
   set_time_limit(480s)
   var page = first_picture()
-  page.click("Melt ice", :melt_ice)
+  page.click("Melt ice", :melt_or_bring_back)
   page.draw_frame()
   expect not is_ice(page.color(vec2(100, 1)))
 
@@ -60,7 +60,7 @@ test "the floe is drawn in its old place on the frame after it's brought back" {
   floe = page.twin.world.colony.sea.ice.floes[0]
   (left, right) = (meters(floe.left), meters(floe.right))
   for (button, is_there) in [("Melt ice", false), ("Bring ice back", true)] {
-    page.click(button, :melt_ice)
+    page.click(button, :melt_or_bring_back)
     page.draw_frame()
     for x in [left + 2, right - 2] { expect is_ice(page.color(vec2(x, 1))) == is_there }
     for x in [left - 1, right + 1] { expect not is_ice(page.color(vec2(x, 1))) }

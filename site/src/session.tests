@@ -88,7 +88,7 @@ test "the sea holds still when the key to the plans or the warning comes" {
   var page = visit(width, height)
   floor = level_of(80.0, page.tab)
   page.press(:plans)
-  page.press(:melt_ice)
+  page.press(:melt_or_bring_back)
   page.drag(vec2(7, 0), vec2(page.twin.world.width - 7, 0))
   page.run_frames(3)
   expect page.tab.is_visible("air to get back") and page.tab.has_text(css(".stranding"), "waiting")
@@ -355,7 +355,7 @@ test "a shallow school that's paused on its way is drawn where it's dragged, and
   page.press(:pause)
   page.drag(middles_of_schools(page.twin)[0], vec2(150, 0))
   page.run_frames(12)
-  for command in [Command.pause, :melt_ice] { page.press(command) }
+  for command in [Command.pause, :melt_or_bring_back] { page.press(command) }
   page.run_frames(1)
 
   school = copy page.twin.world.shoals.schools[0]

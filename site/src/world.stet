@@ -90,12 +90,12 @@ pub fn World.step_in_pause(edit self) {
   @move_ice()
 }
 
-pub fn World.move_ice(edit self) {
+fn World.move_ice(edit self) {
   @pack.step(edit @colony)
   @colony.closing = @pack.closing()
 }
 
-pub fn World.melt_ice(edit self) {
+fn World.melt_ice(edit self) {
   claim @pack.slabs.is_empty() and @colony.sea.ice.floes.is_empty()
 
   @pack.melt(edit @colony)

@@ -13,6 +13,9 @@ fn World.run_for(edit self, seconds: Int) {
   for _ in 0..seconds * 60 { @step() }
 }
 
+// Melts the sea even if it has no ice, when the viewer's press would bring ice back.
+pub fn melt_ice(edit world: World) { world.melt_ice() }
+
 // Runs the world with its schools pinned to one depth, and returns the depths of the birds' plans,
 // leaving out the probes.
 fn World.plans_after_holding_fish_at(edit self, depth: F32, seconds: Int) -> List<F32> {
@@ -314,7 +317,7 @@ test "with one floe over all but 6 meters at each side, parents still land, dive
   (width, seed) = each((60, 1), (104, 2), (185, 1))
   var world = World(F32(width), seed: u32(seed))
   _ = world.pack.freeze(width * 50, width * 100)
-  world.move_ice()
+  world.step_in_pause()
   expect world.colony.sea.ice.floes == [Floe { left: 600, right: width * 100 - 600 }]
 
   // A parent only flies after a dive, so a second landing shows that it dived after the first.

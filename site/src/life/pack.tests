@@ -1,5 +1,5 @@
 import ../rules/ice { ice_from }
-import ../world { World }
+import ../world { World, melt_ice }
 import ./dice { Dice }
 
 fn floating_colony() -> Colony {
@@ -70,7 +70,7 @@ test "a floe that's dragged at a neighbor stops where that one is, even if it's 
 
 test "the longest row that fits in the widest sea goes from side to side" {
   var world = World.under_way(236)
-  world.melt_ice()
+  world.melt_or_bring_back()
   for k in 0..16 { _ = world.pack.freeze(1000 + (k * 7 % 16) * 1400, 800) }
   for (distance, first) in [(600, 1200), (-600, 600)] {
     for _ in 0..5 { world.pack.slide_all(distance) }
@@ -136,7 +136,7 @@ test "ice that would strand a bird waits for it, and closes once it's safe" {
 test "no bird starts a dive where ice is on its way" {
   var world = world_with_bird_in_the_way(each(1, 2, 3, 4)), ticks = 0
   _ = world.pack.freeze(5000, 8000)
-  world.move_ice()
+  world.step_in_pause()
   while not world.pack.slabs[0].is_settled() {
     before = copy world.colony.sea.divers
     world.step()
@@ -153,7 +153,7 @@ test "no bird starts a dive where ice is on its way" {
 
 test "birds walk off a wide floe, and go on feeding from its edges" {
   var world = World.under_way(100)
-  world.melt_ice()
+  world.melt_or_bring_back()
   _ = world.pack.freeze(5000, 6000)
   for _ in 0..40 * 60 { world.step() }
   eaten = world.shoals.stock.eaten
@@ -165,9 +165,9 @@ test "birds walk off a wide floe, and go on feeding from its edges" {
 test "floes come back at once where they were going, even one that had yet to appear" {
   var world = World(100)
   _ = world.pack.freeze(2000, 2000)
-  world.move_ice()
+  world.step_in_pause()
   world.pack.slide(0, 3000)
-  world.move_ice()
+  world.step_in_pause()
   _ = world.pack.freeze(8000, 1000)
   world.melt_or_bring_back()
   expect world.colony.sea.ice.floes.is_empty() and world.pack.slabs.is_empty()
@@ -222,7 +222,7 @@ test "a floe that would strand a bird comes back once it's safe, and the others 
 
 test "the longest row that fits in the widest sea comes back whole, over diving birds" {
   var world = World.under_way(236)
-  world.melt_ice()
+  world.melt_or_bring_back()
   for k in 0..16 { _ = world.pack.freeze(1000 + (k * 7 % 16) * 1400, 800) }
   row = world.pack.slabs.map(slab => slab.wanted)
   expect row.size == 16
@@ -315,7 +315,7 @@ fn make_change(edit world: World, change: Change, is_paused: Bool) -> Int {
     :stretch(slab, anchor, x) => if count > 0 { world.pack.stretch(slab % count, anchor, x) }
     :pull(slab, is_right, x) => if count > 0 { world.pack.pull_as_seen(slab % count, is_right, x) }
     :arrow(is_left) => world.pack.press_arrow(is_left)
-    :melt => world.melt_ice()
+    :melt => melt_ice(edit world)
     :melt_or_bring_back => world.melt_or_bring_back()
     :wait(ticks) => for _ in 0..ticks { waits += step_and_watch(edit world, is_paused) }
   }

@@ -45,7 +45,7 @@ test "with the schools at the bottom the chicks go hungry, and they're fed when 
 test "a floe that's frozen in a pause doesn't wait for a parent, which lands at its nearer end" {
   set_time_limit(120s)
   var stage = laptop_stage()
-  press_key(edit stage, :melt_ice)
+  press_key(edit stage, :melt_or_bring_back)
   world_in(edit stage).move_school(0, vec2(55, 20))
   ice = ice_from(4000, 8000)
   for _ in 0..480 * 60 {

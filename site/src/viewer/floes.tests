@@ -15,7 +15,7 @@ import ./stage {
 // A laptop's sea, with floes 20 meters wide that are frozen in this order, by their left ends.
 fn stage_with_floes(lefts: [Int]) -> Stage {
   var stage = laptop_stage()
-  press_key(edit stage, :melt_ice)
+  press_key(edit stage, :melt_or_bring_back)
   for left in lefts {
     _ = world_in(edit stage).pack.freeze(left * 100 + 1000, 2000)
   }
@@ -61,7 +61,12 @@ fn stage_after_ice_acts(acts: [IceAct?]) -> Stage {
   stage.advance(5.0)
   press_key(edit stage, :pause)
   for act in acts {
-    if act is some(on_ice) { perform(edit stage, on_ice) } else { press_key(edit stage, :melt_ice) }
+    if act is some(on_ice) {
+      perform(edit stage, on_ice)
+    } else {
+      press_key(edit stage, :melt_or_bring_back)
+    }
+
     tick(edit stage)
   }
 
@@ -300,7 +305,7 @@ test "a drag that starts 4 meters from a floe makes ice if it heads away, but no
 
 test "a drag beyond the pole makes no ice and forgets none, but one that comes into the sea does" {
   var stage = opened_page()
-  for command in [Command.pause, :melt_ice] { press_key(edit stage, command) }
+  for command in [Command.pause, :melt_or_bring_back] { press_key(edit stage, command) }
   drag_pixels(edit stage, (20, 146), (55, 146))
   expect wanted_floes(stage).is_empty() and offers_ice_back(stage)
 
@@ -339,7 +344,7 @@ test "a drag along the surface leaves the same ice, whatever way the pointer too
 ) {
   var start = new_stage(236, 2.3)
   for x in floes { _ = world_in(edit start).pack.freeze(Int(x) * 100, 800) }
-  world_in(edit start).move_ice()
+  world_in(edit start).step_in_pause()
 
   // Both drags first go far enough to be drags, one of them in a leap and the other by a step.
   var quick = copy start, slow = copy start

@@ -20,11 +20,11 @@ test "a second press of M brings the floe back, and leaves every bird, fish and 
   before = paused_laptop_stage()
   var stage = copy before
   expect placed_floes(stage).size == 1 and not offers_ice_back(stage)
-  press_key(edit stage, :melt_ice)
+  press_key(edit stage, :melt_or_bring_back)
   tick(edit stage)
   expect placed_floes(stage).is_empty() and offers_ice_back(stage) and have_same_life(stage, before)
 
-  press_key(edit stage, :melt_ice)
+  press_key(edit stage, :melt_or_bring_back)
   tick(edit stage)
   expect stage.world.colony.sea.ice.floes == before.world.colony.sea.ice.floes
   expect not offers_ice_back(stage) and have_same_life(stage, before)
@@ -42,7 +42,7 @@ test "three floes go and come back through twenty presses, and can then be handl
 
   press_key(edit stage, :pause)
   for press in 1..=20 {
-    press_key(edit stage, :melt_ice)
+    press_key(edit stage, :melt_or_bring_back)
     for _ in 0..60 {
       tick(edit stage)
       expect if press % 2 == 1 {
@@ -70,7 +70,7 @@ test "a floe that melts on its way comes back where it was going" {
   tick(edit stage)
   expect placed_floes(stage)[0].0 > start[0].0
 
-  press_key(edit stage, :melt_ice, times: 2)
+  press_key(edit stage, :melt_or_bring_back, times: 2)
   tick(edit stage)
   expect placed_floes(stage) == start
 }
@@ -78,7 +78,13 @@ test "a floe that melts on its way comes back where it was going" {
 test "the arrow keys don't move melted ice" {
   var stage = paused_laptop_stage()
   start = placed_floes(stage)
-  for command in [Command.melt_ice, :ice_right, :ice_right, :ice_right, :melt_ice] {
+  for command in [
+    Command.melt_or_bring_back,
+    :ice_right,
+    :ice_right,
+    :ice_right,
+    :melt_or_bring_back,
+  ] {
     press_key(edit stage, command)
     stage.advance(1.0)
   }
@@ -89,7 +95,7 @@ test "the arrow keys don't move melted ice" {
 test "ice can be melted while it's being dragged" {
   var stage = square_stage()
   press_at(edit stage, vec2(60, 0))
-  press_key(edit stage, :melt_ice)
+  press_key(edit stage, :melt_or_bring_back)
   stage.handle(:move(vec2(0.1, 0.2)))
   expect wanted_floes(stage).is_empty()
 }
@@ -98,7 +104,7 @@ test "a floe that melts in the hand comes back where it was dragged to, and not 
   var stage = square_stage()
   press_at(edit stage, vec2(60, 0))
   move_to(edit stage, vec2(40, 0))
-  press_key(edit stage, :melt_ice, times: 2)
+  press_key(edit stage, :melt_or_bring_back, times: 2)
   move_to(edit stage, vec2(20, 0))
   expect wanted_floes(stage) == [Floe { left: 3460, right: 5020 }]
 }
@@ -108,19 +114,19 @@ test "a floe that melts in the hand comes back where it was dragged to, and not 
 test "a floe that's frozen after a melt takes the place of the melted ones" {
   var stage = paused_laptop_stage()
   expect placed_floes(stage)[0].0 < 106 and 116 < placed_floes(stage)[0].1
-  press_key(edit stage, :melt_ice)
+  press_key(edit stage, :melt_or_bring_back)
   swipe(edit stage, vec2(106, 0), vec2(116, 0))
   tick(edit stage)
   expect not offers_ice_back(stage)
 
-  press_key(edit stage, :melt_ice, times: 2)
+  press_key(edit stage, :melt_or_bring_back, times: 2)
   tick(edit stage)
   expect placed_floes(stage) == [(106, 116)] and wanted_floes(stage).size == 1
 }
 
 test "Add ice forgets the melted floes, but a tap on the water and a small resize don't" {
   var stage = paused_laptop_stage()
-  press_key(edit stage, :melt_ice)
+  press_key(edit stage, :melt_or_bring_back)
   swipe(edit stage, vec2(110, 0), vec2(110.5, 0))
   stage.resize(1.5)
   expect offers_ice_back(stage)
@@ -128,7 +134,7 @@ test "Add ice forgets the melted floes, but a tap on the water and a small resiz
   press_key(edit stage, :add_ice)
   added = wanted_floes(stage)
   expect added.size == 1 and not offers_ice_back(stage)
-  press_key(edit stage, :melt_ice, times: 2)
+  press_key(edit stage, :melt_or_bring_back, times: 2)
   expect wanted_floes(stage) == added
 }
 
@@ -136,7 +142,7 @@ test "melted ice stays away for five minutes and can still come back, but not in
   set_time_limit(120s)
   var stage = laptop_stage()
   start = placed_floes(stage)
-  press_key(edit stage, :melt_ice)
+  press_key(edit stage, :melt_or_bring_back)
   stage.advance(300.0)
   expect placed_floes(stage).is_empty() and offers_ice_back(stage)
 
@@ -144,7 +150,7 @@ test "melted ice stays away for five minutes and can still come back, but not in
   turned.resize(F32(390) / 700)
   expect placed_floes(turned).size == 1 and not offers_ice_back(turned)
 
-  press_key(edit stage, :melt_ice)
+  press_key(edit stage, :melt_or_bring_back)
   let_ice_settle(edit stage)
   expect placed_floes(stage) == start
 }
@@ -158,7 +164,7 @@ test "whatever the viewer does between presses, M brings back just what it melte
   var stage = new_stage(104, 1, seed: seed), melted = List<Floe>()
   press_key(edit stage, :add_ice)
   stage.advance(8.0)
-  press = Act.key(:melt_ice)
+  press = Act.key(:melt_or_bring_back)
   for act in acts.map(act => act else press) {
     before = copy stage
     perform(edit stage, act)

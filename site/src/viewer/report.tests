@@ -38,7 +38,7 @@ test "the warning shows for ice that is waiting, and not for ice that is only on
   stage.handle(:command(:ice_left))
   expect Report.about(stage).warning == "" and Report.about(stage).has_room_for_ice
 
-  for input in [Input.command(:melt_ice), :press(vec2(0.01, 0.2)), :move(vec2(1, 0.2))] {
+  for input in [Input.command(:melt_or_bring_back), :press(vec2(0.01, 0.2)), :move(vec2(1, 0.2))] {
     stage.handle(input)
   }
 

@@ -78,7 +78,7 @@ fn page_with_shallow_schools() -> Stage {
   var stage = opened_page()
   press_key(edit stage, :fish_up, times: 7)
   stage.advance(6.0)
-  for command in [Command.pause, :melt_ice] { press_key(edit stage, command) }
+  for command in [Command.pause, :melt_or_bring_back] { press_key(edit stage, command) }
   stage
 }
 

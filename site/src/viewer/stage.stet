@@ -107,7 +107,7 @@ fn Stage.obey(edit self, command: Command) {
     :plans => @shows_plans = not @shows_plans
     :follow => @follow(if @followed is none { @next_to_dive() } else { none })
     :add_ice => _ = @world.pack.freeze(@world.pack.roomiest_place() else return, 2400)
-    :melt_ice => {
+    :melt_or_bring_back => {
       // The hand may be holding one of the floes, or the water where one comes back.
       if @held is not some(:school(_, _)) { @held = none }
       @world.melt_or_bring_back()

@@ -139,7 +139,7 @@ test "a pause stops the birds but not the ice, and hurrying runs four times as f
   var stage = square_stage()
   (start, birds) = (stage.world.ticks, copy stage.world.colony.sea.divers)
   press_key(edit stage, :pause)
-  press_key(edit stage, :melt_ice)
+  press_key(edit stage, :melt_or_bring_back)
   press_key(edit stage, :add_ice)
   stage.advance(1.0)
   expect stage.world.ticks == start and stage.world.colony.sea.divers == birds
