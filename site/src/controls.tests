@@ -231,9 +231,7 @@ test "Plans marks where each resting bird means to dive, and rings each diver wi
   set_time_limit(480s)
   var page = first_picture()
   flock = page.twin.world.colony
-  returning = flock.birds.filter(
-    bird => bird.afloat_for < 2 and bird.plan_age < 2 and bird.plan.source == :own_catch
-  )
+  returning = flock.birds.filter(bird => bird.plan_age < 2 and bird.plan.source == :own_catch)
   goal = returning[0].plan.place + vec2(0.7, 0)
   deepest = flock.places_under_water().max_by(place => place.y) else panic("some are diving")
   top_of_ring = deepest + vec2(0.5, -2.45)

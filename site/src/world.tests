@@ -13,6 +13,18 @@ fn World.run_for(edit self, seconds: Int) {
   for _ in 0..seconds * 60 { @step() }
 }
 
+// Runs the world, and counts the ticks that each bird has floated since it last came up.
+pub fn run_timing_rests(edit world: World, seconds: Int, edit rests: List<Int>) {
+  for _ in 0..seconds * 60 {
+    before = copy world.colony.sea.divers
+    world.step()
+    for bird, diver in world.colony.sea.divers {
+      if before[bird].is_under() and not diver.is_under() { rests[bird] = 0 }
+      if before[bird].is_resting() and diver.is_resting() { rests[bird] += 1 }
+    }
+  }
+}
+
 // Melts the sea even if it has no ice, when the viewer's press would bring ice back.
 pub fn melt_ice(edit world: World) { world.melt_ice() }
 
@@ -101,16 +113,17 @@ fn World.mean_school_depth(self) -> F32 {
 
 test "through a whole day and night, every bird keeps diving and gets something to eat" {
   var world = World(70)
-  var longest_rest: F32 = 0, has_eaten = List.filled(world.colony.birds.size, false)
+  birds = world.colony.birds.size
+  var rests = List.filled(birds, 0), has_eaten = List.filled(birds, false)
   for _ in 0..240 {
-    world.run_for(1)
-    for number, bird in world.colony.birds {
-      longest_rest = max(longest_rest, bird.afloat_for)
+    run_timing_rests(edit world, 1, edit rests)
+    for number in 0..birds {
+      expect rests[number] < 20 * 60
       if world.shoals.stock.beaks[number] > 0 { has_eaten[number] = true }
     }
   }
 
-  expect longest_rest < 20 and has_eaten.all(it => it)
+  expect has_eaten.all(it => it)
   expect world.shoals.swimming().size > 150
 }
 
@@ -123,14 +136,14 @@ test "in every sea, a bird only stays up to rest and to get somewhere, and all o
   _ = world.pack.freeze(width * 60, width * 15)
   birds = world.colony.birds.size
   var paddled = List.filled(birds, F32(0)), dives = List.filled(birds, 0)
-  var has_eaten = List.filled(birds, false)
+  var rests = List.filled(birds, 0), has_eaten = List.filled(birds, false)
   for _ in 0..240 {
     places = List.filled_by(birds, bird => world.colony.place(bird))
-    world.run_for(1)
-    for number, bird in world.colony.birds {
+    run_timing_rests(edit world, 1, edit rests)
+    for number in 0..birds {
       (from, to) = (places[number], world.colony.place(number))
       paddled[number] = if from.y != 0 { 0 } else { paddled[number] + (to.x - from.x).abs() }
-      if to.y == 0 { expect bird.afloat_for < 16 + paddled[number] / 3 }
+      if to.y == 0 { expect F32(rests[number]) / 60 < 16 + paddled[number] / 3 }
       if from.y <= 0 and to.y > 0 { dives[number] += 1 }
       if world.shoals.stock.beaks[number] > 0 { has_eaten[number] = true }
     }

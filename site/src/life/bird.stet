@@ -17,7 +17,7 @@ import ./units { across_at, margin, meters, tick_seconds }
 const paddling_speed = 3.4
 
 // `dive` is the one that's under way, or else the latest that it tried to start. `last_catch` is
-// where it got the newest fish in its beak. `plan_age` and `afloat_for` are in seconds. `facing`
+// where it got the newest fish in its beak. `plan_age` is in seconds. `facing`
 // runs from -1 for left to 1 for right, and `wingbeat` is an angle. `parent` is none for a bird
 // that has no chick.
 pub type Bird {
@@ -25,7 +25,6 @@ pub type Bird {
   pub readonly plan_age: F32 = 0,
   pub dive: Dive,
   pub readonly last_catch: Vec2? = none,
-  pub readonly afloat_for: F32 = 0,
   pub readonly facing: F32 = 1,
   pub readonly wingbeat: F32,
   pub parent: Parent? = none,
@@ -51,7 +50,7 @@ pub fn Bird.come_up(edit self, x: F32, fish: Beakful, sea_width: F32, edit dice:
   is_restless = fish < stock.full_beak and dice.chance(0.2)
   worth_repeating = if is_restless { none } else { @last_catch }
   (@plan, @plan_age) = (Plan.after_dive(worth_repeating, x, sea_width, edit dice), 0)
-  (@afloat_for, @glide, @is_curious) = (0, 0, dice.chance(curiosity(fish)))
+  (@glide, @is_curious) = (0, dice.chance(curiosity(fish)))
   if edit @parent is some(parent) { parent.come_up() }
 }
 
@@ -133,14 +132,13 @@ pub fn Bird.note_catch(edit self, at: Vec2) {
   @dive.note_catch()
 }
 
-pub fn Bird.swallow(edit self) { @last_catch = none }
+pub fn Bird.forget_catch(edit self) { @last_catch = none }
 
 // `jostle` is the push of the birds on either side, in meters a second.
 pub fn Bird.paddle(edit self, x: F32, jostle: F32, ice: Ice, sea_width: F32) -> Wish {
   way = @way_to_go(x, ice)
   wanted = if way != 0 { sign(way) * paddling_speed } else { jostle + push_of_ice(x, ice) }
   @glide = mix(@glide, wanted, tick_seconds * 3)
-  @afloat_for += tick_seconds
   if @glide.abs() > 1.2 { @face(@glide) } else { @face(@facing) }
   :rest(across_at(clamp(x + @glide * tick_seconds, margin, sea_width - margin)))
 }

@@ -241,7 +241,7 @@ fn Colony.follow_through(
       bird.come_up(at.x, shoals.stock.beaks[number], @sea_width, edit dice)
     } else {
       shoals.swallow(number)
-      bird.swallow()
+      bird.forget_catch()
     }
 
     return :splashed(at)

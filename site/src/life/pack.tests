@@ -1,5 +1,5 @@
 import ../rules/ice { ice_from }
-import ../world { World, melt_ice }
+import ../world { World, melt_ice, run_timing_rests }
 import ./dice { Dice }
 
 fn floating_colony() -> Colony {
@@ -155,11 +155,12 @@ test "birds walk off a wide floe, and go on feeding from its edges" {
   var world = World.under_way(100)
   world.melt_or_bring_back()
   _ = world.pack.freeze(5000, 6000)
-  for _ in 0..40 * 60 { world.step() }
+  var rests = List.filled(world.colony.birds.size, 0)
+  run_timing_rests(edit world, 40, edit rests)
   eaten = world.shoals.stock.eaten
-  for _ in 0..40 * 60 { world.step() }
+  run_timing_rests(edit world, 40, edit rests)
   expect world.shoals.stock.eaten > eaten + 15
-  expect world.colony.birds.all(bird => bird.afloat_for < 35)
+  expect rests.all(ticks => ticks < 35 * 60)
 }
 
 test "floes come back at once where they were going, even one that had yet to appear" {
