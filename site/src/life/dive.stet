@@ -39,7 +39,7 @@ pub fn Dive.new(from_x: F32, goal: Vec2, edit dice: Dice) -> Dive {
 }
 
 // The air that a bird has beyond what it needs to come back.
-pub fn spare_air(diver: Diver, ice: Ice) -> Int { diver.air - air_to_return(diver.spot, ice) }
+fn spare_air(diver: Diver, ice: Ice) -> Int { diver.air - air_to_return(diver.spot, ice) }
 
 pub fn Dive.can_strike(self) -> Bool { @handling <= 0 }
 

@@ -1,9 +1,8 @@
 // Shows what the birds have in mind: who is copying whom, where each means to dive, and how much
 // air it has.
 import shading { Rgb, rgb, saturate, smoothstep, vec2, white }
-import ../life/dive { spare_air }
 import ../life/plan { Source }
-import ../rules/diver { full_lungs }
+import ../rules/diver { air_to_return, full_lungs }
 import ../viewer/stage { Stage }
 import ../world { World }
 import ./birds { drawn_place }
@@ -60,7 +59,7 @@ fn sketch_plan(edit ink: Ink, world: World, number: Int, scene: Scene) {
 fn sketch_air(edit ink: Ink, world: World, number: Int, scene: Scene) {
   diver = world.colony.sea.divers[number]
   (center, radii) = (drawn_place(world, number, scene), vec2(2.5, 2.5))
-  reserve = if diver.is_under() { diver.air - spare_air(diver, world.colony.sea.ice) } else { 0 }
+  reserve = if diver.is_under() { air_to_return(diver.spot, world.colony.sea.ice) } else { 0 }
   ink.ring(center, radii, white.with_alpha(0.1), weight: 1.6)
   ink.ring(
     center,

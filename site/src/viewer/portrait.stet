@@ -1,10 +1,9 @@
 // The story of the one bird that the viewer is following.
-import ../life/dive { spare_air }
 import ../life/parent { Errand }
 import ../life/plan { Plan }
 import ../life/units { ticks_per_second }
 import ../rules/burrow { Burrow, fish_to_fledge, full_belly }
-import ../rules/diver { Diver, breath, full_lungs }
+import ../rules/diver { Diver, air_to_return, breath, full_lungs }
 import ../rules/ice { Ice }
 import ../world { World }
 
@@ -28,18 +27,14 @@ pub fn Portrait.about(number: Int, world: World) -> Portrait {
   bird = world.colony.birds[number]
   Portrait {
     name: names[number],
-    doing: doing(
-      diver,
-      world.shoals.stock.beaks[number],
-      errand: bird.parent?.errand else :fishing,
-    ),
+    doing: doing(diver, world.shoals.stock.beaks[number], bird.parent?.errand else :fishing),
     plan: reason(bird.plan),
     chick: bird.parent.map(parent => news_of_chick(parent.burrow)),
     shares: shares(diver, ice),
   }
 }
 
-fn doing(diver: Diver, fish: Int, errand: Errand = :fishing) -> Text {
+fn doing(diver: Diver, fish: Int, errand: Errand) -> Text {
   beak = if fish == 0 { "an empty beak" } else { "{fish} fish" }
   match errand {
     :flying_home => return "Flying home, with {beak}"
@@ -81,10 +76,10 @@ fn shares(diver: Diver, ice: Ice) -> List<Share> {
     return [Share { label: "Air in its lungs", class: "spare", air: diver.air }]
   }
 
-  spare = spare_air(diver, ice)
+  reserve = air_to_return(diver.spot, ice)
   [
-    Share { label: "Needed to get back", class: "reserve", air: diver.air - spare },
-    Share { label: "To spare", class: "spare", air: spare },
+    Share { label: "Needed to get back", class: "reserve", air: reserve },
+    Share { label: "To spare", class: "spare", air: diver.air - reserve },
     Share { label: "Spent coming back", class: "returning", air: diver.spending.returning },
     Share { label: "Spent chasing", class: "chasing", air: diver.spending.chasing },
     Share { label: "Spent going down", class: "descending", air: diver.spending.descending },

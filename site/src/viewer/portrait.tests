@@ -20,12 +20,12 @@ test "a diver's shares are what it has spent, what it needs and what is left" {
   }
 
   expect shares(diver, ice).map(share => share.air) == [1400, 19_400, 0, 1200, 2000]
-  expect doing(diver, 2) == "Hunting at 10 m, with 2 fish"
+  expect doing(diver, 2, :fishing) == "Hunting at 10 m, with 2 fish"
 }
 
 test "a resting bird says how long it has to go, and what it means to do next" {
-  expect doing(Diver.afloat(100, 6000), 0) == "Resting for 10 s more, with an empty beak"
-  expect doing(Diver.afloat(100, 24_000), 3) == "Ready to dive"
+  expect doing(Diver.afloat(100, 6000), 0, :fishing) == "Resting for 10 s more, with an empty beak"
+  expect doing(Diver.afloat(100, 24_000), 3, :fishing) == "Ready to dive"
   expect reason(Plan { place: vec2(80, 33.6), source: :neighbor(2) }) == "Plan: 34 m, copying Dagny"
 }
 
@@ -35,7 +35,7 @@ test "each bird's card has its own fish, and under water its shares add up to on
   for number, diver in world.colony.sea.divers {
     (card, fish) = (Portrait.about(number, world), world.shoals.stock.beaks[number])
     parent = world.colony.birds[number].parent
-    expect card.doing == doing(diver, fish, errand: parent?.errand else :fishing)
+    expect card.doing == doing(diver, fish, parent?.errand else :fishing)
     expect card.chick == parent.map(its => news_of_chick(its.burrow))
     expect card.shares.sum(share => share.air) == if diver.is_under() { 24_000 } else { diver.air }
   }
@@ -43,11 +43,11 @@ test "each bird's card has its own fish, and under water its shares add up to on
 
 test "a parent's card gives its errand, and how its chick is doing" {
   diver = Diver.afloat(100, 6000)
-  expect doing(diver, 3, errand: :deciding) == "Resting for 10 s more, with 3 fish"
-  expect doing(diver, 3, errand: :flying_home) == "Flying home, with 3 fish"
-  expect doing(diver, 1, errand: :feeding) == "At the burrow, feeding its chick"
-  expect doing(diver, 1, errand: :flying_back) == "Flying back, with 1 fish"
-  expect doing(diver, 0, errand: :scouting) == "Scouting, with an empty beak"
+  expect doing(diver, 3, :deciding) == "Resting for 10 s more, with 3 fish"
+  expect doing(diver, 3, :flying_home) == "Flying home, with 3 fish"
+  expect doing(diver, 1, :feeding) == "At the burrow, feeding its chick"
+  expect doing(diver, 1, :flying_back) == "Flying back, with 1 fish"
+  expect doing(diver, 0, :scouting) == "Scouting, with an empty beak"
   expect news_of_chick(chick_that_has(5, 2)) == "Chick: 2 of 4 in its belly · has had 5 of 9"
 }
 
