@@ -6,15 +6,11 @@ import ../rules/diver { Diver, Effort, Spot, Wish, air_to_return, deepest, is_wa
 import ../rules/ice { Ice, draft }
 import ./dice { Dice }
 import ./shoals { Prey }
+import ./sides { SideClock }
 import ./units { across_at, margin, meters, place_of, spot_at, tick_seconds }
 
 // A bird takes this many seconds to get a grip on one fish before it can strike at another.
 const handling_seconds = 0.6
-
-// A bird that's pressed against a side spends almost no air, so that wouldn't turn it back. It
-// gives up once it has been within `beside` meters of one for this many seconds of a dive.
-const seconds_at_side = 1.5
-const beside = 2.5
 
 // `heading` is in radians. `caution` is the air that the bird likes to have in hand when it turns,
 // which pays for a graceful curve and for a little ice that it didn't expect. `lean` is the slope
@@ -26,7 +22,7 @@ pub type Dive {
   lean: F32,
   patience: F32,
   handling: F32 = 0,
-  time_at_side: F32 = 0,
+  side_clock: SideClock = SideClock(),
 }
 
 pub fn Dive.new(from_x: F32, goal: Vec2, edit dice: Dice) -> Dive {
@@ -54,34 +50,28 @@ pub fn Dive.wish(
   is_full: Bool,
   sea_width: F32,
 ) -> Wish {
-  at = place_of(diver.spot)
   effort = if is_full { Effort.returning } else { @choose_effort(diver, ice, prey) }
-  course = match effort {
-    :descending => @course_down(at)
-    :chasing => @course_after(prey, at)
-    :returning => @course_home(diver, ice, sea_width)
-  }
+  @turn_toward(@course(effort, diver, ice, prey, sea_width), turning_rate(effort))
+  @run_clocks(effort, prey, meters(diver.spot.x), sea_width)
+  :swim(@end_of_stroke(effort, diver, ice, sea_width), effort)
+}
 
+fn Dive.run_clocks(edit self, effort: Effort, prey: Prey?, x: F32, sea_width: F32) {
   @handling -= tick_seconds
   if effort == :chasing and prey is none { @patience -= tick_seconds }
-  from_side = min(at.x, sea_width - at.x)
-  if from_side < beside { @time_at_side += tick_seconds }
-  inward = smoothstep(9, margin, at.x) - smoothstep(9, margin, sea_width - at.x)
-  @turn_toward(course.normalize_or_zero() + vec2(inward * 0.7, 0), turning_rate(effort))
-  next = at + direction(@heading) * (speed(effort) * tick_seconds)
+  @side_clock.tick(x, sea_width)
+}
 
-  // With no air to spare, a bird can only go straight up. So it edges away from a side before
-  // then, or it would spend the whole climb against it.
-  limit = if spare_air(diver, ice) < 150 { min(from_side + 0.1, beside) } else { margin }
-  ahead = spot_at(vec2(clamp(next.x, limit, sea_width - limit), next.y))
-  to = around_ice(diver.spot, ahead, ice)
+// Where one tick's swimming takes the bird, as far as the sides and the ice let it.
+fn Dive.end_of_stroke(self, effort: Effort, diver: Diver, ice: Ice, sea_width: F32) -> Spot {
+  at = place_of(diver.spot)
+  ahead = at + direction(@heading) * (speed(effort) * tick_seconds)
+  inside = sides.keep_off(at, ahead, spare_air(diver, ice), sea_width)
+  to = around_ice(diver.spot, spot_at(inside), ice)
 
   // A bird that is pressed square against a floe or a side dips a little, since the rules would
   // turn it back for wishing to stay where it is.
-  :swim(
-    if to == diver.spot { Spot { ..to, depth: min(to.depth + 1, deepest) } } else { to },
-    effort,
-  )
+  if to == diver.spot { Spot { ..to, depth: min(to.depth + 1, deepest) } } else { to }
 }
 
 // In meters a second.
@@ -100,13 +90,24 @@ table turning_rate(effort: Effort) -> F32 {
 
 fn Dive.choose_effort(self, diver: Diver, ice: Ice, prey: Prey?) -> Effort {
   if not diver.is_under() { return :descending }
-  has_given_up = @patience <= 0 or @time_at_side >= seconds_at_side
+  has_given_up = @patience <= 0 or @side_clock.has_run_out()
   if diver.effort == :returning or spare_air(diver, ice) < @caution or has_given_up {
     return :returning
   }
 
   has_arrived = (place_of(diver.spot) - @goal).length() < 5
   if diver.effort == :chasing or prey is not none or has_arrived { :chasing } else { :descending }
+}
+
+fn Dive.course(self, effort: Effort, diver: Diver, ice: Ice, prey: Prey?, sea_width: F32) -> Vec2 {
+  at = place_of(diver.spot)
+  wanted = match effort {
+    :descending => @course_down(at)
+    :chasing => @course_after(prey, at)
+    :returning => @course_home(diver, ice, sea_width)
+  }
+
+  wanted.normalize_or_zero() + sides.push_inward(at.x, sea_width)
 }
 
 // A bird starts straight down, which takes it clear of any ice, and then bends toward its goal.
