@@ -206,8 +206,8 @@ fn Colony.jostle(self, number: Int) -> F32 {
   push * 2.4
 }
 
-// A bird shows off its catch for the whole of its rest, and as it dives again it swallows whatever
-// it hasn't given to its chick.
+// Does what follows from the move that the sea has just given a bird, which was `before` until
+// then.
 fn Colony.follow_through(
   edit self,
   number: Int,
@@ -228,28 +228,44 @@ fn Colony.follow_through(
         and shoals.stock.beaks[other] == (old shoals.stock.beaks)[other])
   }
 
-  (diver, at) = (@sea.divers[number], @place(number))
-  edit bird = @birds[number]
-  bird.pass_time(diver)
-  if before.is_flying() {
-    shoals.hand_over(number, bird.end_flap(diver, shoals.stock.beaks[number]))
-    return none
-  }
-
-  if diver.is_under() != before.is_under() {
-    if before.is_under() {
-      bird.come_up(at.x, shoals.stock.beaks[number], @sea_width, edit dice)
-    } else {
-      shoals.swallow(number)
-      bird.forget_catch()
+  diver = @sea.divers[number]
+  @birds[number].pass_time(diver)
+  match (before.is_under(), diver.is_under()) {
+    (false, true) => @go_under(number, edit shoals)
+    (true, true) => @strike(number, edit shoals)
+    (true, false) => @come_up(number, shoals, edit dice)
+    (false, false) => {
+      if before.is_flying() { @end_flap(number, edit shoals) }
+      none
     }
-
-    return :splashed(at)
   }
+}
 
-  if not (diver.is_under() and diver.effort == :chasing and bird.dive.can_strike()) { return none }
-  prey = try shoals.nearest(at, reach)
+// A bird shows off its catch for the whole of its rest, and as it dives again it swallows whatever
+// it hasn't given to its chick.
+fn Colony.go_under(edit self, number: Int, edit shoals: Shoals) -> Event {
+  shoals.swallow(number)
+  @birds[number].forget_catch()
+  :splashed(@place(number))
+}
+
+// A bird that's chasing seizes the nearest fish, if one is within its reach.
+fn Colony.strike(edit self, number: Int, edit shoals: Shoals) -> Event? {
+  if @sea.divers[number].effort != :chasing or not @birds[number].dive.can_strike() { return none }
+  prey = try shoals.nearest(@place(number), reach)
   if not shoals.seize(prey, number) { return none }
-  bird.note_catch(prey.at)
+  @birds[number].note_catch(prey.at)
   :caught(prey.at)
+}
+
+fn Colony.come_up(edit self, number: Int, shoals: Shoals, edit dice: Dice) -> Event {
+  at = @place(number)
+  @birds[number].come_up(at.x, shoals.stock.beaks[number], @sea_width, edit dice)
+  :splashed(at)
+}
+
+// A flap may end at the burrow, and then the fish that the chick takes leave the beak.
+fn Colony.end_flap(edit self, number: Int, edit shoals: Shoals) {
+  given = @birds[number].end_flap(@sea.divers[number], shoals.stock.beaks[number])
+  shoals.hand_over(number, given)
 }
