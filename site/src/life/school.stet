@@ -7,13 +7,15 @@ import ./units { tick_seconds }
 
 pub const fish_per_school = 190
 
-// A school can go a little deeper than any bird can chase it.
-const shallowest = 8
-pub const deepest = 75
+// A school's center stays between these depths, and `side_gap` from each side. It can go a little
+// deeper than any bird can chase it.
+const shallowest_center = 8
+const deepest_center = 75
+const side_gap = 8
 
 // No fish goes outside these depths, or farther than `spill` past a side.
 pub const shallowest_fish = 3
-const deepest_fish = 81
+pub const deepest_fish = 81
 const spill = 3
 
 // Schools climb at night, as the plankton that they eat does. These are in meters.
@@ -97,7 +99,7 @@ fn Fish.place_in_school(self, sway: F32) -> Vec2 {
 }
 
 pub fn School.move_to(edit self, place: Vec2, sea_width: F32) {
-  @center = within_bounds(place, sea_width)
+  @center = clamp_center(place, sea_width)
   @home = @center - @straying
 }
 
@@ -108,20 +110,22 @@ pub fn School.carry_to(edit self, place: Vec2, sea_width: F32) {
   @move_to(place, sea_width)
   for edit fish in @fish {
     fish.at += @center - from
-    if fish.at != within_fish_bounds(fish.at, sea_width) {
-      fish.at = within_fish_bounds(@center + fish.place_in_school(@sway), sea_width)
+    if fish.at != clamp_fish(fish.at, sea_width) {
+      fish.at = clamp_fish(@center + fish.place_in_school(@sway), sea_width)
     }
   }
 
   @measure()
 }
 
-fn within_fish_bounds(place: Vec2, sea_width: F32) -> Vec2 {
-  vec2(clamp(place.x, -spill, sea_width + spill), clamp(place.y, shallowest_fish, deepest_fish))
+fn clamp_center(place: Vec2, sea_width: F32) -> Vec2 {
+  x = clamp(place.x, side_gap, sea_width - side_gap)
+  vec2(x, clamp(place.y, shallowest_center, deepest_center))
 }
 
-fn within_bounds(place: Vec2, sea_width: F32) -> Vec2 {
-  vec2(clamp(place.x, 8, sea_width - 8), clamp(place.y, shallowest, deepest))
+fn clamp_fish(place: Vec2, sea_width: F32) -> Vec2 {
+  x = clamp(place.x, -spill, sea_width + spill)
+  vec2(x, clamp(place.y, shallowest_fish, deepest_fish))
 }
 
 // A hatchling starts as a speck, in the place of a fish that was eaten.
@@ -132,7 +136,7 @@ pub fn School.wander(edit self, time: F32, sea_width: F32, edit dice: Dice) {
   sinking = @alarm * sinking_when_hunted - (1 - day.daylight(time)) * nightly_climb
   wanted = vec2(cos(@drift) * 10, sin(@drift) * 4 + sinking)
   @straying = @straying.mix(wanted, tick_seconds / 30)
-  @center = within_bounds(@home + @straying, sea_width)
+  @center = clamp_center(@home + @straying, sea_width)
 }
 
 // `birds` has the places of the birds that are under water.
@@ -161,7 +165,7 @@ fn Fish.swim(edit self, goal: Vec2, threats: [Vec2], sea_width: F32) {
   to_goal = goal - @at
   wanted = to_goal * (mix(2.6, 1.1, @radius) / (1 + to_goal.length() * 0.05))
   @velocity += ((wanted - @velocity) * 5 + escape * 62) * tick_seconds
-  @at = within_fish_bounds(@at + @velocity * tick_seconds, sea_width)
+  @at = clamp_fish(@at + @velocity * tick_seconds, sea_width)
   @lap = modulo(@lap + mix(0.62, 0.36, @radius) * tick_seconds, tau)
   @fright = max(@fright - tick_seconds * 1.5, saturate(escape.length() * 1.6))
   @growth = min(@growth + tick_seconds * 0.3, 1)

@@ -1,13 +1,13 @@
 // The part of the sea that the window shows. Places are in meters, with y running down from the
 // surface.
 import shading { Camera2d, Vec2, clamp, exp, mix, vec2 }
-import ../life/school
+import ../life/school { deepest_fish }
 
 const sky_share = 0.2
 const shown_height = 104
 
-// No part of a fish goes deeper than this.
-const fish_floor = school.deepest + 7
+// No part of a fish goes deeper than this, since each is drawn within a meter of its middle.
+const fish_floor = deepest_fish + 1
 
 // Where the page's own parts lie over the sea, as shares of the window. `footer_top` is the top of
 // the hint, or of the toolbar where there's no hint. The card is in the bottom left of the window,
