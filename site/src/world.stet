@@ -1,10 +1,10 @@
 // Everything that lives in the sea, and the order in which it moves.
-import shading { Vec2 }
 import ./life/colony { Colony }
 import ./life/ledger { has_digested, is_accounted_for }
 import ./life/curtain { Curtain }
 import ./life/dice { Dice }
 import ./life/pack { Pack, has_advanced }
+import ./life/school { Move }
 import ./life/shoals { Shoals }
 import ./life/units { across_at, tick_seconds, ticks_per_second }
 import ./rules/diver { follows }
@@ -130,11 +130,6 @@ pub fn World.melt_or_bring_back(edit self) {
   }
 }
 
-pub fn World.move_school(edit self, school: Int, to: Vec2) { @shoals.move_school(school, to) }
-
-pub fn World.move_schools(edit self, offset: Vec2) { @shoals.move_all(offset) }
-
-// These two are for a pause, when the fish can't swim to where they're sent.
-pub fn World.carry_school(edit self, school: Int, to: Vec2) { @shoals.carry_school(school, to) }
-
-pub fn World.carry_schools(edit self, offset: Vec2) { @shoals.carry_all(offset) }
+pub fn World.move_school(edit self, school: Int, move: Move, is_paused: Bool) {
+  @shoals.move_school(school, move, is_paused)
+}

@@ -1,6 +1,7 @@
 import shading { Vec2, vec2 }
 import ./life/bird { Bird }
 import ./life/plan { Plan }
+import ./life/school { center_to }
 import ./life/sides { SideWatch }
 import ./rules/diver { Diver }
 import ./rules/ice { Floe }
@@ -33,7 +34,7 @@ pub fn melt_ice(edit world: World) { world.melt_ice() }
 fn World.plans_after_holding_fish_at(edit self, depth: F32, seconds: Int) -> List<F32> {
   for _ in 0..seconds * 60 {
     for school in 0..@shoals.schools.size {
-      @shoals.move_school(school, vec2(25 + F32(school) * 40, depth))
+      @shoals.move_school(school, center_to(vec2(25 + F32(school) * 40, depth)), is_paused: false)
     }
 
     @step()
@@ -67,7 +68,10 @@ test "a school goes down to 75 meters, and none of its fish below 81, even if bi
   (seed, meters_a_second) = each((1, 0.5), (2, 1.0), (3, 70.0))
   var world = World(60, seed: u32(seed))
   for _ in 0..150 {
-    world.move_schools(vec2(0, F32(meters_a_second)))
+    for school in 0..world.shoals.schools.size {
+      world.move_school(school, :shift(vec2(0, F32(meters_a_second))), is_paused: false)
+    }
+
     for _ in 0..60 {
       world.step()
       expect world.shoals.schools.all(school => school.fish.all(fish => fish.at.y < 81))
@@ -360,7 +364,11 @@ test "wherever the schools and the ice are, no diver stays at a side for over 5 
   var world = World(60, seed: seed)
   _ = world.pack.freeze(Int(floe.0) * 25, Int(floe.1) * 25)
   for school, (is_right, inset, depth) in places {
-    world.move_school(school, vec2(F32(if is_right { 60 - inset } else { inset }), F32(depth)))
+    world.move_school(
+      school,
+      center_to(vec2(F32(if is_right { 60 - inset } else { inset }), F32(depth))),
+      is_paused: false,
+    )
   }
 
   var watch = SideWatch(60, world.colony.birds.size)

@@ -18,6 +18,9 @@ pub const shallowest_fish = 3
 pub const deepest_fish = 81
 const spill = 3
 
+// A school that has gathered lies within this ellipse around its center.
+pub const school_radii = vec2(12, 8)
+
 // Schools climb at night, as the plankton that they eat does. These are in meters.
 const nightly_climb = 14
 const sinking_when_hunted = 14
@@ -98,18 +101,31 @@ fn Fish.place_in_school(self, sway: F32) -> Vec2 {
   vec2(x, y + x * sin(sway) * 0.22 + sin(x * 0.3 + sway * 5) * 0.7)
 }
 
-pub fn School.move_to(edit self, place: Vec2, sea_width: F32) {
-  @center = clamp_center(place, sea_width)
+// What the viewer does to a school. In a drag, `offset` is where it was picked up, measured from
+// where it was seen.
+pub type Move = drag(hand: Vec2, offset: Vec2) | shift(offset: Vec2)
+
+// The fish swim after the center. They can't in a pause, so they're carried from where they're
+// seen.
+pub fn School.move(edit self, move: Move, is_paused: Bool, sea_width: F32) {
+  from = if is_paused { @seen_at() } else { @center }
+  to = match move {
+    :shift(offset) => from + offset
+    :drag(hand, offset) if is_paused => hand - offset
+    // A school that's caught by a straggler still gathers around the hand.
+    :drag(hand, offset) => hand - offset.max(-school_radii).min(school_radii)
+  }
+
+  @center = clamp_center(to, sea_width)
   @home = @center - @straying
+  if is_paused { @carry_fish(@center - from, sea_width) }
 }
 
-// The fish can't swim in a pause, so they're carried from where they're seen. One that would be
-// carried out of bounds takes its own place in the school, so that they don't pile up in a line.
-pub fn School.carry_to(edit self, place: Vec2, sea_width: F32) {
-  from = @seen_at()
-  @move_to(place, sea_width)
+// A fish that would be carried out of bounds takes its own place in the school, so that they don't
+// pile up in a line.
+fn School.carry_fish(edit self, offset: Vec2, sea_width: F32) {
   for edit fish in @fish {
-    fish.at += @center - from
+    fish.at += offset
     if fish.at != clamp_fish(fish.at, sea_width) {
       fish.at = clamp_fish(@center + fish.place_in_school(@sway), sea_width)
     }

@@ -1,3 +1,6 @@
+// The move that puts a school's center at a place.
+pub fn center_to(place: Vec2) -> Move { :drag(place, Vec2.zero()) }
+
 fn school_at(center: Vec2) -> School {
   var dice = Dice(1)
   School(center, edit dice)
@@ -9,16 +12,16 @@ fn School.count_near(self, place: Vec2, radius: F32) -> Int {
 
 test "the fish follow their school when it is moved" {
   var school = school_at(vec2(30, 20))
-  school.move_to(vec2(80, 60), 100)
+  school.move(center_to(vec2(80, 60)), is_paused: false, sea_width: 100)
   for _ in 0..400 { school.swim([], 100) }
   expect school.count_near(vec2(80, 60), 12) == fish_per_school
 }
 
 test "a school can't be moved out of the sea" {
   var school = school_at(vec2(30, 20))
-  school.move_to(vec2(-50, -50), 100)
+  school.move(center_to(vec2(-50, -50)), is_paused: false, sea_width: 100)
   expect school.center == vec2(8, 8)
-  school.move_to(vec2(500, 500), 100)
+  school.move(center_to(vec2(500, 500)), is_paused: false, sea_width: 100)
   expect school.center == vec2(92, 75)
 }
 
@@ -39,7 +42,7 @@ test "a fish flees a bird that is beside it, however far its school has been dra
   pick: u8,
 ) {
   var school = school_at(vec2(30, 20))
-  school.move_to(vec2(F32(x), F32(y)), 236)
+  school.move(center_to(vec2(F32(x), F32(y))), is_paused: false, sea_width: 236)
   number = Int(pick) % fish_per_school
   school.swim([school.fish[number].at + vec2(1, 0)], 236)
   expect school.fish[number].fright > 0.9

@@ -2,7 +2,7 @@
 import shading { Vec2, vec2 }
 import ../rules/stock { Stock }
 import ./dice { Dice }
-import ./school { Fish, School, fish_per_school }
+import ./school { Fish, Move, School, fish_per_school }
 import ./units { tick_seconds }
 
 // The schools start at these depths, from left to right. A narrow sea has only the first few.
@@ -83,18 +83,6 @@ pub fn Shoals.swallow(edit self, bird: Int) { @stock.swallow(bird) }
 
 pub fn Shoals.hand_over(edit self, bird: Int, count: Size) { @stock.hand_over(bird, count) }
 
-pub fn Shoals.move_school(edit self, school: Int, to: Vec2) {
-  @schools[school].move_to(to, @sea_width)
-}
-
-pub fn Shoals.move_all(edit self, offset: Vec2) {
-  for edit school in @schools { school.move_to(school.center + offset, @sea_width) }
-}
-
-pub fn Shoals.carry_school(edit self, school: Int, to: Vec2) {
-  @schools[school].carry_to(to, @sea_width)
-}
-
-pub fn Shoals.carry_all(edit self, offset: Vec2) {
-  for edit school in @schools { school.carry_to(school.seen_at() + offset, @sea_width) }
+pub fn Shoals.move_school(edit self, school: Int, move: Move, is_paused: Bool) {
+  @schools[school].move(move, is_paused, @sea_width)
 }

@@ -1,4 +1,5 @@
 import ../rules/stock { Fate }
+import ./school { center_to }
 
 fn two_schools() -> Shoals {
   var dice = Dice(1)
@@ -17,7 +18,7 @@ test "a bird sees the nearest fish, and none that is out of range" {
 test "a bird sees a fish that is trailing far behind a dragged school" {
   var shoals = two_schools()
   fish = copy shoals.schools[0].fish[0]
-  shoals.move_school(0, vec2(24, 70))
+  shoals.move_school(0, center_to(vec2(24, 70)), is_paused: false)
   expect shoals.nearest(fish.at, 0.8)?.number == 0
 }
 
@@ -81,8 +82,11 @@ test "however the schools are dragged and hunted, a bird sees the nearest fish t
   var shoals = two_schools(), dice = Dice(2)
   for upset in upsets {
     match upset {
-      :drag(is_second, x, y) =>
-        shoals.move_school(if is_second { 1 } else { 0 }, vec2(F32(x), F32(y)))
+      :drag(is_second, x, y) => shoals.move_school(
+        if is_second { 1 } else { 0 },
+        center_to(vec2(F32(x), F32(y))),
+        is_paused: false,
+      )
       :hunt(x, y, ticks) => for _ in 0..ticks / 4 {
         shoals.step(0, [vec2(F32(x), F32(y)) / 4], edit dice)
       }

@@ -2,9 +2,9 @@
 // put it.
 import shading { rgb, smoothstep, vec2, white }
 import ../life/pack { Slab }
+import ../life/school { school_radii }
 import ../life/units { meters }
 import ../rules/ice { draft }
-import ../viewer/hand { school_radii }
 import ../viewer/stage { Stage }
 import ../world { World }
 import ./floes { freeboard }

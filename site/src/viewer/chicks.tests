@@ -1,5 +1,6 @@
 // Tests of how the chicks and their parents fare, with and without the viewer's meddling.
 import shading { vec2 }
+import ../life/school { center_to }
 import ../rules/ice { ice_from }
 import ./stage { Stage, laptop_stage, placed_floes, press_key, swipe, tick, world_in }
 
@@ -46,7 +47,7 @@ test "a floe that's frozen in a pause doesn't wait for a parent, which lands at 
   set_time_limit(120s)
   var stage = laptop_stage()
   press_key(edit stage, :melt_or_bring_back)
-  world_in(edit stage).move_school(0, vec2(55, 20))
+  world_in(edit stage).move_school(0, center_to(vec2(55, 20)), is_paused: false)
   ice = ice_from(4000, 8000)
   for _ in 0..480 * 60 {
     tick(edit stage)

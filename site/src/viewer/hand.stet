@@ -1,14 +1,13 @@
 // What the viewer can take hold of, and what dragging it does. Places are in meters.
-import shading { Vec2, vec2 }
+import shading { Vec2 }
 import ../life/pack { End }
-import ../life/school { shallowest_fish }
+import ../life/school { school_radii, shallowest_fish }
 import ../life/units { across_at, meters }
 import ../rules/ice { Floe, Ice, draft }
 import ../world { World }
 
-// A school is picked up by a fish, or within this ellipse around where it's seen, unless that's
-// more than `far_from_fish` meters from any.
-pub const school_radii = vec2(12, 8)
+// A school is picked up by a fish, or within `school_radii` of where it's seen, unless that's more
+// than this many meters from any fish.
 const far_from_fish = 8
 
 // Ice is handled from this far above the surface to this far below it.
@@ -100,10 +99,7 @@ pub fn bird_at(place: Vec2, world: World) -> Int? {
 // Dragging along open water starts a new floe, and from then on the hand is stretching it.
 pub fn Grip.drag_to(edit self, place: Vec2, is_paused: Bool, edit world: World) {
   match copy self {
-    :school(number, offset) if is_paused => world.carry_school(number, place - offset)
-    // A school that's caught by a straggler still gathers around the hand.
-    :school(number, offset) =>
-      world.move_school(number, place - offset.max(-school_radii).min(school_radii))
+    :school(number, offset) => world.move_school(number, :drag(place, offset), is_paused)
     :floe(slab, offset) => world.pack.slide(slab, across_at(place.x - offset))
     :edge(slab, end, offset) => world.pack.pull(slab, end, across_at(place.x - offset))
     :new_floe(slab, anchor) => world.pack.stretch(slab, anchor, across_at(place.x))

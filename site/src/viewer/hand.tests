@@ -1,4 +1,5 @@
 import shading { vec2 }
+import ../life/school { center_to }
 
 type Depth = Int where 0 <= it <= 20
 type Along = Int where 0 <= it <= 104
@@ -16,7 +17,10 @@ test "at any depth, a press on a fish picks up its school, unless it's on a floe
   set_time_limit(120s)
   var world = World(104, seed: seed)
   _ = world.pack.freeze(floe * 100, 2400)
-  for school, (x, depth) in places { world.move_school(school, vec2(F32(x), F32(depth))) }
+  for school, (x, depth) in places {
+    world.move_school(school, center_to(vec2(F32(x), F32(depth))), is_paused: false)
+  }
+
   for _ in 0..5 * 60 { world.step() }
 
   for number, school in world.shoals.schools {

@@ -114,13 +114,15 @@ fn Stage.obey(edit self, command: Command) {
     }
     :ice_left => @world.pack.slide_all(-600)
     :ice_right => @world.pack.slide_all(600)
-    :fish_down => @move_schools(vec2(0, 6))
-    :fish_up => @move_schools(vec2(0, -6))
+    :fish_down => @shift_schools(vec2(0, 6))
+    :fish_up => @shift_schools(vec2(0, -6))
   }
 }
 
-fn Stage.move_schools(edit self, offset: Vec2) {
-  if @is_paused { @world.carry_schools(offset) } else { @world.move_schools(offset) }
+fn Stage.shift_schools(edit self, offset: Vec2) {
+  for school in 0..@world.shoals.schools.size {
+    @world.move_school(school, :shift(offset), @is_paused)
+  }
 }
 
 fn Stage.follow(edit self, bird: Int?) {
