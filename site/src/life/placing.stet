@@ -1,0 +1,235 @@
+// Decides where each floe is wanted, as the viewer freezes, slides and stretches it. Nothing here
+// moves any ice on the sea.
+part of pack
+
+// The stretch around `x` that a new floe could fill. It may be too short for one, or even backward.
+fn Pack.room_at(self, x: Int) -> (Int, Int) {
+  claim lead <= result.0 and result.1 + lead <= @sea_width
+  claim every slab in @slabs {
+    slab.sweep().right + lead <= result.0 or result.1 + lead <= slab.sweep().left
+  }
+
+  var from = lead, to = @sea_width - lead
+  for slab in @slabs {
+    taken = slab.sweep()
+    if taken.left + taken.right < 2 * x {
+      from = max(from, taken.right + lead)
+    } else {
+      to = min(to, taken.left - lead)
+    }
+  }
+
+  (from, to)
+}
+
+// The stretch between the places where a floe's neighbors are wanted.
+fn Pack.room_for(self, number: Int) -> (Int, Int) {
+  spec own = @slabs[number].wanted
+  claim lead <= result.0 <= own.left and own.right <= result.1 <= @sea_width - lead
+  claim every slab in @slabs {
+    slab.wanted.left >= own.left or slab.wanted.right + lead <= result.0
+  }
+
+  claim every slab in @slabs {
+    slab.wanted.left <= own.left or result.1 + lead <= slab.wanted.left
+  }
+
+  claim result.0 == lead or any slab in @slabs { slab.wanted.right + lead == result.0 }
+  claim result.1 + lead == @sea_width or any slab in @slabs { result.1 + lead == slab.wanted.left }
+
+  @room_beside(number, slab => slab.wanted)
+}
+
+// A floe that's dragged also keeps off the water that its neighbors have still to pass over, unless
+// it has already been sent there after one of them.
+fn Pack.room_to_drag(self, number: Int) -> (Int, Int) {
+  spec own = @slabs[number].wanted
+  claim lead <= result.0 <= own.left and own.right <= result.1 <= @sea_width - lead
+  claim every slab in @slabs {
+    slab.wanted.left >= own.left or slab.wanted.right + lead <= result.0
+  }
+
+  claim every slab in @slabs {
+    slab.wanted.left <= own.left or result.1 + lead <= slab.wanted.left
+  }
+
+  claim every slab in @slabs {
+    path = slab.sweep()
+    if is_clear_of(own, path) {
+      path.right + lead <= result.0 or result.1 + lead <= path.left
+    }
+  }
+
+  (from, to) = @room_beside(number, slab => slab.sweep())
+  (min(from, @slabs[number].wanted.left), max(to, @slabs[number].wanted.right))
+}
+
+// `taken` gives the water that a neighbor keeps for itself.
+fn Pack.room_beside(self, number: Int, taken: fn(Slab) -> Floe) -> (Int, Int) {
+  left = @slabs[number].wanted.left
+  var from = lead, to = @sea_width - lead
+  for slab in @slabs {
+    if slab.wanted.left < left { from = max(from, taken(slab).right + lead) }
+    if slab.wanted.left > left { to = min(to, taken(slab).left - lead) }
+  }
+
+  (from, to)
+}
+
+// Starts a floe around `x`, as wide as there's room for, and returns its number. Any melted ice is
+// then forgotten.
+pub fn Pack.freeze(edit self, x: Int, width: Int) -> Int? {
+  claim if result is none { identical(self, old self) } else { @melted.is_empty() }
+
+  (from, to) = @room_at(x)
+  if to - from < narrowest_floe { return none }
+  size = width.clamp(narrowest_floe, to - from)
+  left = (x - size / 2).clamp(from, to - size)
+  @slabs.push(Slab { wanted: Floe { left, right: left + size } })
+  @melted.clear()
+  @slabs.size - 1
+}
+
+// Freezes the water that a drag went along, as far as the next floe. Returns the new floe's number.
+pub fn Pack.freeze_along(edit self, start: Across, end: Across) -> Int? {
+  claim match result {
+    none => identical(self, old self)
+    some(number) => {
+      floe = @slabs[number].wanted
+      @slabs == old @slabs + [Slab { wanted: floe }]
+        and floe.left < max(start, end)
+        and min(start, end) < floe.right
+        and every slab in old @slabs { is_clear_of(floe, slab.sweep()) }
+    }
+  }
+
+  // A drag that starts in the path of a floe counts from where it leaves that path.
+  path = @closing().first_where(sweep => sweep.covers(start))
+  x = path.map(sweep => if end < start { sweep.left } else { sweep.right }) else start
+  (from, to) = @room_at(x)
+  (low, high) = (min(start, end), max(start, end))
+  if min(high, to) <= max(low, from) { return none }
+  number = try @freeze(x, narrowest_floe)
+  @stretch(number, start, end)
+  number
+}
+
+// The middle of the longest stretch that a new floe could fill, if there's room for one.
+pub fn Pack.roomiest_place(self) -> Int? {
+  rooms = [@room_at(0)] + @slabs.map(slab => @room_at(slab.sweep().right))
+  (from, to) =
+    rooms.max_by(((start, end)) => end - start) else panic("the first room is always there")
+  if to - from < narrowest_floe { none } else { (from + to) / 2 }
+}
+
+pub fn Pack.slide(edit self, slab: Int, left: Int) {
+  claim @slabs.size == old @slabs.size
+  claim every number, other in @slabs { number == slab or other == (old @slabs)[number] }
+
+  @slabs[slab].wanted = slid(@slabs[slab].wanted, left, @room_to_drag(slab))
+}
+
+// The floe with its left end as near to `left` as the room allows.
+fn slid(floe: Floe, left: Int, room: (Int, Int)) -> Floe {
+  size = floe.right - floe.left
+  allowed = left.clamp(room.0, room.1 - size)
+  Floe { left: allowed, right: allowed + size }
+}
+
+// The floe in front is sent first, so that each of the others knows where the one ahead will stop.
+pub fn Pack.slide_all(edit self, distance: Int) {
+  claim @slabs.size == old @slabs.size
+  claim every number, slab in @slabs {
+    is_sent((old @slabs)[number], slab, distance, @slabs, @sea_width)
+  }
+
+  spec before = @slabs
+  order = @front_first(distance)
+  for done, number in order {
+    invariant every k in done..order.size { @slabs[order[k]] == before[order[k]] }
+    invariant every k in 0..done {
+      is_sent(before[order[k]], @slabs[order[k]], distance, @slabs, @sea_width)
+    }
+
+    floe = @slabs[number].wanted
+    @slabs[number].wanted = slid(floe, floe.left + distance, @room_for(number))
+  }
+}
+
+// The floes' numbers, starting from the side that they're being sent toward.
+fn Pack.front_first(self, distance: Int) -> List<Int> {
+  claim result.size == @slabs.size
+  claim every number in result { 0 <= number < @slabs.size }
+  claim every number in 0..@slabs.size { result.has(number) }
+  claim every later in 0..result.size {
+    every earlier in 0..later {
+      (ahead, behind) = (@slabs[result[earlier]].wanted, @slabs[result[later]].wanted)
+      if distance < 0 { ahead.left < behind.left } else { ahead.left > behind.left }
+    }
+  }
+
+  lefts = @slabs.map(slab => slab.wanted.left)
+  List
+    .filled_by(lefts.size, number => number)
+    .sorted_by(number => if distance < 0 { lefts[number] } else { -lefts[number] })
+}
+
+// A floe is sent the whole distance, at its own width. It only stops short at a lead from the side,
+// or from where the floe ahead of it stops.
+spec fn is_sent(before: Slab, after: Slab, distance: Int, slabs: [Slab], sea_width: Int) -> Bool {
+  (moved, floe) = (after.wanted.left - before.wanted.left, after.wanted)
+  is_stopped = if distance < 0 {
+    floe.left == lead or any other in slabs { other.wanted.right + lead == floe.left }
+  } else {
+    floe.right + lead == sea_width or any other in slabs { floe.right + lead == other.wanted.left }
+  }
+
+  after.placed == before.placed
+    and floe.right - before.wanted.right == moved
+    and min(distance, 0) <= moved <= max(distance, 0)
+    and (moved == distance or is_stopped)
+}
+
+// Keeps one edge of a floe at `anchor`, and moves the other toward `x`, on either side of it.
+pub fn Pack.stretch(edit self, slab: Int, anchor: Int, x: Int) {
+  claim @slabs.size == old @slabs.size
+  claim every number, other in @slabs { number == slab or other == (old @slabs)[number] }
+
+  (from, to) = @room_to_drag(slab)
+  size = max((x - anchor).abs(), narrowest_floe)
+  (left, right) = if x < anchor { (anchor - size, anchor) } else { (anchor, anchor + size) }
+  @slabs[slab].wanted = Floe {
+    left: left.clamp(from, to - narrowest_floe),
+    right: right.clamp(from + narrowest_floe, to),
+  }
+}
+
+// One end of a floe. `floe` and `sweep` are as they were when it was picked up.
+pub data End { floe: Floe, sweep: Floe, is_right: Bool }
+
+// Moves that end toward `x`. A floe that was on its way stops early. It only slides on to make way
+// for one that was sent after it, or to have room at the end that's pulled.
+pub fn Pack.pull(edit self, slab: Int, end: End, x: Int) {
+  claim @slabs.size == old @slabs.size
+  claim every number, other in @slabs { number == slab or other == (old @slabs)[number] }
+  claim if (if end.is_right { x >= end.floe.right } else { x <= end.floe.left }) {
+    @slabs[slab].wanted.width() >= min(end.floe.width(), (old @slabs)[slab].wanted.width())
+  }
+
+  (from, to) = @room_for(slab)
+  size = min(end.floe.width(), to - from)
+  growth = if end.is_right { x - end.floe.right } else { end.floe.left - x }
+  stop = if end.is_right {
+    min(end.floe.left, max(to - size - growth, end.sweep.left))
+  } else {
+    max(end.floe.left, min(from + growth, end.sweep.right - size))
+  }
+
+  left = stop.clamp(from, to - size)
+  @slabs[slab].wanted = Floe { left, right: left + size }
+  if end.is_right {
+    @stretch(slab, left, left + size + growth)
+  } else {
+    @stretch(slab, left + size, left - growth)
+  }
+}
