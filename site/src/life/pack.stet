@@ -1,9 +1,10 @@
 // The viewer's floes: where each is, where it's wanted, and which have melted. placing.stet decides
-// where they're wanted, moving.stet takes them there, and progress.stet shows that they arrive.
+// where they're wanted, in the water that room.stet finds. moving.stet takes them there, and
+// progress.stet shows that they arrive.
 import ../rules/ice { Across, Floe, Ice, lead, narrowest_floe, widest_sea }
 import ./colony { Colony }
 
-part placing, moving, progress
+part room, placing, moving, progress
 
 // `placed` is none until the sea has let a new floe in. `waits_for` is the bird that's in its way.
 pub data Slab { wanted: Floe, placed: Floe? = none, waits_for: Int? = none }

@@ -2,90 +2,15 @@
 // moves any ice on the sea.
 part of pack
 
-// The stretch around `x` that a new floe could fill. It may be too short for one, or even backward.
-fn Pack.room_at(self, x: Int) -> (Int, Int) {
-  claim lead <= result.0 and result.1 + lead <= @sea_width
-  claim every slab in @slabs {
-    slab.sweep().right + lead <= result.0 or result.1 + lead <= slab.sweep().left
-  }
-
-  var from = lead, to = @sea_width - lead
-  for slab in @slabs {
-    taken = slab.sweep()
-    if taken.left + taken.right < 2 * x {
-      from = max(from, taken.right + lead)
-    } else {
-      to = min(to, taken.left - lead)
-    }
-  }
-
-  (from, to)
-}
-
-// The stretch between the places where a floe's neighbors are wanted.
-fn Pack.room_for(self, number: Int) -> (Int, Int) {
-  spec own = @slabs[number].wanted
-  claim lead <= result.0 <= own.left and own.right <= result.1 <= @sea_width - lead
-  claim every slab in @slabs {
-    slab.wanted.left >= own.left or slab.wanted.right + lead <= result.0
-  }
-
-  claim every slab in @slabs {
-    slab.wanted.left <= own.left or result.1 + lead <= slab.wanted.left
-  }
-
-  claim result.0 == lead or any slab in @slabs { slab.wanted.right + lead == result.0 }
-  claim result.1 + lead == @sea_width or any slab in @slabs { result.1 + lead == slab.wanted.left }
-
-  @room_beside(number, slab => slab.wanted)
-}
-
-// A floe that's dragged also keeps off the water that its neighbors have still to pass over, unless
-// it has already been sent there after one of them.
-fn Pack.room_to_drag(self, number: Int) -> (Int, Int) {
-  spec own = @slabs[number].wanted
-  claim lead <= result.0 <= own.left and own.right <= result.1 <= @sea_width - lead
-  claim every slab in @slabs {
-    slab.wanted.left >= own.left or slab.wanted.right + lead <= result.0
-  }
-
-  claim every slab in @slabs {
-    slab.wanted.left <= own.left or result.1 + lead <= slab.wanted.left
-  }
-
-  claim every slab in @slabs {
-    path = slab.sweep()
-    if is_clear_of(own, path) {
-      path.right + lead <= result.0 or result.1 + lead <= path.left
-    }
-  }
-
-  (from, to) = @room_beside(number, slab => slab.sweep())
-  (min(from, @slabs[number].wanted.left), max(to, @slabs[number].wanted.right))
-}
-
-// `taken` gives the water that a neighbor keeps for itself.
-fn Pack.room_beside(self, number: Int, taken: fn(Slab) -> Floe) -> (Int, Int) {
-  left = @slabs[number].wanted.left
-  var from = lead, to = @sea_width - lead
-  for slab in @slabs {
-    if slab.wanted.left < left { from = max(from, taken(slab).right + lead) }
-    if slab.wanted.left > left { to = min(to, taken(slab).left - lead) }
-  }
-
-  (from, to)
-}
-
 // Starts a floe around `x`, as wide as there's room for, and returns its number. Any melted ice is
 // then forgotten.
 pub fn Pack.freeze(edit self, x: Int, width: Int) -> Int? {
   claim if result is none { identical(self, old self) } else { @melted.is_empty() }
 
-  (from, to) = @room_at(x)
-  if to - from < narrowest_floe { return none }
-  size = width.clamp(narrowest_floe, to - from)
-  left = (x - size / 2).clamp(from, to - size)
-  @slabs.push(Slab { wanted: Floe { left, right: left + size } })
+  room = @room_for_new_floe(x)
+  if room.width() < narrowest_floe { return none }
+  size = width.clamp(narrowest_floe, room.width())
+  @slabs.push(Slab { wanted: room.fit(x - size / 2, size) })
   @melted.clear()
   @slabs.size - 1
 }
@@ -106,9 +31,9 @@ pub fn Pack.freeze_along(edit self, start: Across, end: Across) -> Int? {
   // A drag that starts in the path of a floe counts from where it leaves that path.
   path = @closing().first_where(sweep => sweep.covers(start))
   x = path.map(sweep => if end < start { sweep.left } else { sweep.right }) else start
-  (from, to) = @room_at(x)
+  room = @room_for_new_floe(x)
   (low, high) = (min(start, end), max(start, end))
-  if min(high, to) <= max(low, from) { return none }
+  if min(high, room.right) <= max(low, room.left) { return none }
   number = try @freeze(x, narrowest_floe)
   @stretch(number, start, end)
   number
@@ -116,24 +41,16 @@ pub fn Pack.freeze_along(edit self, start: Across, end: Across) -> Int? {
 
 // The middle of the longest stretch that a new floe could fill, if there's room for one.
 pub fn Pack.roomiest_place(self) -> Int? {
-  rooms = [@room_at(0)] + @slabs.map(slab => @room_at(slab.sweep().right))
-  (from, to) =
-    rooms.max_by(((start, end)) => end - start) else panic("the first room is always there")
-  if to - from < narrowest_floe { none } else { (from + to) / 2 }
+  rooms = [@room_for_new_floe(0)] + @slabs.map(slab => @room_for_new_floe(slab.sweep().right))
+  widest = rooms.max_by(room => room.width()) else panic("the first room is always there")
+  if widest.width() < narrowest_floe { none } else { (widest.left + widest.right) / 2 }
 }
 
 pub fn Pack.slide(edit self, slab: Int, left: Int) {
   claim @slabs.size == old @slabs.size
   claim every number, other in @slabs { number == slab or other == (old @slabs)[number] }
 
-  @slabs[slab].wanted = slid(@slabs[slab].wanted, left, @room_to_drag(slab))
-}
-
-// The floe with its left end as near to `left` as the room allows.
-fn slid(floe: Floe, left: Int, room: (Int, Int)) -> Floe {
-  size = floe.right - floe.left
-  allowed = left.clamp(room.0, room.1 - size)
-  Floe { left: allowed, right: allowed + size }
+  @slabs[slab].wanted = @room_clear_of_paths(slab).fit(left, @slabs[slab].wanted.width())
 }
 
 // The floe in front is sent first, so that each of the others knows where the one ahead will stop.
@@ -152,7 +69,7 @@ pub fn Pack.slide_all(edit self, distance: Int) {
     }
 
     floe = @slabs[number].wanted
-    @slabs[number].wanted = slid(floe, floe.left + distance, @room_for(number))
+    @slabs[number].wanted = @room_once_settled(number).fit(floe.left + distance, floe.width())
   }
 }
 
@@ -195,13 +112,7 @@ pub fn Pack.stretch(edit self, slab: Int, anchor: Int, x: Int) {
   claim @slabs.size == old @slabs.size
   claim every number, other in @slabs { number == slab or other == (old @slabs)[number] }
 
-  (from, to) = @room_to_drag(slab)
-  size = max((x - anchor).abs(), narrowest_floe)
-  (left, right) = if x < anchor { (anchor - size, anchor) } else { (anchor, anchor + size) }
-  @slabs[slab].wanted = Floe {
-    left: left.clamp(from, to - narrowest_floe),
-    right: right.clamp(from + narrowest_floe, to),
-  }
+  @slabs[slab].wanted = @room_clear_of_paths(slab).span(anchor, x)
 }
 
 // One end of a floe. `floe` and `sweep` are as they were when it was picked up.
@@ -216,16 +127,16 @@ pub fn Pack.pull(edit self, slab: Int, end: End, x: Int) {
     @slabs[slab].wanted.width() >= min(end.floe.width(), (old @slabs)[slab].wanted.width())
   }
 
-  (from, to) = @room_for(slab)
-  size = min(end.floe.width(), to - from)
+  room = @room_once_settled(slab)
+  size = min(end.floe.width(), room.width())
   growth = if end.is_right { x - end.floe.right } else { end.floe.left - x }
   stop = if end.is_right {
-    min(end.floe.left, max(to - size - growth, end.sweep.left))
+    min(end.floe.left, max(room.right - size - growth, end.sweep.left))
   } else {
-    max(end.floe.left, min(from + growth, end.sweep.right - size))
+    max(end.floe.left, min(room.left + growth, end.sweep.right - size))
   }
 
-  left = stop.clamp(from, to - size)
+  left = stop.clamp(room.left, room.right - size)
   @slabs[slab].wanted = Floe { left, right: left + size }
   if end.is_right {
     @stretch(slab, left, left + size + growth)

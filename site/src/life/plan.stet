@@ -22,10 +22,10 @@ pub fn Plan.probe(x: F32, sea_width: F32, edit dice: Dice) -> Plan {
 // A scout's guess, for which any open water is as likely as any other. The place is picked in a sea
 // that has had its ice cut out, and the floes are then put back.
 pub fn Plan.scouted(ice: Ice, sea_width: F32, edit dice: Dice) -> Plan {
-  frozen = meters(ice.floes.sum(floe => floe.right - floe.left))
+  frozen = meters(ice.floes.sum(floe => floe.width()))
   var x = dice.between(margin, sea_width - margin - frozen)
   for floe in ice.floes.sorted_by(floe => floe.left) {
-    if x > meters(floe.left) { x += meters(floe.right - floe.left) }
+    if x > meters(floe.left) { x += meters(floe.width()) }
   }
 
   Plan.guess_below(x, edit dice)

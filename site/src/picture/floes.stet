@@ -15,10 +15,7 @@ const keel = F32(draft) / 100
 pub data Span { middle: F32, half_width: F32 }
 
 pub fn span_of(floe: Floe) -> Span {
-  Span {
-    middle: meters(floe.left + floe.right) / 2,
-    half_width: meters(floe.right - floe.left) / 2,
-  }
+  Span { middle: meters(floe.left + floe.right) / 2, half_width: meters(floe.width()) / 2 }
 }
 
 pub fn draw_shadows(edit pass: g.RenderPass, ice: Ice, scene: Scene) {
