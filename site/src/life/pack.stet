@@ -37,7 +37,9 @@ pub type Pack {
     every j, other in @melted { i == j or is_clear_of(one, other) }
   }
   // Neither time nor an arrow key does anything to them.
-  claim every method except [freeze, freeze_along, melt, bring_back] { @melted == old @melted }
+  claim every method except [freeze, freeze_along, add_floe, melt, bring_back] {
+    @melted == old @melted
+  }
 
 spec fn is_clear_of(a: Floe, b: Floe) -> Bool {
   a.right + lead <= b.left or b.right + lead <= a.left

@@ -2,17 +2,14 @@
 // moves any ice on the sea.
 part of pack
 
-// Starts a floe around `x`, as wide as there's room for, and returns its number. Any melted ice is
-// then forgotten.
+// Starts a floe around `x`, as wide as there's room for, and returns its number.
 pub fn Pack.freeze(edit self, x: Int, width: Int) -> Int? {
   claim if result is none { identical(self, old self) } else { @melted.is_empty() }
 
   room = @room_for_new_floe(x)
   if room.width() < narrowest_floe { return none }
   size = width.clamp(narrowest_floe, room.width())
-  @slabs.push(Slab { wanted: room.fit(x - size / 2, size) })
-  @melted.clear()
-  @slabs.size - 1
+  @add_floe(room.fit(x - size / 2, size))
 }
 
 // Freezes the water that a drag went along, as far as the next floe. Returns the new floe's number.
@@ -32,11 +29,20 @@ pub fn Pack.freeze_along(edit self, start: Across, end: Across) -> Int? {
   path = @closing().first_where(sweep => sweep.covers(start))
   x = path.map(sweep => if end < start { sweep.left } else { sweep.right }) else start
   room = @room_for_new_floe(x)
-  (low, high) = (min(start, end), max(start, end))
-  if min(high, room.right) <= max(low, room.left) { return none }
-  number = try @freeze(x, narrowest_floe)
-  @stretch(number, start, end)
-  number
+  is_reached = max(min(start, end), room.left) < min(max(start, end), room.right)
+  if not is_reached or room.width() < narrowest_floe { return none }
+  @add_floe(room.span(start, end))
+}
+
+// Returns the new floe's number. Any melted ice is forgotten.
+fn Pack.add_floe(edit self, floe: Floe) -> Int {
+  proved require lead <= floe.left and floe.right + lead <= @sea_width
+  proved require every slab in @slabs { is_clear_of(floe, slab.sweep()) }
+  claim @melted.is_empty()
+
+  @slabs.push(Slab { wanted: floe })
+  @melted.clear()
+  @slabs.size - 1
 }
 
 // The middle of the longest stretch that a new floe could fill, if there's room for one.
@@ -127,20 +133,22 @@ pub fn Pack.pull(edit self, slab: Int, end: End, x: Int) {
     @slabs[slab].wanted.width() >= min(end.floe.width(), (old @slabs)[slab].wanted.width())
   }
 
-  room = @room_once_settled(slab)
-  size = min(end.floe.width(), room.width())
-  growth = if end.is_right { x - end.floe.right } else { end.floe.left - x }
-  stop = if end.is_right {
-    min(end.floe.left, max(room.right - size - growth, end.sweep.left))
-  } else {
-    max(end.floe.left, min(room.left + growth, end.sweep.right - size))
-  }
-
-  left = stop.clamp(room.left, room.right - size)
-  @slabs[slab].wanted = Floe { left, right: left + size }
+  // The whole floe is first given a place to stop, and is then stretched from its other end.
+  (held, room) = (end.floe, @room_once_settled(slab))
+  width = min(held.width(), room.width())
   if end.is_right {
-    @stretch(slab, left, left + size + growth)
+    slide = sliding_on(overrun: x - room.right, still_to_go: held.left - end.sweep.left)
+    stopped = room.fit(held.left - slide, width)
+    @slabs[slab].wanted = stopped
+    @stretch(slab, stopped.left, stopped.right + (x - held.right))
   } else {
-    @stretch(slab, left + size, left - growth)
+    slide = sliding_on(overrun: room.left - x, still_to_go: end.sweep.right - held.right)
+    stopped = room.fit(held.left + slide, width)
+    @slabs[slab].wanted = stopped
+    @stretch(slab, stopped.right, stopped.left - (held.left - x))
   }
 }
+
+// How far a floe slides on, away from the end that's pulled. That's just enough to make up for how
+// far the pull overruns the room, but no more than it still had to go in that direction.
+fn sliding_on(overrun: Int, still_to_go: Int) -> Int { max(min(overrun, still_to_go), 0) }
