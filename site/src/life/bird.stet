@@ -17,9 +17,8 @@ import ./units { across_at, margin, meters, tick_seconds }
 const paddling_speed = 3.4
 
 // `dive` is the one that's under way, or else the latest that it tried to start. `last_catch` is
-// where it got the newest fish in its beak. `plan_age` is in seconds. `facing`
-// runs from -1 for left to 1 for right, and `wingbeat` is an angle. `parent` is none for a bird
-// that has no chick.
+// where it got the newest fish in its beak. `plan_age` is in seconds. `facing` runs from -1 for
+// left to 1 for right, and `wingbeat` is an angle. `parent` is none for a bird that has no chick.
 pub type Bird {
   pub readonly plan: Plan,
   pub readonly plan_age: F32 = 0,

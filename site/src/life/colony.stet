@@ -206,8 +206,7 @@ fn Colony.jostle(self, number: Int) -> F32 {
   push * 2.4
 }
 
-// Does what follows from the move that the sea has just given a bird, which was `before` until
-// then.
+// Does what follows from a bird's move on this tick. `before` is the bird as it was until then.
 fn Colony.follow_through(
   edit self,
   number: Int,

@@ -105,8 +105,8 @@ fn Fish.place_in_school(self, sway: F32) -> Vec2 {
 // where it was seen.
 pub type Move = drag(hand: Vec2, offset: Vec2) | shift(offset: Vec2)
 
-// The fish swim after the center. They can't in a pause, so they're carried from where they're
-// seen.
+// The fish swim after the center. In a pause they can't, so they're carried there instead, and the
+// move starts from where they're seen.
 pub fn School.move(edit self, move: Move, is_paused: Bool, sea_width: F32) {
   from = if is_paused { @seen_at() } else { @center }
   to = match move {

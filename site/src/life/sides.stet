@@ -3,8 +3,8 @@
 import shading { Vec2, clamp, smoothstep, vec2 }
 import ./units { margin, tick_seconds }
 
-// A diver starts to steer away this far from a side. At the margin, that counts for this much
-// beside a course of length 1.
+// A diver starts to steer away this far from a side. The push grows to `steering_weight` at the
+// margin, where its own course has a weight of 1.
 const steering_range = 9
 const steering_weight = 0.7
 
